@@ -1,0 +1,141 @@
+// Grades one student's marks against the key. A grade is never saved, but always worked out afresh,
+// so a change to the key reaches everyone who has handed in.
+import ./key { Entry, Key, Mark }
+import ./pairing { count_paid, is_fair, pair_up, uses_marks_once }
+
+// What came of a mark. The numbers are positions among the key's faults or decoys.
+pub type Verdict =
+  | found(fault: Size)
+  | repeat(fault: Size)
+  | decoy(decoy: Size)
+  | too_wide
+  | dismissed
+  | unexpected
+
+// `finders` has the position of the mark that pays for each fault, and `verdicts` follows the
+// marks.
+pub data Grade { finders: List<Size?>, verdicts: List<Verdict> }
+
+pub fn Grade.score(self) -> Size { count_paid(@finders) }
+
+// Every credit comes from a mark that fits its fault, and no mark earns two.
+pub spec fn is_earned(key: Key, marks: [Mark], finders: [Size?]) -> Bool {
+  finders.size == key.faults.size and uses_marks_once(finders) and every fault, finder in finders {
+    if finder is some(at) {
+      at < marks.size and marks[at].fits(key.faults[fault], key.widest)
+    }
+  }
+}
+
+// No other way of sharing out the marks would earn more.
+pub spec fn is_best(key: Key, marks: [Mark], finders: [Size?]) -> Bool {
+  is_earned(key, marks, finders) and every other: List<Size?> {
+    if is_earned(key, marks, other) { count_paid(other) <= count_paid(finders) }
+  }
+}
+
+pub fn grade(key: Key, marks: [Mark]) -> Grade {
+  claim is_best(key, marks, result.finders)
+  claim result.verdicts.size == marks.size
+
+  // A mark is shown as finding a fault just when it pays for that fault.
+  claim every at, verdict in result.verdicts {
+    every fault, finder in result.finders { (verdict == :found(fault)) == (finder == some(at)) }
+  }
+
+  // A huge stretch earns nothing.
+  claim every at, mark in marks {
+    if mark.span.size() > key.widest {
+      result.verdicts[at] == :too_wide and not result.finders.has(some(at))
+    }
+  }
+
+  // Nobody goes without a fault that they marked, unless that mark has paid for another.
+  claim every fault, finder in result.finders {
+    every at, mark in marks {
+      if finder is none and mark.fits(key.faults[fault], key.widest) {
+        result.verdicts[at] is :found(_)
+      }
+    }
+  }
+
+  // The instructor is asked about just the marks that neither she nor her key has answered.
+  claim every at, mark in marks {
+    (result.verdicts[at] == :unexpected) == is_unanswered(key, mark)
+  }
+
+  finders = share_out(key, marks)
+  Grade {
+    finders,
+    verdicts: List.filled_by(marks.size, at => judge(key, marks[at], finders.find(some(at)))),
+  }
+}
+
+spec fn is_unanswered(key: Key, mark: Mark) -> Bool {
+  mark.span.size() <= key.widest
+    and mark.dismissal is none
+    and (every fault in key.faults { not mark.fits(fault, key.widest) })
+    and (every decoy in key.decoys { not mark.fits(decoy, key.widest) })
+}
+
+fn share_out(key: Key, marks: [Mark]) -> List<Size?> {
+  claim is_best(key, marks, result)
+  claim every fault, finder in result {
+    every at, mark in marks {
+      if finder is none and mark.fits(key.faults[fault], key.widest) { result.has(some(at)) }
+    }
+  }
+
+  choices = key.faults.map(fault => choices_for(fault, marks, key.widest))
+  prove every finders: List<Size?> { is_earned(key, marks, finders) == is_fair(choices, finders) }
+  pair_up(choices)
+}
+
+// The closest mark comes first, as it's the likeliest to be about this fault.
+fn choices_for(fault: Entry, marks: [Mark], widest: Int) -> List<Size> {
+  claim every at: Size {
+    result.has(at) == (at < marks.size and marks[at].fits(fault, widest))
+  }
+
+  positions = List.filled_by(marks.size, at => Size(at))
+  positions
+    .filter(at => marks[at].fits(fault, widest))
+    .sorted_by(at => fault.distance(marks[at].span))
+}
+
+// The key outranks a dismissal, so a mark is credited if the instructor later accepts its fault.
+fn judge(key: Key, mark: Mark, paid_for: Size?) -> Verdict {
+  if paid_for is some(fault) { return :found(fault) }
+  if mark.is_wider_than(key.widest) { return :too_wide }
+  if key.faults.find_where(it => mark.fits(it, key.widest)) is some(fault) { return :repeat(fault) }
+  if key.decoys.find_where(it => mark.fits(it, key.widest)) is some(decoy) { return :decoy(decoy) }
+  if mark.dismissal is none { :unexpected } else { :dismissed }
+}
+
+// Accepting a fault lowers nobody's score. Anyone who marked it with a mark that was earning
+// nothing is credited with it, and their score goes up by one.
+pub proof fn accepting_credits_everyone(
+  before: Key,
+  after: Key,
+  accepted: Entry,
+  marks: [Mark],
+  earlier: Grade,
+  later: Grade,
+) {
+  require after.faults == before.faults + [accepted] and after.widest == before.widest
+  require is_best(before, marks, earlier.finders) and is_best(after, marks, later.finders)
+  claim later.score() >= earlier.score()
+  claim every at, mark in marks {
+    if mark.fits(accepted, before.widest) and not earlier.finders.has(some(at)) {
+      later.finders[before.faults.size] is not none and later.score() == earlier.score() + 1
+    }
+  }
+
+  prove is_earned(after, marks, earlier.finders + [none])
+  prove is_earned(before, marks, later.finders[..before.faults.size])
+  prove every at, mark in marks {
+    if mark.fits(accepted, before.widest) and not earlier.finders.has(some(at)) {
+      is_earned(after, marks, earlier.finders + [some(at)])
+    }
+  }
+}
