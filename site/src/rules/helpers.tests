@@ -1,5 +1,10 @@
+import ./exercise { Exercise }
+import ./name { Name }
+import ./program { Program }
 import ./key { Entry, Kind, Mark }
 import ./span { Span }
+
+pub fn named(text: Str) -> Name { Name.of(text) else panic("the name is blank") }
 
 pub fn entry(first: Int, last: Int, kind: Kind = :logic) -> Entry {
   Entry { title: "At {first}", span: Span { first, last }, kinds: [kind] }
@@ -7,4 +12,19 @@ pub fn entry(first: Int, last: Int, kind: Kind = :logic) -> Entry {
 
 pub fn mark(first: Int, last: Int, kind: Kind = :logic) -> Mark {
   Mark { span: Span { first, last }, kind, note: "It looks wrong." }
+}
+
+// Its program has the lines "line 1" to "line 40".
+pub fn exercise_with(faults: [Entry], decoys: [Entry] = []) -> Exercise {
+  source = List.filled_by(40, at => "line {at + 1}").join("\n")
+  var exercise = Exercise(Program { title: "Forty lines", source })
+  for fault in faults { exercise.add_entry(:fault, fault) }
+  for decoy in decoys { exercise.add_entry(:decoy, decoy) }
+  exercise
+}
+
+pub fn hand_in(edit exercise: Exercise, student: Str, marks: [Mark]) {
+  exercise.enroll(named(student))
+  for each in marks { exercise.take_step(named(student), :add(each)) }
+  exercise.take_step(named(student), :hand_in)
 }

@@ -42,7 +42,7 @@ pub Mark is Json
 pub data Key { faults: List<Entry>, decoys: List<Entry>, widest: Int }
 
 // A mark can cover five lines, but never more than a quarter of a very short program.
-pub fn widest_mark(line_count: Size) -> Int {
+pub fn widest_mark(line_count: Int) -> Int {
   claim 1 <= result <= 5
   claim result == 1 or result * 4 <= line_count
   claim result == 5 or (result + 1) * 4 > line_count

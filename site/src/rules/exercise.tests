@@ -1,0 +1,37 @@
+import ./helpers { entry, exercise_with, hand_in, mark, named }
+
+test "a name is the same student whatever its capitals and spacing" {
+  var exercise = exercise_with([])
+  for name in ["Zoë Park", "ZOË  park ", "Zoe Park"] { exercise.enroll(named(name)) }
+  expect exercise.reviews.map(review => review.student.text) == ["Zoë Park", "Zoe Park"]
+}
+
+test "marks can be changed until the review is handed in" {
+  var exercise = exercise_with([])
+  exercise.enroll(named("Ana"))
+  for line in 1..=3 { exercise.take_step(named("Ana"), :add(mark(line, line))) }
+  exercise.take_step(named("Ana"), :rewrite(mark(2, 2), mark(8, 9)))
+  exercise.take_step(named("Ana"), :remove(mark(1, 1)))
+  expect exercise.take_step(named("Ana"), :remove(mark(1, 1))) fails Refusal.out_of_date
+  exercise.take_step(named("Ana"), :hand_in)
+  expect exercise.take_step(named("Ana"), :add(mark(5, 5))) fails Refusal.handed_in
+  expect exercise.reviews[0].marks == [mark(8, 9), mark(3, 3)]
+}
+
+test "nothing can be marked past the last line" {
+  var exercise = exercise_with([entry(40, 40)])
+  exercise.enroll(named("Ana"))
+  expect exercise.take_step(named("Ana"), :add(mark(40, 41))) fails Refusal.outside_program
+  expect exercise.add_entry(:decoy, entry(41, 41)) fails Refusal.outside_program
+  expect exercise.rewrite_entry(:fault, entry(40, 40), entry(41, 41)) fails Refusal.outside_program
+}
+
+test "an exercise reads back from JSON, unless it has been made to break a rule" {
+  var exercise = exercise_with([entry(4, 4)], decoys: [entry(6, 6)])
+  hand_in(edit exercise, "Ana", [mark(39, 39)])
+  hand_in(edit exercise, "Ben", [])
+  text = json.encode(exercise)
+  expect json.try_decode<Exercise>(text) == exercise
+  expect json.try_decode<Exercise>(text.replace("Ben", "ANA")) is none
+  expect json.try_decode<Exercise>(text.replace(`"last":39`, `"last":41`)) is none
+}
