@@ -1,0 +1,105 @@
+// What the whole class did. Only reviews that have been handed in are counted.
+import ./exercise { Exercise, Review }
+import ./grading { Grade, Verdict, grade, is_best }
+import ./key { Entry, Key, Mark }
+import ./name { Name }
+
+// A paper is a review that has been graded.
+pub data Paper { student: Name, marks: List<Mark>, grade: Grade }
+
+// A remark is one mark, with who made it and what came of it.
+pub data Remark { student: Name, mark: Mark, verdict: Verdict }
+
+// `position` is the fault's place in the key.
+pub data FaultTally { position: Size, found_by: List<Name>, missed_by: List<Name> }
+
+pub fn grade_all(key: Key, reviews: [Review]) -> List<Paper> {
+  spec handed_in = reviews.filter(review => review.is_handed_in)
+  claim result.size == handed_in.size
+  claim every at, paper in result {
+    paper.student == handed_in[at].student
+      and paper.marks == handed_in[at].marks
+      and is_best(key, paper.marks, paper.grade.finders)
+  }
+
+  reviews.filter(review => review.is_handed_in).map(review => {
+    Paper { student: review.student, marks: review.marks, grade: grade(key, review.marks) }
+  })
+}
+
+pub fn papers_of(exercise: Exercise) -> List<Paper> { grade_all(exercise.key(), exercise.reviews) }
+
+pub fn Paper.has_found(self, fault: Size) -> Bool { @grade.finders.get(fault) is some(some(_)) }
+
+pub fn Paper.mark_for(self, fault: Size) -> Mark? { @marks[try @grade.finders[fault]] }
+
+// A mark that's waiting for the instructor, or that repeats a real fault, isn't a false alarm.
+pub fn Paper.false_alarms(self) -> Size {
+  @grade.verdicts.count(verdict => verdict is :decoy(_) | :dismissed | :too_wide)
+}
+
+pub fn Paper.waiting(self) -> Size { @grade.verdicts.count(verdict => verdict == :unexpected) }
+
+pub fn Paper.remarks(self) -> List<Remark> {
+  List.filled_by(@marks.size, at => {
+    Remark { student: @student, mark: @marks[at], verdict: @grade.verdicts[at] }
+  })
+}
+
+pub fn all_remarks(papers: [Paper]) -> List<Remark> { papers.flat_map(paper => paper.remarks()) }
+
+pub fn tally_fault(papers: [Paper], position: Size) -> FaultTally {
+  claim result.position == position
+  claim result.found_by.size + result.missed_by.size == papers.size
+  claim result.missed_by.size == papers.count(paper => not paper.has_found(position))
+
+  FaultTally {
+    position,
+    found_by: papers.filter(paper => paper.has_found(position)).map(paper => paper.student),
+    missed_by: papers.filter(paper => not paper.has_found(position)).map(paper => paper.student),
+  }
+}
+
+// Lists every fault, beginning with the one that the most people walked past.
+pub fn most_missed(papers: [Paper], fault_count: Size) -> List<FaultTally> {
+  claim result.size == fault_count
+  claim every fault in 0..fault_count {
+    any tally in result { tally.position == fault }
+  }
+
+  claim every tally in result {
+    tally.missed_by.size == papers.count(paper => not paper.has_found(tally.position))
+  }
+
+  claim every at in 1..result.size { result[at - 1].missed_by.size >= result[at].missed_by.size }
+
+  tallies = List.filled_by(fault_count, fault => tally_fault(papers, fault))
+  tallies.sorted_by(tally => -tally.missed_by.size)
+}
+
+pub fn fooled_by(papers: [Paper], decoy: Size) -> List<Name> {
+  papers.filter(paper => paper.grade.verdicts.has(:decoy(decoy))).map(paper => paper.student)
+}
+
+// How many students marked each line. A huge stretch says nothing about any line, so it's left out.
+pub fn attention(papers: [Paper], line_count: Size, widest: Int) -> List<Size> {
+  List.filled_by(line_count, at => {
+    papers.count(paper => {
+      paper.marks.any(mark => mark.span.has(at + 1) and not mark.is_wider_than(widest))
+    })
+  })
+}
+
+// The most faults come first, and then the fewest false alarms. Those who tie share a rank.
+pub fn rank(paper: Paper, papers: [Paper]) -> Int {
+  1 + papers.count(other => standing(other) < standing(paper))
+}
+
+fn standing(paper: Paper) -> (Int, Int) { (-paper.grade.score(), paper.false_alarms()) }
+
+// Whose scores would be higher under the second key than under the first.
+pub fn gainers(papers: [Paper], from: Key, to: Key) -> List<Name> {
+  papers
+    .filter(paper => grade(to, paper.marks).score() > grade(from, paper.marks).score())
+    .map(paper => paper.student)
+}
