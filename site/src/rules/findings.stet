@@ -1,0 +1,99 @@
+// The instructor's queue. Unexpected marks that share a line are one finding, which she judges
+// once.
+import ./key { Entry, Kind, Kinds, Words }
+import ./span { Line, Span }
+import ./tally { Paper, Remark, all_remarks }
+
+// `span` is the lines that all of the marks have in common.
+pub type Finding { pub readonly span: Span, pub readonly remarks: List<Remark> }
+  claim @remarks.size >= 1
+  claim every remark in @remarks {
+    remark.mark.span.first <= @span.first and @span.last <= remark.mark.span.last
+  }
+
+pub fn queue_of(papers: [Paper]) -> List<Finding> {
+  group(all_remarks(papers).filter(remark => remark.verdict == :unexpected))
+}
+
+// The line with the most marks comes first, as it's the likeliest to be a real fault.
+fn group(remarks: [Remark]) -> List<Finding> {
+  claim result.sum(finding => finding.remarks.size) == remarks.size
+  claim every remark in remarks {
+    any finding in result { finding.remarks.has(remark) }
+  }
+
+  var findings = List<Finding>()
+  var rest = remarks.sorted_by(remark => remark.mark.span.first)
+  while busiest_line(rest) is some(line) {
+    invariant findings.sum(finding => finding.remarks.size) + rest.size == remarks.size
+    invariant every remark in remarks {
+      rest.has(remark) or any finding in findings { finding.remarks.has(remark) }
+    }
+
+    findings.push(finding_at(line, rest.filter(remark => remark.mark.span.has(line))))
+    rest = rest.filter(remark => not remark.mark.span.has(line))
+  }
+
+  findings
+}
+
+// Wherever marks pile up, one of them starts, so those are the only lines to try.
+fn busiest_line(remarks: [Remark]) -> Line? {
+  claim (result is none) == remarks.is_empty()
+  claim if result is some(line) {
+    any remark in remarks { remark.mark.span.has(line) }
+  }
+
+  busiest = try remarks.min_by(remark => {
+    -remarks.count(other => other.mark.span.has(remark.mark.span.first))
+  })
+
+  busiest.mark.span.first
+}
+
+fn finding_at(line: Line, take remarks: List<Remark>) -> Finding {
+  proved require remarks.size >= 1 and every remark in remarks { remark.mark.span.has(line) }
+  claim result.remarks == remarks
+
+  first = remarks.map(remark => remark.mark.span.first).max() else line
+  last = remarks.map(remark => remark.mark.span.last).min() else line
+  Finding { span: Span { first, last }, remarks }
+}
+
+pub fn Finding.kinds(self) -> Kinds {
+  claim every remark in @remarks { result.has(remark.mark.kind) }
+
+  var kinds = List<Kind>()
+  for at, remark in @remarks {
+    invariant every earlier in @remarks[..at] { kinds.has(earlier.mark.kind) }
+
+    if not kinds.has(remark.mark.kind) { kinds.push(remark.mark.kind) }
+  }
+
+  kinds
+}
+
+// A new entry for the key, which every mark in the finding fits.
+pub fn Finding.as_entry(self, title: Words) -> Entry {
+  claim every remark in @remarks { remark.mark.fits(result, remark.mark.span.size()) }
+
+  Entry { title, span: @span, kinds: @kinds() }
+}
+
+// The finding is another way of noticing an entry that's in the key already. The result is that
+// entry with the places and types that it needs to take in these marks.
+pub fn Finding.merged_into(self, entry: Entry) -> Entry {
+  claim every remark in @remarks { remark.mark.fits(result, remark.mark.span.size()) }
+
+  // Nothing that fitted the entry stops fitting.
+  claim result.span == entry.span
+  claim every place in entry.also_at { result.also_at.has(place) }
+  claim every kind in entry.kinds { result.kinds.has(kind) }
+
+  is_new_place = @remarks.any(remark => not entry.touches(remark.mark.span))
+  Entry {
+    ..entry,
+    also_at: if is_new_place { entry.also_at + [@span] } else { entry.also_at },
+    kinds: entry.kinds + @kinds().filter(kind => not entry.kinds.has(kind)),
+  }
+}
