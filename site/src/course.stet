@@ -1,0 +1,30 @@
+// The exercises, which are saved in the browser. Other files can change them only by calling the
+// functions here.
+import json { Json }
+import storage
+import ./rules/exercise { Exercise }
+import ./samples/checkout
+import ./samples/gradebook
+import ./samples/guests
+
+data Course { exercises: Map<Int, Exercise> = Map(), next_id: Int = 1 }
+Course is Json
+
+fn Course.add(edit self, take exercise: Exercise) -> Int {
+  @exercises[@next_id] = exercise
+  @next_id += 1
+  @next_id - 1
+}
+
+live store = storage.slot("planted-bugs", sample_course())
+
+pub live exercises = @store.value.exercises
+
+fn sample_course() -> Course {
+  var course = Course {}
+  for sample in [gradebook.exercise(), checkout.exercise(), guests.exercise()] {
+    _ = course.add(sample)
+  }
+
+  course
+}

@@ -1,0 +1,70 @@
+import icons { Icon }
+import ../address
+import ../course
+import ../parts/beetle { Beetle }
+import ../rules/exercise { Exercise }
+
+pub view Home() {
+  <title>"Find the Planted Bugs"</title>
+  <main class="home">
+    <section class="hero">
+      <div class="pitch">
+        <p class="eyebrow">"Code review practice"</p>
+        <h1>"Someone planted bugs in this code. " <em>"How many will you walk past?"</em></h1>
+        <p>
+          "Mark the lines, name the fault and say why. Then see your marks beside the instructor's, and beside your classmates'."
+        </p>
+      </div>
+    </section>
+    <section>
+      <header class="row"><h2>"Exercises"</h2></header>
+      <ul class="exercises">
+        for id, exercise in course.exercises key id { <ExerciseCard id={id} exercise={exercise}/> }
+      </ul>
+    </section>
+    <Rules/>
+  </main>
+}
+
+view ExerciseCard(id: Int, exercise: Exercise) {
+  program = exercise.program
+  handed_in = exercise.reviews.count(review => review.is_handed_in)
+
+  <li class="sheet">
+    <div class="specimens">
+      for fault in 0..exercise.faults.size { <Beetle fault={fault}/> }
+    </div>
+    <h3><a href={address.of(id, :review)}>{program.title}</a></h3>
+    <p class="brief">{program.brief}</p>
+    <p class="facts">
+      <code>{program.file_name}</code>
+      <span>"{exercise.faults.size.with_noun("fault", "faults")} · {handed_in} handed in"</span>
+    </p>
+  </li>
+}
+
+view Rules() {
+  <section class="rules" aria-label="How marks are scored">
+    <div>
+      <Icon name={icons.link}/>
+      <h3>"One mark, one fault"</h3>
+      <p>
+        "A mark earns at most one fault, and each fault pays you once. It needs the right lines and a fair type."
+      </p>
+    </div>
+    <div>
+      <Icon name={icons.crosshair}/>
+      <h3>"Be precise"</h3>
+      <p>
+        "Selecting a huge stretch earns nothing. And take care, since some lines only look wrong."
+      </p>
+    </div>
+    <div>
+      <Icon name={icons.sparkles}/>
+      <h3>"Surprise the instructor"</h3>
+      <p>
+        "If you find a fault that she didn't plant, she can accept it, and everyone who marked it is credited."
+      </p>
+    </div>
+  </section>
+}
