@@ -46,3 +46,12 @@ body { background: var(--paper) }
 
 /* The excerpts and the listing draw code through extra/code_view, on their own backgrounds. */
 .sheet .code-lines, .listing .code-lines { background: none }
+
+.shell > header > .brand { margin-inline: 0 }
+
+@media (prefers-reduced-motion: no-preference) {
+  @keyframes caught {
+    from { opacity: 0; transform: scale(0.3) rotate(-40deg) }
+    60% { opacity: 1; transform: scale(1.2) rotate(10deg) }
+  }
+}

@@ -17,3 +17,14 @@ test "a link to a missing exercise says so" {
   tab.click("See all exercises")
   expect tab.count(css(".exercises li")) == 3
 }
+
+test "the warm-up tells the fault from the decoy, a sound line and a wide guess" {
+  tab = open_tab("/")
+  for (line, words) in [(2, "is fine"), (4, "a decoy"), (6, "Caught!")] {
+    tab.click("Line {line}")
+    expect tab.has_text(css(".warm-up [role=status]"), words)
+  }
+
+  tab.drag("Line 1", "Line 7")
+  expect tab.has_text(css(".warm-up [role=status]"), "earns nothing")
+}

@@ -1,28 +1,75 @@
 .listing {
   --row: 20px;
-  display: flex;
-  flex-direction: column;
+  display: grid;
+  grid-template-columns: auto minmax(0, 1fr);
   min-width: 0;
-  min-height: 0;
-  overflow: hidden;
+  overflow: hidden auto;
   border: 1px solid var(--border);
   border-radius: var(--radius);
   background: var(--card);
   box-shadow: var(--shadow);
 }
 
-header {
-  display: flex;
-  gap: 1rem;
-  justify-content: space-between;
-  padding: 0.5rem 0.9rem;
-  border-bottom: 1px solid var(--border);
-  color: var(--muted-foreground);
-  font-size: 0.82rem;
+@media (pointer: coarse) {
+  .listing { --row: 28px }
 }
 
-header strong { color: var(--foreground); font-family: var(--font-code) }
+header {
+  position: sticky;
+  z-index: 2;
+  top: 0;
+  display: flex;
+  gap: 1rem;
+  align-items: center;
+  justify-content: space-between;
+  height: 2.2rem;
+  padding-inline: 0.9rem;
+  border-bottom: 1px solid var(--border);
+  background: var(--card);
+  color: var(--muted-foreground);
+  font-size: 0.82rem;
+  white-space: nowrap;
+}
 
-.scroller { display: flex; align-items: start; overflow: auto; padding-block: 0.5rem }
-.code { position: relative; flex: 1 0 auto }
-.code :global(.code-lines) { max-height: none; padding-block: 0; overflow: visible; line-height: var(--row) }
+header strong { overflow: hidden; color: var(--foreground); font-family: var(--font-code); text-overflow: ellipsis }
+
+.scroller { overflow: auto hidden; padding-block: 0.5rem }
+.code { position: relative; width: max-content; min-width: 100% }
+
+.code :global(.code-lines) {
+  position: relative;
+  max-height: none;
+  padding-block: 0;
+  overflow: visible;
+  line-height: var(--row);
+}
+
+.tints, .pins { display: grid; grid-template-rows: repeat(var(--lines), var(--row)) }
+.tints { position: absolute; inset: 0 }
+.tint { grid-column: 1; background: color-mix(in srgb, var(--tone) 14%, transparent); scroll-margin-block: 4rem }
+
+.lanes { display: flex }
+.lane { border-right: 1px solid var(--border); background: var(--muted) }
+.lane header { justify-content: center; padding-inline: 0.45rem; background: var(--muted); font-size: 0.75rem }
+
+.pins {
+  grid-auto-flow: column dense;
+  grid-auto-columns: minmax(0, 1.3rem);
+  column-gap: 2px;
+  justify-content: center;
+  max-width: 6rem;
+  padding: 0.5rem 0.35rem;
+}
+
+.pin {
+  margin-block: 1px;
+  overflow: hidden;
+  border: 1.5px solid var(--tone);
+  border-radius: 6px;
+  background: var(--tone);
+  color: var(--card);
+  font: 700 0.72rem/calc(var(--row) - 4px) var(--font-sans);
+  text-align: center;
+}
+
+.pin.echo { border-style: dashed; background: none; color: var(--tone) }

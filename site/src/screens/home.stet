@@ -3,6 +3,7 @@ import ../address
 import ../course
 import ../parts/beetle { Beetle }
 import ../rules/exercise { Exercise }
+import ./warm_up { WarmUp }
 
 pub view Home() {
   <title>"Find the Planted Bugs"</title>
@@ -15,6 +16,7 @@ pub view Home() {
           "Mark the lines, name the fault and say why. Then see your marks beside the instructor's, and beside your classmates'."
         </p>
       </div>
+      <WarmUp/>
     </section>
     <section>
       <header class="row"><h2>"Exercises"</h2></header>

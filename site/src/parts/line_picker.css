@@ -1,0 +1,23 @@
+.picker { position: absolute; z-index: 1; inset: 0; display: grid; grid-auto-rows: var(--row); user-select: none }
+
+button {
+  width: 100%;
+  height: var(--row);
+  min-height: 0;
+  padding: 0;
+  border-radius: 0;
+  background: none;
+  cursor: pointer;
+  outline-offset: -2px;
+  scroll-margin-block: 3rem;
+  transition: none;
+}
+
+@media (hover: hover) {
+  button:hover { background: light-dark(#0000000d, #ffffff12) }
+}
+
+button[aria-pressed="true"] {
+  background: light-dark(#ffc80040, #ffc80026);
+  box-shadow: inset 3px 0 #e0a400;
+}
