@@ -55,3 +55,63 @@ body { background: var(--paper) }
     60% { opacity: 1; transform: scale(1.2) rotate(10deg) }
   }
 }
+
+.shell > header { padding-inline: 1.25rem }
+.sitter { flex-wrap: nowrap; min-width: 0; margin-left: auto; white-space: nowrap }
+
+.stack > :is(p, ul) { margin: 0 }
+.notes .stack { --gap: 0.6rem }
+
+.headline { display: flex; gap: 0.55rem; align-items: center }
+.sheet .headline > :is(h2, h3) { flex: 1; font-size: 1rem; line-height: 1.3 }
+.note { white-space: pre-line }
+.sheet.mark { gap: 0.25rem; padding: 0.6rem 0.6rem 0.7rem 0.9rem }
+
+.tag {
+  flex: none;
+  min-width: 1.4rem;
+  padding-inline: 0.25rem;
+  border-radius: 6px;
+  background: var(--tone);
+  color: var(--card);
+  font: 700 0.78rem/1.4rem var(--font-sans);
+  text-align: center;
+}
+
+.prompt {
+  display: flex;
+  gap: 0.7rem;
+  align-items: center;
+  margin: 0;
+  padding: 0.9rem 1.1rem;
+  border: 1.5px dashed var(--input);
+  border-radius: var(--radius);
+}
+
+/* A composer is a form about the selected lines, so it stays in view while they're chosen. */
+.composer { border-color: #e0a400; box-shadow: var(--shadow) }
+
+@media (max-width: 860px) {
+  .composer { position: fixed; z-index: 20; inset: auto 0 0; max-height: 52dvh; overflow-y: auto; border-radius: var(--radius) var(--radius) 0 0 }
+  .composer > * { flex: none }
+  .workspace:has(.composer) { padding-bottom: 52dvh !important }
+}
+
+/* Each fault type is a chip, over a radio button or a checkbox that's drawn clear. */
+.kinds { display: flex; flex-flow: row wrap; gap: 0.35rem; margin: 0; padding: 0; border: 0 }
+
+.kinds label {
+  position: relative;
+  display: block;
+  margin: 0;
+  padding: 0.25rem 0.7rem;
+  border: 1px solid var(--input);
+  border-radius: 1rem;
+  font-size: 0.87rem;
+  font-weight: 400;
+}
+
+.kinds input { position: absolute; inset: 0; width: 100%; height: 100%; margin: 0; opacity: 0; cursor: pointer }
+.kinds label:hover { background: var(--secondary) }
+.kinds label:has(:checked) { border-color: var(--primary); background: var(--primary); color: var(--primary-foreground) }
+.kinds label:has(:focus-visible) { outline: 2px solid var(--ring); outline-offset: 2px }

@@ -1,9 +1,13 @@
+import avatar { Avatar }
 import site
+import widgets/dialog
+import widgets/toasts
 import ./address
 import ./course
 import ./parts/beetle { Beetle }
 import ./screens/exercise { ExerciseScreen }
 import ./screens/home { Home }
+import ./seat
 
 const config = site.Config { base: "./" }
 
@@ -11,16 +15,23 @@ view Page() {
   <div class="shell">
     <header>
       <a class="brand" href={address.home}><Beetle/><span>"Find the Planted Bugs"</span></a>
+      <div class="row sitter">
+        if seat.student is some(student) {
+          <Avatar name={student.text}/> <span>{student.text}</span>
+        }
+      </div>
     </header>
     if address.exercise_id is some(id) {
       if course.exercises.get(id) is some(exercise) {
-        <ExerciseScreen key={id} exercise={exercise}/>
+        <ExerciseScreen key={id} id={id} exercise={exercise}/>
       } else {
         <NoSuchExercise/>
       }
     } else {
       <Home/>
     }
+    <dialog.ConfirmDialog/>
+    <toasts.ToastList/>
   </div>
 }
 

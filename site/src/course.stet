@@ -2,7 +2,8 @@
 // functions here.
 import json { Json }
 import storage
-import ./rules/exercise { Exercise }
+import widgets/toasts
+import ./rules/exercise { Exercise, Refusal }
 import ./samples/checkout
 import ./samples/gradebook
 import ./samples/guests
@@ -27,4 +28,17 @@ fn sample_course() -> Course {
   }
 
   course
+}
+
+// Returns false if the rules refuse the change, and tells the person why.
+pub fn change(id: Int, make_change: pure fn(edit Exercise) fails Refusal) -> ignorable Bool {
+  @store.change(course => {
+    edit exercise = course.exercises.get(id) else fail Refusal.out_of_date
+    make_change(edit exercise)
+  }) catch refusal {
+    toasts.show(refusal.message, kind: :error)
+    return false
+  }
+
+  true
 }

@@ -1,0 +1,36 @@
+.workspace { width: 100%; max-width: 92rem; margin-inline: auto }
+.notes { outline: none }
+.notes > header { display: grid; gap: 0.5rem; overflow-wrap: anywhere }
+.notes > header :global(:is(h1, p)) { margin: 0 }
+.notes :global(h2) { margin: 0; font-size: 1.1rem }
+
+@media screen and (min-width: 861px) {
+  .workspace {
+    display: grid;
+    grid-template: minmax(0, 1fr) / minmax(0, 1fr) 1.25rem min(var(--notes-width), 55%);
+    height: calc(100dvh - var(--look-bars));
+    padding-left: 1.25rem;
+  }
+
+  .source { display: grid; grid-template-rows: minmax(0, max-content); padding-block: 1rem }
+
+  .notes {
+    position: relative;
+    display: grid;
+    grid-template-columns: minmax(0, 1fr);
+    gap: 1rem;
+    align-content: start;
+    overflow-y: auto;
+    padding: 1rem 1.25rem 2rem 0.25rem;
+  }
+
+  .divider { cursor: col-resize; background: linear-gradient(var(--border) 0 0) center / 3px 3rem no-repeat }
+  .divider:is(:hover, :focus-visible) { background-image: linear-gradient(var(--ring) 0 0) }
+}
+
+@media print, (max-width: 860px) {
+  .workspace { display: grid; grid-template-columns: minmax(0, 1fr); gap: 1rem; align-content: start; padding: 1rem 0.75rem 2rem }
+  .notes { display: contents }
+  .notes > header { order: -1 }
+  .divider { display: none }
+}

@@ -1,0 +1,143 @@
+// A student's turn. Nothing here depends on where the faults are.
+import icons { Icon }
+import widgets/dialog
+import widgets/toasts
+import ../course
+import ../parts/briefing { Briefing }
+import ../parts/leave_guard { LeaveGuard }
+import ../parts/listing { Lane, Listing, Pin, Tint }
+import ../parts/marks { Tag, describe, letter }
+import ../parts/workspace { Workspace }
+import ../rules/exercise { Exercise, Review, Step }
+import ../rules/key { Mark }
+import ../rules/name { Name }
+import ../seat
+import ./mark_form { Draft, MarkForm }
+
+fn take_step(id: Int, student: Name, step: Step) -> ignorable Bool {
+  course.change(id, exercise => exercise.take_step(student, step))
+}
+
+action remove_mark(id: Int, student: Name, mark: Mark) {
+  overlap if running
+
+  if not take_step(id, student, :remove(mark)) { return }
+  if await toasts.show_with_button("Removed your mark on {mark.span.label()}.", "Undo") {
+    take_step(id, student, :add(mark))
+  }
+}
+
+fn confirm_hand_in(id: Int, review: Review) {
+  is_sure = await dialog.confirm(
+    "Hand in {review.marks.size.with_noun("mark", "marks")}?",
+    detail: "You'll see the answers, so you can't change your marks afterward.",
+    accept: "Hand in",
+    decline: "Keep looking",
+  )
+
+  if is_sure { take_step(id, review.student, :hand_in) }
+}
+
+pub view Marking(id: Int, exercise: Exercise, review: Review) {
+  var draft = Draft {}
+  live widest = exercise.key().widest
+  live pins = List.filled_by(review.marks.size, at => {
+    Pin { span: review.marks[at].span, label: letter(at), tone: :mine }
+  })
+
+  // The focus goes back to the code, where the next mark begins.
+  fn close_form() {
+    if @draft.span is some(span) { Window.focus("pick-{span.last}") }
+    @draft = Draft {}
+  }
+
+  fn save(mark: Mark) {
+    step: Step = if @draft.original is some(from) { :rewrite(from, mark) } else { :add(mark) }
+    if take_step(id, review.student, step) { close_form() }
+  }
+
+  <Workspace>
+    view code() {
+      <Listing
+        program={exercise.program}
+        lanes={[Lane { title: "You", pins: @pins }]}
+        tints={review.marks.map(mark => Tint { span: mark.span, tone: :mine })}
+        is_selectable={true}
+        selection={@draft.span}
+        on.select={@draft.span = value}
+      />
+    }
+    view heading() { <Briefing exercise={exercise}/> }
+    if @draft.span is some(span) {
+      <MarkForm
+        draft={edit @draft}
+        span={span}
+        widest={@widest}
+        on.save={save(value)}
+        on.cancel={close_form()}
+      />
+    } else {
+      <p class="prompt">
+        <Icon name={icons.mouse_pointer_click}/>
+        "Click a line that looks wrong. Drag, or tap both ends, to take in up to {@widest}."
+      </p>
+    }
+    <section class="stack">
+      <h2>"Your marks"</h2>
+      if review.marks.is_empty() { <p class="muted">"You haven't marked anything yet."</p> }
+      for at, mark in review.marks key at {
+        <MarkCard
+          label={letter(at)}
+          mark={mark}
+          widest={@widest}
+          is_locked={@draft.is_begun()}
+          on.edit={@draft = Draft.of(mark)}
+          on.remove={remove_mark(id, review.student, mark)}
+        />
+      }
+    </section>
+    <footer class="row">
+      <button
+        class="primary"
+        disabled={@draft.is_begun()}
+        on.click={await confirm_hand_in(id, review)}
+      >
+        "Hand in my review"
+      </button>
+      <button class="ghost" disabled={@draft.is_begun()} on.click={seat.leave()}>
+        "Finish later"
+      </button>
+      if @draft.is_begun() {
+        <small class="muted">"Finish or cancel this mark first."</small>
+      }
+    </footer>
+    <LeaveGuard is_on={@draft.is_begun()}/>
+  </Workspace>
+}
+
+view MarkCard(label: Str, mark: Mark, widest: Int, is_locked: Bool, on.edit, on.remove) {
+  <article class="sheet mark">
+    <div class="headline">
+      <Tag label={label} tone={:mine}/>
+      <h3>{describe(mark)}</h3>
+      <button
+        class="ghost icon small"
+        aria-label="Edit mark {label}"
+        disabled={is_locked}
+        on.click={on.edit()}
+      >
+        <Icon name={icons.pencil}/>
+      </button>
+      <button
+        class="ghost icon small"
+        aria-label="Remove mark {label}"
+        disabled={is_locked}
+        on.click={on.remove()}
+      >
+        <Icon name={icons.x}/>
+      </button>
+    </div>
+    <p class="note">{mark.note}</p>
+    if mark.is_wider_than(widest) { <p class="warning">"This is too wide to earn anything."</p> }
+  </article>
+}

@@ -1,0 +1,113 @@
+import test_tabs { BrowserTab, css, open_tab }
+import ./steps { add_mark, gradebook, guest_list, hand_in, pins, select, start_turn }
+
+with test_tabs
+
+fn adas_turn() -> BrowserTab {
+  tab = open_tab(gradebook)
+  start_turn(tab, "Ada")
+  tab
+}
+
+fn marks(tab: BrowserTab) -> List<Text> { tab.texts(css(".mark h3")) }
+
+test "a turn needs a name" {
+  tab = open_tab(guest_list)
+  expect tab.is_visible("Nobody has had a turn yet. Be the first.")
+  tab.click("Line 5")
+  expect tab.is_visible("Give your name first, and then you can mark lines.")
+  start_turn(tab, "  ")
+  expect tab.is_visible("Give your name first.")
+}
+
+test "marks are listed and pinned beside their lines, and outlast a reload" {
+  tab = adas_turn()
+  add_mark(tab, 19, 20, "Off by one", note: "Needs >=.")
+  add_mark(tab, 7, 7, "Resource leak", note: "Never closed.")
+  expect tab.is_focused("Line 7")
+  tab.reload()
+  expect marks(tab) == ["Off by one, lines 19–20", "Resource leak, line 7"]
+  expect tab.texts(css(".mark .note")) == ["Needs >=.", "Never closed."]
+  expect pins(tab, "You") == ["A at 19 / span 2", "B at 7 / span 1"]
+}
+
+test "a mark needs a type and an explanation, and keeps them when its lines change" {
+  tab = adas_turn()
+  tab.click("Line 7")
+  tab.click("Add mark")
+  expect tab.is_visible("Choose a fault type.")
+  tab.click("Resource leak")
+  tab.click("Add mark")
+  expect tab.is_visible("Explain what goes wrong.")
+  tab.type("Explanation", "Never closed.")
+  tab.click("Line 10")
+  tab.click("Add mark")
+  expect marks(tab) == ["Resource leak, line 10"]
+}
+
+test "a student is warned once a selection is too wide to earn anything" {
+  tab = adas_turn()
+  select(tab, 6, 10)
+  expect tab.count(css(".composer .alert")) == 0
+  select(tab, 6, 11)
+  expect tab.is_visible("That's 6 lines. A mark on more than 5 earns nothing.")
+  add_mark(tab, 6, 11, "Wrong logic")
+  expect tab.is_visible("This is too wide to earn anything.")
+}
+
+test "a mark can be rewritten, removed and brought back" {
+  tab = adas_turn()
+  for line in [7, 14] { add_mark(tab, line, line, "Wrong logic") }
+  tab.click("Edit mark A")
+  tab.click("Line 8")
+  tab.click("Cancel")
+  tab.click("Edit mark B")
+  tab.click("Line 15")
+  tab.click("Missing check")
+  tab.click("Save mark")
+  tab.click("Remove mark A")
+  expect marks(tab) == ["Missing check, line 15"]
+  tab.click("Undo")
+  expect marks(tab) == ["Missing check, line 15", "Wrong logic, line 7"]
+}
+
+test "a half-written mark can't be lost by handing in or by leaving" {
+  tab = adas_turn()
+  tab.click("Line 7")
+  tab.type("Explanation", "Never clo")
+  expect tab.is_disabled("Hand in my review") and tab.is_disabled("Finish later")
+  tab.click("Find the Planted Bugs")
+  tab.click("Stay")
+  expect tab.value("Explanation") == "Never clo"
+  tab.click("Find the Planted Bugs")
+  tab.click("Leave")
+  expect tab.is_visible("Exercises")
+}
+
+test "the next student starts afresh, and the first can come back" {
+  tab = adas_turn()
+  add_mark(tab, 7, 7, "Resource leak")
+  tab.click("Finish later")
+  expect tab.texts(css(".roster small")).last() == "Not finished"
+  start_turn(tab, "Bo")
+  expect marks(tab).is_empty()
+  tab.click("Finish later")
+  start_turn(tab, " ADA")
+  expect tab.is_visible("Ada has already started")
+  tab.click("That's me")
+  expect marks(tab) == ["Resource leak, line 7"]
+}
+
+test "students in two tabs keep their own turns, and lose none of each other's marks" {
+  first = adas_turn()
+  second = open_tab(gradebook)
+  start_turn(second, "Bo")
+  first.click("Line 7")
+  add_mark(second, 19, 19, "Off by one")
+  add_mark(first, 7, 7, "Resource leak")
+  hand_in(first)
+  second.reload()
+  expect marks(second) == ["Off by one, line 19"]
+  second.click("Finish later")
+  expect second.texts(css(".roster small"))[7..] == ["Handed in", "Not finished"]
+}

@@ -1,0 +1,36 @@
+// The steps that the page tests share.
+import test_tabs { BrowserTab, css, open_tab }
+
+pub const gradebook = "/?exercise=1"
+pub const guest_list = "/?exercise=3"
+
+pub fn start_turn(tab: BrowserTab, student: Str) {
+  tab.type("Your name", student)
+  tab.click("Start my review")
+}
+
+pub fn select(tab: BrowserTab, first: Int, last: Int) {
+  tab.click("Line {first}")
+  for _ in first..last { tab.press_in(css(".picker [tabindex='0']"), "shift+down") }
+}
+
+pub fn add_mark(tab: BrowserTab, first: Int, last: Int, kind: Str, note: Str = "It looks wrong.") {
+  select(tab, first, last)
+  tab.click(kind)
+  tab.type("Explanation", note)
+  tab.click("Add mark")
+}
+
+pub fn hand_in(tab: BrowserTab) {
+  tab.click("Hand in my review")
+  tab.click("Hand in")
+}
+
+// Gives each pin in a margin with where it's drawn, as in "A at 7 / span 2".
+pub fn pins(tab: BrowserTab, lane: Str) -> List<Text> {
+  labels = tab.texts(css("[data-lane='{lane}'] .pin"))
+  List.filled_by(labels.size, at => {
+    style = tab.attribute(css("[data-lane='{lane}'] .pin:nth-child({at + 1})"), "style") else ""
+    "{labels[at]} at {style.replace("grid-row:", "").replace(";", "").trim()}"
+  })
+}
