@@ -115,3 +115,13 @@ body { background: var(--paper) }
 .kinds label:hover { background: var(--secondary) }
 .kinds label:has(:checked) { border-color: var(--primary); background: var(--primary); color: var(--primary-foreground) }
 .kinds label:has(:focus-visible) { outline: 2px solid var(--ring); outline-offset: 2px }
+
+article.sheet { gap: 0.45rem; padding: 0.8rem 1rem }
+.sheet button.link { font: inherit; white-space: nowrap }
+.entry-facts { color: var(--muted-foreground); font-size: 0.87rem }
+.outcome { flex: none; color: var(--tone); font-size: 0.85rem; font-weight: 600 }
+
+.quotes { display: grid; gap: 0.6rem; margin: 0; padding: 0 }
+.quote { display: flex; gap: 0.6rem; align-items: start; margin: 0; line-height: 1.35 }
+.quote > div { flex: 1; min-width: 0 }
+.quote small { color: var(--muted-foreground) }

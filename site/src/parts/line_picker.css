@@ -1,6 +1,6 @@
 .picker { position: absolute; z-index: 1; inset: 0; display: grid; grid-auto-rows: var(--row); user-select: none }
 
-button {
+button, button[aria-pressed="true"] {
   width: 100%;
   height: var(--row);
   min-height: 0;
@@ -15,9 +15,4 @@ button {
 
 @media (hover: hover) {
   button:hover { background: light-dark(#0000000d, #ffffff12) }
-}
-
-button[aria-pressed="true"] {
-  background: light-dark(#ffc80040, #ffc80026);
-  box-shadow: inset 3px 0 #e0a400;
 }

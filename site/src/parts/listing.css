@@ -44,9 +44,11 @@ header strong { overflow: hidden; color: var(--foreground); font-family: var(--f
   line-height: var(--row);
 }
 
-.tints, .pins { display: grid; grid-template-rows: repeat(var(--lines), var(--row)) }
+.tints, .pins, .heat { display: grid; grid-template-rows: repeat(var(--lines), var(--row)) }
 .tints { position: absolute; inset: 0 }
-.tint { grid-column: 1; background: color-mix(in srgb, var(--tone) 14%, transparent); scroll-margin-block: 4rem }
+.tints div { scroll-margin-block: 5rem }
+.tint { background: color-mix(in srgb, var(--tone) 11%, transparent) }
+.tints .lit { background: light-dark(#ffc80047, #ffc8002b); box-shadow: inset 3px 0 #e0a400 }
 
 .lanes { display: flex }
 .lane { border-right: 1px solid var(--border); background: var(--muted) }
@@ -73,3 +75,11 @@ header strong { overflow: hidden; color: var(--foreground); font-family: var(--f
 }
 
 .pin.echo { border-style: dashed; background: none; color: var(--tone) }
+
+.heat { padding-block: 0.5rem; font: 600 0.72rem/calc(var(--row) - 2px) var(--font-sans) }
+
+.heat div {
+  margin-block: 1px;
+  padding-left: 0.3rem;
+  background: linear-gradient(to right, light-dark(#b9cdf3, #35508a) var(--share), transparent 0);
+}

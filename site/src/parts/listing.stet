@@ -13,10 +13,15 @@ pub data Pin { span: Span, label: Text, tone: Tone, is_echo: Bool = false }
 pub data Lane { title: Text, pins: List<Pin> }
 pub data Tint { span: Span, tone: Tone }
 
+// How many students, out of `class_size`, marked each line.
+pub data Heat { counts: List<Size>, class_size: Size }
+
 pub view Listing(
   program: Program,
   lanes: [Lane] = [],
+  heat: Heat? = none,
   tints: [Tint] = [],
+  lit: [Span] = [],
   is_selectable: Bool = false,
   selection: Span? = none,
   on.select: Span,
@@ -24,6 +29,7 @@ pub view Listing(
   <section class="listing" aria-label="The program" style.--lines={program.line_count()}>
     <div class="lanes" aria-hidden="true">
       for lane in lanes key lane.title { <Margin lane={lane}/> }
+      if heat is some(counted) and counted.class_size > 0 { <HeatMargin heat={counted}/> }
     </div>
     <div class="program">
       <header>
@@ -33,10 +39,12 @@ pub view Listing(
       <div class="scroller">
         <div class="code">
           <div class="tints">
-            for at, tint in tints key at {
+            for line in 1..=program.line_count() {
+              covering = tints.first_where(tint => tint.span.has(line))
               <div
-                class="tint tone-{tint.tone.name}"
-                style.grid-row="{tint.span.first} / span {tint.span.size()}"
+                id="line-{line}"
+                class={if covering is some(tint) { "tint tone-{tint.tone.name}" }}
+                class.lit={lit.any(span => span.has(line)) or selection?.has(line) == true}
               ></div>
             }
           </div>
@@ -63,6 +71,19 @@ view Margin(lane: Lane) {
         >
           {pin.label}
         </span>
+      }
+    </div>
+  </div>
+}
+
+view HeatMargin(heat: Heat) {
+  <div class="lane" data-lane="Class">
+    <header>"Class"</header>
+    <div class="heat">
+      for at, count in heat.counts key at {
+        <div style.--share="{count * 100 / heat.class_size}%">
+          if count > 0 { "{count}" }
+        </div>
       }
     </div>
   </div>

@@ -1,6 +1,10 @@
 // The small pieces from which marks and the key's entries are drawn.
-import ../rules/key { Mark }
-import ./listing { Tone }
+import avatar { Avatar }
+import ../rules/grading { Verdict }
+import ../rules/key { Entry, Mark }
+import ../rules/span { Span }
+import ../rules/tally { Remark }
+import ./listing { Pin, Tone }
 
 // Marks go by letters and faults by numbers, so that the two are never confused.
 pub fn letter(position: Size) -> Text {
@@ -18,3 +22,79 @@ pub view Tag(label: Str, tone: Tone) {
 }
 
 pub fn describe(mark: Mark) -> Text { "{mark.kind.label}, {mark.span.label()}" }
+
+pub fn fault_label(position: Size) -> Text { "{position + 1}" }
+
+pub fn decoy_label(position: Size) -> Text { "d{position + 1}" }
+
+pub fn pins_for(entry: Entry, label: Str, tone: Tone) -> List<Pin> {
+  [Pin { span: entry.span, label, tone }]
+    + entry.also_at.map(span => Pin { span, label, tone, is_echo: true })
+}
+
+pub fn tone_of(verdict: Verdict) -> Tone {
+  match verdict {
+    :found(_) => :found
+    :decoy(_) => :decoy
+    :unexpected => :waiting
+    :repeat(_) | :too_wide | :dismissed => :quiet
+  }
+}
+
+pub fn verdict_label(verdict: Verdict) -> Text {
+  match verdict {
+    :found(fault) => "Caught fault {fault_label(fault)}"
+    :repeat(fault) => "Fault {fault_label(fault)} again"
+    :decoy(_) => "A decoy"
+    :too_wide => "Too wide"
+    :dismissed => "Dismissed"
+    :unexpected => "Waiting"
+  }
+}
+
+pub view Outcome(text: Str, tone: Tone) {
+  <span class="outcome tone-{tone.name}">{text}</span>
+}
+
+// A card that lights up its lines in the listing while it has the pointer or the focus.
+pub view LinkedCard(spans: [Span], edit lit: List<Span>, children: view(), ...article) {
+  <article
+    class="sheet"
+    on.pointerenter={@lit = spans}
+    on.pointerleave={@lit = []}
+    on.focusin={@lit = spans}
+    on.focusout={@lit = []}
+    ...
+  >
+    children()
+  </article>
+}
+
+pub view LineLink(span: Span) {
+  <button type="button" class="link" on.click={Window.scroll_into_view("line-{span.first}")}>
+    {span.label()}
+  </button>
+}
+
+// Says where an entry can be marked, and as what.
+pub view EntryFacts(entry: Entry) {
+  <p class="entry-facts">
+    "{entry.kinds.map(kind => kind.label).join(" or ")}, at "
+    for at, place in entry.places() key at {
+      if at > 0 { " or " }
+      <LineLink span={place}/>
+    }
+  </p>
+}
+
+// What a student said about a mark. The children go at the end of its first line.
+pub view Quote(remark: Remark, children: view()) {
+  <li class="quote">
+    <Avatar name={remark.student.text}/>
+    <div>
+      <p><strong>{remark.student.text}</strong> " " <small>{describe(remark.mark)}</small></p>
+      <p class="note">{remark.mark.note}</p>
+    </div>
+    children()
+  </li>
+}

@@ -31,8 +31,6 @@ pub fn papers_of(exercise: Exercise) -> List<Paper> { grade_all(exercise.key(), 
 
 pub fn Paper.has_found(self, fault: Size) -> Bool { @grade.finders.get(fault) is some(some(_)) }
 
-pub fn Paper.mark_for(self, fault: Size) -> Mark? { @marks[try @grade.finders[fault]] }
-
 // A mark that's waiting for the instructor, or that repeats a real fault, isn't a false alarm.
 pub fn Paper.false_alarms(self) -> Size {
   @grade.verdicts.count(verdict => verdict is :decoy(_) | :dismissed | :too_wide)
@@ -75,6 +73,13 @@ pub fn most_missed(papers: [Paper], fault_count: Size) -> List<FaultTally> {
 
   tallies = List.filled_by(fault_count, fault => tally_fault(papers, fault))
   tallies.sorted_by(tally => -tally.missed_by.size)
+}
+
+// The mean score, to one decimal place.
+pub fn average_score(papers: [Paper]) -> Text? {
+  if papers.is_empty() { return none }
+  tenths = (papers.sum(paper => paper.grade.score()) * 20 + papers.size) / (papers.size * 2)
+  "{tenths / 10}.{tenths % 10}"
 }
 
 pub fn fooled_by(papers: [Paper], decoy: Size) -> List<Name> {

@@ -40,3 +40,6 @@ test "a new fault gains a point for those with a mark to spare" {
   wider = Key { ..exercise.key(), faults: exercise.faults + [entry(2, 2)] }
   expect texts(gainers(papers_of(exercise), exercise.key(), wider)) == ["Ben"]
 }
+
+expect average_score(papers_of(small_class())) == "1.7"
+expect average_score([]) is none

@@ -2,6 +2,7 @@
 import test_tabs { BrowserTab, css, open_tab }
 
 pub const gradebook = "/?exercise=1"
+pub const checkout = "/?exercise=2"
 pub const guest_list = "/?exercise=3"
 
 pub fn start_turn(tab: BrowserTab, student: Str) {
