@@ -88,15 +88,6 @@ body { background: var(--paper) }
   border-radius: var(--radius);
 }
 
-/* A composer is a form about the selected lines, so it stays in view while they're chosen. */
-.composer { border-color: #e0a400; box-shadow: var(--shadow) }
-
-@media (max-width: 860px) {
-  .composer { position: fixed; z-index: 20; inset: auto 0 0; max-height: 52dvh; overflow-y: auto; border-radius: var(--radius) var(--radius) 0 0 }
-  .composer > * { flex: none }
-  .workspace:has(.composer) { padding-bottom: 52dvh !important }
-}
-
 /* Each fault type is a chip, over a radio button or a checkbox that's drawn clear. */
 .kinds { display: flex; flex-flow: row wrap; gap: 0.35rem; margin: 0; padding: 0; border: 0 }
 

@@ -1,26 +1,17 @@
-import avatar { Avatar }
 import site
 import widgets/dialog
 import widgets/toasts
 import ./address
 import ./course
-import ./parts/beetle { Beetle }
+import ./parts/top_bar { TopBar }
 import ./screens/exercise { ExerciseScreen }
 import ./screens/home { Home }
-import ./seat
 
 const config = site.Config { base: "./" }
 
 view Page() {
   <div class="shell">
-    <header>
-      <a class="brand" href={address.home}><Beetle/><span>"Find the Planted Bugs"</span></a>
-      <div class="row sitter">
-        if seat.student is some(student) {
-          <Avatar name={student.text}/> <span>{student.text}</span>
-        }
-      </div>
-    </header>
+    <TopBar/>
     if address.exercise_id is some(id) {
       if course.exercises.get(id) is some(exercise) {
         <ExerciseScreen key={id} id={id} exercise={exercise}/>

@@ -9,6 +9,9 @@ Sitter is Json
 live store = storage.slot("seat", Sitter.nobody, area: :session)
 
 pub live student: Name? = if @store.value is :student(name) { name } else { none }
+pub live has_instructor = @store.value is :instructor
+
+pub fn give_to_instructor() { @store.set(:instructor) }
 
 pub fn give_to(name: Name) { @store.set(:student(name)) }
 

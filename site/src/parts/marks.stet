@@ -1,10 +1,11 @@
 // The small pieces from which marks and the key's entries are drawn.
 import avatar { Avatar }
 import ../rules/grading { Verdict }
-import ../rules/key { Entry, Mark }
+import ../rules/key { Entry, Key, Mark }
+import ../rules/name { Name }
 import ../rules/span { Span }
 import ../rules/tally { Remark }
-import ./listing { Pin, Tone }
+import ./listing { Lane, Pin, Tint, Tone }
 
 // Marks go by letters and faults by numbers, so that the two are never confused.
 pub fn letter(position: Size) -> Text {
@@ -27,7 +28,22 @@ pub fn fault_label(position: Size) -> Text { "{position + 1}" }
 
 pub fn decoy_label(position: Size) -> Text { "d{position + 1}" }
 
-pub fn pins_for(entry: Entry, label: Str, tone: Tone) -> List<Pin> {
+// The key's margin, with each fault in the tone that's given for its position.
+pub fn key_lane(answers: Key, tone_at: fn(Size) -> Tone) -> Lane {
+  var pins = List<Pin>()
+  for at, fault in answers.faults { pins += pins_for(fault, fault_label(at), tone_at(at)) }
+  for at, decoy in answers.decoys { pins += pins_for(decoy, decoy_label(at), :decoy) }
+  Lane { title: "Key", pins }
+}
+
+pub fn fault_tints(answers: Key, tone_at: fn(Size) -> Tone) -> List<Tint> {
+  List.filled_by(answers.faults.size, at => Tint {
+    span: answers.faults[at].span,
+    tone: tone_at(at),
+  })
+}
+
+fn pins_for(entry: Entry, label: Str, tone: Tone) -> List<Pin> {
   [Pin { span: entry.span, label, tone }]
     + entry.also_at.map(span => Pin { span, label, tone, is_echo: true })
 }
@@ -97,4 +113,11 @@ pub view Quote(remark: Remark, children: view()) {
     </div>
     children()
   </li>
+}
+
+// As in "Ana, Ben and Cy".
+pub fn list_names(names: [Name]) -> Text {
+  last = names.last() else return "nobody"
+  if names.size == 1 { return last.text }
+  "{names[..names.size - 1].map(name => name.text).join(", ")} and {last.text}"
 }

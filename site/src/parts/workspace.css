@@ -30,6 +30,7 @@
 
 @media print, (max-width: 860px) {
   .workspace { display: grid; grid-template-columns: minmax(0, 1fr); gap: 1rem; align-content: start; padding: 1rem 0.75rem 2rem }
+  .workspace:has(:global(.line-panel)) { padding-bottom: 52dvh }
   .notes { display: contents }
   .notes > header { order: -1 }
   .divider { display: none }

@@ -1,24 +1,78 @@
 // Chooses what to show of an exercise, by the address and by who is at the keyboard.
+import icons { Icon }
+import ../address
 import ../rules/exercise { Exercise }
-import ../rules/tally { papers_of }
+import ../rules/name { Name }
+import ../rules/tally { Paper, papers_of }
 import ../seat
+import ./class { ClassScreen }
 import ./marking { Marking }
 import ./results { Results }
 import ./sign_in { SignIn }
 
-pub view ExerciseScreen(id: Int, exercise: Exercise) {
-  live review = if seat.student is some(student) { exercise.review_by(student) } else { none }
-  live papers = papers_of(exercise)
-  live own_paper = @papers.first_where(paper => paper.student == @review?.student)
+fn paper_by(papers: [Paper], student: Name?) -> Paper? {
+  papers.first_where(paper => paper.student.identity == student?.identity)
+}
 
-  <title>"{exercise.program.title} · Find the Planted Bugs"</title>
-  if @own_paper is some(paper) {
-    <Results exercise={exercise} papers={@papers} paper={paper} is_own={true}>
+pub view ExerciseScreen(id: Int, exercise: Exercise) {
+  live papers = papers_of(exercise)
+  live own_paper = paper_by(@papers, seat.student)
+  live may_look = match address.screen {
+    :review => true
+    :class => seat.has_instructor or @own_paper is not none
+  }
+
+  <title>"{address.screen.label} · {exercise.program.title}"</title>
+  if not @may_look {
+    <Curtain id={id}/>
+  } else {
+    match address.screen {
+      :review => <Turn id={id} exercise={exercise} papers={@papers}/>
+      :class => <ClassOrPaper id={id} exercise={exercise} papers={@papers}/>
+    }
+  }
+}
+
+view Turn(id: Int, exercise: Exercise, papers: [Paper]) {
+  if paper_by(papers, seat.student) is some(paper) {
+    <Results exercise={exercise} papers={papers} paper={paper} is_own={true}>
       <button class="primary" on.click={seat.leave()}>"Next student"</button>
+      <a class="button" href={address.of(id, :class)}>"See how the class did"</a>
     </Results>
-  } else if @review is some(review) {
-    <Marking key={review.student.identity} id={id} exercise={exercise} review={review}/>
+  } else if seat.student is some(student) and exercise.review_by(student) is some(review) {
+    <Marking key={student.identity} id={id} exercise={exercise} review={review}/>
   } else {
     <SignIn id={id} exercise={exercise}/>
   }
+}
+
+view ClassOrPaper(id: Int, exercise: Exercise, papers: [Paper]) {
+  if paper_by(papers, address.student) is some(paper) {
+    <Results exercise={exercise} papers={papers} paper={paper} is_own={false}>
+      <a class="button" href={address.of(id, :class)}>
+        <Icon name={icons.arrow_left}/>"Back to the class"
+      </a>
+    </Results>
+  } else {
+    <ClassScreen exercise={exercise} papers={papers}/>
+  }
+}
+
+// This stops a stray click from spoiling the exercise. It doesn't stop anyone who means to look.
+view Curtain(id: Int) {
+  <main class="curtain">
+    <Icon name={icons.eye_off}/>
+    <h1>"The answers are behind here"</h1>
+    <p>
+      if address.screen == :class {
+        "Students can see the class's results once they've handed in their own review."
+      } else {
+        "This screen is for the instructor."
+      }
+    </p>
+    <div class="row">
+      <a class="button primary" href={address.of(id, :review)}>"Go to my review"</a>
+      <button on.click={seat.give_to_instructor()}>"I'm the instructor"</button>
+    </div>
+  </main>
 }

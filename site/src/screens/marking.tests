@@ -48,7 +48,7 @@ test "a mark needs a type and an explanation, and keeps them when its lines chan
 test "a student is warned once a selection is too wide to earn anything" {
   tab = adas_turn()
   select(tab, 6, 10)
-  expect tab.count(css(".composer .alert")) == 0
+  expect tab.count(css(".line-panel .alert")) == 0
   select(tab, 6, 11)
   expect tab.is_visible("That's 6 lines. A mark on more than 5 earns nothing.")
   add_mark(tab, 6, 11, "Wrong logic")

@@ -1,9 +1,9 @@
 // One student's marks, beside the instructor's and their classmates'.
 import ../parts/beetle { Beetle }
-import ../parts/listing { Heat, Lane, Listing, Pin, Tint, Tone }
+import ../parts/listing { Heat, Lane, Listing, Pin, Tone }
 import ../parts/marks {
-  EntryFacts, LineLink, LinkedCard, Outcome, Quote, Tag, decoy_label, describe, fault_label, letter,
-  pins_for, tone_of, verdict_label,
+  EntryFacts, LineLink, LinkedCard, Outcome, Quote, Tag, describe, fault_label, letter, key_lane,
+  fault_tints, tone_of, verdict_label,
 }
 import ../parts/workspace { Workspace }
 import ../rules/exercise { Exercise }
@@ -30,13 +30,13 @@ pub view Results(
         program={exercise.program}
         lanes={[
           Lane { title: if is_own { "You" } else { "Marks" }, pins: mark_pins(paper) },
-          key_lane(@answers, paper),
+          key_lane(@answers, at => fault_tone(paper, at)),
         ]}
         heat={Heat {
           counts: attention(@classmates, exercise.program.line_count(), @answers.widest),
           class_size: @classmates.size,
         }}
-        tints={fault_tints(@answers, paper)}
+        tints={fault_tints(@answers, at => fault_tone(paper, at))}
         lit={@lit}
       />
     }
@@ -97,23 +97,6 @@ fn fault_tone(paper: Paper, fault: Size) -> Tone {
 fn mark_pins(paper: Paper) -> List<Pin> {
   List.filled_by(paper.marks.size, at => {
     Pin { span: paper.marks[at].span, label: letter(at), tone: tone_of(paper.grade.verdicts[at]) }
-  })
-}
-
-fn key_lane(answers: Key, paper: Paper) -> Lane {
-  var pins = List<Pin>()
-  for at, fault in answers.faults {
-    pins += pins_for(fault, fault_label(at), fault_tone(paper, at))
-  }
-
-  for at, decoy in answers.decoys { pins += pins_for(decoy, decoy_label(at), :decoy) }
-  Lane { title: "Key", pins }
-}
-
-fn fault_tints(answers: Key, paper: Paper) -> List<Tint> {
-  List.filled_by(answers.faults.size, at => Tint {
-    span: answers.faults[at].span,
-    tone: fault_tone(paper, at),
   })
 }
 

@@ -57,6 +57,12 @@ test "the margins pin each mark and each place in the key to its lines" {
   expect pins(tab, "You")[2..4] == ["C at 19 / span 1", "D at 23 / span 6"]
   expect pins(tab, "Key")[..3] == ["1 at 6 / span 1", "1 at 25 / span 1", "1 at 33 / span 2"]
   expect tab.texts(css("[data-lane=Key] .tone-found")) == ["2", "2", "4", "4"]
+}
+
+test "pointing at a fault lights up each of its places" {
+  tab = open_tab(gradebook)
+  start_turn(tab, "Freya")
+  tab.click("That's me")
   tab.hover(css("h3", text: "The file is never closed"))
   expect tab.count(css(".lit")) == 2 and tab.count(css("#line-7.lit, #line-10.lit")) == 2
 }

@@ -13,6 +13,11 @@ pub view SignIn(id: Int, exercise: Exercise) {
   var typed: Text = seat.student?.text else ""
   var problem = ""
 
+  // A student may sit down next, and mustn't be able to go Back to the answers.
+  task hide_answers {
+    if seat.has_instructor { seat.leave() }
+  }
+
   fn start() {
     student = Name.of(@typed) else {
       @problem = "Give your name first."

@@ -35,3 +35,9 @@ pub fn pins(tab: BrowserTab, lane: Str) -> List<Text> {
     "{labels[at]} at {style.replace("grid-row:", "").replace(";", "").trim()}"
   })
 }
+
+pub fn open_as_instructor(exercise: Str, screen: Str) -> BrowserTab {
+  tab = open_tab("{exercise}&screen={screen}")
+  tab.click("I'm the instructor")
+  tab
+}

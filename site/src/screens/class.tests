@@ -1,0 +1,56 @@
+import test_tabs { css, open_tab }
+import ./steps { add_mark, gradebook, guest_list, hand_in, open_as_instructor, start_turn }
+
+with test_tabs
+
+test "the faults that most people walked past come first" {
+  tab = open_as_instructor(gradebook, "class")
+  expect tab.has_text(css(".summary"), "7 handed in, and caught 2.6 of 5 on average.")
+  expect tab.texts(css(".fault-tally .tag")) == ["1", "3", "5", "4", "2"]
+  expect tab.texts(css(".fault-tally h3"))[1] == "The best score is dropped"
+  expect tab.texts(css(".fault-tally .outcome")) == [6, 5, 3, 2, 1].map(n => "{n} of 7 walked past")
+  expect tab.texts(css(".caught-by"))[..3]
+    == ["Caught by Amara.", "Caught by Amara and Emeka.", "Caught by Chen, Dalia, Freya and Goran."]
+  expect tab.count(css(".fault-tally:nth-child(2) .bar span")) == 7
+  expect tab.count(css(".fault-tally:nth-child(2) .bar .tone-missed")) == 5
+  expect tab.texts(css(".fault-tally .tag.tone-missed")) == ["1", "3"]
+  expect tab.texts(css(".decoy-tally .outcome")) == ["Fooled 1 of 7", "Fooled 3 of 7"]
+}
+
+test "a line shows all that was said about it" {
+  tab = open_as_instructor(gradebook, "class")
+  tab.click("Line 14")
+  expect tab.texts(css(".quote strong")) == ["Amara", "Chen", "Dalia", "Emeka"]
+  expect tab.texts(css(".quote .outcome"))
+    == ["Caught fault 3", "Waiting", "Too wide", "Caught fault 3"]
+  tab.click("Line 2")
+  expect tab.is_visible("Nobody marked this.")
+}
+
+test "a class that hasn't started has nothing to show" {
+  tab = open_as_instructor(guest_list, "class")
+  expect tab.is_visible("Nobody has handed in yet.") and tab.count(css(".fault-tally")) == 0
+}
+
+test "a student sees the class only from handing in until the next turn" {
+  tab = open_tab(gradebook)
+  start_turn(tab, "Ada")
+  add_mark(tab, 6, 6, "Shared state")
+  tab.click("Class")
+  expect tab.is_visible("The answers are behind here")
+  tab.click("Go to my review")
+  hand_in(tab)
+  tab.click("See how the class did")
+  expect tab.texts(css(".caught-by"))[0] == "Caught by Amara and Ada."
+  tab.click("Review")
+  tab.click("Next student")
+  tab.back()
+  expect tab.is_visible("The answers are behind here")
+}
+
+test "once the instructor hides the answers, Back doesn't bring them out again" {
+  tab = open_as_instructor(gradebook, "class")
+  tab.click("Hide answers")
+  tab.back()
+  expect tab.is_visible("The answers are behind here")
+}
