@@ -5,6 +5,7 @@ import ./rules/name { Name }
 pub table Screen | label: Str {
   review         | "Review"
   class          | "Class"
+  scores         | "Scores"
 }
 
 pub live exercise_id = router.query("exercise")?.to_int()
@@ -15,4 +16,4 @@ pub const home: Href = "?"
 
 pub fn of(id: Int, screen: Screen) -> Href { "?exercise={id}&screen={screen.name}" }
 
-pub fn of_paper(id: Int, name: Str) -> Href { "?exercise={id}&screen=class&student={name}" }
+pub fn of_paper(id: Int, name: Str) -> Href { "?exercise={id}&screen=scores&student={name}" }

@@ -41,5 +41,6 @@ view ScreenIcon(screen: Screen) {
   match screen {
     :review => <Icon name={icons.search}/>
     :class => <Icon name={icons.users}/>
+    :scores => <Icon name={icons.trophy}/>
   }
 }

@@ -8,6 +8,7 @@ import ../seat
 import ./class { ClassScreen }
 import ./marking { Marking }
 import ./results { Results }
+import ./scores { DeleteReview, ScoresScreen }
 import ./sign_in { SignIn }
 
 fn paper_by(papers: [Paper], student: Name?) -> Paper? {
@@ -19,7 +20,7 @@ pub view ExerciseScreen(id: Int, exercise: Exercise) {
   live own_paper = paper_by(@papers, seat.student)
   live may_look = match address.screen {
     :review => true
-    :class => seat.has_instructor or @own_paper is not none
+    :class | :scores => seat.has_instructor or @own_paper is not none
   }
 
   <title>"{address.screen.label} · {exercise.program.title}"</title>
@@ -28,7 +29,8 @@ pub view ExerciseScreen(id: Int, exercise: Exercise) {
   } else {
     match address.screen {
       :review => <Turn id={id} exercise={exercise} papers={@papers}/>
-      :class => <ClassOrPaper id={id} exercise={exercise} papers={@papers}/>
+      :class => <ClassScreen exercise={exercise} papers={@papers}/>
+      :scores => <ScoresOrPaper id={id} exercise={exercise} papers={@papers}/>
     }
   }
 }
@@ -46,15 +48,16 @@ view Turn(id: Int, exercise: Exercise, papers: [Paper]) {
   }
 }
 
-view ClassOrPaper(id: Int, exercise: Exercise, papers: [Paper]) {
+view ScoresOrPaper(id: Int, exercise: Exercise, papers: [Paper]) {
   if paper_by(papers, address.student) is some(paper) {
     <Results exercise={exercise} papers={papers} paper={paper} is_own={false}>
-      <a class="button" href={address.of(id, :class)}>
-        <Icon name={icons.arrow_left}/>"Back to the class"
+      <a class="button" href={address.of(id, :scores)}>
+        <Icon name={icons.arrow_left}/>"All scores"
       </a>
+      if seat.has_instructor { <DeleteReview id={id} student={paper.student}/> }
     </Results>
   } else {
-    <ClassScreen exercise={exercise} papers={papers}/>
+    <ScoresScreen id={id} exercise={exercise} papers={papers}/>
   }
 }
 
@@ -64,7 +67,7 @@ view Curtain(id: Int) {
     <Icon name={icons.eye_off}/>
     <h1>"The answers are behind here"</h1>
     <p>
-      if address.screen == :class {
+      if address.screen is :class | :scores {
         "Students can see the class's results once they've handed in their own review."
       } else {
         "This screen is for the instructor."

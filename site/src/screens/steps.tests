@@ -41,3 +41,11 @@ pub fn open_as_instructor(exercise: Str, screen: Str) -> BrowserTab {
   tab.click("I'm the instructor")
   tab
 }
+
+// Gives the students on the Scores screen, from the top, each with how many faults they caught.
+pub fn scores(tab: BrowserTab) -> List<Text> {
+  tab.click("Scores")
+  caught = tab.texts(css("tbody td:nth-child(4)"))
+  names = tab.texts(css("tbody .row-link"))
+  List.filled_by(names.size, at => "{names[at]} {caught[at]}")
+}
