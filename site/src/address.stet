@@ -6,6 +6,7 @@ pub table Screen | label: Str {
   review         | "Review"
   class          | "Class"
   scores         | "Scores"
+  answers        | "Answer key"
 }
 
 pub live exercise_id = router.query("exercise")?.to_int()

@@ -42,5 +42,6 @@ view ScreenIcon(screen: Screen) {
     :review => <Icon name={icons.search}/>
     :class => <Icon name={icons.users}/>
     :scores => <Icon name={icons.trophy}/>
+    :answers => <Icon name={icons.key_round}/>
   }
 }

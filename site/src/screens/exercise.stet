@@ -5,6 +5,7 @@ import ../rules/exercise { Exercise }
 import ../rules/name { Name }
 import ../rules/tally { Paper, papers_of }
 import ../seat
+import ./answer_key { AnswerKey }
 import ./class { ClassScreen }
 import ./marking { Marking }
 import ./results { Results }
@@ -21,6 +22,7 @@ pub view ExerciseScreen(id: Int, exercise: Exercise) {
   live may_look = match address.screen {
     :review => true
     :class | :scores => seat.has_instructor or @own_paper is not none
+    :answers => seat.has_instructor
   }
 
   <title>"{address.screen.label} · {exercise.program.title}"</title>
@@ -30,6 +32,7 @@ pub view ExerciseScreen(id: Int, exercise: Exercise) {
     match address.screen {
       :review => <Turn id={id} exercise={exercise} papers={@papers}/>
       :class => <ClassScreen exercise={exercise} papers={@papers}/>
+      :answers => <AnswerKey id={id} exercise={exercise}/>
       :scores => <ScoresOrPaper id={id} exercise={exercise} papers={@papers}/>
     }
   }

@@ -1,0 +1,88 @@
+// An entry of the key while the instructor is writing it, and what saving it would do to the
+// scores.
+import ./exercise { Exercise, Refusal, Role }
+import ./key { Entry, Kind, Kinds, Words }
+import ./name { Name }
+import ./span { Span }
+import ./tally { gainers, papers_of }
+
+pub data EntryDraft {
+  role: Role = :fault,
+  title: Text = "",
+  why: Text = "",
+  kinds: List<Kind> = [],
+  places: List<Span>,
+  active: Size = 0,  // The place that a selection sets. It's past the end while one is being added.
+  original: Entry? = none,  // The entry that's being rewritten, if this isn't a new one.
+}
+
+// `spent` are those whose only marks on the fault are already paying for other faults.
+pub data Effect { gainers: List<Name>, losers: List<Name>, spent: List<Name> }
+
+pub fn EntryDraft.of(role: Role, entry: Entry, original: Entry? = none) -> EntryDraft {
+  EntryDraft {
+    role,
+    title: entry.title,
+    why: entry.why,
+    kinds: entry.kinds,
+    places: entry.places(),
+    original,
+  }
+}
+
+pub fn EntryDraft.is_begun(self) -> Bool {
+  not @title.is_blank() or not @why.is_blank() or not @kinds.is_empty() or @places.size > 1
+}
+
+pub fn EntryDraft.select(edit self, span: Span) {
+  if @active < @places.size { @places[@active] = span } else { @places.push(span) }
+}
+
+pub fn EntryDraft.remove_place(edit self, at: Size) {
+  _ = @places.remove(at)
+  @active = 0
+}
+
+pub fn EntryDraft.set_kind(edit self, kind: Kind, is_fair: Bool) {
+  @kinds.retain(other => other != kind)
+  if is_fair { @kinds.push(kind) }
+}
+
+// Returns none while the title, the type or the place is missing.
+pub fn EntryDraft.entry(self) -> Entry? {
+  Entry {
+    title: try Words.of(@title.trim()),
+    why: @why.trim(),
+    span: try @places.first(),
+    also_at: @places[1..],
+    kinds: try Kinds.of(@kinds),
+  }
+}
+
+pub fn EntryDraft.save_in(self, edit exercise: Exercise, entry: Entry) fails Refusal {
+  match @original {
+    some(from) => exercise.rewrite_entry(@role, from, entry)
+    none => exercise.add_entry(@role, entry)
+  }
+}
+
+// The title makes no difference to the scores, so the effect is known before there is one.
+pub fn EntryDraft.effect_on(self, exercise: Exercise) -> Effect? {
+  entry = try EntryDraft { ..self, title: "Untitled" }.entry()
+  var changed = exercise
+  @save_in(edit changed, entry) catch _ { return none }
+
+  (before, after, papers) = (exercise.key(), changed.key(), papers_of(changed))
+  position = after.faults.find(entry) else after.faults.size
+  spent = papers.filter(paper => {
+    @role == :fault
+      and not paper.has_found(position)
+      and paper.marks.any(mark => mark.fits(entry, after.widest))
+  })
+
+  Effect {
+    gainers: gainers(papers, before, after),
+    losers: gainers(papers, after, before),
+    spent: spent.map(paper => paper.student),
+  }
+}

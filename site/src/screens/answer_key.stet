@@ -1,0 +1,123 @@
+// Where the instructor marks her faults and decoys.
+import icons { Icon }
+import widgets/dialog
+import ../course
+import ../parts/listing { Listing }
+import ../parts/marks {
+  EntryFacts, LinkedCard, Tag, decoy_label, fault_label, fault_tints, key_lane,
+}
+import ../parts/workspace { Workspace }
+import ../rules/entry_draft { EntryDraft }
+import ../rules/exercise { Exercise, Role }
+import ../rules/key { Entry }
+import ../rules/span { Span }
+import ./entry_form { EntryForm }
+
+fn delete_entry(id: Int, role: Role, entry: Entry) {
+  is_sure = await dialog.confirm(
+    "Delete “{entry.title}”?",
+    detail: "Any marks on it will be graded again, and may go back to the queue.",
+    accept: "Delete",
+    is_destructive: true,
+  )
+
+  if is_sure {
+    course.change(id, exercise => exercise.remove_entry(role, entry))
+  }
+}
+
+pub view AnswerKey(id: Int, exercise: Exercise) {
+  // The form is open while the draft has a place.
+  var draft = EntryDraft { places: [] }
+  var lit: List<Span> = []
+
+  <Workspace>
+    view code() {
+      <Listing
+        program={exercise.program}
+        lanes={[key_lane(exercise.key(), _ => :missed)]}
+        tints={fault_tints(exercise.key(), _ => :missed)}
+        lit={if @draft.places.is_empty() { @lit } else { @draft.places }}
+        is_selectable={true}
+        selection={@draft.places.get(@draft.active)}
+        on.select={@draft.select(value)}
+      />
+    }
+    view heading() {
+      <p class="eyebrow">{exercise.program.title}</p>
+      <h1>"Answer key"</h1>
+      <p class="muted">
+        "A mark is credited if it touches one of a fault's places, names one of its types, and covers at most {exercise.key().widest.with_noun("line", "lines")}."
+      </p>
+    }
+    if @draft.places.is_empty() {
+      <p class="prompt">
+        <Icon name={icons.mouse_pointer_click}/>"Select lines to mark a fault or a decoy."
+      </p>
+    } else {
+      <EntryForm
+        id={id}
+        exercise={exercise}
+        draft={edit @draft}
+        on.close={@draft = EntryDraft { places: [] }}
+      />
+    }
+    for role in Role.all {
+      entries = if role == :fault { exercise.faults } else { exercise.decoys }
+      <section class="stack" data-role={role.name}>
+        <h2>
+          if role == :fault { "Faults" } else { "Decoys" }
+        </h2>
+        if entries.is_empty() { <p class="muted">"There are none yet."</p> }
+        for position, entry in entries key position {
+          <EntryCard
+            role={role}
+            position={position}
+            entry={entry}
+            is_locked={@draft.is_begun()}
+            lit={edit @lit}
+            on.edit={@draft = EntryDraft.of(role, entry, original: entry)}
+            on.delete={await delete_entry(id, role, entry)}
+          />
+        }
+      </section>
+    }
+  </Workspace>
+}
+
+view EntryCard(
+  role: Role,
+  position: Size,
+  entry: Entry,
+  is_locked: Bool,
+  edit lit: List<Span>,
+  on.edit,
+  on.delete,
+) {
+  label = if role == :fault { fault_label(position) } else { decoy_label(position) }
+
+  <LinkedCard spans={entry.places()} lit={edit @lit}>
+    <div class="headline">
+      <Tag label={label} tone={if role == :fault { :missed } else { :decoy }}/>
+      <h3>{entry.title}</h3>
+      <button
+        class="ghost icon small"
+        aria-label="Edit {role.name} {label}"
+        disabled={is_locked}
+        on.click={on.edit()}
+      >
+        <Icon name={icons.pencil}/>
+      </button>
+      <button
+        class="ghost icon small"
+        aria-label="Delete {role.name} {label}"
+        disabled={is_locked}
+        on.click={on.delete()}
+      >
+        <Icon name={icons.trash}/>
+      </button>
+    </div>
+    <EntryFacts entry={entry}/>
+    if not entry.why.is_blank() { <p class="note">{entry.why}</p> }
+  </LinkedCard>
+}
