@@ -112,7 +112,9 @@ article.sheet { gap: 0.45rem; padding: 0.8rem 1rem }
 .entry-facts { color: var(--muted-foreground); font-size: 0.87rem }
 .outcome { flex: none; color: var(--tone); font-size: 0.85rem; font-weight: 600 }
 
-.quotes { display: grid; gap: 0.6rem; margin: 0; padding: 0 }
+.quotes { display: grid; gap: 0.6rem; margin: 0 }
+.quotes:not(.sheet) { padding: 0 }
+.quote p { margin: 0 }
 .quote { display: flex; gap: 0.6rem; align-items: start; margin: 0; line-height: 1.35 }
 .quote > div { flex: 1; min-width: 0 }
 .quote small { color: var(--muted-foreground) }

@@ -6,6 +6,7 @@ pub table Screen | label: Str {
   review         | "Review"
   class          | "Class"
   scores         | "Scores"
+  queue          | "Queue"
   answers        | "Answer key"
 }
 

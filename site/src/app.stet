@@ -1,6 +1,7 @@
 import site
 import widgets/dialog
 import widgets/toasts
+import widgets/tooltips
 import ./address
 import ./course
 import ./parts/top_bar { TopBar }
@@ -23,6 +24,7 @@ view Page() {
     }
     <dialog.ConfirmDialog/>
     <toasts.ToastList/>
+    <tooltips.Tooltips/>
   </div>
 }
 

@@ -2,6 +2,9 @@ import avatar { Avatar }
 import icons { Icon }
 import ../address { Screen }
 import ../course
+import ../rules/exercise { Exercise }
+import ../rules/findings { queue_of }
+import ../rules/tally { papers_of }
 import ../seat
 import ./beetle { Beetle }
 
@@ -20,6 +23,9 @@ pub view TopBar() {
           <a href={address.of(id, screen)} aria-current={if screen == address.screen { "page" }}>
             <ScreenIcon screen={screen}/>
             {screen.label}
+            if screen == :queue and course.exercises.get(id) is some(exercise) {
+              <QueueCount exercise={exercise}/>
+            }
           </a>
         }
       </nav>
@@ -42,6 +48,15 @@ view ScreenIcon(screen: Screen) {
     :review => <Icon name={icons.search}/>
     :class => <Icon name={icons.users}/>
     :scores => <Icon name={icons.trophy}/>
+    :queue => <Icon name={icons.inbox}/>
     :answers => <Icon name={icons.key_round}/>
+  }
+}
+
+view QueueCount(exercise: Exercise) {
+  live count = queue_of(papers_of(exercise)).size
+
+  if @count > 0 {
+    <span class="queue-count" aria-hidden="true">"{@count}"</span>
   }
 }

@@ -76,7 +76,10 @@ pub view AnswerKey(id: Int, exercise: Exercise) {
             entry={entry}
             is_locked={@draft.is_begun()}
             lit={edit @lit}
-            on.edit={@draft = EntryDraft.of(role, entry, original: entry)}
+            on.edit={
+              @draft = EntryDraft.of(role, entry, original: copy entry)
+              Window.focus("entry-title")
+            }
             on.delete={await delete_entry(id, role, entry)}
           />
         }

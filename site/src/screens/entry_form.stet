@@ -38,6 +38,7 @@ pub view EntryForm(id: Int, exercise: Exercise, edit draft: EntryDraft, on.close
         if @draft.original is none { <RoleSwitch role={edit @draft.role}/> }
       </div>
       <input
+        id="entry-title"
         aria-label="Title"
         placeholder="A short title"
         autocomplete="off"

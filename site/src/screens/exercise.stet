@@ -8,6 +8,7 @@ import ../seat
 import ./answer_key { AnswerKey }
 import ./class { ClassScreen }
 import ./marking { Marking }
+import ./queue { Queue }
 import ./results { Results }
 import ./scores { DeleteReview, ScoresScreen }
 import ./sign_in { SignIn }
@@ -22,7 +23,7 @@ pub view ExerciseScreen(id: Int, exercise: Exercise) {
   live may_look = match address.screen {
     :review => true
     :class | :scores => seat.has_instructor or @own_paper is not none
-    :answers => seat.has_instructor
+    :queue | :answers => seat.has_instructor
   }
 
   <title>"{address.screen.label} · {exercise.program.title}"</title>
@@ -32,6 +33,7 @@ pub view ExerciseScreen(id: Int, exercise: Exercise) {
     match address.screen {
       :review => <Turn id={id} exercise={exercise} papers={@papers}/>
       :class => <ClassScreen exercise={exercise} papers={@papers}/>
+      :queue => <Queue id={id} exercise={exercise} papers={@papers}/>
       :answers => <AnswerKey id={id} exercise={exercise}/>
       :scores => <ScoresOrPaper id={id} exercise={exercise} papers={@papers}/>
     }

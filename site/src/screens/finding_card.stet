@@ -1,0 +1,100 @@
+// One finding in the queue, with the three things that the instructor can make of it.
+import icons { Icon }
+import widgets/menus
+import ../parts/marks { LineLink, LinkedCard, Outcome, Quote, decoy_label, fault_label }
+import ../rules/entry_draft { EntryDraft }
+import ../rules/exercise { Role }
+import ../rules/findings { Finding }
+import ../rules/key { Entry, Key }
+import ../rules/span { Span }
+import ../rules/tally { Remark }
+
+// The students' own words are a start for the instructor's.
+fn as_new_fault(finding: Finding) -> EntryDraft {
+  first = finding.remarks[0].mark
+  entry = finding.as_entry("{first.kind.label} at {finding.span.label()}")
+  EntryDraft { ..EntryDraft.of(:fault, entry), why: first.note }
+}
+
+fn as_known(finding: Finding, role: Role, entry: Entry) -> EntryDraft {
+  EntryDraft.of(role, finding.merged_into(entry), original: copy entry)
+}
+
+pub view FindingCard(
+  finding: Finding,
+  answers: Key,
+  is_locked: Bool,
+  edit lit: List<Span>,
+  on.draft: EntryDraft,
+  on.dismiss: List<Remark>,
+) {
+  <LinkedCard class="finding" data-line={finding.span.first} spans={[finding.span]} lit={edit @lit}>
+    <div class="headline">
+      <h3>"At " <LineLink span={finding.span}/></h3>
+      <Outcome text={finding.remarks.size.with_noun("mark", "marks")} tone={:waiting}/>
+    </div>
+    <ul class="quotes">
+      for at, remark in finding.remarks key at {
+        <Quote remark={remark}>
+          if finding.remarks.size > 1 {
+            <button
+              class="ghost icon small"
+              aria-label="Dismiss only {remark.student.text}'s mark"
+              data-tip="Dismiss only this mark"
+              disabled={is_locked}
+              on.click={on.dismiss([remark])}
+            >
+              <Icon name={icons.x}/>
+            </button>
+          }
+        </Quote>
+      }
+    </ul>
+    for at, fault in answers.faults key at {
+      if not fault.touches(finding.span) { continue }
+      <p class="nearby">
+        "Fault {fault_label(at)} is here too: {fault.title}. "
+        <button
+          class="link"
+          disabled={is_locked}
+          on.click={on.draft(as_known(finding, :fault, fault))}
+        >
+          "Count as fault {fault_label(at)}"
+        </button>
+      </p>
+    }
+    <div class="row verdicts">
+      <button disabled={is_locked} on.click={on.draft(as_new_fault(finding))}>
+        <Icon name={icons.check}/>
+        "Accept as a new fault"
+      </button>
+      if not answers.faults.is_empty() or not answers.decoys.is_empty() {
+        <SameAs
+          finding={finding}
+          answers={answers}
+          is_locked={is_locked}
+          on.draft={on.draft(value)}
+        />
+      }
+      <button class="ghost" disabled={is_locked} on.click={on.dismiss(finding.remarks)}>
+        "Dismiss"
+      </button>
+    </div>
+  </LinkedCard>
+}
+
+view SameAs(finding: Finding, answers: Key, is_locked: Bool, on.draft: EntryDraft) {
+  <menus.Menu class="ghost" disabled={is_locked}>
+    view label() { "Same as" <Icon name={icons.chevron_down}/> }
+    for at, fault in answers.faults key at {
+      <menus.MenuItem on.click={on.draft(as_known(finding, :fault, fault))}>
+        "Fault {fault_label(at)}: {fault.title}"
+      </menus.MenuItem>
+    }
+    for at, decoy in answers.decoys key at {
+      <menus.MenuItem on.click={on.draft(as_known(finding, :decoy, decoy))}>
+        "Decoy {decoy_label(at)}: {decoy.title}"
+      </menus.MenuItem>
+    }
+  </menus.Menu>
+}

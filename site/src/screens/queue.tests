@@ -1,0 +1,98 @@
+import test_tabs { BrowserTab, css, open_tab }
+import ./steps {
+  add_mark, gradebook, guest_list, hand_in, open_as_instructor, pins, scores, start_turn,
+}
+
+with test_tabs
+
+fn judge(tab: BrowserTab, line: Int, button: Str) {
+  tab.click(css("[data-line='{line}'] button", text: button))
+}
+
+fn findings(tab: BrowserTab) -> List<Text> { tab.texts(css(".finding h3")) }
+
+fn read_results(tab: BrowserTab, student: Str) {
+  tab.click("Scores")
+  tab.click(student)
+}
+
+test "unexpected marks are grouped by their lines, with the most popular first" {
+  tab = open_as_instructor(gradebook, "queue")
+  expect findings(tab) == ["At line 15", "At line 9", "At line 19"]
+  expect tab.texts(css("[data-line='15'] strong")) == ["Chen", "Amara", "Emeka"]
+  expect pins(tab, "New") == ["×3 at 15 / span 1", "×1 at 9 / span 1", "×1 at 19 / span 1"]
+  expect tab.texts(css(".queue-count")) == ["3"]
+}
+
+test "accepting a fault credits everyone who marked it, and whoever marks it later" {
+  tab = open_as_instructor(gradebook, "queue")
+  judge(tab, 15, "Accept as a new fault")
+  expect tab.is_visible("This credits Amara, Chen and Emeka.") and tab.is_focused("Title")
+  tab.click("Save fault")
+  expect tab.is_visible("Credited Amara, Chen and Emeka.")
+  expect findings(tab) == ["At line 9", "At line 19"]
+  expect scores(tab) == ["Amara 5", "Chen 4", "Emeka 4", "Goran 3", "Freya 2", "Bruno 2", "Dalia 1"]
+  tab.click("Review")
+  start_turn(tab, "Ada")
+  add_mark(tab, 15, 15, "Error handling")
+  hand_in(tab)
+  expect tab.texts(css("h1")) == ["You caught 1 of 6"]
+}
+
+test "a student's results follow the instructor's judgment in another tab" {
+  student = open_tab(guest_list)
+  start_turn(student, "Ada")
+  add_mark(student, 25, 25, "Error handling")
+  instructor = open_as_instructor(guest_list, "queue")
+  expect instructor.is_visible("Nothing to judge")
+  hand_in(student)
+  judge(instructor, 25, "Accept as a new fault")
+  instructor.click("Save fault")
+  expect student.texts(css("h1")) == ["You caught 1 of 6"]
+}
+
+test "a mark in the right place under another name can count as the known fault" {
+  tab = open_as_instructor(gradebook, "queue")
+  tab.click("Count as fault 4")
+  tab.click("Save fault")
+  read_results(tab, "Freya")
+  expect tab.texts(css("h1")) == ["Freya caught 3 of 5"]
+}
+
+test "a finding can be a known decoy, or a new one" {
+  tab = open_as_instructor(gradebook, "queue")
+  judge(tab, 9, "Same as")
+  tab.click("Decoy d2: Counting from 1")
+  tab.click("Save decoy")
+  judge(tab, 15, "Accept as a new fault")
+  tab.click("Decoy")
+  expect tab.count(css(".effect")) == 0
+  tab.click("Save decoy")
+  tab.click("Class")
+  expect tab.texts(css(".decoy-tally .outcome")) == [1, 4, 3].map(n => "Fooled {n} of 7")
+}
+
+test "a dismissal reaches the student with its reply, and can be reopened" {
+  tab = open_as_instructor(gradebook, "queue")
+  judge(tab, 9, "Dismiss")
+  tab.type("Your reply, if you have one", "Half marks are allowed.")
+  tab.click("Dismiss 1 mark")
+  expect findings(tab) == ["At line 15", "At line 19"]
+  read_results(tab, "Freya")
+  expect tab.texts(css(".ruling"))[0] == "The instructor says: Half marks are allowed."
+  tab.click("Queue")
+  tab.click("Reopen Freya's mark on line 9")
+  expect findings(tab).size == 3 and not tab.is_visible("Dismissed")
+}
+
+test "one mark can be dismissed from a finding, and a change of mind leaves the queue alone" {
+  tab = open_as_instructor(gradebook, "queue")
+  judge(tab, 15, "Dismiss")
+  tab.click("Cancel")
+  tab.click("Dismiss only Emeka's mark")
+  tab.click("Dismiss 1 mark")
+  judge(tab, 15, "Accept as a new fault")
+  expect tab.is_visible("This credits Amara and Chen.")
+  tab.click("Cancel")
+  expect tab.texts(css(".finding .outcome")) == ["2 marks", "1 mark", "1 mark"]
+}
