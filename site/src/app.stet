@@ -7,6 +7,7 @@ import ./course
 import ./parts/top_bar { TopBar }
 import ./screens/exercise { ExerciseScreen }
 import ./screens/home { Home }
+import ./screens/setup { NewExercise }
 
 const config = site.Config { base: "./" }
 
@@ -19,6 +20,8 @@ view Page() {
       } else {
         <NoSuchExercise/>
       }
+    } else if address.is_setup {
+      <NewExercise/>
     } else {
       <Home/>
     }

@@ -30,6 +30,9 @@ fn sample_course() -> Course {
   course
 }
 
+// Returns the new exercise's id.
+pub fn add(exercise: Exercise) -> ignorable Int { @store.change(course => course.add(exercise)) }
+
 // Returns false if the rules refuse the change, and tells the person why.
 pub fn change(id: Int, make_change: pure fn(edit Exercise) fails Refusal) -> ignorable Bool {
   @store.change(course => {

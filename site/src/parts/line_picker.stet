@@ -59,13 +59,14 @@ pub view LinePicker(program: Program, selection: Span?, on.select: Span) {
   }
 
   <div class="picker" role="group" aria-label="Lines to select">
-    for line in 1..=program.line_count() {
+    for at, text in program.lines() key at {
+      line = at + 1
       <button
         type="button"
         class="plain"
         id="pick-{line}"
         aria-label="Line {line}"
-        aria-description={program.excerpt(Span.at(line))}
+        aria-description={text}
         aria-pressed={selection?.has(line) else false}
         tabindex={if line == min(@cursor, program.line_count()) { 0 } else { -1 }}
         on.pointerdown={press(line, event)}

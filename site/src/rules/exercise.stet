@@ -1,6 +1,7 @@
 // An exercise is a program, its answer key, and each student's review of it.
 import json { Json }
 import ./key { Entry, Key, Mark, widest_mark }
+import ./line_moves { line_moves, move_span }
 import ./name { Name }
 import ./program { Program }
 
@@ -17,6 +18,7 @@ pub type Step = add(Mark) | rewrite(from: Mark, to: Mark) | remove(Mark) | hand_
 
 pub table Refusal | message: Str {
   handed_in       | "That review has already been handed in."
+  has_reviews     | "The code can't change once a student has started on it."
   outside_program | "Those lines aren't in the program."
   out_of_date     | "That has just been changed or removed in another tab."
 }
@@ -126,5 +128,29 @@ pub fn Exercise.remove_entry(edit self, role: Role, entry: Entry) {
   match role {
     :fault => _ = @faults.remove(position_in(@faults, entry))
     :decoy => _ = @decoys.remove(position_in(@decoys, entry))
+  }
+}
+
+pub fn Exercise.set_program(edit self, program: Program) {
+  // Nobody's marks end up on code that they never saw.
+  claim @reviews == old @reviews and (@reviews.is_empty() or @program.source == old @program.source)
+
+  if program.source != @program.source {
+    if not @reviews.is_empty() { fail Refusal.has_reviews }
+    moves = line_moves(@program.lines(), program.lines())
+    @faults = @faults.map(entry => move_entry(entry, moves, program))
+    @decoys = @decoys.map(entry => move_entry(entry, moves, program))
+  }
+
+  @program = program
+}
+
+fn move_entry(entry: Entry, moves: [Int], program: Program) -> Entry {
+  claim has_places(program, result)
+
+  Entry {
+    ..entry,
+    span: move_span(entry.span, moves, program.line_count()),
+    also_at: entry.also_at.map(place => move_span(place, moves, program.line_count())),
   }
 }

@@ -1,6 +1,7 @@
 // Where the instructor marks her faults and decoys.
 import icons { Icon }
 import widgets/dialog
+import ../address
 import ../course
 import ../parts/listing { Listing }
 import ../parts/marks {
@@ -45,7 +46,12 @@ pub view AnswerKey(id: Int, exercise: Exercise) {
     }
     view heading() {
       <p class="eyebrow">{exercise.program.title}</p>
-      <h1>"Answer key"</h1>
+      <div class="row">
+        <h1>"Answer key"</h1>
+        <a class="button ghost small end" href={address.of_setup(id)}>
+          <Icon name={icons.file_code}/>"Edit the program"
+        </a>
+      </div>
       <p class="muted">
         "A mark is credited if it touches one of a fault's places, names one of its types, and covers at most {exercise.key().widest.with_noun("line", "lines")}."
       </p>

@@ -11,6 +11,7 @@ import ./marking { Marking }
 import ./queue { Queue }
 import ./results { Results }
 import ./scores { DeleteReview, ScoresScreen }
+import ./setup { EditProgram }
 import ./sign_in { SignIn }
 
 fn paper_by(papers: [Paper], student: Name?) -> Paper? {
@@ -34,6 +35,7 @@ pub view ExerciseScreen(id: Int, exercise: Exercise) {
       :review => <Turn id={id} exercise={exercise} papers={@papers}/>
       :class => <ClassScreen exercise={exercise} papers={@papers}/>
       :queue => <Queue id={id} exercise={exercise} papers={@papers}/>
+      :answers if address.is_setup => <EditProgram id={id} exercise={exercise}/>
       :answers => <AnswerKey id={id} exercise={exercise}/>
       :scores => <ScoresOrPaper id={id} exercise={exercise} papers={@papers}/>
     }

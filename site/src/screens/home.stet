@@ -19,7 +19,12 @@ pub view Home() {
       <WarmUp/>
     </section>
     <section>
-      <header class="row"><h2>"Exercises"</h2></header>
+      <header class="row">
+        <h2>"Exercises"</h2>
+        <a class="button" href={address.new_exercise}>
+          <Icon name={icons.sprout}/>"Plant your own"
+        </a>
+      </header>
       <ul class="exercises">
         for id, exercise in course.exercises key id { <ExerciseCard id={id} exercise={exercise}/> }
       </ul>

@@ -1,0 +1,134 @@
+// Where the instructor gives the program that's to be reviewed.
+import router
+import extra/code_view
+import ../address
+import ../course
+import ../parts/leave_guard { LeaveGuard }
+import ../rules/exercise { Exercise }
+import ../rules/key { Words }
+import ../rules/program { Program, tidy_source }
+import ../seat
+
+data Fields { title: Text = "", brief: Text = "", file_name: Text = "", source: Text = "" }
+
+fn Fields.program(self) -> Program? {
+  Program {
+    title: try Words.of(@title.trim()),
+    brief: @brief.trim(),
+    file_name: @file_name.trim(),
+    source: try Words.of(tidy_source(@source)),
+  }
+}
+
+fn create(program: Program) {
+  id = course.add(Exercise(program))
+  seat.give_to_instructor()
+  router.replace(address.of(id, :answers))
+}
+
+fn update(id: Int, program: Program) {
+  if course.change(id, exercise => exercise.set_program(program)) {
+    router.push(address.of(id, :answers))
+  }
+}
+
+pub view NewExercise() {
+  <title>"Plant your own"</title>
+  <ProgramForm
+    saved={Fields {}}
+    heading="Plant your own"
+    action="Next: mark the faults"
+    back={address.home}
+    on.save={create(value)}
+  >
+    "Paste a short program that has some mistakes in it. You'll mark them in the next step."
+  </ProgramForm>
+}
+
+pub view EditProgram(id: Int, exercise: Exercise) {
+  program = exercise.program
+  is_locked = not exercise.reviews.is_empty()
+
+  <ProgramForm
+    saved={Fields {
+      title: program.title,
+      brief: program.brief,
+      file_name: program.file_name,
+      source: program.source,
+    }}
+    heading="Edit the program"
+    action="Save"
+    back={address.of(id, :answers)}
+    is_locked={is_locked}
+    on.save={update(id, value)}
+  >
+    if is_locked {
+      "Students have started on this code, so it can't change. To change it, copy the exercise for a new class."
+    } else {
+      "Your faults and decoys will move with their lines. Look them over afterward."
+    }
+  </ProgramForm>
+}
+
+view ProgramForm(
+  saved: Fields,
+  heading: Str,
+  action: Str,
+  back: Href,
+  is_locked: Bool = false,
+  on.save: Program,
+  children: view(),
+) {
+  var fields = saved
+  var was_tried = false
+
+  fn submit() {
+    @was_tried = true
+    if @fields.program() is some(program) { on.save(program) }
+  }
+
+  <main class="setup">
+    <h1>{heading}</h1>
+    <p class="muted">children()</p>
+    <form class="sheet" on.submit={submit()}>
+      <div class="names">
+        <label>"Title" <input autocomplete="off" autofocus value={edit @fields.title}/></label>
+        <label>
+          "File name"
+          <input
+            placeholder="Its ending sets the colors, as in queue.java"
+            autocomplete="off"
+            value={edit @fields.file_name}
+          />
+        </label>
+      </div>
+      <label>
+        "What the program is meant to do" <textarea rows="2" value={edit @fields.brief}></textarea>
+      </label>
+      if is_locked and @fields.source == saved.source {
+        <code_view.Code text={saved.source} title={@fields.file_name}/>
+      } else {
+        <strong>"Code"</strong>
+        <code_view.CodeField
+          aria-label="Code"
+          language={@fields.file_name.cut_last('.').1 else ""}
+          value={edit @fields.source}
+        />
+      }
+      if @was_tried and @fields.program() is none {
+        <p class="danger" role="alert">
+          if @fields.title.is_blank() {
+            "Give the exercise a title."
+          } else {
+            "Paste in some code."
+          }
+        </p>
+      }
+      <div class="row">
+        <button class="primary">{action}</button>
+        <a class="button ghost" href={back}>"Cancel"</a>
+      </div>
+    </form>
+    <LeaveGuard is_on={@fields != saved}/>
+  </main>
+}

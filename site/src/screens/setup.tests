@@ -1,0 +1,73 @@
+import test_tabs { BrowserTab, css, open_tab }
+import ./steps { add_mark, gradebook, hand_in, open_as_instructor, pins, start_turn }
+
+with test_tabs
+
+// The program has eight lines, so a mark may cover two. Its fault is at line 3.
+fn plant() -> BrowserTab {
+  tab = open_tab("/")
+  tab.click("Plant your own")
+  tab.type("Title", "Letters")
+  tab.type("Code", "a\nb\nc\nd\ne\nf\ng\nh\n\n")
+  tab.click("Next: mark the faults")
+  tab.click("Line 3")
+  tab.type("Title", "The third letter")
+  tab.click("Wrong value")
+  tab.click("Save fault")
+  tab
+}
+
+test "a new exercise needs a title and some code" {
+  tab = open_tab("/?setup=yes")
+  tab.click("Next: mark the faults")
+  expect tab.is_visible("Give the exercise a title.")
+  tab.type("Title", "Letters")
+  tab.type("Code", " \n ")
+  tab.click("Next: mark the faults")
+  expect tab.is_visible("Paste in some code.")
+  tab.click("Cancel")
+  tab.click("Leave")
+  expect tab.count(css(".exercises li")) == 3
+}
+
+test "a new exercise can be reviewed, and a short program makes for a tighter limit" {
+  tab = plant()
+  expect tab.is_visible("8 lines")
+  for (student, last, heading) in [
+    ("Ada", 4, "You caught 1 of 1"), ("Bo", 5, "You caught 0 of 1"),
+  ] {
+    tab.click("Review")
+    start_turn(tab, student)
+    add_mark(tab, 3, last, "Wrong value")
+    hand_in(tab)
+    expect tab.texts(css("h1")) == [heading]
+    tab.click("Next student")
+  }
+}
+
+test "a fault follows its line when the code is edited" {
+  tab = plant()
+  tab.click("Edit the program")
+  tab.type("Code", "new\nnew\na\nb\nC\nd")
+  tab.click("Save")
+  expect pins(tab, "Key") == ["1 at 5 / span 1"]
+}
+
+test "once a student has started, the title can change but the code can't" {
+  tab = open_as_instructor(gradebook, "answers")
+  tab.click("Edit the program")
+  expect tab.count(css("textarea[aria-label=Code]")) == 0
+  tab.type("Title", "Quiz scores")
+  tab.click("Save")
+  expect tab.title() == "Answer key · Quiz scores"
+}
+
+test "an edit of the code is refused if a student starts meanwhile" {
+  instructor = plant()
+  instructor.click("Edit the program")
+  expect instructor.count(css("textarea[aria-label=Code]")) == 1
+  instructor.type("Code", "a")
+  start_turn(open_tab("/?exercise=4"), "Ada")
+  instructor.click("Save")
+  expect instructor.is_visible("The code can't change once a student has started on it.")
+}
