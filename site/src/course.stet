@@ -17,17 +17,25 @@ fn Course.add(edit self, take exercise: Exercise) -> Int {
   @next_id - 1
 }
 
+fn Course.add_samples(edit self) {
+  for sample in [gradebook.exercise(), checkout.exercise(), guests.exercise()] { _ = @add(sample) }
+}
+
 live store = storage.slot("planted-bugs", sample_course())
 
 pub live exercises = @store.value.exercises
+pub live is_unreadable = @store.is_unreadable
 
 fn sample_course() -> Course {
   var course = Course {}
-  for sample in [gradebook.exercise(), checkout.exercise(), guests.exercise()] {
-    _ = course.add(sample)
-  }
-
+  course.add_samples()
   course
+}
+
+pub fn add_samples() { @store.change(course => course.add_samples()) }
+
+pub fn remove(id: Int) {
+  @store.change(course => course.exercises.retain((other, _) => other != id))
 }
 
 // Returns the new exercise's id.

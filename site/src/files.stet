@@ -1,8 +1,30 @@
-// The files that the page gives out.
+// The files that the page gives out and takes in.
 import browser
+import json
+import widgets/toasts
+import ./course
 import ./rules/exercise { Exercise }
 import ./rules/scores { spreadsheet }
 
 pub fn download_scores(exercise: Exercise) {
   Files.download(File([spreadsheet(exercise)], "{exercise.program.title} scores.csv"))
+}
+
+// The file has the key and the reviews too, so it's a backup and not a handout.
+pub fn download_exercise(exercise: Exercise) {
+  Files.download(File([json.pretty(json.encode(exercise))], "{exercise.program.title}.json"))
+}
+
+// The file becomes a new exercise, and never replaces one.
+pub action open_exercise(file: File) {
+  queue if running
+
+  text = await Files.read_text(file) else ""
+  exercise = json.try_decode<Exercise>(text) else return toasts.show(
+    "That file isn't an exercise from this page, or it's damaged.",
+    kind: :error,
+  )
+
+  course.add(exercise)
+  toasts.show("Added “{exercise.program.title}”.", kind: :success)
 }

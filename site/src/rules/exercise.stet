@@ -50,6 +50,15 @@ fn has_places(program: Program, entry: Entry) -> Bool {
 
 pub fn Exercise.new(program: Program) -> Exercise { Exercise { program } }
 
+// The same program and key, with no reviews.
+pub fn Exercise.for_new_class(self) -> Exercise {
+  Exercise {
+    ..self,
+    program: Program { ..@program, title: "{@program.title} (new class)" },
+    reviews: [],
+  }
+}
+
 pub fn Exercise.key(self) -> Key {
   Key { faults: @faults, decoys: @decoys, widest: widest_mark(@program.line_count()) }
 }

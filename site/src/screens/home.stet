@@ -1,8 +1,5 @@
 import icons { Icon }
-import ../address
-import ../course
-import ../parts/beetle { Beetle }
-import ../rules/exercise { Exercise }
+import ./shelf { Shelf }
 import ./warm_up { WarmUp }
 
 pub view Home() {
@@ -18,36 +15,9 @@ pub view Home() {
       </div>
       <WarmUp/>
     </section>
-    <section>
-      <header class="row">
-        <h2>"Exercises"</h2>
-        <a class="button" href={address.new_exercise}>
-          <Icon name={icons.sprout}/>"Plant your own"
-        </a>
-      </header>
-      <ul class="exercises">
-        for id, exercise in course.exercises key id { <ExerciseCard id={id} exercise={exercise}/> }
-      </ul>
-    </section>
+    <Shelf/>
     <Rules/>
   </main>
-}
-
-view ExerciseCard(id: Int, exercise: Exercise) {
-  program = exercise.program
-  handed_in = exercise.reviews.count(review => review.is_handed_in)
-
-  <li class="sheet">
-    <div class="specimens">
-      for fault in 0..exercise.faults.size { <Beetle fault={fault}/> }
-    </div>
-    <h3><a href={address.of(id, :review)}>{program.title}</a></h3>
-    <p class="brief">{program.brief}</p>
-    <p class="facts">
-      <code>{program.file_name}</code>
-      <span>"{exercise.faults.size.with_noun("fault", "faults")} · {handed_in} handed in"</span>
-    </p>
-  </li>
 }
 
 view Rules() {

@@ -11,12 +11,13 @@ import ../seat
 
 data Fields { title: Text = "", brief: Text = "", file_name: Text = "", source: Text = "" }
 
-fn Fields.program(self) -> Program? {
+// Code that wasn't touched isn't tidied, since that would count as a change to it.
+fn Fields.program(self, saved: Fields) -> Program? {
   Program {
     title: try Words.of(@title.trim()),
     brief: @brief.trim(),
     file_name: @file_name.trim(),
-    source: try Words.of(tidy_source(@source)),
+    source: try Words.of(if @source == saved.source { @source } else { tidy_source(@source) }),
   }
 }
 
@@ -84,7 +85,7 @@ view ProgramForm(
 
   fn submit() {
     @was_tried = true
-    if @fields.program() is some(program) { on.save(program) }
+    if @fields.program(saved) is some(program) { on.save(program) }
   }
 
   <main class="setup">
@@ -115,7 +116,7 @@ view ProgramForm(
           value={edit @fields.source}
         />
       }
-      if @was_tried and @fields.program() is none {
+      if @was_tried and @fields.program(saved) is none {
         <p class="danger" role="alert">
           if @fields.title.is_blank() {
             "Give the exercise a title."

@@ -1,0 +1,83 @@
+// The list of exercises on the first screen.
+import icons { Icon }
+import uploads
+import widgets/dialog
+import widgets/menus
+import ../address
+import ../course
+import ../files
+import ../parts/beetle { Beetle }
+import ../rules/exercise { Exercise }
+
+pub view Shelf() {
+  <section>
+    <header class="row">
+      <h2>"Exercises"</h2>
+      <uploads.FileButton
+        class="ghost"
+        accept=".json"
+        on.files={for file in value { files.open_exercise(file) }}
+      >
+        <Icon name={icons.folder_open}/>
+        "Open a file"
+      </uploads.FileButton>
+      <a class="button" href={address.new_exercise}><Icon name={icons.sprout}/>"Plant your own"</a>
+    </header>
+    if course.is_unreadable {
+      <p class="alert warning" role="alert">
+        "What this browser had saved couldn't be read, so these are the samples."
+      </p>
+    }
+    if course.exercises.is_empty() {
+      <div class="empty">
+        <p>"There are no exercises. Plant your own, or bring back the samples."</p>
+        <button on.click={course.add_samples()}>"Add the samples"</button>
+      </div>
+    }
+    <ul class="exercises" tabindex="-1">
+      for id, exercise in course.exercises key id { <ExerciseCard id={id} exercise={exercise}/> }
+    </ul>
+  </section>
+}
+
+action delete_exercise(id: Int, exercise: Exercise) {
+  skip if running
+
+  is_sure = await dialog.confirm(
+    "Delete “{exercise.program.title}”?",
+    detail: "Its answer key and {exercise.reviews.size.with_noun("review", "reviews")} will be gone for good.",
+    accept: "Delete",
+    is_destructive: true,
+  )
+
+  if is_sure { course.remove(id) }
+}
+
+view ExerciseCard(id: Int, exercise: Exercise) {
+  program = exercise.program
+  handed_in = exercise.reviews.count(review => review.is_handed_in)
+
+  <li class="sheet">
+    <div class="specimens">
+      for fault in 0..exercise.faults.size { <Beetle fault={fault}/> }
+    </div>
+    <h3><a href={address.of(id, :review)}>{program.title}</a></h3>
+    <p class="brief">{program.brief}</p>
+    <p class="facts">
+      <span>"{exercise.faults.size.with_noun("fault", "faults")} · {handed_in} handed in"</span>
+      if not program.file_name.is_empty() { <code>{program.file_name}</code> }
+    </p>
+    <div class="more">
+      <menus.Menu class="ghost icon" aria-label="More for {program.title}">
+        view label() { <Icon name={icons.ellipsis}/> }
+        <menus.MenuItem on.click={course.add(exercise.for_new_class())}>
+          "Copy for a new class"
+        </menus.MenuItem>
+        <menus.MenuItem on.click={files.download_exercise(exercise)}>
+          "Download, with its answers"
+        </menus.MenuItem>
+        <menus.MenuItem on.click={delete_exercise(id, exercise)}>"Delete…"</menus.MenuItem>
+      </menus.Menu>
+    </div>
+  </li>
+}

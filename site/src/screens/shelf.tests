@@ -1,0 +1,65 @@
+import test_tabs { BrowserTab, css, open_tab }
+import ./steps { add_mark, guest_list, start_turn }
+
+with test_tabs
+
+fn facts(tab: BrowserTab) -> List<Text> { tab.texts(css(".facts span")) }
+
+fn choose(tab: BrowserTab, exercise: Str, item: Str) {
+  tab.click("More for {exercise}")
+  tab.click(item)
+}
+
+fn open_file(tab: BrowserTab, text: Str) {
+  tab.add_file("exercise.json", "application/json", text.bytes)
+  tab.type(css("input[type=file]"), "exercise.json")
+}
+
+test "a copy for a new class has the key and none of the reviews" {
+  tab = open_tab("/")
+  choose(tab, "The checkout", "Copy for a new class")
+  expect tab.texts(css(".exercises h3"))[3] == "The checkout (new class)"
+  expect facts(tab)[1] == "6 faults · 3 handed in" and facts(tab)[3] == "6 faults · 0 handed in"
+}
+
+test "a downloaded exercise opens in another browser, and a damaged one is refused" {
+  first = open_tab("/")
+  choose(first, "The gradebook", "Download, with its answers")
+  text = first.downloads()[0].text()
+  second = open_tab("/", browser: "laptop")
+  for damaged in ["", "[]", text.replace("Bruno", "amara")] { open_file(second, damaged) }
+  expect second.has_text(css(".toasts"), "That file isn't an exercise from this page")
+  open_file(second, text)
+  expect facts(second)[3..] == ["5 faults · 7 handed in"]
+}
+
+test "deleted exercises stay deleted, and the samples can be brought back" {
+  tab = open_tab("/")
+  choose(tab, "The gradebook", "Delete…")
+  tab.click("Cancel")
+  for title in ["The gradebook", "The checkout", "The guest list"] {
+    choose(tab, title, "Delete…")
+    tab.click("Delete")
+  }
+
+  tab.reload()
+  expect facts(tab).is_empty()
+  tab.click("Add the samples")
+  expect facts(tab).size == 3
+}
+
+test "saved data that can't be read is reported" {
+  tab = open_tab("/")
+  expect tab.count(css(".alert")) == 0
+  tab.store(:local, "planted-bugs", "not JSON")
+  tab.reload()
+  expect tab.has_text(css(".alert"), "couldn't be read")
+}
+
+test "a student is told if the browser can't save their marks" {
+  tab = open_tab(guest_list)
+  start_turn(tab, "Ada")
+  tab.set_storage_full(true)
+  add_mark(tab, 26, 26, "Security hole")
+  expect tab.is_visible("Your changes couldn't be saved on this device.")
+}
