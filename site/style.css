@@ -11,7 +11,7 @@
   --shadow: 0 1px 2px #0000000d, 0 8px 24px -12px #00000026;
 }
 
-body { background: var(--paper) }
+html, body { background: var(--paper) }
 
 /* A tone is the color of a verdict, wherever that's shown. */
 .tone-mine { --tone: light-dark(#2b5fc4, #8fb3ff) }
@@ -118,3 +118,9 @@ article.sheet { gap: 0.45rem; padding: 0.8rem 1rem }
 .quote { display: flex; gap: 0.6rem; align-items: start; margin: 0; line-height: 1.35 }
 .quote > div { flex: 1; min-width: 0 }
 .quote small { color: var(--muted-foreground) }
+
+.excerpt { border-radius: 8px; background: var(--muted) }
+
+@media screen and (min-width: 861px) {
+  .excerpt { display: none }
+}

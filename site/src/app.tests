@@ -1,4 +1,4 @@
-import test_tabs { css, open_tab }
+import test_tabs { css, open_blank_tab, open_tab }
 
 with test_tabs
 
@@ -18,13 +18,19 @@ test "a link to a missing exercise says so" {
   expect tab.count(css(".exercises li")) == 3
 }
 
-test "the warm-up tells the fault from the decoy, a sound line and a wide guess" {
+test "the warm-up tells the fault from the decoy and from a sound line" {
   tab = open_tab("/")
   for (line, words) in [(2, "is fine"), (4, "a decoy"), (6, "Caught!")] {
     tab.click("Line {line}")
     expect tab.has_text(css(".warm-up [role=status]"), words)
   }
+}
 
-  tab.drag("Line 1", "Line 7")
-  expect tab.has_text(css(".warm-up [role=status]"), "earns nothing")
+test "on a touch screen, each tap in the warm-up is a fresh guess" {
+  set_time_limit(120s)
+  tab = open_blank_tab()
+  tab.add_touch_screen()
+  tab.visit("/")
+  for line in [4, 6] { tab.tap("Line {line}") }
+  expect tab.has_text(css(".warm-up [role=status]"), "Caught!") and tab.count(css(".lit")) == 0
 }

@@ -6,7 +6,12 @@ pub view LinePanel(span: Span?, children: view()) {
   task stay_in_view {
     restart on span
 
-    Window.scroll_into_view("line-panel")
+    if Window.matches_media("(min-width: 861px)") {
+      Window.scroll_into_view("line-panel")
+    } else if span is some(selected) and Window.matches_media("(pointer: coarse)") {
+      // The sheet may have opened over the lines. Scrolling under a mouse would upset its drag.
+      Window.scroll_into_view("line-{selected.last}")
+    }
   }
 
   <section class="sheet line-panel" id="line-panel">children()</section>

@@ -9,7 +9,6 @@ button, button[aria-pressed="true"] {
   background: none;
   cursor: pointer;
   outline-offset: -2px;
-  scroll-margin-block: 3rem;
   transition: none;
 }
 

@@ -1,9 +1,10 @@
 .listing {
   --row: 20px;
+  isolation: isolate;
   display: grid;
-  grid-template-columns: auto minmax(0, 1fr);
+  grid-template-columns: max-content minmax(max-content, 1fr);
   min-width: 0;
-  overflow: hidden auto;
+  overflow: auto;
   border: 1px solid var(--border);
   border-radius: var(--radius);
   background: var(--card);
@@ -31,10 +32,9 @@ header {
   white-space: nowrap;
 }
 
-header strong { overflow: hidden; color: var(--foreground); font-family: var(--font-code); text-overflow: ellipsis }
+header strong { color: var(--foreground); font-family: var(--font-code) }
 
-.scroller { overflow: auto hidden; padding-block: 0.5rem }
-.code { position: relative; width: max-content; min-width: 100% }
+.code { position: relative; margin-block: 0.5rem }
 
 .code :global(.code-lines) {
   position: relative;
@@ -46,11 +46,19 @@ header strong { overflow: hidden; color: var(--foreground); font-family: var(--f
 
 .tints, .pins, .heat { display: grid; grid-template-rows: repeat(var(--lines), var(--row)) }
 .tints { position: absolute; inset: 0 }
-.tints div { scroll-margin-block: 5rem }
+
+/* The wide margins stop a row from being scrolled sideways, or under the lanes, as it's shown. */
+.tints div, .code :global(.picker button) { scroll-margin: 5rem 100vw }
+
+/* On a narrow window, a line has to be above the sheet that covers the lower half. */
+@media (max-width: 860px) {
+  .tints div { scroll-margin-bottom: 56dvh }
+}
+
 .tint { background: color-mix(in srgb, var(--tone) 11%, transparent) }
 .tints .lit { background: light-dark(#ffc80047, #ffc8002b); box-shadow: inset 3px 0 #e0a400 }
 
-.lanes { display: flex }
+.lanes { position: sticky; z-index: 3; left: 0; display: flex }
 .lane { border-right: 1px solid var(--border); background: var(--muted) }
 .lane header { justify-content: center; padding-inline: 0.45rem; background: var(--muted); font-size: 0.75rem }
 

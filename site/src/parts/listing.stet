@@ -36,23 +36,21 @@ pub view Listing(
         <strong>{program.file_name}</strong>
         <span>{program.line_count().with_noun("line", "lines")}</span>
       </header>
-      <div class="scroller">
-        <div class="code">
-          <div class="tints">
-            for line in 1..=program.line_count() {
-              covering = tints.first_where(tint => tint.span.has(line))
-              <div
-                id="line-{line}"
-                class={if covering is some(tint) { "tint tone-{tint.tone.name}" }}
-                class.lit={lit.any(span => span.has(line)) or selection?.has(line) == true}
-              ></div>
-            }
-          </div>
-          <code_view.Lines text={program.source} title={program.file_name}/>
-          if is_selectable {
-            <LinePicker program={program} selection={selection} on.select={on.select(value)}/>
+      <div class="code">
+        <div class="tints">
+          for line in 1..=program.line_count() {
+            covering = tints.first_where(tint => tint.span.has(line))
+            <div
+              id="line-{line}"
+              class={if covering is some(tint) { "tint tone-{tint.tone.name}" }}
+              class.lit={lit.any(span => span.has(line)) or selection?.has(line) == true}
+            ></div>
           }
         </div>
+        <code_view.Lines text={program.source} title={program.file_name}/>
+        if is_selectable {
+          <LinePicker program={program} selection={selection} on.select={on.select(value)}/>
+        }
       </div>
     </div>
   </section>

@@ -1,8 +1,10 @@
 // The small pieces from which marks and the key's entries are drawn.
 import avatar { Avatar }
+import extra/code_view
 import ../rules/grading { Verdict }
 import ../rules/key { Entry, Key, Mark }
 import ../rules/name { Name }
+import ../rules/program { Program }
 import ../rules/span { Span }
 import ../rules/tally { Remark }
 import ./listing { Lane, Pin, Tint, Tone }
@@ -92,10 +94,22 @@ pub view LineLink(span: Span) {
   </button>
 }
 
+// On a narrow window the listing is out of sight, so a card repeats the lines that it's about.
+pub view Excerpt(program: Program, span: Span) {
+  <div class="excerpt">
+    <code_view.Lines
+      text={program.excerpt(span)}
+      title={program.file_name}
+      first_number={u32(span.first)}
+      wrap={true}
+    />
+  </div>
+}
+
 // Says where an entry can be marked, and as what.
 pub view EntryFacts(entry: Entry) {
   <p class="entry-facts">
-    "{entry.kinds.map(kind => kind.label).join(" or ")}, at "
+    "{entry.kinds.map(kind => kind.label).join(" / ")}, at "
     for at, place in entry.places() key at {
       if at > 0 { " or " }
       <LineLink span={place}/>

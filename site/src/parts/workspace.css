@@ -1,13 +1,13 @@
 .workspace { width: 100%; max-width: 92rem; margin-inline: auto }
 .notes { outline: none }
-.notes > header { display: grid; gap: 0.5rem; overflow-wrap: anywhere }
+.notes > header { display: grid; gap: 0.5rem; overflow-wrap: anywhere; scroll-margin-top: 6rem }
 .notes > header :global(:is(h1, p)) { margin: 0 }
 .notes :global(h2) { margin: 0; font-size: 1.1rem }
 
 @media screen and (min-width: 861px) {
   .workspace {
     display: grid;
-    grid-template: minmax(0, 1fr) / minmax(0, 1fr) 1.25rem min(var(--notes-width), 55%);
+    grid-template: minmax(0, 1fr) / minmax(0, 1fr) 1.25rem min(var(--notes-width), 46%);
     height: calc(100dvh - var(--look-bars));
     padding-left: 1.25rem;
   }
@@ -32,6 +32,6 @@
   .workspace { display: grid; grid-template-columns: minmax(0, 1fr); gap: 1rem; align-content: start; padding: 1rem 0.75rem 2rem }
   .workspace:has(:global(.line-panel)) { padding-bottom: 52dvh }
   .notes { display: contents }
-  .notes > header { order: -1 }
+  .notes > header, .notes > :global(.prompt) { order: -1 }
   .divider { display: none }
 }

@@ -11,6 +11,9 @@ var notes_width = 520
 pub view Workspace(code: view(), heading: view(), children: view()) {
   var width_at_grab = 0
 
+  // Handing in changes the screen but not the address, so a phone would stay scrolled to the end.
+  task start_at_top { Window.scroll_into_view("heading") }
+
   <main class="workspace" style.--notes-width="{@notes_width}px">
     <div class="source">code()</div>
     <Divider
@@ -23,7 +26,7 @@ pub view Workspace(code: view(), heading: view(), children: view()) {
       on.move={@notes_width = (@width_at_grab - value).clamp(least_width, most_width)}
     />
     <div class="notes" tabindex="-1">
-      <header>heading()</header>
+      <header id="heading">heading()</header>
       children()
     </div>
   </main>

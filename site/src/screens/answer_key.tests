@@ -34,7 +34,7 @@ test "a decoy needs a title and a type, and can have several places" {
   tab.click("Add a place")
   tab.click("Save decoy")
   expect tab.texts(css("[data-role=decoy] .entry-facts"))[1]
-    == "Missing check or Wrong logic, at lines 18–19 or line 31"
+    == "Missing check / Wrong logic, at lines 18–19 or line 31"
   expect pins(tab, "Key").has("d2 at 31 / span 1")
 }
 

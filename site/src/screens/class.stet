@@ -2,12 +2,13 @@
 import ../parts/line_panel { LinePanel }
 import ../parts/listing { Heat, Listing, Tone }
 import ../parts/marks {
-  EntryFacts, LinkedCard, Outcome, Quote, Tag, decoy_label, fault_label, fault_tints, key_lane,
-  list_names, tone_of, verdict_label,
+  EntryFacts, Excerpt, LinkedCard, Outcome, Quote, Tag, decoy_label, fault_label, fault_tints,
+  key_lane, list_names, tone_of, verdict_label,
 }
 import ../parts/workspace { Workspace }
 import ../rules/exercise { Exercise }
 import ../rules/key { Entry }
+import ../rules/program { Program }
 import ../rules/span { Span }
 import ../rules/tally {
   FaultTally, Paper, all_remarks, attention, average_score, fooled_by, most_missed, tally_fault,
@@ -56,7 +57,12 @@ pub view ClassScreen(exercise: Exercise, papers: [Paper]) {
     if not papers.is_empty() {
       <section class="stack">
         for tally in most_missed(papers, exercise.faults.size) key tally.position {
-          <FaultCard fault={exercise.faults[tally.position]} tally={tally} lit={edit @lit}/>
+          <FaultCard
+            program={exercise.program}
+            fault={exercise.faults[tally.position]}
+            tally={tally}
+            lit={edit @lit}
+          />
         }
         if not exercise.decoys.is_empty() { <h2>"Decoys"</h2> }
         for position, decoy in exercise.decoys key position {
@@ -67,7 +73,7 @@ pub view ClassScreen(exercise: Exercise, papers: [Paper]) {
   </Workspace>
 }
 
-view FaultCard(fault: Entry, tally: FaultTally, edit lit: List<Span>) {
+view FaultCard(program: Program, fault: Entry, tally: FaultTally, edit lit: List<Span>) {
   class_size = tally.found_by.size + tally.missed_by.size
 
   <LinkedCard class="fault-tally" spans={fault.places()} lit={edit @lit}>
@@ -80,6 +86,7 @@ view FaultCard(fault: Entry, tally: FaultTally, edit lit: List<Span>) {
       for student in tally.missed_by key student.identity { <span class="tone-missed"></span> }
       for student in tally.found_by key student.identity { <span></span> }
     </div>
+    <Excerpt program={program} span={fault.span}/>
     if not fault.why.is_blank() { <p class="note">{fault.why}</p> }
     <EntryFacts entry={fault}/>
     <p class="entry-facts caught-by">"Caught by {list_names(tally.found_by)}."</p>

@@ -1,11 +1,12 @@
 // One finding in the queue, with the three things that the instructor can make of it.
 import icons { Icon }
 import widgets/menus
-import ../parts/marks { LineLink, LinkedCard, Outcome, Quote, decoy_label, fault_label }
+import ../parts/marks { LineLink, Excerpt, LinkedCard, Outcome, Quote, decoy_label, fault_label }
 import ../rules/entry_draft { EntryDraft }
 import ../rules/exercise { Role }
 import ../rules/findings { Finding }
 import ../rules/key { Entry, Key }
+import ../rules/program { Program }
 import ../rules/span { Span }
 import ../rules/tally { Remark }
 
@@ -21,6 +22,7 @@ fn as_known(finding: Finding, role: Role, entry: Entry) -> EntryDraft {
 }
 
 pub view FindingCard(
+  program: Program,
   finding: Finding,
   answers: Key,
   is_locked: Bool,
@@ -33,6 +35,7 @@ pub view FindingCard(
       <h3>"At " <LineLink span={finding.span}/></h3>
       <Outcome text={finding.remarks.size.with_noun("mark", "marks")} tone={:waiting}/>
     </div>
+    <Excerpt program={program} span={finding.span}/>
     <ul class="quotes">
       for at, remark in finding.remarks key at {
         <Quote remark={remark}>

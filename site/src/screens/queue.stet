@@ -66,6 +66,7 @@ pub view Queue(id: Int, exercise: Exercise, papers: [Paper]) {
     <section class="stack">
       for finding in @findings key finding.span.label() {
         <FindingCard
+          program={exercise.program}
           finding={finding}
           answers={exercise.key()}
           is_locked={@is_writing}

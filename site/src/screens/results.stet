@@ -2,12 +2,13 @@
 import ../parts/beetle { Beetle }
 import ../parts/listing { Heat, Lane, Listing, Pin, Tone }
 import ../parts/marks {
-  EntryFacts, LineLink, LinkedCard, Outcome, Quote, Tag, describe, fault_label, letter, key_lane,
-  fault_tints, tone_of, verdict_label,
+  EntryFacts, LineLink, Excerpt, LinkedCard, Outcome, Quote, Tag, describe, fault_label, letter,
+  key_lane, fault_tints, tone_of, verdict_label,
 }
 import ../parts/workspace { Workspace }
 import ../rules/exercise { Exercise }
 import ../rules/key { Entry, Key }
+import ../rules/program { Program }
 import ../rules/span { Span }
 import ../rules/tally { Paper, Remark, all_remarks, attention, average_score }
 
@@ -57,6 +58,7 @@ pub view Results(
       <h2>"The instructor's faults"</h2>
       for position, fault in exercise.faults key position {
         <FaultPair
+          program={exercise.program}
           position={position}
           fault={fault}
           paper={paper}
@@ -101,6 +103,7 @@ fn mark_pins(paper: Paper) -> List<Pin> {
 }
 
 view FaultPair(
+  program: Program,
   position: Size,
   fault: Entry,
   paper: Paper,
@@ -117,6 +120,7 @@ view FaultPair(
       <Outcome text={if paper.has_found(position) { "Caught" } else { "Walked past" }} tone={tone}/>
     </div>
     <EntryFacts entry={fault}/>
+    <Excerpt program={program} span={fault.span}/>
     if not fault.why.is_blank() { <p class="note">{fault.why}</p> }
     if paper.grade.finders[position] is some(at) {
       <div class="matched">

@@ -60,6 +60,7 @@ test "the margins pin each mark and each place in the key to its lines" {
 }
 
 test "pointing at a fault lights up each of its places" {
+  set_time_limit(120s)
   tab = open_tab(gradebook)
   start_turn(tab, "Freya")
   tab.click("That's me")

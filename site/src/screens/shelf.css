@@ -22,3 +22,7 @@ h2 { margin: 0 auto 0 0; font-size: 1.5rem }
 
 .more { position: absolute; top: 0.7rem; right: 0.7rem }
 .alert, .empty { margin-top: 1rem }
+
+@media (max-width: 30rem) {
+  h2 { width: 100% }
+}

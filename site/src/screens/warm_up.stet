@@ -18,23 +18,22 @@ const puzzle = Program { title: "Warm-up", file_name: "median.py", source }
 const faulty_line = 6
 const decoy_line = 4
 
-type Outcome = untried | caught | fooled | too_wide | wrong
+type Outcome = untried | caught | fooled | wrong
 
 fn outcome_of(guess: Span?) -> Outcome {
   span = guess else return :untried
-  if span.size() > 1 { return :too_wide }
   if span.has(faulty_line) { return :caught }
   if span.has(decoy_line) { :fooled } else { :wrong }
 }
 
 table reply(outcome: Outcome) -> Str {
-  :untried  => "Warm up: one of these lines is wrong. Click it."
-  :caught   => "Caught! The pair starts one too late, so the median of 1, 2, 3, 4 comes out as 3.5."
-  :fooled   => "That's a decoy. A remainder of 1 counts as true, so the test is for an odd length."
-  :too_wide => "Nice try. Selecting a whole stretch earns nothing, so pick one line."
-  :wrong    => "That line is fine. Try working out the median of 1, 2, 3, 4."
+  :untried => "Warm up: one of these lines is wrong. Click it."
+  :caught  => "Caught! The pair starts one too late, so the median of 1, 2, 3, 4 comes out as 3.5."
+  :fooled  => "That's a decoy. A remainder of 1 counts as true, so the test is for an odd length."
+  :wrong   => "That line is fine. Try working out the median of 1, 2, 3, 4."
 }
 
+// The listing isn't given a selection to extend, so each click or tap is a guess at one line.
 pub view WarmUp() {
   var guess: Span? = none
   live outcome = outcome_of(@guess)
@@ -46,7 +45,7 @@ pub view WarmUp() {
         if @outcome == :caught { [Tint { span: Span.at(faulty_line), tone: :found }] } else { [] }
       }
       is_selectable={true}
-      selection={@guess}
+      lit={if @guess is some(guess) and @outcome != :caught { [guess] } else { [] }}
       on.select={@guess = value}
     />
     <p role="status"><Beetle is_caught={@outcome == :caught}/><span>{reply(@outcome)}</span></p>

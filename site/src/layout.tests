@@ -1,0 +1,57 @@
+// These need a real layout, so they run in Chromium.
+import test_tabs { BrowserTab, css, open_blank_tab, open_tab, wait }
+import ./screens/steps { gradebook, hand_in, open_as_instructor, start_turn }
+
+with test_tabs
+
+fn open_phone(address: Str) -> BrowserTab {
+  tab = open_blank_tab()
+  tab.add_touch_screen()
+  tab.resize(360, 740)
+  tab.visit(address)
+  tab
+}
+
+// The code is drawn by another package, so nothing but the style sheet keeps it under our rows.
+fn expect_rows_to_match_code(tab: BrowserTab, last_line: Int) {
+  code = tab.bounding_box(css(".listing .code-lines"))
+  (first, last) = (tab.bounding_box("Line 1"), tab.bounding_box("Line {last_line}"))
+  expect first.y == code.y and last.y + last.height == code.y + code.height
+  expect tab.bounding_box(css("#line-{last_line}")).y == last.y
+}
+
+test "the code, its rows and its pins line up" {
+  set_time_limit(120s)
+  tab = open_as_instructor(gradebook, "class")
+  expect_rows_to_match_code(tab, 34)
+  expect (tab.bounding_box(css(".pin", text: "d2")).y - tab.bounding_box("Line 30").y).abs() <= 1.0
+  expect_rows_to_match_code(open_phone(gradebook), 34)
+}
+
+test "every screen fits a phone" {
+  set_time_limit(120s)
+  tab = open_phone("/")
+  expect not tab.overflows_horizontally(css("html"))
+  tab.visit("{gradebook}&screen=class")
+  tab.click("I'm the instructor")
+  for screen in ["Class", "Scores", "Queue", "Answer key", "Review"] {
+    tab.click(screen)
+    expect not tab.overflows_horizontally(css("html"))
+  }
+}
+
+test "on a phone, the form doesn't cover the tapped line, and the score is in view" {
+  set_time_limit(120s)
+  tab = open_phone(gradebook)
+  start_turn(tab, "Ada")
+  left_edge = tab.bounding_box("Line 10").x
+  tab.tap("Line 10")
+  wait(1s)
+  line = tab.bounding_box("Line 10")
+  expect 0.0 < line.y and line.y + line.height <= tab.bounding_box(css(".line-panel")).y
+  expect line.x == left_edge
+  tab.click("Cancel")
+  hand_in(tab)
+  wait(1s)
+  expect 50.0 < tab.bounding_box(css("h1")).y < 200.0
+}
