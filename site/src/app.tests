@@ -1,4 +1,6 @@
 import test_tabs { css, open_blank_tab, open_tab }
+import ./address { Screen }
+import ./screens/steps { start_turn }
 
 with test_tabs
 
@@ -33,4 +35,14 @@ test "on a touch screen, each tap in the warm-up is a fresh guess" {
   tab.visit("/")
   for line in [4, 6] { tab.tap("Line {line}") }
   expect tab.has_text(css(".warm-up [role=status]"), "Caught!") and tab.count(css(".lit")) == 0
+}
+
+test "clicking and typing at random never breaks a screen" {
+  set_time_limit(120s)
+  for screen in Screen.all {
+    tab = open_tab("/?exercise=2&screen={screen.name}", browser: screen.name)
+    if screen == :review { start_turn(tab, "Ada") } else { tab.click("I'm the instructor") }
+    tab.run_random_steps(40)
+    expect tab.is_visible("Find the Planted Bugs")
+  }
 }

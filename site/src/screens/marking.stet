@@ -18,15 +18,6 @@ fn take_step(id: Int, student: Name, step: Step) -> ignorable Bool {
   course.change(id, exercise => exercise.take_step(student, step))
 }
 
-action remove_mark(id: Int, student: Name, mark: Mark) {
-  overlap if running
-
-  if not take_step(id, student, :remove(mark)) { return }
-  if await toasts.show_with_button("Removed your mark on {mark.span.label()}.", "Undo") {
-    take_step(id, student, :add(mark))
-  }
-}
-
 fn confirm_hand_in(id: Int, review: Review) {
   is_sure = await dialog.confirm(
     "Hand in {review.marks.size.with_noun("mark", "marks")}?",
@@ -40,6 +31,7 @@ fn confirm_hand_in(id: Int, review: Review) {
 
 pub view Marking(id: Int, exercise: Exercise, review: Review) {
   var draft = Draft {}
+  var removed: Mark? = none
   live widest = exercise.key().widest
   live pins = List.filled_by(review.marks.size, at => {
     Pin { span: review.marks[at].span, label: letter(at), tone: :mine }
@@ -54,6 +46,22 @@ pub view Marking(id: Int, exercise: Exercise, review: Review) {
   fn save(mark: Mark) {
     step: Step = if @draft.original is some(from) { :rewrite(from, mark) } else { :add(mark) }
     if take_step(id, review.student, step) { close_form() }
+  }
+
+  fn remove_mark(mark: Mark) {
+    if take_step(id, review.student, :remove(mark)) { @removed = mark }
+  }
+
+  // A task ends with its view, so the next student isn't offered this one's mark.
+  task offer_undo {
+    restart on @removed
+
+    mark = @removed else return
+    if await toasts.show_with_button("Removed your mark on {mark.span.label()}.", "Undo") {
+      take_step(id, review.student, :add(mark))
+    }
+
+    @removed = none
   }
 
   <Workspace>
@@ -92,7 +100,7 @@ pub view Marking(id: Int, exercise: Exercise, review: Review) {
           widest={@widest}
           is_locked={@draft.is_begun()}
           on.edit={@draft = Draft.of(mark)}
-          on.remove={remove_mark(id, review.student, mark)}
+          on.remove={remove_mark(mark)}
         />
       }
     </section>

@@ -111,3 +111,12 @@ test "students in two tabs keep their own turns, and lose none of each other's m
   second.click("Finish later")
   expect second.texts(css(".roster small"))[7..] == ["Handed in", "Not finished"]
 }
+
+test "an offer to undo ends with the turn" {
+  tab = adas_turn()
+  add_mark(tab, 7, 7, "Resource leak")
+  tab.click("Remove mark A")
+  expect tab.is_visible("Undo")
+  tab.click("Finish later")
+  expect not tab.is_visible("Undo")
+}
