@@ -1,19 +1,2 @@
 .tray { --beetle-size: 3.2rem; display: flex; flex-wrap: wrap; gap: 0.4rem }
 .tray span { display: flex; animation: caught 0.5s calc(var(--order) * 0.12s) backwards }
-
-.matched {
-  display: flex;
-  gap: 0.55rem;
-  align-items: start;
-  margin-inline: -0.5rem;
-  padding: 0.5rem;
-  border-radius: 8px;
-  background: var(--success-soft);
-}
-
-.matched small { display: block; color: var(--muted-foreground) }
-.near-miss, .ruling { padding: 0.4rem 0.6rem; border-radius: 8px; background: var(--secondary); font-size: 0.92rem }
-
-details { margin: 0; padding: 0; border: 0 }
-summary, .alone { padding: 0; color: var(--muted-foreground); font-size: 0.87rem; font-weight: 400 }
-details[open] summary { margin-bottom: 0.6rem }

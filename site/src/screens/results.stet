@@ -1,16 +1,12 @@
 // One student's marks, beside the instructor's and their classmates'.
 import ../parts/beetle { Beetle }
-import ../parts/listing { Heat, Lane, Listing, Pin, Tone }
-import ../parts/marks {
-  EntryFacts, LineLink, Excerpt, LinkedCard, Outcome, Quote, Tag, describe, fault_label, letter,
-  key_lane, fault_tints, tone_of, verdict_label,
-}
+import ../parts/listing { Heat, Lane, Listing, Pin }
+import ../parts/marks { fault_tints, key_lane, letter, tone_of }
 import ../parts/workspace { Workspace }
 import ../rules/exercise { Exercise }
-import ../rules/key { Entry, Key }
-import ../rules/program { Program }
 import ../rules/span { Span }
-import ../rules/tally { Paper, Remark, all_remarks, attention, average_score }
+import ../rules/tally { Paper, attention, average_score }
+import ./result_cards { FaultPair, OtherMark, fault_tone }
 
 // The children are the buttons under the score.
 pub view Results(
@@ -92,101 +88,8 @@ fn summary(paper: Paper, classmates: [Paper]) -> Text {
   text
 }
 
-fn fault_tone(paper: Paper, fault: Size) -> Tone {
-  if paper.has_found(fault) { :found } else { :missed }
-}
-
 fn mark_pins(paper: Paper) -> List<Pin> {
   List.filled_by(paper.marks.size, at => {
     Pin { span: paper.marks[at].span, label: letter(at), tone: tone_of(paper.grade.verdicts[at]) }
   })
-}
-
-view FaultPair(
-  program: Program,
-  position: Size,
-  fault: Entry,
-  paper: Paper,
-  classmates: [Paper],
-  edit lit: List<Span>,
-) {
-  live finds = all_remarks(classmates).filter(remark => remark.verdict == :found(position))
-  tone = fault_tone(paper, position)
-
-  <LinkedCard class="pair" spans={fault.places()} lit={edit @lit}>
-    <div class="headline">
-      <Tag label={fault_label(position)} tone={tone}/>
-      <h3>{fault.title}</h3>
-      <Outcome text={if paper.has_found(position) { "Caught" } else { "Walked past" }} tone={tone}/>
-    </div>
-    <EntryFacts entry={fault}/>
-    <Excerpt program={program} span={fault.span}/>
-    if not fault.why.is_blank() { <p class="note">{fault.why}</p> }
-    if paper.grade.finders[position] is some(at) {
-      <div class="matched">
-        <Tag label={letter(at)} tone={:found}/>
-        <div>
-          <small>{describe(paper.marks[at])}</small><p class="note">{paper.marks[at].note}</p>
-        </div>
-      </div>
-    } else if near_miss(paper, fault) is some(hint) {
-      <p class="near-miss">{hint}</p>
-    }
-    if not @finds.is_empty() {
-      <details>
-        <summary>
-          "{@finds.size} of {classmates.size.with_noun("classmate", "classmates")} caught it"
-        </summary>
-        <ul class="quotes">
-          for remark in @finds key remark.student.identity { <Quote remark={remark}/> }
-        </ul>
-      </details>
-    } else if not classmates.is_empty() {
-      <p class="alone">"No classmate caught it."</p>
-    }
-  </LinkedCard>
-}
-
-// Says why a mark that touches a fault wasn't credited with it.
-fn near_miss(paper: Paper, fault: Entry) -> Text? {
-  for at, mark in paper.marks {
-    if not fault.touches(mark.span) { continue }
-    is_fair_kind = fault.kinds.has(mark.kind)
-    reason = match paper.grade.verdicts[at] {
-      :too_wide if is_fair_kind => "it's too wide to count"
-      :found(other) if is_fair_kind => "it has already earned fault {fault_label(other)}"
-      :unexpected => "it says “{mark.kind.label}”, so the instructor will judge it"
-      else => continue
-    }
-
-    return "Mark {letter(at)} is here, but {reason}."
-  }
-
-  none
-}
-
-view OtherMark(label: Str, remark: Remark, answers: Key, edit lit: List<Span>) {
-  tone = tone_of(remark.verdict)
-
-  <LinkedCard class="other-mark" spans={[remark.mark.span]} lit={edit @lit}>
-    <div class="headline">
-      <Tag label={label} tone={tone}/>
-      <h3>"{remark.mark.kind.label}, " <LineLink span={remark.mark.span}/></h3>
-      <Outcome text={verdict_label(remark.verdict)} tone={tone}/>
-    </div>
-    <p class="note">{remark.mark.note}</p>
-    <p class="ruling note">{ruling(remark, answers)}</p>
-  </LinkedCard>
-}
-
-fn ruling(remark: Remark, answers: Key) -> Text {
-  reply = remark.mark.dismissal else ""
-  match remark.verdict {
-    :found(_) | :repeat(_) => "It's a real fault, but each fault pays only once."
-    :decoy(at) => "It only looks wrong. {answers.decoys[at].why}"
-    :too_wide => "A mark on more than {answers.widest.with_noun("line", "lines")} earns nothing."
-    :dismissed if reply.is_blank() => "The instructor looked, and doesn't count this as a fault."
-    :dismissed => "The instructor says: {reply}"
-    :unexpected => "This isn't in the key, so the instructor will judge it."
-  }
 }

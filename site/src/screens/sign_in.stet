@@ -31,16 +31,14 @@ pub view SignIn(id: Int, exercise: Exercise) {
     }
   }
 
+  fn ask_for_name() {
+    @problem = "Give your name first, and then you can mark lines."
+    Window.scroll_into_view("sign-in")
+  }
+
   <Workspace>
     view code() {
-      <Listing
-        program={exercise.program}
-        is_selectable={true}
-        on.select={
-          @problem = "Give your name first, and then you can mark lines."
-          Window.scroll_into_view("sign-in")
-        }
-      />
+      <Listing program={exercise.program} is_selectable={true} on.select={ask_for_name()}/>
     }
     view heading() {
       <Briefing exercise={exercise}/>
