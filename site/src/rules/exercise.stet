@@ -60,6 +60,10 @@ pub fn Exercise.for_new_class(self) -> Exercise {
 }
 
 pub fn Exercise.key(self) -> Key {
+  claim result.faults == @faults and result.decoys == @decoys
+  claim 1 <= result.widest <= 5
+  claim result.widest == 1 or result.widest * 4 <= @program.line_count()
+
   Key { faults: @faults, decoys: @decoys, widest: widest_mark(@program.line_count()) }
 }
 

@@ -12,6 +12,10 @@ pub type Finding { pub readonly span: Span, pub readonly remarks: List<Remark> }
   }
 
 pub fn queue_of(papers: [Paper]) -> List<Finding> {
+  claim every remark in all_remarks(papers) {
+    (remark.verdict == :unexpected) == any finding in result { finding.remarks.has(remark) }
+  }
+
   group(all_remarks(papers).filter(remark => remark.verdict == :unexpected))
 }
 
@@ -22,10 +26,19 @@ fn group(remarks: [Remark]) -> List<Finding> {
     any finding in result { finding.remarks.has(remark) }
   }
 
+  claim every finding in result {
+    every remark in finding.remarks { remarks.has(remark) }
+  }
+
   var findings = List<Finding>()
   var rest = remarks.sorted_by(remark => remark.mark.span.first)
   while busiest_line(rest) is some(line) {
     invariant findings.sum(finding => finding.remarks.size) + rest.size == remarks.size
+    invariant every remark in rest { remarks.has(remark) }
+    invariant every finding in findings {
+      every remark in finding.remarks { remarks.has(remark) }
+    }
+
     invariant every remark in remarks {
       rest.has(remark) or any finding in findings { finding.remarks.has(remark) }
     }

@@ -39,6 +39,13 @@ pub fn Paper.false_alarms(self) -> Size {
 pub fn Paper.waiting(self) -> Size { @grade.verdicts.count(verdict => verdict == :unexpected) }
 
 pub fn Paper.remarks(self) -> List<Remark> {
+  claim result.size == @marks.size
+  claim every at, remark in result {
+    remark.student == @student
+      and remark.mark == @marks[at]
+      and @grade.verdicts.get(at) == remark.verdict
+  }
+
   List.filled_by(@marks.size, at => {
     Remark { student: @student, mark: @marks[at], verdict: @grade.verdicts[at] }
   })
