@@ -35,10 +35,6 @@ fn group(remarks: [Remark]) -> List<Finding> {
   while busiest_line(rest) is some(line) {
     invariant findings.sum(finding => finding.remarks.size) + rest.size == remarks.size
     invariant every remark in rest { remarks.has(remark) }
-    invariant every finding in findings {
-      every remark in finding.remarks { remarks.has(remark) }
-    }
-
     invariant every remark in remarks {
       rest.has(remark) or any finding in findings { finding.remarks.has(remark) }
     }
@@ -77,9 +73,7 @@ pub fn Finding.kinds(self) -> Kinds {
   claim every remark in @remarks { result.has(remark.mark.kind) }
 
   var kinds = List<Kind>()
-  for at, remark in @remarks {
-    invariant every earlier in @remarks[..at] { kinds.has(earlier.mark.kind) }
-
+  for remark in @remarks {
     if not kinds.has(remark.mark.kind) { kinds.push(remark.mark.kind) }
   }
 

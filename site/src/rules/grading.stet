@@ -87,6 +87,8 @@ fn share_out(key: Key, marks: [Mark]) -> List<Size?> {
   }
 
   choices = key.faults.map(fault => choices_for(fault, marks, key.widest))
+
+  // This is what lets the claims about positions stand for claims about marks and faults.
   prove every finders: List<Size?> { is_earned(key, marks, finders) == is_fair(choices, finders) }
   pair_up(choices)
 }

@@ -41,9 +41,10 @@ pub fn pair_up(choices: [List<Size>]) -> List<Size?> {
   // A mark that one search couldn't free can't be freed by a later one either.
   var stuck = Set<Size>()
   for fault in 0..choices.size {
-    invariant is_fair(choices, finders) and are_taken(stuck, finders)
     invariant every later in fault..choices.size { finders[later] is none }
-    invariant is_blocked(choices, finders, stuck, fault)
+
+    // The stuck marks are the evidence that the faults so far can't be paired any better.
+    invariant are_taken(stuck, finders) and is_blocked(choices, finders, stuck, fault)
 
     var tried = stuck
     if not find_mark(choices, fault, edit finders, edit tried) { stuck = tried }
@@ -80,9 +81,8 @@ fn find_mark(
     return true
   }
 
-  for at, mark in choices[fault] {
+  for mark in choices[fault] {
     invariant finders == old finders and is_dead_end(choices, finders, old tried, tried)
-    invariant are_within(choices[fault][..at], tried)
 
     if tried.has(mark) { continue }
     tried.add(mark)
@@ -156,7 +156,6 @@ proof fn nothing_pays_more(choices: [List<Size>], ours: [Size?], stuck: Set<Size
     if is_held_back(other[fault], stuck) { other[fault] } else { ours[fault] }
   })
 
-  prove uses_marks_once(stand_ins)
   prove count_paid(stand_ins) == count_paid(other)
   fewer_marks(stand_ins, ours)
 }

@@ -18,8 +18,6 @@ pub fn Span.has(self, line: Int) -> Bool { @first <= line <= @last }
 pub fn Span.overlaps(self, other: Span) -> Bool {
   claim result == any line: Int { @has(line) and other.has(line) }
 
-  spec start = max(@first, other.first)
-  prove if @first <= other.last and other.first <= @last { @has(start) and other.has(start) }
   @first <= other.last and other.first <= @last
 }
 
