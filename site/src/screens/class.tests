@@ -1,5 +1,7 @@
 import test_tabs { css, open_tab }
-import ./steps { add_mark, gradebook, guest_list, hand_in, open_as_instructor, start_turn }
+import ./steps {
+  add_mark, gradebook, guest_list, hand_in, heat, open_as_instructor, start_turn, tinted,
+}
 
 with test_tabs
 
@@ -15,6 +17,25 @@ test "the faults that most people walked past come first" {
   expect tab.count(css(".fault-tally:nth-child(2) .bar .tone-missed")) == 5
   expect tab.texts(css(".fault-tally .tag.tone-missed")) == ["1", "3"]
   expect tab.texts(css(".decoy-tally .outcome")) == ["Fooled 1 of 7", "Fooled 3 of 7"]
+}
+
+test "the listing shows how many marked each line, and which faults most people missed" {
+  tab = open_as_instructor(gradebook, "class")
+  expect [7, 12, 14, 26].map(line => heat(tab, line))
+    == ["5 at 71%", " at 0%", "3 at 42%", "4 at 57%"]
+  expect tinted(tab, "missed") == [6, 14] and tinted(tab, "found") == [7, 19, 26, 27]
+}
+
+test "on a narrow window, each card repeats its own lines" {
+  set_time_limit(120s)
+  tab = open_as_instructor(gradebook, "class")
+  tab.resize(390, 800)
+  expect tab.has_text(css(".fault-tally:nth-child(2) .excerpt"), "kept = sorted(scores)[:-1]")
+  tab.click("Queue")
+  expect tab.has_text(css("[data-line='15'] .excerpt"), "return sum(kept) / len(kept)")
+  tab.click("Scores")
+  tab.click("Amara")
+  expect tab.has_text(css(".pair:nth-of-type(4) .excerpt"), "if mean > cutoff:")
 }
 
 test "a line shows all that was said about it" {

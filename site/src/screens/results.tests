@@ -1,5 +1,7 @@
 import test_tabs { BrowserTab, css, open_tab }
-import ./steps { add_mark, checkout, gradebook, guest_list, hand_in, pins, start_turn }
+import ./steps {
+  add_mark, checkout, gradebook, guest_list, hand_in, heat, pins, start_turn, tinted,
+}
 
 with test_tabs
 
@@ -20,10 +22,13 @@ fn adas_results() -> BrowserTab {
 test "each fault is shown with the mark that caught it, or with why none did" {
   tab = adas_results()
   expect tab.texts(css("h1")) == ["You caught 2 of 5"]
-  expect tab.count(css(".tray .beetle")) == 5 and tab.count(css(".tray .loose")) == 3
+  expect [1, 2, 3, 4, 5].map(n => tab.count(css(".tray span:nth-child({n}) .loose")))
+    == [1, 0, 1, 0, 1]
+  expect tab.count(css(".tray .beetle")) == 5
   expect tab.texts(css(".pair .outcome"))
     == ["Walked past", "Caught", "Walked past", "Caught", "Walked past"]
   expect tab.texts(css(".matched .tag")) == ["B", "A"]
+  expect tab.texts(css(".matched small")) == ["Resource leak, line 10", "Off by one, line 4"]
   expect tab.texts(css(".matched .note"))[0] == "It returns with the file open."
   expect tab.texts(css(".near-miss")) == [
     "Mark F is here, but it says “Security hole”, so the instructor will judge it.",
@@ -48,8 +53,7 @@ test "classmates are counted without the student, and can be read" {
   expect tab.texts(css("summary")) == [1, 6, 2, 5, 4].map(n => "{n} of 7 classmates caught it")
   tab.click("2 of 7 classmates caught it")
   expect tab.texts(css("details[open] .quote strong")) == ["Amara", "Emeka"]
-  expect tab.texts(css(".heat div:nth-child(19)")) == ["6"]
-  expect tab.texts(css(".heat div:nth-child(30)")) == ["3"]
+  expect [19, 30].map(line => heat(tab, line)) == ["6 at 85%", "3 at 42%"]
 }
 
 test "the margins pin each mark and each place in the key to its lines" {
@@ -57,6 +61,10 @@ test "the margins pin each mark and each place in the key to its lines" {
   expect pins(tab, "You")[2..4] == ["C at 19 / span 1", "D at 23 / span 6"]
   expect pins(tab, "Key")[..3] == ["1 at 6 / span 1", "1 at 25 / span 1", "1 at 33 / span 2"]
   expect tab.texts(css("[data-lane=Key] .tone-found")) == ["2", "2", "4", "4"]
+  expect ["found", "quiet", "decoy", "waiting"].map(
+    tone => tab.texts(css("[data-lane=You] .tone-{tone}")).join(" ")
+  ) == ["A B", "C D", "E", "F"]
+  expect tinted(tab, "found") == [7, 19] and tinted(tab, "missed") == [6, 14, 26, 27]
 }
 
 test "pointing at a fault lights up each of its places" {

@@ -1,5 +1,5 @@
 import test_tabs { BrowserTab, css, open_tab }
-import ./steps { add_mark, guest_list, start_turn }
+import ./steps { add_mark, guest_list, hand_in, start_turn }
 
 with test_tabs
 
@@ -13,6 +13,18 @@ fn choose(tab: BrowserTab, exercise: Str, item: Str) {
 fn open_file(tab: BrowserTab, text: Str) {
   tab.add_file("exercise.json", "application/json", text.bytes)
   tab.type(css("input[type=file]"), "exercise.json")
+}
+
+test "a review counts on its exercise's card only once it's handed in" {
+  tab = open_tab(guest_list)
+  expect tab.texts(css(".eyebrow")) == ["5 faults to find"]
+  start_turn(tab, "Ada")
+  tab.click("Find the Planted Bugs")
+  expect facts(tab)[2] == "5 faults · 0 handed in"
+  tab.click("The guest list")
+  hand_in(tab)
+  tab.click("Find the Planted Bugs")
+  expect facts(tab)[2] == "5 faults · 1 handed in"
 }
 
 test "a copy for a new class has the key and none of the reviews" {

@@ -49,3 +49,15 @@ pub fn scores(tab: BrowserTab) -> List<Text> {
   names = tab.texts(css("tbody .row-link"))
   List.filled_by(names.size, at => "{names[at]} {caught[at]}")
 }
+
+// Gives the number in the class's margin beside a line, and the length of its bar.
+pub fn heat(tab: BrowserTab, line: Int) -> Text {
+  bar = css(".heat div:nth-child({line})")
+  share = (tab.attribute(bar, "style") else "").replace("--share:", "").replace(";", "")
+  "{tab.texts(bar).join("")} at {share.trim()}"
+}
+
+pub fn tinted(tab: BrowserTab, tone: Str) -> List<Int> {
+  lines = List.filled_by(tab.count(css(".tints div")), at => at + 1)
+  lines.filter(line => tab.count(css("#line-{line}.tone-{tone}")) == 1)
+}
