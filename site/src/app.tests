@@ -13,6 +13,20 @@ test "the first screen lists the samples, and each opens its program" {
   expect tab.has_text(css(".listing"), "printf(name);")
 }
 
+test "the main button leads to the first exercise" {
+  tab = open_tab("/")
+  tab.click("Start a review")
+  expect tab.texts(css("h1")) == ["The gradebook"]
+}
+
+test "the notes keep the width that they're given from one screen to the next" {
+  tab = open_tab("/?exercise=1")
+  tab.press_in("Width of the notes", "left")
+  tab.click("Class")
+  tab.click("I'm the instructor")
+  expect tab.attribute("Width of the notes", "aria-valuenow") == "536"
+}
+
 test "a link to a missing exercise says so" {
   tab = open_tab("/?exercise=99")
   expect tab.is_visible("That exercise isn't here")

@@ -2,7 +2,7 @@
 .notes { outline: none }
 .notes > header { display: grid; gap: 0.5rem; overflow-wrap: anywhere; scroll-margin-top: 6rem }
 .notes > header :global(:is(h1, p)) { margin: 0 }
-.notes :global(h2) { margin: 0; font-size: 1.1rem }
+.notes :global(h2:not(dialog *)) { margin: 0; font-size: 1.1rem }
 
 @media screen and (min-width: 861px) {
   .workspace {

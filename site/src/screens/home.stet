@@ -1,4 +1,6 @@
 import icons { Icon }
+import ../address
+import ../course
 import ./shelf { Shelf }
 import ./warm_up { WarmUp }
 
@@ -12,6 +14,11 @@ pub view Home() {
         <p>
           "Mark the lines, name the fault and say why. Then see your marks beside the instructor's, and beside your classmates'."
         </p>
+        if course.exercises.keys().first() is some(id) {
+          <a class="button primary" href={address.of(id, :review)}>
+            "Start a review" <Icon name={icons.arrow_right}/>
+          </a>
+        }
       </div>
       <WarmUp/>
     </section>

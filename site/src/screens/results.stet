@@ -52,6 +52,9 @@ pub view Results(
     }
     <section class="stack">
       <h2>"The instructor's faults"</h2>
+      <small class="muted">
+        "In the margin, letters are marks, numbers are faults and d is a decoy. A dashed pin is another fair place to notice one."
+      </small>
       for position, fault in exercise.faults key position {
         <FaultPair
           program={exercise.program}
