@@ -20,6 +20,7 @@ pub fn grade_all(key: Key, reviews: [Review]) -> List<Paper> {
     paper.student == handed_in[at].student
       and paper.marks == handed_in[at].marks
       and is_best(key, paper.marks, paper.grade.finders)
+      and paper.grade == grade(key, paper.marks)
   }
 
   reviews.filter(review => review.is_handed_in).map(review => {
