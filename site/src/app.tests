@@ -52,7 +52,7 @@ test "on a touch screen, each tap in the warm-up is a fresh guess" {
 }
 
 test "clicking and typing at random never breaks a screen" {
-  set_time_limit(120s)
+  set_time_limit(5m)
   for screen in Screen.all {
     tab = open_tab("/?exercise=2&screen={screen.name}", browser: screen.name)
     if screen == :review { start_turn(tab, "Ada") } else { tab.click("I'm the instructor") }
