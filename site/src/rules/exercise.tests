@@ -2,7 +2,10 @@ import ./helpers { entry, exercise_with, hand_in, mark, named }
 
 test "a name is the same student whatever its capitals and spacing" {
   var exercise = exercise_with([])
-  for name in ["Zoë Park", "ZOË  park ", "Zoe Park"] { exercise.enroll(named(name)) }
+  for name in ["Zoë Park", "ZOË  park ", "Zoë\u{a0}Park", "Zoe Park"] {
+    exercise.enroll(named(name))
+  }
+
   expect exercise.reviews.map(review => review.student.text) == ["Zoë Park", "Zoe Park"]
 }
 
@@ -34,4 +37,11 @@ test "an exercise reads back from JSON, unless it has been made to break a rule"
   expect json.try_decode<Exercise>(text) == exercise
   expect json.try_decode<Exercise>(text.replace("Ben", "ANA")) is none
   expect json.try_decode<Exercise>(text.replace(`"last":39`, `"last":41`)) is none
+}
+
+test "an exercise still opens if it was saved with two names that differ by a no-break space" {
+  var exercise = exercise_with([])
+  for name in ["Zoë Park", "Ben"] { hand_in(edit exercise, name, []) }
+  saved = json.encode(exercise).replace("Ben", "Zoë\u{a0}Park")
+  expect json.try_decode<Exercise>(saved)?.reviews.size == 2
 }

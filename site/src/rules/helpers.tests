@@ -4,7 +4,7 @@ import ./program { Program }
 import ./key { Entry, Kind, Mark }
 import ./span { Span }
 
-pub fn named(text: Str) -> Name { Name.of(text) else panic("the name is blank") }
+pub fn named(text: Str) -> Name { Name.from_typed(text) else panic("the name is blank") }
 
 pub fn entry(first: Int, last: Int, kind: Kind = :logic) -> Entry {
   Entry { title: "At {first}", span: Span { first, last }, kinds: [kind] }

@@ -100,3 +100,12 @@ test "the answers are gone for the next student, and a review can't be done twic
   tab.click("That's me")
   expect tab.texts(css("h1")) == ["You caught 0 of 5"]
 }
+
+test "a name that's pasted with a no-break space doesn't get a second review" {
+  tab = open_tab(guest_list)
+  start_turn(tab, "Ada King")
+  hand_in(tab)
+  tab.click("Next student")
+  start_turn(tab, "Ada\u{a0}King")
+  expect tab.is_visible("Ada King has already handed in")
+}

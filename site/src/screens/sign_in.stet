@@ -19,7 +19,7 @@ pub view SignIn(id: Int, exercise: Exercise) {
   }
 
   fn start() {
-    student = Name.of(@typed) else {
+    student = Name.from_typed(@typed) else {
       @problem = "Give your name first."
       return Window.focus("student-name")
     }
