@@ -64,6 +64,9 @@ pub fn Exercise.key(self) -> Key {
   claim 1 <= result.widest <= 5
   claim result.widest == 1 or result.widest * 4 <= @program.line_count()
 
+  // The limit is no tighter than it has to be, so a fair mark is never called huge.
+  claim result.widest == 5 or (result.widest + 1) * 4 > @program.line_count()
+
   Key { faults: @faults, decoys: @decoys, widest: widest_mark(@program.line_count()) }
 }
 

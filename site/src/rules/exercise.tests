@@ -45,3 +45,17 @@ test "an exercise still opens if it was saved with two names that differ by a no
   saved = json.encode(exercise).replace("Ben", "Zoë\u{a0}Park")
   expect json.try_decode<Exercise>(saved)?.reviews.size == 2
 }
+
+fn limit_for(line_count: Size) -> Int {
+  source = List.filled_by(line_count, at => "line {at + 1}").join("\n")
+  Exercise(Program { title: "Some lines", source }).key().widest
+}
+
+test limit_for {
+  1   => 1
+  7   => 1
+  8   => 2
+  19  => 4
+  20  => 5
+  600 => 5
+}

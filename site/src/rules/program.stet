@@ -11,9 +11,17 @@ pub fn Program.line_count(self) -> Int { @source.bytes.count(byte => byte == '\n
 
 pub fn Program.has(self, span: Span) -> Bool { span.last <= @line_count() }
 
-pub fn Program.lines(self) -> List<Text> { @source.split('\n').list().map(line => "{line}") }
+pub fn Program.lines(self) -> List<Text> {
+  claim result.size == @line_count()
+
+  @source.split('\n').list().map(line => "{line}")
+}
 
 pub fn Program.excerpt(self, span: Span) -> Text { @lines()[span.first - 1..span.last].join("\n") }
+
+pub proof fn has_just_its_lines(program: Program, span: Span) {
+  claim program.has(span) == (span.last <= program.lines().size)
+}
 
 // Pasted code may end its lines in any system's way, and often has blank ones at the end.
 pub fn tidy_source(pasted: Str) -> Text {

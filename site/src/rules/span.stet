@@ -11,7 +11,11 @@ pub fn Span.between(a: Line, b: Line) -> Span { Span { first: min(a, b), last: m
 
 pub fn Span.at(line: Line) -> Span { Span { first: line, last: line } }
 
-pub fn Span.size(self) -> Int { @last - @first + 1 }
+pub fn Span.size(self) -> Int {
+  claim every line: Int { @has(line) == (0 <= line - @first < result) }
+
+  @last - @first + 1
+}
 
 pub fn Span.has(self, line: Int) -> Bool { @first <= line <= @last }
 
