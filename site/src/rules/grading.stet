@@ -1,7 +1,7 @@
 // Grades one student's marks against the key. A grade is never saved, but always worked out afresh,
 // so a change to the key reaches everyone who has handed in.
 import ./key { Entry, Key, Mark }
-import ./pairing { count_paid, is_fair, pair_up, uses_marks_once }
+import ./pairing { count_paid, is_fair, is_never_behind, pair_up, uses_marks_once }
 
 // What came of a mark. The numbers are positions among the key's faults or decoys.
 pub type Verdict =
@@ -27,10 +27,12 @@ pub spec fn is_earned(key: Key, marks: [Mark], finders: [Size?]) -> Bool {
   }
 }
 
-// No other way of sharing out the marks would earn more.
+// No other way of sharing out the marks would earn more, or would earn earlier faults.
 pub spec fn is_best(key: Key, marks: [Mark], finders: [Size?]) -> Bool {
   is_earned(key, marks, finders) and every other: List<Size?> {
-    if is_earned(key, marks, other) { count_paid(other) <= count_paid(finders) }
+    if is_earned(key, marks, other) {
+      count_paid(other) <= count_paid(finders) and is_never_behind(finders, other, finders.size)
+    }
   }
 }
 
@@ -59,12 +61,22 @@ pub fn grade(key: Key, marks: [Mark]) -> Grade {
     }
   }
 
+  // A mark isn't spent on a later fault while an earlier one that it fits goes unpaid.
+  claim every later, finder in result.finders {
+    every earlier in 0..later {
+      if finder is some(at) and marks[at].fits(key.faults[earlier], key.widest) {
+        result.finders[earlier] is not none
+      }
+    }
+  }
+
   // The instructor is asked about just the marks that neither she nor her key has answered.
   claim every at, mark in marks {
     (result.verdicts[at] == :unexpected) == is_unanswered(key, mark)
   }
 
   finders = share_out(key, marks)
+  proof earlier_faults_come_first(key, marks, finders)
   Grade {
     finders,
     verdicts: List.filled_by(marks.size, at => judge(key, marks[at], finders.find(some(at)))),
@@ -114,8 +126,36 @@ fn judge(key: Key, mark: Mark, paid_for: Size?) -> Verdict {
   if mark.dismissal is none { :unexpected } else { :dismissed }
 }
 
-// Accepting a fault lowers nobody's score. Anyone who marked it with a mark that was earning
-// nothing is credited with it, and their score goes up by one.
+proof fn earlier_faults_come_first(key: Key, marks: [Mark], finders: [Size?]) {
+  require is_best(key, marks, finders)
+  claim every later in 0..finders.size {
+    every earlier in 0..later {
+      if finders[later] is some(at) and marks[at].fits(key.faults[earlier], key.widest) {
+        finders[earlier] is not none
+      }
+    }
+  } by {
+    cannot_move_up(key, marks, finders, earlier, later)
+  }
+}
+
+// If the earlier fault were unpaid, moving the mark up to it would put that pairing ahead.
+proof fn cannot_move_up(key: Key, marks: [Mark], finders: [Size?], earlier: Int, later: Int) {
+  require is_best(key, marks, finders) and 0 <= earlier < later < finders.size
+  claim if finders[later] is some(at) and marks[at].fits(key.faults[earlier], key.widest) {
+    finders[earlier] is not none
+  }
+
+  if finders[later] is some(at) and marks[at].fits(key.faults[earlier], key.widest) {
+    spec moved = finders.with_item_at(later, none).with_item_at(earlier, some(at))
+    prove is_earned(key, marks, moved)
+    prove count_paid(moved[..earlier + 1]) <= count_paid(finders[..earlier + 1])
+    prove moved[..earlier] == finders[..earlier]
+  }
+}
+
+// Accepting a fault leaves everyone the faults that they had. Anyone who marked it with a mark that
+// was earning nothing is credited with it, and their score goes up by one.
 pub proof fn accepting_credits_everyone(
   before: Key,
   after: Key,
@@ -127,6 +167,10 @@ pub proof fn accepting_credits_everyone(
   require after.faults == before.faults + [accepted] and after.widest == before.widest
   require is_best(before, marks, earlier.finders) and is_best(after, marks, later.finders)
   claim later.score() >= earlier.score()
+  claim every fault, finder in earlier.finders {
+    (later.finders[fault] is none) == (finder is none)
+  }
+
   claim every at, mark in marks {
     if mark.fits(accepted, before.widest) and not earlier.finders.has(some(at)) {
       later.finders[before.faults.size] is not none and later.score() == earlier.score() + 1
@@ -135,6 +179,13 @@ pub proof fn accepting_credits_everyone(
 
   prove is_earned(after, marks, earlier.finders + [none])
   prove is_earned(before, marks, later.finders[..before.faults.size])
+  prove every size in 0..=before.faults.size {
+    count_paid(earlier.finders[..size]) == count_paid(later.finders[..size])
+  } by {
+    prove (earlier.finders + [none])[..size] == earlier.finders[..size]
+    prove later.finders[..before.faults.size][..size] == later.finders[..size]
+  }
+
   prove every at, mark in marks {
     if mark.fits(accepted, before.widest) and not earlier.finders.has(some(at)) {
       is_earned(after, marks, earlier.finders + [some(at)])

@@ -45,3 +45,8 @@ test "a dismissed mark is credited once its fault is in the key" {
   expect verdicts([], [dismissed]) == [:dismissed]
   expect verdicts([entry(7, 7)], [dismissed]) == [:found(0)]
 }
+
+test "a mark stays with the fault that it had, even if a new one is closer" {
+  expect verdicts([entry(4, 4)], [mark(4, 6)]) == [:found(0)]
+  expect verdicts([entry(4, 4), entry(4, 6)], [mark(4, 6)]) == [:found(0)]
+}

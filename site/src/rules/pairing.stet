@@ -22,12 +22,24 @@ pub spec fn uses_marks_once(finders: [Size?]) -> Bool {
 
 pub fn count_paid(finders: [Size?]) -> Size { finders.count(finder => finder is not none) }
 
+// However far down the first `count` faults you read, `other` hasn't paid for more than `ours`.
+pub spec fn is_never_behind(ours: [Size?], other: [Size?], count: Int) -> Bool {
+  count <= ours.size
+    and count <= other.size
+    and every size in 0..=count { count_paid(other[..size]) <= count_paid(ours[..size]) }
+}
+
 // Handing each fault its first free mark isn't enough, since that mark may be the only one for a
 // later fault. So this is Kuhn's algorithm, in which a fault can ask an earlier one to move over.
 pub fn pair_up(choices: [List<Size>]) -> List<Size?> {
   claim is_fair(choices, result)
   claim every other: List<Size?> {
     if is_fair(choices, other) { count_paid(other) <= count_paid(result) }
+  }
+
+  // If not every fault can be paid for, the earlier ones are.
+  claim every other: List<Size?> {
+    if is_fair(choices, other) { is_never_behind(result, other, choices.size) }
   }
 
   claim every fault, finder in result {
@@ -45,15 +57,20 @@ pub fn pair_up(choices: [List<Size>]) -> List<Size?> {
 
     // The stuck marks are the evidence that the faults so far can't be paired any better.
     invariant are_taken(stuck, finders) and is_blocked(choices, finders, stuck, fault)
+    invariant is_fair(choices, finders)
+    invariant every other: List<Size?> {
+      if is_fair(choices, other) { is_never_behind(finders, other, fault) }
+    }
 
+    spec before = finders
     var tried = stuck
     if not find_mark(choices, fault, edit finders, edit tried) { stuck = tried }
-  }
 
-  prove every other: List<Size?> {
-    if is_fair(choices, other) { count_paid(other) <= count_paid(finders) }
-  } by {
-    nothing_pays_more(choices, finders, stuck, other)
+    prove every other: List<Size?> {
+      if is_fair(choices, other) { is_never_behind(finders, other, fault + 1) }
+    } by {
+      stays_ahead(choices, before, finders, stuck, other, fault)
+    }
   }
 
   finders
@@ -143,6 +160,39 @@ spec fn is_blocked(choices: [List<Size>], finders: [Size?], stuck: Set<Size>, co
   count <= finders.size == choices.size and every fault in 0..count {
     if is_held_back(finders[fault], stuck) { are_within(choices[fault], stuck) }
   }
+}
+
+// A search leaves the same earlier faults paid, so only the count that takes in its own is new.
+proof fn stays_ahead(
+  choices: [List<Size>],
+  before: [Size?],
+  ours: [Size?],
+  stuck: Set<Size>,
+  other: [Size?],
+  fault: Size,
+) {
+  require is_fair(choices, ours) and is_fair(choices, other) and before.size == ours.size
+  require are_taken(stuck, ours) and is_blocked(choices, ours, stuck, fault + 1)
+  require every later in fault + 1..ours.size { ours[later] is none }
+  require is_never_behind(before, other, fault)
+  require every earlier in 0..fault { (before[earlier] is none) == (ours[earlier] is none) }
+  claim is_never_behind(ours, other, fault + 1)
+
+  prove every size in 0..=fault { count_paid(before[..size]) == count_paid(ours[..size]) } by {
+    pays_as_many(before, ours, size)
+  }
+
+  prove are_taken(stuck, ours[..fault + 1])
+
+  nothing_pays_more(choices[..fault + 1], ours[..fault + 1], stuck, other[..fault + 1])
+}
+
+proof fn pays_as_many(a: [Size?], b: [Size?], size: Int) {
+  require 0 <= size <= a.size and size <= b.size
+  require every fault in 0..size { (a[fault] is none) == (b[fault] is none) }
+  claim count_paid(a[..size]) == count_paid(b[..size])
+
+  if size > 0 { pays_as_many(a, b, size - 1) }
 }
 
 // This is König's argument. Each pair of the other pairing stands for a different mark of ours: its
