@@ -36,14 +36,25 @@ pub spec fn is_best(key: Key, marks: [Mark], finders: [Size?]) -> Bool {
   }
 }
 
-pub fn grade(key: Key, marks: [Mark]) -> Grade {
-  claim is_best(key, marks, result.finders)
-  claim result.verdicts.size == marks.size
+// A mark is shown as finding a fault just when it pays for that fault, and every other mark has the
+// one verdict that the key gives it.
+pub spec fn is_grade_of(key: Key, marks: [Mark], given: Grade) -> Bool {
+  is_best(key, marks, given.finders)
+    and given.verdicts.size == marks.size
+    and (every at, verdict in given.verdicts {
+      every fault, finder in given.finders { (verdict == :found(fault)) == (finder == some(at)) }
+    })
+    and every at, verdict in given.verdicts {
+      if given.finders.has(some(at)) {
+        verdict is :found(_)
+      } else {
+        is_ruling_on(key, marks[at], verdict)
+      }
+    }
+}
 
-  // A mark is shown as finding a fault just when it pays for that fault.
-  claim every at, verdict in result.verdicts {
-    every fault, finder in result.finders { (verdict == :found(fault)) == (finder == some(at)) }
-  }
+pub fn grade(key: Key, marks: [Mark]) -> Grade {
+  claim is_grade_of(key, marks, result)
 
   // A huge stretch earns nothing.
   claim every at, mark in marks {
@@ -75,6 +86,11 @@ pub fn grade(key: Key, marks: [Mark]) -> Grade {
     (result.verdicts[at] == :unexpected) == is_unanswered(key, mark)
   }
 
+  // Nobody is told that they've repeated a fault that they weren't paid for.
+  claim every verdict in result.verdicts {
+    if verdict is :repeat(fault) { result.finders.get(fault) is some(some(_)) }
+  }
+
   finders = share_out(key, marks)
   proof earlier_faults_come_first(key, marks, finders)
   Grade {
@@ -83,11 +99,37 @@ pub fn grade(key: Key, marks: [Mark]) -> Grade {
   }
 }
 
-spec fn is_unanswered(key: Key, mark: Mark) -> Bool {
+pub spec fn fits_any(mark: Mark, entries: [Entry], widest: Int) -> Bool {
+  any entry in entries { mark.fits(entry, widest) }
+}
+
+spec fn fits_first(mark: Mark, entries: [Entry], position: Size, widest: Int) -> Bool {
+  position < entries.size
+    and mark.fits(entries[position], widest)
+    and every earlier in 0..position { not mark.fits(entries[earlier], widest) }
+}
+
+spec fn is_outside(key: Key, mark: Mark) -> Bool {
   mark.span.size() <= key.widest
-    and mark.dismissal is none
-    and (every fault in key.faults { not mark.fits(fault, key.widest) })
-    and (every decoy in key.decoys { not mark.fits(decoy, key.widest) })
+    and not fits_any(mark, key.faults, key.widest)
+    and not fits_any(mark, key.decoys, key.widest)
+}
+
+pub spec fn is_unanswered(key: Key, mark: Mark) -> Bool {
+  is_outside(key, mark) and mark.dismissal is none
+}
+
+// What's said of a mark that pays for nothing. Just one verdict passes for each mark.
+spec fn is_ruling_on(key: Key, mark: Mark, verdict: Verdict) -> Bool {
+  match verdict {
+    :found(_) => false
+    :too_wide => mark.span.size() > key.widest
+    :repeat(fault) => fits_first(mark, key.faults, fault, key.widest)
+    :decoy(decoy) =>
+      fits_first(mark, key.decoys, decoy, key.widest) and not fits_any(mark, key.faults, key.widest)
+    :dismissed => is_outside(key, mark) and mark.dismissal is not none
+    :unexpected => is_unanswered(key, mark)
+  }
 }
 
 fn share_out(key: Key, marks: [Mark]) -> List<Size?> {

@@ -1,6 +1,6 @@
 // What the whole class did. Only reviews that have been handed in are counted.
 import ./exercise { Exercise, Review }
-import ./grading { Grade, Verdict, grade, is_best }
+import ./grading { Grade, Verdict, fits_any, grade, is_grade_of, is_unanswered }
 import ./key { Entry, Key, Mark }
 import ./name { Name }
 
@@ -13,24 +13,43 @@ pub data Remark { student: Name, mark: Mark, verdict: Verdict }
 // `position` is the fault's place in the key.
 pub data FaultTally { position: Size, found_by: List<Name>, missed_by: List<Name> }
 
-pub fn grade_all(key: Key, reviews: [Review]) -> List<Paper> {
-  spec handed_in = reviews.filter(review => review.is_handed_in)
-  claim result.size == handed_in.size
-  claim every at, paper in result {
+// Each review that has been handed in has one paper, with its own student, marks and grade.
+pub spec fn are_papers_for(key: Key, reviews: [Review], papers: [Paper]) -> Bool {
+  handed_in = reviews.filter(review => review.is_handed_in)
+  papers.size == handed_in.size and every at, paper in papers {
     paper.student == handed_in[at].student
       and paper.marks == handed_in[at].marks
-      and is_best(key, paper.marks, paper.grade.finders)
-      and paper.grade == grade(key, paper.marks)
+      and is_grade_of(key, paper.marks, paper.grade)
   }
+}
+
+pub fn grade_all(key: Key, reviews: [Review]) -> List<Paper> {
+  claim are_papers_for(key, reviews, result)
+  claim every paper in result { paper.grade == grade(key, paper.marks) }
 
   reviews.filter(review => review.is_handed_in).map(review => {
     Paper { student: review.student, marks: review.marks, grade: grade(key, review.marks) }
   })
 }
 
-pub fn papers_of(exercise: Exercise) -> List<Paper> { grade_all(exercise.key(), exercise.reviews) }
+pub fn papers_of(exercise: Exercise) -> List<Paper> {
+  claim are_papers_for(exercise.key(), exercise.reviews, result)
 
-pub fn Paper.has_found(self, fault: Size) -> Bool { @grade.finders.get(fault) is some(some(_)) }
+  // Nobody is graded twice.
+  claim every later in 0..result.size {
+    every earlier in 0..later {
+      result[earlier].student.identity != result[later].student.identity
+    }
+  }
+
+  grade_all(exercise.key(), exercise.reviews)
+}
+
+pub fn Paper.has_found(self, fault: Size) -> Bool {
+  claim result == (fault < @grade.finders.size and @grade.finders[fault] is not none)
+
+  @grade.finders.get(fault) is some(some(_))
+}
 
 // A mark that's waiting for the instructor, or that repeats a real fault, isn't a false alarm.
 pub fn Paper.false_alarms(self) -> Size {
@@ -38,6 +57,51 @@ pub fn Paper.false_alarms(self) -> Size {
 }
 
 pub fn Paper.waiting(self) -> Size { @grade.verdicts.count(verdict => verdict == :unexpected) }
+
+// A mark that's right about a fault never counts against its student.
+spec fn is_false_alarm(key: Key, mark: Mark) -> Bool {
+  not fits_any(mark, key.faults, key.widest) and not is_unanswered(key, mark)
+}
+
+// The figures beside a student's name follow from their marks and the key.
+pub proof fn figures_follow_the_marks(key: Key, paper: Paper) {
+  require is_grade_of(key, paper.marks, paper.grade)
+  claim paper.grade.score() == range_list(0, key.faults.size).count(fault => paper.has_found(fault))
+  claim paper.false_alarms() == paper.marks.count(mark => is_false_alarm(key, mark))
+  claim paper.waiting() == paper.marks.count(mark => is_unanswered(key, mark))
+  claim every fault in 0..key.faults.size {
+    paper.has_found(fault) == paper.grade.verdicts.has(:found(fault))
+  }
+
+  verdicts = paper.grade.verdicts
+  counts_agree(
+    verdicts,
+    verdict => verdict is :decoy(_) | :dismissed | :too_wide,
+    paper.marks,
+    mark => is_false_alarm(key, mark),
+  )
+  counts_agree(
+    verdicts,
+    verdict => verdict == :unexpected,
+    paper.marks,
+    mark => is_unanswered(key, mark),
+  )
+  prove every fault, finder in paper.grade.finders {
+    if finder is some(at) { verdicts[at] == :found(fault) }
+  }
+}
+
+proof fn counts_agree(
+  verdicts: [Verdict],
+  f: fn(Verdict) -> Bool,
+  marks: [Mark],
+  g: fn(Mark) -> Bool,
+) {
+  require verdicts.size == marks.size and every at, mark in marks { f(verdicts[at]) == g(mark) }
+  claim verdicts.count(f) == marks.count(g)
+
+  if not marks.is_empty() { counts_agree(verdicts[1..], f, marks[1..], g) }
+}
 
 pub fn Paper.remarks(self) -> List<Remark> {
   claim result.size == @marks.size
@@ -54,8 +118,16 @@ pub fn Paper.remarks(self) -> List<Remark> {
 
 pub fn all_remarks(papers: [Paper]) -> List<Remark> { papers.flat_map(paper => paper.remarks()) }
 
+// Each student is named once, on the side that their own grade puts them.
+spec fn names_everyone(papers: [Paper], tally: FaultTally) -> Bool {
+  tally.found_by
+      == papers.filter(paper => paper.has_found(tally.position)).map(paper => paper.student)
+    and tally.missed_by
+      == papers.filter(paper => not paper.has_found(tally.position)).map(paper => paper.student)
+}
+
 pub fn tally_fault(papers: [Paper], position: Size) -> FaultTally {
-  claim result.position == position
+  claim result.position == position and names_everyone(papers, result)
   claim result.found_by.size + result.missed_by.size == papers.size
   claim result.missed_by.size == papers.count(paper => not paper.has_found(position))
 
@@ -77,6 +149,7 @@ pub fn most_missed(papers: [Paper], fault_count: Size) -> List<FaultTally> {
     tally.missed_by.size == papers.count(paper => not paper.has_found(tally.position))
   }
 
+  claim every tally in result { names_everyone(papers, tally) }
   claim every at in 1..result.size { result[at - 1].missed_by.size >= result[at].missed_by.size }
 
   tallies = List.filled_by(fault_count, fault => tally_fault(papers, fault))
@@ -105,7 +178,20 @@ pub fn attention(papers: [Paper], line_count: Size, widest: Int) -> List<Size> {
 
 // The most faults come first, and then the fewest false alarms. Those who tie share a rank.
 pub fn rank(paper: Paper, papers: [Paper]) -> Int {
+  claim result == 1 + papers.count(other => is_ahead(other, paper))
+
   1 + papers.count(other => standing(other) < standing(paper))
+}
+
+spec fn is_ahead(a: Paper, b: Paper) -> Bool {
+  a.grade.score() > b.grade.score()
+    or (a.grade.score() == b.grade.score() and a.false_alarms() < b.false_alarms())
+}
+
+// No number of false alarms puts a student level with, or behind, one who caught fewer faults.
+pub proof fn catching_more_ranks_higher(papers: [Paper], a: Paper, b: Paper) {
+  require papers.has(a) and a.grade.score() > b.grade.score()
+  claim rank(a, papers) < rank(b, papers)
 }
 
 fn standing(paper: Paper) -> (Int, Int) { (-paper.grade.score(), paper.false_alarms()) }
