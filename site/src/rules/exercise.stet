@@ -42,16 +42,51 @@ pub type Exercise {
   },
     "has a mark outside the program"
 
+  // Whatever methods are added, nobody's marks end up on code that they never saw.
+  claim every method {
+    (old @reviews).is_empty() or @program.source == old @program.source
+  }
+
+  // Nor does a review change once it's handed in, apart from the instructor's replies.
+  claim every method {
+    every was in old @reviews {
+      every now in @reviews {
+        if was.is_handed_in and now.is_by(was.student) { is_as_handed_in(was, now) }
+      }
+    }
+  }
+
 pub Exercise is Json
 
 fn has_places(program: Program, entry: Entry) -> Bool {
   program.has(entry.span) and entry.also_at.all(place => program.has(place))
 }
 
+spec fn is_as_handed_in(was: Review, now: Review) -> Bool {
+  now.is_handed_in and now.marks.size == was.marks.size and every at, mark in was.marks {
+    now.marks[at] == Mark { ..mark, dismissal: now.marks[at].dismissal }
+  }
+}
+
+// One copy of `from` has become `to`, and everything else is as it was and where it was.
+pub spec fn is_rewritten<T: Equal>(before: [T], after: [T], from: T, to: T) -> Bool {
+  any at in 0..before.size { before[at] == from and after == before.with_item_at(at, to) }
+}
+
+// One copy of `item` has gone, and everything else is as it was and in the same order.
+spec fn is_removed<T: Equal>(before: [T], after: [T], item: T) -> Bool {
+  any at in 0..before.size {
+    before[at] == item and after == before[..at] + before[at + 1..]
+  }
+}
+
 pub fn Exercise.new(program: Program) -> Exercise { Exercise { program } }
 
 // The same program and key, with no reviews.
 pub fn Exercise.for_new_class(self) -> Exercise {
+  claim result.faults == @faults and result.decoys == @decoys and result.reviews.is_empty()
+  claim result.program == Program { ..@program, title: result.program.title }
+
   Exercise {
     ..self,
     program: Program { ..@program, title: "{@program.title} (new class)" },
@@ -74,13 +109,44 @@ fn Exercise.position_of(self, student: Name) -> Size? {
   @reviews.find_where(review => review.is_by(student))
 }
 
-pub fn Exercise.review_by(self, student: Name) -> Review? { @reviews[try @position_of(student)] }
+pub fn Exercise.review_by(self, student: Name) -> Review? {
+  claim every review in @reviews {
+    (result == review) == (review.student.identity == student.identity)
+  }
+
+  claim if result is some(review) { @reviews.has(review) }
+
+  @reviews[try @position_of(student)]
+}
 
 // Does nothing if the student has a review already.
 pub fn Exercise.enroll(edit self, student: Name) {
-  claim @reviews == old @reviews or @reviews == old @reviews + [Review { student }]
+  claim identical(self, Exercise { ..old self, reviews: @reviews })
+  claim if (old self).review_by(student) is none {
+    @reviews == old @reviews + [Review { student }]
+  } else {
+    @reviews == old @reviews
+  }
 
   if @position_of(student) is none { @reviews.push(Review { student }) }
+}
+
+spec fn is_allowed(program: Program, review: Review, step: Step) -> Bool {
+  not review.is_handed_in and match step {
+    :add(mark) => program.has(mark.span)
+    :rewrite(from, to) => review.marks.has(from) and program.has(to.span)
+    :remove(mark) => review.marks.has(mark)
+    :hand_in => true
+  }
+}
+
+spec fn is_outcome(was: Review, step: Step, now: Review) -> Bool {
+  now.student == was.student and now.is_handed_in == (step == :hand_in) and match step {
+    :add(mark) => now.marks == was.marks + [mark]
+    :rewrite(from, to) => is_rewritten(was.marks, now.marks, from, to)
+    :remove(mark) => is_removed(was.marks, now.marks, mark)
+    :hand_in => now.marks == was.marks
+  }
 }
 
 pub fn Exercise.take_step(edit self, student: Name, step: Step) {
@@ -90,6 +156,14 @@ pub fn Exercise.take_step(edit self, student: Name, step: Step) {
   // A student can't change anyone else's review, or their own once they've seen the answers.
   claim every at, review in old @reviews {
     if review.is_handed_in or not review.is_by(student) { @reviews[at] == review }
+  }
+
+  // A step that's allowed is accepted and does just what it says, and any other does nothing.
+  claim succeeds
+    == any review in old @reviews { review.is_by(student) and is_allowed(@program, review, step) }
+  claim if fails { @reviews == old @reviews }
+  claim every at, review in old @reviews {
+    if succeeds and review.is_by(student) { is_outcome(review, step, @reviews[at]) }
   }
 
   edit review = @reviews[@position_of(student) else fail Refusal.out_of_date]
@@ -111,19 +185,56 @@ fn position_in<T: Equal>(items: [T], item: T) -> Size {
 }
 
 pub fn Exercise.remove_review(edit self, student: Name) {
+  claim identical(self, Exercise { ..old self, reviews: @reviews })
+  claim succeeds == any review in old @reviews { review.is_by(student) }
+  claim @reviews == (old @reviews).filter(review => not review.is_by(student))
+
   _ = @reviews.remove(@position_of(student) else fail Refusal.out_of_date)
 }
 
 // With no reply, the mark goes back in the queue.
 pub fn Exercise.set_dismissal(edit self, student: Name, mark: Mark, reply: Text?) {
+  claim identical(self, Exercise { ..old self, reviews: @reviews })
+  claim succeeds == any review in old @reviews { review.is_by(student) and review.marks.has(mark) }
+
+  // Only the reply to that one mark changes.
+  claim @reviews.size == old @reviews.size and every at, was in old @reviews {
+    if succeeds and was.is_by(student) {
+      @reviews[at] == Review { ..was, marks: @reviews[at].marks }
+        and is_rewritten(was.marks, @reviews[at].marks, mark, Mark { ..mark, dismissal: reply })
+    } else {
+      @reviews[at] == was
+    }
+  }
+
   edit review = @reviews[@position_of(student) else fail Refusal.out_of_date]
   review.marks[position_in(review.marks, mark)].dismissal = reply
 }
 
+pub spec fn Exercise.entries(self, role: Role) -> [Entry] {
+  if role == :fault { @faults } else { @decoys }
+}
+
+// The program, the reviews and the other half of the key are as they were.
+pub spec fn changes_only(role: Role, before: Exercise, after: Exercise) -> Bool {
+  after.program == before.program
+    and after.reviews == before.reviews
+    and if role == :fault { after.decoys == before.decoys } else { after.faults == before.faults }
+}
+
+pub spec fn is_inside(program: Program, entry: Entry) -> Bool {
+  entry.span.last <= program.line_count()
+    and every place in entry.also_at { place.last <= program.line_count() }
+}
+
 pub fn Exercise.add_entry(edit self, role: Role, entry: Entry) {
-  claim succeeds == has_places(@program, entry)
-  claim @reviews == old @reviews and @program == old @program
-  claim if succeeds and role == :fault { @faults == old @faults + [entry] }
+  claim succeeds == is_inside(@program, entry)
+  claim changes_only(role, old self, self)
+  claim if fails {
+    identical(self, old self)
+  } else {
+    @entries(role) == (old self).entries(role) + [entry]
+  }
 
   if not has_places(@program, entry) { fail Refusal.outside_program }
   match role {
@@ -133,6 +244,14 @@ pub fn Exercise.add_entry(edit self, role: Role, entry: Entry) {
 }
 
 pub fn Exercise.rewrite_entry(edit self, role: Role, from: Entry, to: Entry) {
+  claim succeeds == (is_inside(@program, to) and (old self).entries(role).has(from))
+  claim changes_only(role, old self, self)
+  claim if fails {
+    identical(self, old self)
+  } else {
+    is_rewritten((old self).entries(role), @entries(role), from, to)
+  }
+
   if not has_places(@program, to) { fail Refusal.outside_program }
   match role {
     :fault => @faults[position_in(@faults, from)] = to
@@ -141,6 +260,14 @@ pub fn Exercise.rewrite_entry(edit self, role: Role, from: Entry, to: Entry) {
 }
 
 pub fn Exercise.remove_entry(edit self, role: Role, entry: Entry) {
+  claim succeeds == (old self).entries(role).has(entry)
+  claim changes_only(role, old self, self)
+  claim if fails {
+    identical(self, old self)
+  } else {
+    is_removed((old self).entries(role), @entries(role), entry)
+  }
+
   match role {
     :fault => _ = @faults.remove(position_in(@faults, entry))
     :decoy => _ = @decoys.remove(position_in(@decoys, entry))
@@ -150,6 +277,14 @@ pub fn Exercise.remove_entry(edit self, role: Role, entry: Entry) {
 pub fn Exercise.set_program(edit self, program: Program) {
   // Nobody's marks end up on code that they never saw.
   claim @reviews == old @reviews and (@reviews.is_empty() or @program.source == old @program.source)
+  claim succeeds == (@reviews.is_empty() or program.source == old @program.source)
+  claim if fails { identical(self, old self) } else { @program == program }
+
+  // The key loses nothing, and stays put unless the code has changed.
+  claim only_places_differ(old @faults, @faults) and only_places_differ(old @decoys, @decoys)
+  claim if @program.source == old @program.source {
+    @faults == old @faults and @decoys == old @decoys
+  }
 
   if program.source != @program.source {
     if not @reviews.is_empty() { fail Refusal.has_reviews }
@@ -159,6 +294,13 @@ pub fn Exercise.set_program(edit self, program: Program) {
   }
 
   @program = program
+}
+
+spec fn only_places_differ(before: [Entry], after: [Entry]) -> Bool {
+  after.size == before.size and every at, entry in after {
+    entry == Entry { ..before[at], span: entry.span, also_at: entry.also_at }
+      and entry.also_at.size == before[at].also_at.size
+  }
 }
 
 fn move_entry(entry: Entry, moves: [Int], program: Program) -> Entry {
