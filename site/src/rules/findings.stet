@@ -2,7 +2,7 @@
 // once.
 import ./key { Entry, Kind, Kinds, Words }
 import ./span { Line, Span }
-import ./tally { Paper, Remark, all_remarks }
+import ./tally { Paper, Remark, all_remarks, is_remark_on }
 
 // `span` is the lines that all of the marks have in common.
 pub type Finding { pub readonly span: Span, pub readonly remarks: List<Remark> }
@@ -16,7 +16,28 @@ pub fn queue_of(papers: [Paper]) -> List<Finding> {
     (remark.verdict == :unexpected) == any finding in result { finding.remarks.has(remark) }
   }
 
+  // Nothing is made up, and no mark is there twice.
+  claim every finding in result {
+    every remark in finding.remarks {
+      remark.verdict == :unexpected and any paper in papers {
+        any at in 0..paper.marks.size { is_remark_on(paper, at, remark) }
+      }
+    }
+  }
+
+  claim result.sum(finding => finding.remarks.size)
+    == all_remarks(papers).count(remark => remark.verdict == :unexpected)
+
+  // The screen tells findings apart by their lines.
+  claim have_different_spans(result)
+
   group(all_remarks(papers).filter(remark => remark.verdict == :unexpected))
+}
+
+spec fn have_different_spans(findings: [Finding]) -> Bool {
+  every later in 0..findings.size {
+    every earlier in 0..later { findings[earlier].span != findings[later].span }
+  }
 }
 
 // The line with the most marks comes first, as it's the likeliest to be a real fault.
@@ -30,6 +51,8 @@ fn group(remarks: [Remark]) -> List<Finding> {
     every remark in finding.remarks { remarks.has(remark) }
   }
 
+  claim have_different_spans(result)
+
   var findings = List<Finding>()
   var rest = remarks.sorted_by(remark => remark.mark.span.first)
   while busiest_line(rest) is some(line) {
@@ -37,6 +60,14 @@ fn group(remarks: [Remark]) -> List<Finding> {
     invariant every remark in rest { remarks.has(remark) }
     invariant every remark in remarks {
       rest.has(remark) or any finding in findings { finding.remarks.has(remark) }
+    }
+
+    // No mark that's left covers the whole of an earlier finding.
+    invariant have_different_spans(findings)
+    invariant every finding in findings {
+      every remark in rest {
+        remark.mark.span.first > finding.span.first or remark.mark.span.last < finding.span.last
+      }
     }
 
     findings.push(finding_at(line, rest.filter(remark => remark.mark.span.has(line))))
@@ -62,7 +93,7 @@ fn busiest_line(remarks: [Remark]) -> Line? {
 
 fn finding_at(line: Line, take remarks: List<Remark>) -> Finding {
   proved require remarks.size >= 1 and every remark in remarks { remark.mark.span.has(line) }
-  claim result.remarks == remarks
+  claim result.remarks == remarks and result.span.has(line)
 
   first = remarks.map(remark => remark.mark.span.first).max() else line
   last = remarks.map(remark => remark.mark.span.last).min() else line

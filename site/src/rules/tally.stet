@@ -116,7 +116,28 @@ pub fn Paper.remarks(self) -> List<Remark> {
   })
 }
 
-pub fn all_remarks(papers: [Paper]) -> List<Remark> { papers.flat_map(paper => paper.remarks()) }
+pub spec fn is_remark_on(paper: Paper, at: Int, remark: Remark) -> Bool {
+  remark.student == paper.student
+    and paper.marks.get(at) == remark.mark
+    and paper.grade.verdicts.get(at) == remark.verdict
+}
+
+pub fn all_remarks(papers: [Paper]) -> List<Remark> {
+  claim result.size == papers.sum(paper => paper.marks.size)
+  claim every paper in papers {
+    every at in 0..paper.marks.size {
+      any remark in result { is_remark_on(paper, at, remark) }
+    }
+  }
+
+  claim every remark in result {
+    any paper in papers {
+      any at in 0..paper.marks.size { is_remark_on(paper, at, remark) }
+    }
+  }
+
+  papers.flat_map(paper => paper.remarks())
+}
 
 // Each student is named once, on the side that their own grade puts them.
 spec fn names_everyone(papers: [Paper], tally: FaultTally) -> Bool {
