@@ -1,6 +1,6 @@
 // An entry of the key while the instructor is writing it, and what saving it would do to the
 // scores.
-import ./exercise { Exercise, Refusal, Role }
+import ./exercise { Exercise, Refusal, Role, changes_only, is_inside, is_rewritten }
 import ./key { Entry, Kind, Kinds, Words }
 import ./name { Name }
 import ./span { Span }
@@ -50,6 +50,11 @@ pub fn EntryDraft.set_kind(edit self, kind: Kind, is_fair: Bool) {
 
 // Returns none while the title, the type or the place is missing.
 pub fn EntryDraft.entry(self) -> Entry? {
+  claim (result is none) == (@title.trim().is_blank() or @places.is_empty() or @kinds.is_empty())
+  claim if result is some(entry) {
+    [entry.span] + entry.also_at == @places and entry.kinds == @kinds
+  }
+
   Entry {
     title: try Words.of(@title.trim()),
     why: @why.trim(),
@@ -59,7 +64,20 @@ pub fn EntryDraft.entry(self) -> Entry? {
   }
 }
 
+// This is what the instructor's Save calls.
 pub fn EntryDraft.save_in(self, edit exercise: Exercise, entry: Entry) fails Refusal {
+  spec was = (old exercise).entries(@role)
+  claim succeeds
+    == (is_inside(exercise.program, entry) and if @original is some(from) { was.has(from) })
+  claim changes_only(@role, old exercise, exercise)
+  claim if fails { identical(exercise, old exercise) }
+  claim if succeeds {
+    match @original {
+      some(from) => is_rewritten(was, exercise.entries(@role), from, entry)
+      none => exercise.entries(@role) == was + [entry]
+    }
+  }
+
   match @original {
     some(from) => exercise.rewrite_entry(@role, from, entry)
     none => exercise.add_entry(@role, entry)

@@ -234,3 +234,26 @@ pub proof fn accepting_credits_everyone(
     }
   }
 }
+
+// Every mark that fitted `before` fits `after` too, whatever the limit on its width.
+pub spec fn is_widened(before: Entry, after: Entry) -> Bool {
+  (every kind in before.kinds { after.kinds.has(kind) })
+    and after.span == before.span
+    and every place in before.also_at { after.also_at.has(place) }
+}
+
+// Giving faults more places or types lowers nobody's score.
+pub proof fn widening_lowers_no_score(
+  before: Key,
+  after: Key,
+  marks: [Mark],
+  earlier: Grade,
+  later: Grade,
+) {
+  require after.faults.size == before.faults.size and after.widest == before.widest
+  require every at, fault in before.faults { is_widened(fault, after.faults[at]) }
+  require is_best(before, marks, earlier.finders) and is_best(after, marks, later.finders)
+  claim later.score() >= earlier.score()
+
+  prove is_earned(after, marks, earlier.finders)
+}
