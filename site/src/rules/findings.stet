@@ -1,5 +1,7 @@
 // The instructor's queue. Unexpected marks that share a line are one finding, which she judges
 // once.
+import ./entry_draft { EntryDraft }
+import ./exercise { Role }
 import ./key { Entry, Kind, Kinds, Words }
 import ./span { Line, Span }
 import ./tally { Paper, Remark, all_remarks, is_remark_on }
@@ -11,6 +13,12 @@ pub type Finding { pub readonly span: Span, pub readonly remarks: List<Remark> }
     remark.mark.span.first <= @span.first and @span.last <= remark.mark.span.last
   }
 
+pub spec fn is_waiting_in(papers: [Paper], remark: Remark) -> Bool {
+  remark.verdict == :unexpected and any paper in papers {
+    any at in 0..paper.marks.size { is_remark_on(paper, at, remark) }
+  }
+}
+
 pub fn queue_of(papers: [Paper]) -> List<Finding> {
   claim every remark in all_remarks(papers) {
     (remark.verdict == :unexpected) == any finding in result { finding.remarks.has(remark) }
@@ -18,11 +26,7 @@ pub fn queue_of(papers: [Paper]) -> List<Finding> {
 
   // Nothing is made up, and no mark is there twice.
   claim every finding in result {
-    every remark in finding.remarks {
-      remark.verdict == :unexpected and any paper in papers {
-        any at in 0..paper.marks.size { is_remark_on(paper, at, remark) }
-      }
-    }
+    every remark in finding.remarks { is_waiting_in(papers, remark) }
   }
 
   claim result.sum(finding => finding.remarks.size)
@@ -134,4 +138,15 @@ pub fn Finding.merged_into(self, entry: Entry) -> Entry {
     also_at: if is_new_place { entry.also_at + [@span] } else { entry.also_at },
     kinds: entry.kinds + @kinds().filter(kind => not entry.kinds.has(kind)),
   }
+}
+
+// The students' own words are a start for the instructor's.
+pub fn Finding.as_new_fault(self) -> EntryDraft {
+  first = @remarks[0].mark
+  entry = @as_entry("{first.kind.label} at {@span.label()}")
+  EntryDraft { ..EntryDraft.of(:fault, entry), why: first.note }
+}
+
+pub fn Finding.as_known(self, role: Role, entry: Entry) -> EntryDraft {
+  EntryDraft.of(role, @merged_into(entry), original: copy entry)
 }

@@ -257,3 +257,14 @@ pub proof fn widening_lowers_no_score(
 
   prove is_earned(after, marks, earlier.finders)
 }
+
+// A mark that fits just one fault can't be spent elsewhere, so its student has that fault.
+pub proof fn only_fit_is_paid(key: Key, marks: [Mark], finders: [Size?], at: Size, fault: Size) {
+  require is_best(key, marks, finders) and at < marks.size and fault < key.faults.size
+  require every other, entry in key.faults { marks[at].fits(entry, key.widest) == (other == fault) }
+  claim finders[fault] is not none
+
+  if finders[fault] is none {
+    prove is_earned(key, marks, finders.with_item_at(fault, some(at)))
+  }
+}

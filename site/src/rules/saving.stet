@@ -1,10 +1,13 @@
 // What the instructor's Save does to the class's papers. Nothing runs these functions. Each makes
 // the calls that the screens make, so that a claim can be about the papers from before and after.
 import ./entry_draft { EntryDraft }
-import ./exercise { Exercise }
-import ./grading { accepting_credits_everyone, is_widened, widening_lowers_no_score }
-import ./key { Entry }
-import ./tally { Paper, papers_of }
+import ./exercise { Exercise, is_inside }
+import ./findings { Finding, is_waiting_in, queue_of }
+import ./grading {
+  accepting_credits_everyone, is_widened, only_fit_is_paid, widening_lowers_no_score,
+}
+import ./key { Entry, Key }
+import ./tally { Paper, are_papers_for, papers_of }
 
 spec fn is_same_review(before: Paper, after: Paper) -> Bool {
   after.student == before.student and after.marks == before.marks
@@ -93,4 +96,106 @@ pub fn decoy_changes_no_score(
       is_same_review(paper, after[at]) and after[at].grade.score() == paper.grade.score()
     },
   )
+}
+
+// Everyone who has a mark in the finding has the fault.
+spec fn pays_its_finders(finding: Finding, fault: Size, papers: [Paper]) -> Bool {
+  every remark in finding.remarks {
+    any paper in papers { paper.student == remark.student and paper.has_found(fault) }
+  }
+}
+
+// This goes from "Accept as a new fault" to Save, with any title and explanation.
+pub fn accepted_finding_pays(
+  exercise: Exercise,
+  position: Size,
+  title: Text,
+  why: Text,
+) -> ProofOnly<Bool> {
+  proved require not title.trim().is_blank()
+  claim succeeds and result
+
+  before = papers_of(exercise)
+  finding = queue_of(before).get(position) else return proof_only(true)
+  prove exercise.program.has(finding.remarks[0].mark.span)
+  draft = EntryDraft { ..finding.as_new_fault(), title, why }
+  entry = draft.entry() else return proof_only(false)
+  prove is_inside(exercise.program, entry)
+  var saved = exercise
+  draft.save_in(edit saved, entry)
+  after = papers_of(saved)
+  (old_key, new_key) = (exercise.key(), saved.key())
+  prove every remark in finding.remarks { remark.mark.fits(entry, new_key.widest) }
+  proof pays_those_who_waited(
+    exercise, old_key, before, finding, new_key, after, exercise.faults.size,
+  )
+  proof_only(pays_its_finders(finding, exercise.faults.size, after))
+}
+
+// This goes from "Count as fault" or "Same as" to Save.
+pub fn merged_finding_pays(exercise: Exercise, position: Size, known: Entry) -> ProofOnly<Bool> {
+  proved require exercise.faults.has(known) and not known.title.trim().is_blank()
+  claim succeeds and result
+
+  before = papers_of(exercise)
+  finding = queue_of(before).get(position) else return proof_only(true)
+  prove exercise.program.has(finding.remarks[0].mark.span)
+  draft = finding.as_known(:fault, known)
+  entry = draft.entry() else return proof_only(false)
+  prove is_inside(exercise.program, entry)
+  var saved = exercise
+  draft.save_in(edit saved, entry)
+  after = papers_of(saved)
+  (old_key, new_key) = (exercise.key(), saved.key())
+  prove every remark in finding.remarks { remark.mark.fits(entry, new_key.widest) }
+  prove every fault in 0..exercise.faults.size {
+    if saved.faults == exercise.faults.with_item_at(fault, entry) {
+      pays_its_finders(finding, fault, after)
+    }
+  } by {
+    pays_those_who_waited(exercise, old_key, before, finding, new_key, after, fault)
+  }
+
+  proof_only(
+    draft.role == :fault
+      and draft.original == known
+      and is_widened(known, entry)
+      and any fault in 0..exercise.faults.size {
+        exercise.faults[fault] == known and pays_its_finders(finding, fault, after)
+      }
+  )
+}
+
+// A mark in the queue fitted no fault, so the one that's new or wider is the only one that it fits.
+proof fn pays_those_who_waited(
+  exercise: Exercise,
+  old_key: Key,
+  before: [Paper],
+  finding: Finding,
+  new_key: Key,
+  after: [Paper],
+  fault: Size,
+) {
+  require are_papers_for(old_key, exercise.reviews, before)
+    and are_papers_for(new_key, exercise.reviews, after)
+  require fault < new_key.faults.size and new_key.widest == old_key.widest
+  require every other, entry in new_key.faults {
+    other == fault or old_key.faults.get(other) == entry
+  }
+
+  require every remark in finding.remarks {
+    remark.mark.fits(new_key.faults[fault], new_key.widest) and is_waiting_in(before, remark)
+  }
+
+  claim pays_its_finders(finding, fault, after)
+
+  prove every student, paper in before {
+    every at, verdict in paper.grade.verdicts {
+      if verdict == :unexpected and paper.marks[at].fits(new_key.faults[fault], new_key.widest) {
+        after[student].has_found(fault)
+      }
+    }
+  } by {
+    only_fit_is_paid(new_key, paper.marks, after[student].grade.finders, at, fault)
+  }
 }

@@ -34,6 +34,9 @@ pub fn grade_all(key: Key, reviews: [Review]) -> List<Paper> {
 
 pub fn papers_of(exercise: Exercise) -> List<Paper> {
   claim are_papers_for(exercise.key(), exercise.reviews, result)
+  claim every paper in result {
+    every mark in paper.marks { exercise.program.has(mark.span) }
+  }
 
   // Nobody is graded twice.
   claim every later in 0..result.size {

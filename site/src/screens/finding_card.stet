@@ -3,23 +3,11 @@ import icons { Icon }
 import widgets/menus
 import ../parts/marks { LineLink, Excerpt, LinkedCard, Outcome, Quote, decoy_label, fault_label }
 import ../rules/entry_draft { EntryDraft }
-import ../rules/exercise { Role }
 import ../rules/findings { Finding }
-import ../rules/key { Entry, Key }
+import ../rules/key { Key }
 import ../rules/program { Program }
 import ../rules/span { Span }
 import ../rules/tally { Remark }
-
-// The students' own words are a start for the instructor's.
-fn as_new_fault(finding: Finding) -> EntryDraft {
-  first = finding.remarks[0].mark
-  entry = finding.as_entry("{first.kind.label} at {finding.span.label()}")
-  EntryDraft { ..EntryDraft.of(:fault, entry), why: first.note }
-}
-
-fn as_known(finding: Finding, role: Role, entry: Entry) -> EntryDraft {
-  EntryDraft.of(role, finding.merged_into(entry), original: copy entry)
-}
 
 pub view FindingCard(
   program: Program,
@@ -60,14 +48,14 @@ pub view FindingCard(
         <button
           class="link"
           disabled={is_locked}
-          on.click={on.draft(as_known(finding, :fault, fault))}
+          on.click={on.draft(finding.as_known(:fault, fault))}
         >
           "Count as fault {fault_label(at)}"
         </button>
       </p>
     }
     <div class="row verdicts">
-      <button disabled={is_locked} on.click={on.draft(as_new_fault(finding))}>
+      <button disabled={is_locked} on.click={on.draft(finding.as_new_fault())}>
         <Icon name={icons.check}/>
         "Accept as a new fault"
       </button>
@@ -90,12 +78,12 @@ view SameAs(finding: Finding, answers: Key, is_locked: Bool, on.draft: EntryDraf
   <menus.Menu class="ghost" disabled={is_locked}>
     view label() { "Same as" <Icon name={icons.chevron_down}/> }
     for at, fault in answers.faults key at {
-      <menus.MenuItem on.click={on.draft(as_known(finding, :fault, fault))}>
+      <menus.MenuItem on.click={on.draft(finding.as_known(:fault, fault))}>
         "Fault {fault_label(at)}: {fault.title}"
       </menus.MenuItem>
     }
     for at, decoy in answers.decoys key at {
-      <menus.MenuItem on.click={on.draft(as_known(finding, :decoy, decoy))}>
+      <menus.MenuItem on.click={on.draft(finding.as_known(:decoy, decoy))}>
         "Decoy {decoy_label(at)}: {decoy.title}"
       </menus.MenuItem>
     }
