@@ -35,6 +35,8 @@ pub fn queue_of(papers: [Paper]) -> List<Finding> {
   // The screen tells findings apart by their lines.
   claim have_different_spans(result)
 
+  claim terminates
+
   group(all_remarks(papers).filter(remark => remark.verdict == :unexpected))
 }
 

@@ -55,6 +55,8 @@ pub spec fn is_grade_of(key: Key, marks: [Mark], given: Grade) -> Bool {
 
 pub fn grade(key: Key, marks: [Mark]) -> Grade {
   claim is_grade_of(key, marks, result)
+  claim terminates
+  claim never panics except ["deep recursion"]
 
   // A huge stretch earns nothing.
   claim every at, mark in marks {

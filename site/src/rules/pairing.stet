@@ -85,6 +85,7 @@ fn find_mark(
 ) -> Bool {
   proved require fault < choices.size and is_fair(choices, finders) and are_taken(tried, finders)
   proved require is_held_back(finders[fault], tried)
+  decreases finders.count(finder => not is_held_back(finder, tried))
   claim is_fair(choices, finders)
   claim if result { has_moved(old finders, finders, old tried, fault) }
   claim if not result {

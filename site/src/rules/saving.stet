@@ -134,7 +134,7 @@ pub fn accepted_finding_pays(
 
 // This goes from "Count as fault" or "Same as" to Save.
 pub fn merged_finding_pays(exercise: Exercise, position: Size, known: Entry) -> ProofOnly<Bool> {
-  proved require exercise.faults.has(known) and not known.title.trim().is_blank()
+  proved require exercise.faults.has(known)
   claim succeeds and result
 
   before = papers_of(exercise)
