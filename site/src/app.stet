@@ -5,11 +5,21 @@ import widgets/tooltips
 import ./address
 import ./course
 import ./parts/top_bar { TopBar }
+import ./rules/exercise as exercise_rules { Exercise }
 import ./screens/exercise { ExerciseScreen }
 import ./screens/home { Home }
+import ./screens/marking
 import ./screens/setup { NewExercise }
 
 const config = site.Config { base: "./" }
+
+// No screen deletes an exercise, a review or a part of the key without a yes.
+claim before course.remove(_) { dialog.confirm returned true }
+claim before Exercise.remove_review(_, _) { dialog.confirm returned true }
+claim before Exercise.remove_entry(_, _, _) { dialog.confirm returned true }
+
+// Nor does a student hand in without one.
+claim before marking.take_step(_, _, step) { step != :hand_in or dialog.confirm returned true }
 
 view Page() {
   <div class="shell">

@@ -14,7 +14,7 @@ import ../rules/name { Name }
 import ../seat
 import ./mark_form { Draft, MarkForm }
 
-fn take_step(id: Int, student: Name, step: Step) -> ignorable Bool {
+pub fn take_step(id: Int, student: Name, step: Step) -> ignorable Bool {
   course.change(id, exercise => exercise.take_step(student, step))
 }
 
