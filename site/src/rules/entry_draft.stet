@@ -91,7 +91,7 @@ pub fn EntryDraft.effect_on(self, exercise: Exercise) -> Effect? {
   @save_in(edit changed, entry) catch _ { return none }
 
   (before, after, papers) = (exercise.key(), changed.key(), papers_of(changed))
-  position = after.faults.find(entry) else after.faults.size
+  position = before.faults.find_where(fault => @original == fault) else before.faults.size
   spent = papers.filter(paper => {
     @role == :fault
       and not paper.has_found(position)
