@@ -12,6 +12,11 @@ data Course { exercises: Map<Int, Exercise> = Map(), next_id: Int = 1 }
 Course is Json
 
 fn Course.add(edit self, take exercise: Exercise) -> Int {
+  // No class's work is ever replaced, even if the counter that was saved is wrong.
+  claim every id, other in old @exercises { @exercises.get(id) == other }
+  claim @exercises.get(result) == old exercise and @exercises.size == old @exercises.size + 1
+
+  while @exercises.has(@next_id) { @next_id += 1 }
   @exercises[@next_id] = exercise
   @next_id += 1
   @next_id - 1

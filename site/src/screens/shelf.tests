@@ -75,3 +75,13 @@ test "a student is told if the browser can't save their marks" {
   add_mark(tab, 26, 26, "Security hole")
   expect tab.is_visible("Your changes couldn't be saved on this device.")
 }
+
+test "a new exercise replaces none, even if the saved counter is behind" {
+  tab = open_tab("/")
+  choose(tab, "The checkout", "Copy for a new class")
+  saved = tab.stored(:local, "planted-bugs") else ""
+  expect saved.contains(`"next_id":5`)
+  tab.store(:local, "planted-bugs", saved.replace(`"next_id":5`, `"next_id":1`))
+  choose(tab, "The guest list", "Copy for a new class")
+  expect facts(tab).size == 5 and facts(tab)[0] == "5 faults · 7 handed in"
+}
