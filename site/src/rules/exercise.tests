@@ -1,4 +1,5 @@
 import ./helpers { entry, exercise_with, hand_in, mark, named }
+import ./span { Span }
 
 test "a name is the same student whatever its capitals and spacing" {
   var exercise = exercise_with([])
@@ -58,4 +59,39 @@ test limit_for {
   19  => 4
   20  => 5
   600 => 5
+}
+
+type Line40 = Int where 1 <= it <= 40
+type Edit = insert_above(Line40) | delete(Line40) | retype(Line40)
+type Edits = List<Edit> where it.size <= 12
+
+test "every place in the key stays on its code, however the other lines are edited" (
+  edits: Edits,
+  first: Line40,
+  second: Line40,
+) {
+  placed = Entry { ..entry(first, first), also_at: [Span.at(second)] }
+  var exercise = exercise_with([placed], decoys: [placed])
+  var lines = List<Text>()
+  for line in 1..=40 {
+    is_kept = line == first or line == second
+    if edits.has(:insert_above(line)) { lines.push("above {line}") }
+    if edits.has(:delete(line)) and not is_kept { continue }
+    lines.push(
+      if edits.has(:retype(line)) and not is_kept { "retyped {line}" } else { "line {line}" }
+    )
+  }
+
+  exercise.set_program(Program { title: "Edited", source: lines.join("\n") })
+  for moved in exercise.faults + exercise.decoys {
+    expect moved.places().map(place => exercise.program.excerpt(place))
+      == ["line {first}", "line {second}"]
+  }
+}
+
+test "a fault of several lines grows and shrinks with its code" {
+  var exercise = exercise_with([entry(2, 3), entry(5, 7)])
+  source = exercise.program.source.replace("line 2\n", "line 2\nnew\n").replace("line 6\n", "")
+  exercise.set_program(Program { title: "Edited", source })
+  expect exercise.faults.map(fault => fault.span) == [Span.between(2, 4), Span.between(6, 7)]
 }
