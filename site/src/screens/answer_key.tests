@@ -83,3 +83,16 @@ test "an edit is refused if another tab has deleted the fault, and isn't thrown 
   expect first.texts(css("[data-role=fault] h3"))[0] == "The file is never closed"
   expect first.value("Title") == "Every call shares one dictionary"
 }
+
+test "a decoy can be rewritten and deleted, which leaves the faults and the scores alone" {
+  tab = open_as_instructor(gradebook, "answers")
+  faults = tab.texts(css("[data-role=fault] h3"))
+  tab.click("Edit decoy d2")
+  tab.type("Title", "Renamed")
+  tab.click("Save decoy")
+  tab.click("Delete decoy d1")
+  tab.click("Delete")
+  expect tab.texts(css("[data-role=decoy] h3")) == ["Renamed"]
+  expect tab.texts(css("[data-role=fault] h3")) == faults
+  expect scores(tab).map(row => row.cut(' ').1 else "").join("") == "4333221"
+}

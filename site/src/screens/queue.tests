@@ -96,3 +96,28 @@ test "one mark can be dismissed from a finding, and a change of mind leaves the 
   tab.click("Cancel")
   expect tab.texts(css(".finding .outcome")) == ["2 marks", "1 mark", "1 mark"]
 }
+
+test "a dismissal does nothing at all if another tab has answered one of its marks" {
+  first = open_as_instructor(gradebook, "queue")
+  second = open_as_instructor(gradebook, "queue")
+  judge(first, 15, "Dismiss")
+  second.click("Dismiss only Emeka's mark")
+  second.click("Dismiss 1 mark")
+  first.click("Dismiss 3 marks")
+  expect first.is_visible("That has just been changed or removed in another tab.")
+  expect first.texts(css(".dismissed strong")) == ["Emeka"]
+  first.reload()
+  expect first.texts(css("[data-line='15'] strong")) == ["Chen", "Amara"]
+}
+
+test "a finding that's accepted in two tabs at once pays once" {
+  first = open_as_instructor(gradebook, "queue")
+  second = open_as_instructor(gradebook, "queue")
+  judge(first, 15, "Accept as a new fault")
+  judge(second, 15, "Accept as a new fault")
+  first.click("Save fault")
+  expect second.texts(css(".effect"))
+    == ["Amara, Chen and Emeka marked it too, but with a mark that already earns another fault."]
+  second.click("Save fault")
+  expect scores(first)[..3] == ["Amara 5", "Chen 4", "Emeka 4"]
+}

@@ -1,0 +1,60 @@
+import test_tabs { BrowserTab, css, open_tab }
+import ../address { Screen }
+import ./steps { add_mark, gradebook, guest_list, hand_in, open_as_instructor, start_turn }
+
+with test_tabs
+
+type Visitor = stranger | marking | handed_in | handed_in_elsewhere | instructor
+
+fn open_as(visitor: Visitor) -> BrowserTab {
+  if visitor == :instructor { return open_as_instructor(gradebook, "class") }
+  tab = open_tab(if visitor == :handed_in_elsewhere { "/?exercise=2" } else { gradebook })
+  if visitor != :stranger { start_turn(tab, "Ada") }
+  if visitor is :handed_in | :handed_in_elsewhere { hand_in(tab) }
+  tab
+}
+
+table screens_open_to(visitor: Visitor) -> List<Screen> {
+  :instructor => [:class, :scores, :queue, :answers]
+  :handed_in  => [:class, :scores]
+  else        => []
+}
+
+test "the curtain is over just the screens that a visitor may not see, whatever the address" {
+  visitor = each(Visitor.stranger, :marking, :handed_in, :handed_in_elsewhere, :instructor)
+  tab = open_as(visitor)
+  for screen in [Screen.class, :scores, :queue, :answers] {
+    for rest in ["", "&student=Amara&setup=yes"] {
+      tab.visit("{gradebook}&screen={screen.name}{rest}")
+      expect tab.is_visible("The answers are behind here")
+        == not screens_open_to(visitor).has(screen)
+    }
+  }
+}
+
+// Gives what shows at each point of a turn, up to handing in.
+fn turn_on(tab: BrowserTab) -> List<Text> {
+  var seen = [tab.screen()].list()
+  start_turn(tab, "Ada")
+  for (line, kind) in [(26, "Security hole"), (9, "Wrong logic"), (4, "Off by one")] {
+    add_mark(tab, line, line, kind)
+    seen.push("{tab.screen()} {tab.count(css(".tint"))} {tab.count(css(".pin"))}")
+  }
+
+  tab.click("Hand in my review")
+  seen + [tab.screen()]
+}
+
+test "a student's turn looks the same whatever the key says" {
+  changed = open_as_instructor(guest_list, "answers")
+  changed.click("Edit fault 4")
+  changed.click("Line 1")
+  changed.type("Title", "Something else")
+  changed.click("Save fault")
+  changed.click("Hide answers")
+  plain = open_tab("{guest_list}&screen=review", browser: "laptop")
+  expect turn_on(changed) == turn_on(plain)
+  for tab in [changed, plain] { tab.click("Hand in") }
+  expect changed.texts(css("h1")) == ["You caught 0 of 5"]
+  expect plain.texts(css("h1")) == ["You caught 1 of 5"]
+}
