@@ -75,3 +75,16 @@ test "once the instructor hides the answers, Back doesn't bring them out again" 
   tab.back()
   expect tab.is_visible("The answers are behind here")
 }
+
+test "a fault that half of the class caught isn't shown as mostly missed" {
+  tab = open_tab(guest_list)
+  start_turn(tab, "Ada")
+  add_mark(tab, 26, 26, "Security hole")
+  hand_in(tab)
+  tab.click("Next student")
+  start_turn(tab, "Bo")
+  hand_in(tab)
+  tab.click("Class")
+  expect tab.texts(css(".fault-tally .tag.tone-missed")) == ["1", "2", "3", "5"]
+  expect tab.texts(css(".fault-tally .tag.tone-found")) == ["4"]
+}

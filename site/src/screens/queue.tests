@@ -121,3 +121,17 @@ test "a finding that's accepted in two tabs at once pays once" {
   second.click("Save fault")
   expect scores(first)[..3] == ["Amara 5", "Chen 4", "Emeka 4"]
 }
+
+test "a dismissed mark is credited when a classmate's finding is accepted, and is dismissed no more" {
+  tab = open_as_instructor(gradebook, "queue")
+  tab.click("Dismiss only Amara's mark")
+  tab.click("Dismiss 1 mark")
+  expect tab.texts(css(".dismissed strong")) == ["Amara"]
+  judge(tab, 15, "Accept as a new fault")
+  tab.type("Explanation", "It divides by zero.")
+  tab.click("Save fault")
+  expect tab.count(css(".dismissed")) == 0
+  read_results(tab, "Amara")
+  expect tab.texts(css("h1")) == ["Amara caught 5 of 6"]
+  expect tab.texts(css(".pair > .note")).last() == "It divides by zero."
+}

@@ -50,3 +50,24 @@ test "the instructor can delete a review, finished or not" {
 test "an empty table says why" {
   expect open_as_instructor(guest_list, "scores").is_visible("Nobody has handed in yet.")
 }
+
+test "a student's page leaves them out of the rest of the class, however the link spells them" {
+  tab = open_as_instructor(gradebook, "scores")
+  tab.visit("{gradebook}&screen=scores&student=AMARA")
+  expect tab.texts(css("h1")) == ["Amara caught 4 of 5"]
+  expect tab.has_text(css(".summary"), "The rest of the class averages 2.3.")
+  expect tab.texts(css(".alone")) == ["No classmate caught it."]
+}
+
+test "only the instructor is offered the spreadsheet, or a way to delete a classmate's review" {
+  tab = open_tab(gradebook)
+  start_turn(tab, "Bo")
+  tab.click("Finish later")
+  start_turn(tab, "Ada")
+  hand_in(tab)
+  tab.click("Scores")
+  instructor = open_as_instructor(gradebook, "scores")
+  for button in ["Download as CSV", "Delete Bo's review"] {
+    expect instructor.is_visible(button) and not tab.is_visible(button)
+  }
+}

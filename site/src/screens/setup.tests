@@ -1,5 +1,5 @@
 import test_tabs { BrowserTab, css, open_tab }
-import ./steps { add_mark, gradebook, hand_in, open_as_instructor, pins, start_turn }
+import ./steps { add_mark, gradebook, hand_in, open_as_instructor, pins, select, start_turn }
 
 with test_tabs
 
@@ -70,4 +70,12 @@ test "an edit of the code is refused if a student starts meanwhile" {
   start_turn(open_tab("/?exercise=4"), "Ada")
   instructor.click("Save")
   expect instructor.is_visible("The code can't change once a student has started on it.")
+}
+
+test "a student is warned of a short program's own limit" {
+  tab = plant()
+  tab.click("Review")
+  start_turn(tab, "Ada")
+  select(tab, 3, 5)
+  expect tab.is_visible("That's 3 lines. A mark on more than 2 earns nothing.")
 }

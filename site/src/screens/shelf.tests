@@ -85,3 +85,10 @@ test "a new exercise replaces none, even if the saved counter is behind" {
   choose(tab, "The guest list", "Copy for a new class")
   expect facts(tab).size == 5 and facts(tab)[0] == "5 faults · 7 handed in"
 }
+
+test "deleting an exercise leaves those before and after it" {
+  tab = open_tab("/")
+  choose(tab, "The checkout", "Delete…")
+  tab.click("Delete")
+  expect tab.texts(css(".exercises h3")) == ["The gradebook", "The guest list"]
+}
