@@ -193,8 +193,6 @@ proof fn cannot_move_up(key: Key, marks: [Mark], finders: [Size?], earlier: Int,
   if finders[later] is some(at) and marks[at].fits(key.faults[earlier], key.widest) {
     spec moved = finders.with_item_at(later, none).with_item_at(earlier, some(at))
     prove is_earned(key, marks, moved)
-    prove count_paid(moved[..earlier + 1]) <= count_paid(finders[..earlier + 1])
-    prove moved[..earlier] == finders[..earlier]
   }
 }
 
@@ -225,9 +223,6 @@ pub proof fn accepting_credits_everyone(
   prove is_earned(before, marks, later.finders[..before.faults.size])
   prove every size in 0..=before.faults.size {
     count_paid(earlier.finders[..size]) == count_paid(later.finders[..size])
-  } by {
-    prove (earlier.finders + [none])[..size] == earlier.finders[..size]
-    prove later.finders[..before.faults.size][..size] == later.finders[..size]
   }
 
   prove every at, mark in marks {

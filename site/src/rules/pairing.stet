@@ -57,7 +57,6 @@ pub fn pair_up(choices: [List<Size>]) -> List<Size?> {
 
     // The stuck marks are the evidence that the faults so far can't be paired any better.
     invariant are_taken(stuck, finders) and is_blocked(choices, finders, stuck, fault)
-    invariant is_fair(choices, finders)
     invariant every other: List<Size?> {
       if is_fair(choices, other) { is_never_behind(finders, other, fault) }
     }
@@ -179,21 +178,7 @@ proof fn stays_ahead(
   require every earlier in 0..fault { (before[earlier] is none) == (ours[earlier] is none) }
   claim is_never_behind(ours, other, fault + 1)
 
-  prove every size in 0..=fault { count_paid(before[..size]) == count_paid(ours[..size]) } by {
-    pays_as_many(before, ours, size)
-  }
-
-  prove are_taken(stuck, ours[..fault + 1])
-
   nothing_pays_more(choices[..fault + 1], ours[..fault + 1], stuck, other[..fault + 1])
-}
-
-proof fn pays_as_many(a: [Size?], b: [Size?], size: Int) {
-  require 0 <= size <= a.size and size <= b.size
-  require every fault in 0..size { (a[fault] is none) == (b[fault] is none) }
-  claim count_paid(a[..size]) == count_paid(b[..size])
-
-  if size > 0 { pays_as_many(a, b, size - 1) }
 }
 
 // This is König's argument. Each pair of the other pairing stands for a different mark of ours: its

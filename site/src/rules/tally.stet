@@ -89,9 +89,6 @@ pub proof fn figures_follow_the_marks(key: Key, paper: Paper) {
     paper.marks,
     mark => is_unanswered(key, mark),
   )
-  prove every fault, finder in paper.grade.finders {
-    if finder is some(at) { verdicts[at] == :found(fault) }
-  }
 }
 
 proof fn counts_agree(
