@@ -29,6 +29,7 @@ test "of two marks on a fault, the closer one is credited" {
   expect verdicts([entry(4, 4)], [mark(2, 5), mark(4, 4)]) == [:repeat(0), :found(0)]
   fault = Entry { ..entry(4, 4), also_at: [Span.at(20)] }
   expect verdicts([fault], [mark(2, 5), mark(20, 20)]) == [:repeat(0), :found(0)]
+  expect verdicts([fault], [mark(4, 8), mark(20, 20)]) == [:repeat(0), :found(0)]
   expect verdicts([fault], [mark(20, 23), mark(4, 4)]) == [:repeat(0), :found(0)]
 }
 
