@@ -29,8 +29,10 @@ pub fn queue_of(papers: [Paper]) -> List<Finding> {
     every remark in finding.remarks { is_waiting_in(papers, remark) }
   }
 
-  claim result.sum(finding => finding.remarks.size)
-    == all_remarks(papers).count(remark => remark.verdict == :unexpected)
+  claim is_permutation(
+    result.flat_map(finding => finding.remarks),
+    all_remarks(papers).filter(remark => remark.verdict == :unexpected),
+  )
 
   // The screen tells findings apart by their lines.
   claim have_different_spans(result)
@@ -49,6 +51,7 @@ spec fn have_different_spans(findings: [Finding]) -> Bool {
 // The line with the most marks comes first, as it's the likeliest to be a real fault.
 fn group(remarks: [Remark]) -> List<Finding> {
   claim result.sum(finding => finding.remarks.size) == remarks.size
+  claim is_permutation(result.flat_map(finding => finding.remarks), remarks)
   claim every remark in remarks {
     any finding in result { finding.remarks.has(remark) }
   }
@@ -63,6 +66,7 @@ fn group(remarks: [Remark]) -> List<Finding> {
   var rest = remarks.sorted_by(remark => remark.mark.span.first)
   while busiest_line(rest) is some(line) {
     invariant findings.sum(finding => finding.remarks.size) + rest.size == remarks.size
+    invariant is_permutation(findings.flat_map(finding => finding.remarks) + rest, remarks)
     invariant every remark in rest { remarks.has(remark) }
     invariant every remark in remarks {
       rest.has(remark) or any finding in findings { finding.remarks.has(remark) }

@@ -66,10 +66,9 @@ pub fn wider_fault_lowers_no_score(
   }
 
   proof_only(
-    after.size == before.size and every at,
-    paper in before {
-      is_same_review(paper, after[at]) and after[at].grade.score() >= paper.grade.score()
-    },
+    after.size == before.size and every at in 0..before.size {
+      is_same_review(before[at], after[at]) and after[at].grade.score() >= before[at].grade.score()
+    }
   )
 }
 
@@ -91,10 +90,9 @@ pub fn decoy_changes_no_score(
   }
 
   proof_only(
-    after.size == before.size and every at,
-    paper in before {
-      is_same_review(paper, after[at]) and after[at].grade.score() == paper.grade.score()
-    },
+    after.size == before.size and every at in 0..before.size {
+      is_same_review(before[at], after[at]) and after[at].grade.score() == before[at].grade.score()
+    }
   )
 }
 
