@@ -22,6 +22,7 @@ It comes with three sample exercises. Two have made-up classmates, and the grade
 The brief leaves these open, and this is what the page does for now.
 
 - **What if the mark on a newly accepted fault already earns another?** Two of the brief's rules meet there, and "one mark, one fault" wins. The instructor is told who that affects before she saves.
+- **Should widening a fault be able to move a mark?** A mark that fits two faults, when it can pay for only one, goes to the one that's earlier in the key. So counting a finding as an early fault can take another student's mark off a later one. Their score stays, and the preview doesn't mention it, but the class's list changes.
 - **How large is a huge stretch?** More than five lines, or more than a quarter of a program that has fewer than 20. One line always counts.
 - **Does the type have to be right?** Yes, but a fault can have several fair types, and a mark in the right place with another type goes to the queue. Explanations are required and shown, but aren't graded.
 - **Should a wrong mark cost anything?** It only breaks a tie. So a student who covers the program with small marks of every type would earn every fault, though the instructor would see that in her queue.
@@ -29,28 +30,49 @@ The brief leaves these open, and this is what the page does for now.
 
 ## The rules, and what's proved
 
-A mark *fits* a fault if it isn't huge, shares a line with one of the fault's places, and names one of its types. These are proved of the code in site/src/rules, for any key and any marks:
+A mark *fits* a fault if it isn't huge, shares a line with one of the fault's places, and names one of its types. These are proved of the code in site/src/rules, for any key and any marks.
+
+**Grading**
 
 - **One mark earns at most one fault, and each fault pays once per student.** Only a mark that fits earns anything, and no other way of sharing out a student's marks would earn more.
-- **A huge stretch earns nothing.**
-- **Accepting a fault credits everyone** who has a mark that fits it and was earning nothing, even a dismissed one. Their score goes up by one, and nobody's goes down. The fault that's proposed for a finding shares a line and a type with each of its marks.
-- **The queue** has just the marks that fit no fault or decoy, aren't huge and haven't been dismissed.
-- **The class's list** has every fault, with the most missed first. Only reviews that were handed in are graded.
-- **A name has one review** of an exercise. A student's steps can't change anyone else's review, or their own once it's handed in, and the code can't change once anyone has started on it.
+- **Earlier faults come first.** If a student's marks can't pay for all the faults that they fit, the ones that are earlier in the key are paid.
+- **A huge stretch earns nothing,** and the limit is just the one given above.
+- **A mark that earns nothing** is too wide, a repeat of a fault that the student has, on a decoy, dismissed or waiting, whichever applies first.
+- **False alarms** are the marks that fit no fault and aren't waiting. Students rank by faults caught, and then by fewest false alarms.
+- **Each review that was handed in is graded once,** and no others are. Grading a review always finishes, and can't panic unless it runs out of stack.
+- **The class's list** has every fault, with the most missed first, and names just who caught it and who didn't.
 
-The rest is only tested. That includes all that the screens draw and the handlers that call those rules, the curtain over the answers, saving and files, ranks and averages, which names count as the same, the preview of who gains or loses, and how the key follows an edit of the code.
+**The instructor's judgments**
+
+- **The queue** has each mark that fits no fault or decoy, isn't huge and hasn't been dismissed. It has nothing else, and no mark twice.
+- **Saving a new fault credits everyone** who has a mark that fits it and was earning nothing, even a dismissed one. Their score goes up by one, and nobody gains or loses any other fault.
+- **A finding that's accepted, or counted as a known fault,** can be saved, and everyone in it then has that fault. That's with the places and types that the form proposes, and if no other tab has changed the exercise.
+- **Counting a finding as a known fault lowers no score,** and nor does giving a fault more places or types. Saving a decoy changes no score.
+
+**Changes**
+
+- **A name has one review** of an exercise. A student's step is accepted just when they've started and haven't handed in, the mark that it changes is theirs, and its lines are in the program. It does what it says, and touches nothing else.
+- **A dismissal, deleting a review, and adding, rewriting or deleting an entry of the key** each change just that one thing. One that's refused changes nothing.
+- **No method of an exercise** can change the code once anyone has started, or a handed-in review's marks apart from the instructor's replies. That covers methods that are added later.
+
+Two more are proved of the page itself. Adding an exercise replaces none. And a handler deletes an exercise, a review or an entry, or hands in, only after a yes in a dialog, though nothing proves that the dialog asked the right question. That proof relies on Stet's experimental model of a page, and covers handing in only by way of `take_step` in marking.stet.
+
+**Where the proofs stop.** Apart from those two, they don't cover the screens. The ones about Save are in saving.stet, which makes the same calls as the screens, and it's only tested that the screens make them. The proofs say nothing of a call that panics, except in grading.
+
+**Checked at run time.** Saved data and opened files are refused if they have a student twice, or a mark or an entry outside the program.
+
+**Only tested.** That's all that the screens draw and which rule each handler calls, the curtain over the answers, saving and files, and changes from two tabs. In the rules, it's which names count as the same, which of two marks on a fault is credited, how the queue is grouped and ordered, and where the key goes when the code is edited. model.tests compares the rest with a plain model on generated classes: the preview of who gains or loses, the rows of the scores and the spreadsheet, averages, the counts beside each line, and who a decoy fooled.
 
 ## Other things that it does
 
 - Grades aren't saved, but are worked out from the key, so any change to the key regrades everyone.
-- A mark that fits two faults, when it can pay for only one, goes to the one that's earlier in the key.
 - A second mark on a fault counts as a repeat, and isn't queued. If it's really about something else, the instructor can find it by clicking its line on **Class**.
-- Capitals and spacing don't make a different name. Deleting a review lets that student start again.
+- Capitals and spacing don't make a different name. But a review that an earlier version saved under a name with a no-break or other unusual space keeps that name, so typing it starts a new review. Deleting a review lets that student start again.
 - Tabs of one browser share the exercises, and each has its own turn. If two save within a few milliseconds of each other, the browser may lose one of the changes.
 
 ## The code
 
-In site/src, rules/ has no vars or views. Begin with grading.stet, which rests on the matching in pairing.stet. course.stet and seat.stet hold the state, screens/ and parts/ draw it, and samples/ has the sample exercises.
+In site/src, rules/ has no vars or views. Begin with grading.stet, which rests on the matching in pairing.stet. saving.stet has only proofs. course.stet and seat.stet hold the state, screens/ and parts/ draw it, and samples/ has the sample exercises.
 
 It uses Stet's look, code_view, data_table, the panes' divider, dialogs, menus, toasts, tooltips, avatars, icons and the uploads' file button. It leaves these parts:
 
