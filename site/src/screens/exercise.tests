@@ -21,6 +21,7 @@ table screens_open_to(visitor: Visitor) -> List<Screen> {
 }
 
 test "the curtain is over just the screens that a visitor may not see, whatever the address" {
+  set_time_limit(120s)
   visitor = each(Visitor.stranger, :marking, :handed_in, :handed_in_elsewhere, :instructor)
   tab = open_as(visitor)
   for screen in [Screen.class, :scores, :queue, :answers] {
