@@ -138,6 +138,8 @@ pub fn Finding.merged_into(self, entry: Entry) -> Entry {
   claim every place in entry.also_at { result.also_at.has(place) }
   claim every kind in entry.kinds { result.kinds.has(kind) }
 
+  claim every place in result.also_at { place == @span or entry.also_at.has(place) }
+
   is_new_place = @remarks.any(remark => not entry.touches(remark.mark.span))
   Entry {
     ..entry,

@@ -6,7 +6,7 @@ import ./findings { Finding, is_waiting_in, queue_of }
 import ./grading {
   accepting_credits_everyone, is_widened, only_fit_is_paid, widening_lowers_no_score,
 }
-import ./key { Entry, Key }
+import ./key { Entry, Key, Words }
 import ./tally { Paper, are_papers_for, papers_of }
 
 spec fn is_same_review(before: Paper, after: Paper) -> Bool {
@@ -139,30 +139,41 @@ pub fn merged_finding_pays(exercise: Exercise, position: Size, known: Entry) -> 
   finding = queue_of(before).get(position) else return proof_only(true)
   prove exercise.program.has(finding.remarks[0].mark.span)
   draft = finding.as_known(:fault, known)
+  proof trimming_leaves_words(known.title)
   entry = draft.entry() else return proof_only(false)
+
+  // The form's list of places gives back those of the merged fault.
+  merged = finding.merged_into(known)
+  prove entry.span == merged.span
+    and entry.also_at == merged.also_at
+    and entry.kinds == merged.kinds
+  prove is_widened(known, entry)
   prove is_inside(exercise.program, entry)
   var saved = exercise
   draft.save_in(edit saved, entry)
   after = papers_of(saved)
   (old_key, new_key) = (exercise.key(), saved.key())
   prove every remark in finding.remarks { remark.mark.fits(entry, new_key.widest) }
-  prove every fault in 0..exercise.faults.size {
-    if saved.faults == exercise.faults.with_item_at(fault, entry) {
-      pays_its_finders(finding, fault, after)
-    }
-  } by {
-    pays_those_who_waited(exercise, old_key, before, finding, new_key, after, fault)
-  }
+
+  // Of two faults that are exactly alike, either may be the one that was widened.
+  spec found = range_list(0, exercise.faults.size).first_where(
+    at => exercise.faults[at] == known and saved.faults == exercise.faults.with_item_at(at, entry)
+  )
+  prove found is not none
+  spec fault = found else 0
+  proof pays_those_who_waited(exercise, old_key, before, finding, new_key, after, fault)
 
   proof_only(
     draft.role == :fault
       and draft.original == known
       and is_widened(known, entry)
-      and any fault in 0..exercise.faults.size {
-        exercise.faults[fault] == known and pays_its_finders(finding, fault, after)
-      }
+      and exercise.faults[fault] == known
+      and pays_its_finders(finding, fault, after)
   )
 }
+
+// On its own, this is much quicker to prove than in the middle of a longer proof.
+proof fn trimming_leaves_words(title: Words) { claim not title.trim().is_blank() }
 
 // A mark in the queue fitted no fault, so the one that's new or wider is the only one that it fits.
 proof fn pays_those_who_waited(
