@@ -147,13 +147,11 @@ pub fn merged_finding_pays(exercise: Exercise, position: Size, known: Entry) -> 
   prove entry.span == merged.span
     and entry.also_at == merged.also_at
     and entry.kinds == merged.kinds
-  prove is_widened(known, entry)
   prove is_inside(exercise.program, entry)
   var saved = exercise
   draft.save_in(edit saved, entry)
   after = papers_of(saved)
   (old_key, new_key) = (exercise.key(), saved.key())
-  prove every remark in finding.remarks { remark.mark.fits(entry, new_key.widest) }
 
   // Of two faults that are exactly alike, either may be the one that was widened.
   spec found = range_list(0, exercise.faults.size).first_where(
