@@ -1,6 +1,8 @@
 import test_tabs { BrowserTab, css, open_tab }
 import ../address { Screen }
-import ./steps { add_mark, gradebook, guest_list, hand_in, open_as_instructor, start_turn }
+import ./steps {
+  add_mark, checkout, gradebook, guest_list, hand_in, open_as_instructor, start_turn,
+}
 
 with test_tabs
 
@@ -68,4 +70,36 @@ test "a student who opens another exercise doesn't land in a namesake's results"
   expect tab.texts(css("h1")) == ["The gradebook"]
   tab.click("Start my review")
   expect tab.is_visible("Chen has already handed in")
+}
+
+// There's a Kim in every exercise, who has got as far as `stage`.
+type Stage = started | finished
+
+fn seat_kim_everywhere(stage: Stage) {
+  tab = open_tab("/")
+  for exercise in [gradebook, checkout] {
+    tab.visit(exercise)
+    start_turn(tab, "Kim")
+    if stage == :finished { hand_in(tab) }
+  }
+}
+
+test "a tab opens a review just in the exercise where its student last gave their name" {
+  set_time_limit(120s)
+  stage = each(Stage.started, :finished)
+  seat_kim_everywhere(stage)
+  tab = open_tab("/")
+  for signed_in in [gradebook, checkout] {
+    tab.visit(signed_in)
+    start_turn(tab, "kim")
+    tab.click("That's me")
+    for opened in [gradebook, checkout] {
+      is_own = opened == signed_in
+      tab.visit("{opened}&screen=review")
+      expect tab.is_visible("Whose turn is it?") == not is_own
+      expect tab.is_visible("Hand in my review") == (is_own and stage == :started)
+      tab.click("Class")
+      expect tab.is_visible("What the class walked past") == (is_own and stage == :finished)
+    }
+  }
 }
