@@ -31,9 +31,9 @@ pub view TopBar() {
       </nav>
     }
     <div class="row sitter">
-      if seat.student is some(student) {
-        <Avatar name={student.text}/>
-        <span class="wide-only">{student.text}</span>
+      if seat.student_name is some(name) {
+        <Avatar name={name}/>
+        <span class="wide-only">{name}</span>
       } else if seat.has_instructor and @open_id is some(id) {
         <a class="button small" href={address.of(id, :review)}>
           <Icon name={icons.eye_off}/>"Hide answers"

@@ -20,7 +20,7 @@ fn paper_by(papers: [Paper], student: Name?) -> Paper? {
 
 pub view ExerciseScreen(id: Int, exercise: Exercise) {
   live papers = papers_of(exercise)
-  live own_paper = paper_by(@papers, seat.student)
+  live own_paper = paper_by(@papers, seat.student_at(id))
   live may_look = match address.screen {
     :review => true
     :class | :scores => seat.has_instructor or @own_paper is not none
@@ -43,12 +43,12 @@ pub view ExerciseScreen(id: Int, exercise: Exercise) {
 }
 
 view Turn(id: Int, exercise: Exercise, papers: [Paper]) {
-  if paper_by(papers, seat.student) is some(paper) {
+  if paper_by(papers, seat.student_at(id)) is some(paper) {
     <Results exercise={exercise} papers={papers} paper={paper} is_own={true}>
       <button class="primary" on.click={seat.leave()}>"Next student"</button>
       <a class="button" href={address.of(id, :class)}>"See how the class did"</a>
     </Results>
-  } else if seat.student is some(student) and exercise.review_by(student) is some(review) {
+  } else if seat.student_at(id) is some(student) and exercise.review_by(student) is some(review) {
     <Marking key={student.identity} id={id} exercise={exercise} review={review}/>
   } else {
     <SignIn id={id} exercise={exercise}/>

@@ -103,3 +103,14 @@ test "a tab opens a review just in the exercise where its student last gave thei
     }
   }
 }
+
+test "a turn that an earlier version saved with no exercise asks for the name again" {
+  tab = open_tab(guest_list)
+  start_turn(tab, "Ada")
+  add_mark(tab, 26, 26, "Security hole")
+  tab.store(:session, "seat", `{"student":"Ada"}`)
+  tab.reload()
+  start_turn(tab, "Ada")
+  tab.click("That's me")
+  expect tab.texts(css(".mark h3")) == ["Security hole, line 26"]
+}

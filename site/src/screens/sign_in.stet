@@ -10,7 +10,7 @@ import ../rules/name { Name }
 import ../seat
 
 pub view SignIn(id: Int, exercise: Exercise) {
-  var typed: Text = seat.student?.text else ""
+  var typed: Text = seat.student_name else ""
   var problem = ""
 
   // A student may sit down next, and mustn't be able to go Back to the answers.
@@ -25,9 +25,9 @@ pub view SignIn(id: Int, exercise: Exercise) {
     }
 
     if exercise.review_by(student) is some(review) {
-      await return_as(review.student, review.is_handed_in)
+      await return_as(id, review.student, review.is_handed_in)
     } else if course.change(id, it => it.enroll(student)) {
-      seat.give_to(student)
+      seat.give_to(id, student)
     }
   }
 
@@ -65,7 +65,7 @@ pub view SignIn(id: Int, exercise: Exercise) {
 }
 
 // Two students may share a name, and the second mustn't land in the first's review by accident.
-fn return_as(student: Name, is_handed_in: Bool) {
+fn return_as(id: Int, student: Name, is_handed_in: Bool) {
   state = if is_handed_in { "handed in" } else { "started" }
   is_same = await dialog.confirm(
     "{student.text} has already {state}",
@@ -74,7 +74,7 @@ fn return_as(student: Name, is_handed_in: Bool) {
     decline: "Go back",
   )
 
-  if is_same { seat.give_to(student) }
+  if is_same { seat.give_to(id, student) }
 }
 
 view Roster(exercise: Exercise) {
