@@ -79,3 +79,18 @@ test "a student is warned of a short program's own limit" {
   select(tab, 3, 5)
   expect tab.is_visible("That's 3 lines. A mark on more than 2 earns nothing.")
 }
+
+test "a new title doesn't undo another tab's edit of the code, and isn't thrown away" {
+  set_time_limit(120s)
+  first = plant()
+  first.click("Edit the program")
+  second = open_as_instructor("/?exercise=4", "answers")
+  second.click("Edit the program")
+  second.type("Code", "new\na\nb\nc")
+  second.click("Save")
+  first.type("Title", "Capitals")
+  first.click("Save")
+  expect second.is_visible("4 lines") and pins(second, "Key") == ["1 at 4 / span 1"]
+  expect first.is_visible("That has just been changed or removed in another tab.")
+  expect first.value("Title") == "Capitals"
+}
