@@ -274,7 +274,10 @@ pub fn Exercise.remove_entry(edit self, role: Role, entry: Entry) {
   }
 }
 
-pub fn Exercise.set_program(edit self, program: Program) {
+pub fn Exercise.set_program(edit self, from: Program, program: Program) {
+  // Nothing is replaced that the instructor didn't have in front of her.
+  claim if succeeds { old @program == from }
+
   // Nobody's marks end up on code that they never saw.
   claim @reviews == old @reviews and (@reviews.is_empty() or @program.source == old @program.source)
   claim succeeds == (@reviews.is_empty() or program.source == old @program.source)

@@ -82,7 +82,7 @@ test "every place in the key stays on its code, however the other lines are edit
     )
   }
 
-  exercise.set_program(Program { title: "Edited", source: lines.join("\n") })
+  exercise.set_program(copy exercise.program, Program { title: "Edited", source: lines.join("\n") })
   for moved in exercise.faults + exercise.decoys {
     expect moved.places().map(place => exercise.program.excerpt(place))
       == ["line {first}", "line {second}"]
@@ -92,6 +92,6 @@ test "every place in the key stays on its code, however the other lines are edit
 test "a fault of several lines grows and shrinks with its code" {
   var exercise = exercise_with([entry(2, 3), entry(5, 7)])
   source = exercise.program.source.replace("line 2\n", "line 2\nnew\n").replace("line 6\n", "")
-  exercise.set_program(Program { title: "Edited", source })
+  exercise.set_program(copy exercise.program, Program { title: "Edited", source })
   expect exercise.faults.map(fault => fault.span) == [Span.between(2, 4), Span.between(6, 7)]
 }

@@ -27,8 +27,8 @@ fn create(program: Program) {
   router.replace(address.of(id, :answers))
 }
 
-fn update(id: Int, program: Program) {
-  if course.change(id, exercise => exercise.set_program(program)) {
+fn update(id: Int, from: Program, program: Program) {
+  if course.change(id, exercise => exercise.set_program(from, program)) {
     router.push(address.of(id, :answers))
   }
 }
@@ -47,21 +47,22 @@ pub view NewExercise() {
 }
 
 pub view EditProgram(id: Int, exercise: Exercise) {
-  program = exercise.program
+  // This is the program as it was when the form opened, whatever another tab does to it.
+  var opened = exercise.program
   is_locked = not exercise.reviews.is_empty()
 
   <ProgramForm
     saved={Fields {
-      title: program.title,
-      brief: program.brief,
-      file_name: program.file_name,
-      source: program.source,
+      title: @opened.title,
+      brief: @opened.brief,
+      file_name: @opened.file_name,
+      source: @opened.source,
     }}
     heading="Edit the program"
     action="Save"
     back={address.of(id, :answers)}
     is_locked={is_locked}
-    on.save={update(id, value)}
+    on.save={update(id, @opened, value)}
   >
     if is_locked {
       "Students have started on this code, so it can't change. To change it, copy the exercise for a new class."
