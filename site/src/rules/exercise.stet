@@ -276,11 +276,11 @@ pub fn Exercise.remove_entry(edit self, role: Role, entry: Entry) {
 
 pub fn Exercise.set_program(edit self, from: Program, program: Program) {
   // Nothing is replaced that the instructor didn't have in front of her.
-  claim if succeeds { old @program == from }
+  claim succeeds
+    == (old @program == from and (@reviews.is_empty() or program.source == from.source))
 
   // Nobody's marks end up on code that they never saw.
   claim @reviews == old @reviews and (@reviews.is_empty() or @program.source == old @program.source)
-  claim succeeds == (@reviews.is_empty() or program.source == old @program.source)
   claim if fails { identical(self, old self) } else { @program == program }
 
   // The key loses nothing, and stays put unless the code has changed.
@@ -289,6 +289,7 @@ pub fn Exercise.set_program(edit self, from: Program, program: Program) {
     @faults == old @faults and @decoys == old @decoys
   }
 
+  if @program != from { fail Refusal.out_of_date }
   if program.source != @program.source {
     if not @reviews.is_empty() { fail Refusal.has_reviews }
     moves = line_moves(@program.lines(), program.lines())
