@@ -135,3 +135,14 @@ test "a dismissed mark is credited when a classmate's finding is accepted, and i
   expect tab.texts(css("h1")) == ["Amara caught 5 of 6"]
   expect tab.texts(css(".pair > .note")).last() == "It divides by zero."
 }
+
+test "a student with two marks in a finding isn't paid twice when two tabs accept it" {
+  student = open_tab(gradebook)
+  start_turn(student, "Ada")
+  for kind in ["Missing check", "Error handling"] { add_mark(student, 15, 15, kind) }
+  hand_in(student)
+  tabs = [open_as_instructor(gradebook, "queue"), open_as_instructor(gradebook, "queue")]
+  for tab in tabs { judge(tab, 15, "Accept as a new fault") }
+  for tab in tabs { tab.click("Save fault") }
+  expect student.texts(css("h1")) == ["You caught 1 of 6"]
+}
