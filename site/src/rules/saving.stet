@@ -1,10 +1,10 @@
 // What the instructor's Save does to the class's papers. Nothing runs these functions. Each makes
 // the calls that the screens make, so that a claim can be about the papers from before and after.
 import ./entry_draft { EntryDraft }
-import ./exercise { Exercise, is_inside }
+import ./exercise { Exercise, Role, is_inside }
 import ./findings { Finding, is_waiting_in, queue_of }
 import ./grading {
-  accepting_credits_everyone, is_widened, only_fit_is_paid, widening_lowers_no_score,
+  accepting_credits_everyone, fits_any, is_widened, only_fit_is_paid, widening_lowers_no_score,
 }
 import ./key { Entry, Key, Words }
 import ./tally { Paper, are_papers_for, papers_of }
@@ -167,6 +167,29 @@ pub fn merged_finding_pays(exercise: Exercise, position: Size, known: Entry) -> 
       and is_widened(known, entry)
       and exercise.faults[fault] == known
       and pays_its_finders(finding, fault, after)
+  )
+}
+
+// The finding may be from any earlier queue, and the form may have been filled in with anything.
+// It's saved only if the key has no answer yet to any of its marks, so it can't become two faults.
+pub fn finding_is_judged_once(
+  exercise: Exercise,
+  finding: Finding,
+  role: Role,
+  known: Entry?,
+  entry: Entry,
+) -> ProofOnly<Bool> {
+  claim if succeeds { result }
+
+  draft = if known is some(from) { finding.as_known(role, from) } else { finding.as_new_fault() }
+  var saved = exercise
+  EntryDraft { ..draft, role }.save_in(edit saved, entry)
+  key = exercise.key()
+  proof_only(
+    every remark in finding.remarks {
+      not fits_any(remark.mark, key.faults, key.widest)
+        and not fits_any(remark.mark, key.decoys, key.widest)
+    }
   )
 }
 
