@@ -1,7 +1,8 @@
 // An entry of the key while the instructor is writing it, and what saving it would do to the
 // scores.
 import ./exercise { Exercise, Refusal, Role, changes_only, is_inside, is_rewritten }
-import ./key { Entry, Kind, Kinds, Words }
+import ./grading { fits_any }
+import ./key { Entry, Key, Kind, Kinds, Mark, Words }
 import ./name { Name }
 import ./span { Span }
 import ./tally { gainers, papers_of }
@@ -14,6 +15,7 @@ pub data EntryDraft {
   places: List<Span>,
   active: Size = 0,  // The place that a selection sets. It's past the end while one is being added.
   original: Entry? = none,  // The entry that's being rewritten, if this isn't a new one.
+  judged: List<Mark> = [],  // The marks that it answers, if it was begun from the queue.
 }
 
 // `spent` are those whose only marks on the fault are already paying for other faults.
@@ -64,11 +66,23 @@ pub fn EntryDraft.entry(self) -> Entry? {
   }
 }
 
+// Another tab may have put an answer to these marks in the key, and a second would pay them twice.
+pub fn EntryDraft.is_answered_by(self, key: Key) -> Bool {
+  claim result == any mark in @judged {
+    fits_any(mark, key.faults, key.widest) or fits_any(mark, key.decoys, key.widest)
+  }
+
+  entries = key.faults + key.decoys
+  @judged.any(mark => entries.any(entry => mark.fits(entry, key.widest)))
+}
+
 // This is what the instructor's Save calls.
 pub fn EntryDraft.save_in(self, edit exercise: Exercise, entry: Entry) fails Refusal {
   spec was = (old exercise).entries(@role)
   claim succeeds
-    == (is_inside(exercise.program, entry) and if @original is some(from) { was.has(from) })
+    == (is_inside(exercise.program, entry)
+      and not @is_answered_by((old exercise).key())
+      and if @original is some(from) { was.has(from) })
   claim changes_only(@role, old exercise, exercise)
   claim if fails { identical(exercise, old exercise) }
   claim if succeeds {
@@ -78,6 +92,7 @@ pub fn EntryDraft.save_in(self, edit exercise: Exercise, entry: Entry) fails Ref
     }
   }
 
+  if @is_answered_by(exercise.key()) { fail Refusal.out_of_date }
   match @original {
     some(from) => exercise.rewrite_entry(@role, from, entry)
     none => exercise.add_entry(@role, entry)

@@ -2,7 +2,7 @@
 // once.
 import ./entry_draft { EntryDraft }
 import ./exercise { Role }
-import ./key { Entry, Kind, Kinds, Words }
+import ./key { Entry, Kind, Kinds, Mark, Words }
 import ./span { Line, Span }
 import ./tally { Paper, Remark, all_remarks, is_remark_on }
 
@@ -148,13 +148,15 @@ pub fn Finding.merged_into(self, entry: Entry) -> Entry {
   }
 }
 
+fn Finding.marks(self) -> List<Mark> { @remarks.map(remark => remark.mark) }
+
 // The students' own words are a start for the instructor's.
 pub fn Finding.as_new_fault(self) -> EntryDraft {
   first = @remarks[0].mark
   entry = @as_entry("{first.kind.label} at {@span.label()}")
-  EntryDraft { ..EntryDraft.of(:fault, entry), why: first.note }
+  EntryDraft { ..EntryDraft.of(:fault, entry), why: first.note, judged: @marks() }
 }
 
 pub fn Finding.as_known(self, role: Role, entry: Entry) -> EntryDraft {
-  EntryDraft.of(role, @merged_into(entry), original: copy entry)
+  EntryDraft { ..EntryDraft.of(role, @merged_into(entry), original: copy entry), judged: @marks() }
 }

@@ -119,6 +119,7 @@ pub fn accepted_finding_pays(
   draft = EntryDraft { ..finding.as_new_fault(), title, why }
   entry = draft.entry() else return proof_only(false)
   prove is_inside(exercise.program, entry)
+  proof waiting_is_unanswered(exercise, exercise.key(), before, finding, draft)
   var saved = exercise
   draft.save_in(edit saved, entry)
   after = papers_of(saved)
@@ -148,6 +149,7 @@ pub fn merged_finding_pays(exercise: Exercise, position: Size, known: Entry) -> 
     and entry.also_at == merged.also_at
     and entry.kinds == merged.kinds
   prove is_inside(exercise.program, entry)
+  proof waiting_is_unanswered(exercise, exercise.key(), before, finding, draft)
   var saved = exercise
   draft.save_in(edit saved, entry)
   after = papers_of(saved)
@@ -195,6 +197,20 @@ pub fn finding_is_judged_once(
 
 // On its own, this is much quicker to prove than in the middle of a longer proof.
 proof fn trimming_leaves_words(title: Words) { claim not title.trim().is_blank() }
+
+// So Save isn't refused while the finding is still in the queue.
+proof fn waiting_is_unanswered(
+  exercise: Exercise,
+  key: Key,
+  papers: [Paper],
+  finding: Finding,
+  draft: EntryDraft,
+) {
+  require are_papers_for(key, exercise.reviews, papers)
+  require every remark in finding.remarks { is_waiting_in(papers, remark) }
+  require draft.judged == finding.remarks.map(remark => remark.mark)
+  claim not draft.is_answered_by(key)
+}
 
 // A mark in the queue fitted no fault, so the one that's new or wider is the only one that it fits.
 proof fn pays_those_who_waited(

@@ -116,9 +116,10 @@ test "a finding that's accepted in two tabs at once pays once" {
   judge(first, 15, "Accept as a new fault")
   judge(second, 15, "Accept as a new fault")
   first.click("Save fault")
-  expect second.texts(css(".effect"))
-    == ["Amara, Chen and Emeka marked it too, but with a mark that already earns another fault."]
+  expect second.count(css(".effect")) == 0
   second.click("Save fault")
+  expect second.is_visible("That has just been changed or removed in another tab.")
+  expect second.value("Title") == "Missing check at line 15"
   expect scores(first)[..3] == ["Amara 5", "Chen 4", "Emeka 4"]
 }
 
