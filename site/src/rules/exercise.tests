@@ -95,3 +95,31 @@ test "a fault of several lines grows and shrinks with its code" {
   exercise.set_program(copy exercise.program, Program { title: "Edited", source })
   expect exercise.faults.map(fault => fault.span) == [Span.between(2, 4), Span.between(6, 7)]
 }
+
+// Gives the code that a fault on these lines is on after an edit. A slash stands for a new line.
+fn code_after(before: Str, first: Int, last: Int, after: Str) -> Text {
+  var exercise = Exercise(Program { title: "Code", source: before.replace("/", "\n") })
+  exercise.add_entry(:fault, entry(first, last))
+  exercise.set_program(copy exercise.program, Program {
+    title: "Code",
+    source: after.replace("/", "\n"),
+  })
+
+  exercise.program.excerpt(exercise.faults[0].span).replace("\n", "/")
+}
+
+test "a fault whose last line is deleted doesn't take in the sound line after it" {
+  expect code_after("a/bug/more/sound", 2, 3, "a/bug/sound") == "bug"
+}
+
+test "a fault follows a function that's moved" {
+  expect code_after("def f/ bug//def g/ a/ b", 2, 2, "def g/ a/ b//def f/ bug") == " bug"
+}
+
+test "a fault follows code that's indented under a new line" {
+  expect code_after("def f/ bug/ a", 2, 2, "class C/ def f/  bug/  a") == "  bug"
+}
+
+test "a fault follows a line that's rewritten under a new comment" {
+  expect code_after("a/x = n + 1/b", 2, 2, "a/# note/x = n + 2/b") == "x = n + 2"
+}
