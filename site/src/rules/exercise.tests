@@ -123,3 +123,46 @@ test "a fault follows code that's indented under a new line" {
 test "a fault follows a line that's rewritten under a new comment" {
   expect code_after("a/x = n + 1/b", 2, 2, "a/# note/x = n + 2/b") == "x = n + 2"
 }
+
+type Extra = Int where 0 <= it <= 4
+
+// The unchanged lines among these, by their old numbers.
+fn old_numbers(code: Str) -> List<Int> {
+  code.lines().filter_map(line => line.trim().strip_prefix("line ")?.to_int())
+}
+
+test "a place keeps just its own lines, whatever is edited, indented or moved" (
+  edits: Edits,
+  first: Line40,
+  extra: Extra,
+  is_indented: Bool,
+  new_top: Line40,
+) {
+  place = Span.between(first, min(first + extra, 40))
+  placed = Entry { ..entry(place.first, place.last), also_at: [place] }
+  var exercise = exercise_with([placed], decoys: [placed])
+
+  // The code is cut in two and the halves are swapped, unless the place is edited or in the way.
+  is_whole = not edits.any(change => match change {
+    :insert_above(line) | :delete(line) | :retype(line) => place.has(line)
+  })
+
+  top = if is_whole and not place.has(new_top) { new_top } else { 1 }
+  indent = if is_indented { "  " } else { "" }
+  var lines = List<Text>(), kept = List<Int>()
+  for at in 0..40 {
+    line = (top - 1 + at) % 40 + 1
+    if edits.has(:insert_above(line)) { lines.push("above {line}") }
+    if edits.has(:delete(line)) { continue }
+    is_retyped = edits.has(:retype(line))
+    lines.push(if is_retyped { "retyped {line}" } else { "{indent}line {line}" })
+    if place.has(line) and not is_retyped { kept.push(line) }
+  }
+
+  // A place with no line left as it was could fairly go to several, so it has its own tests.
+  if kept.is_empty() { return }
+  exercise.set_program(copy exercise.program, Program { title: "Edited", source: lines.join("\n") })
+  for moved in (exercise.faults + exercise.decoys).flat_map(it => it.places()) {
+    expect old_numbers(exercise.program.excerpt(moved)) == kept
+  }
+}
