@@ -1,7 +1,7 @@
 // An exercise is a program, its answer key, and each student's review of it.
 import json { Json }
 import ./key { Entry, Key, Mark, widest_mark }
-import ./line_moves { line_moves, move_span }
+import ./line_moves { LineMoves, line_moves, move_span }
 import ./name { Name }
 import ./program { Program }
 
@@ -307,7 +307,7 @@ spec fn only_places_differ(before: [Entry], after: [Entry]) -> Bool {
   }
 }
 
-fn move_entry(entry: Entry, moves: [Int], program: Program) -> Entry {
+fn move_entry(entry: Entry, moves: LineMoves, program: Program) -> Entry {
   claim has_places(program, result)
 
   Entry {

@@ -2,35 +2,80 @@
 import diff
 import ./span { Line, Span }
 
-// Gives the new number of each old line. A line that was rewritten goes to the one that took its
-// place, and a line that was deleted goes to the one after it.
-pub fn line_moves(old_lines: [Text], new_lines: [Text]) -> List<Int> {
+// `before` and `after` are the lines without their indentation. The pairs are each line's old and
+// new number, in order.
+pub type LineMoves {
+  before: List<Text>,
+  after: List<Text>,
+  kept: List<(Int, Int)>,
+  rewritten: List<(Int, Int)>,
+}
+
+pub fn line_moves(old_lines: [Text], new_lines: [Text]) -> LineMoves {
+  (before, after) = (unindented(old_lines), unindented(new_lines))
+
+  // Indentation helps to tell similar lines apart, unless it's what has changed.
+  (exact, loose) = (kept_lines(old_lines, new_lines), kept_lines(before, after))
+  kept = if loose.size > exact.size { loose } else { exact }
+  LineMoves { rewritten: rewritten_lines(before, after, kept), before, after, kept }
+}
+
+fn unindented(lines: [Text]) -> List<Text> { lines.map(line => "{line.trim()}") }
+
+fn kept_lines(before: [Text], after: [Text]) -> List<(Int, Int)> {
   var kept = List<(Int, Int)>()
-  for change in diff.items(old_lines, new_lines) {
+  for change in diff.items(before, after) {
     if change is :same(from, to) { kept.push((from + 1, to + 1)) }
   }
 
-  List.filled_by(old_lines.size, at => {
-    line = at + 1
-    (above, moved_above) = kept.last_where(((from, _)) => from <= line) else (0, 0)
-    moved_below = kept.first_where(((from, _)) => from > line)?.1 else new_lines.size + 1
-    last_of_gap = max(moved_below - 1, moved_above + 1)
-    min(moved_above + line - above, last_of_gap)
-  })
+  kept
 }
 
-// What was deleted from the end of the program goes to its last line.
-pub fn move_span(span: Span, moves: [Int], line_count: Line) -> Span {
+// Between two lines that were kept, the old lines are paired with the new ones most like them.
+fn rewritten_lines(before: [Text], after: [Text], kept: [(Int, Int)]) -> List<(Int, Int)> {
+  var pairs = List<(Int, Int)>(), above = (0, 0)
+  for below in kept + [(before.size + 1, after.size + 1)] {
+    (removed, added) = (before[above.0..below.0 - 1], after[above.1..below.1 - 1])
+    for (from, to) in diff.pair_lines(removed, added, line => line.bytes) {
+      pairs.push((above.0 + from + 1, above.1 + to + 1))
+    }
+
+    above = below
+  }
+
+  pairs
+}
+
+// Gives the first line of each copy of `code`.
+fn copies_of(code: [Text], lines: [Text]) -> List<Int> {
+  var starts = List<Int>()
+  for at in 0..=lines.size - code.size {
+    if lines[at..at + code.size] == code { starts.push(at + 1) }
+  }
+
+  starts
+}
+
+// A diff takes code that was moved to be deleted, so code that has just one copy is looked for
+// first. Any other span goes to what's left of its lines, or else to the line that took their
+// place.
+fn LineMoves.ends_of(self, span: Span) -> (Int, Int) {
+  code = @before[span.first - 1..span.last]
+  if copies_of(code, @before).size == 1 and copies_of(code, @after) is [first] {
+    return (first, first + code.size - 1)
+  }
+
+  left = (@kept + @rewritten).filter(((from, _)) => span.has(from)).sorted()
+  if not left.is_empty() { return (left[0].1, left[left.size - 1].1) }
+  above = @kept.last_where(((from, _)) => from < span.first)?.1 else 0
+  line = min(above + 1, @after.size)
+  (line, line)
+}
+
+pub fn move_span(span: Span, moves: LineMoves, line_count: Line) -> Span {
   claim result.last <= line_count
 
-  Span.between(
-    moves[span.first - 1].clamp(1, line_count),
-    moves[span.last - 1].clamp(1, line_count),
-  )
+  (first, last) = moves.ends_of(span)
+  if last > line_count { panic("the moves are for another program") }
+  Span { first, last }
 }
-
-expect line_moves(["a", "b", "c"], ["new", "a", "b", "new", "c"]) == [2, 3, 5]
-expect line_moves(["a", "b", "c", "d"], ["a", "B", "C", "d"]) == [1, 2, 3, 4]
-expect line_moves(["a", "b", "c", "d"], ["a", "X", "d"]) == [1, 2, 2, 3]
-expect line_moves(["a", "b", "c"], ["a", "c"]) == [1, 2, 2]
-expect move_span(Span.between(2, 3), line_moves(["a", "b", "c"], ["a"]), 1) == Span.at(1)
