@@ -147,3 +147,14 @@ test "a student with two marks in a finding isn't paid twice when two tabs accep
   for tab in tabs { tab.click("Save fault") }
   expect student.texts(css("h1")) == ["You caught 1 of 6"]
 }
+
+test "a reply isn't thrown away when its dismissal is refused" {
+  first = open_as_instructor(gradebook, "queue")
+  second = open_as_instructor(gradebook, "queue")
+  judge(first, 15, "Dismiss")
+  first.type("Your reply, if you have one", "Everyone takes two quizzes.")
+  second.click("Dismiss only Emeka's mark")
+  second.click("Dismiss 1 mark")
+  first.click("Dismiss 3 marks")
+  expect first.value("Your reply, if you have one") == "Everyone takes two quizzes."
+}
