@@ -1,0 +1,55 @@
+// No form loses what's being written in it unless its writer says so.
+import test_tabs { BrowserTab, css, open_tab }
+import ./steps { start_turn }
+
+with test_tabs
+
+table Form    | field: Str {
+  mark        | "Explanation"
+  entry       | "Explanation"
+  finding     | "Explanation"
+  dismissal   | "Your reply, if you have one"
+  program     | "What the program is meant to do"
+  new_program | "What the program is meant to do"
+}
+
+fn open_form(form: Form) -> BrowserTab {
+  tab = open_tab("/")
+  tab.click(if form == :new_program { "Plant your own" } else { "The gradebook" })
+  if form is :entry | :finding | :dismissal | :program {
+    tab.click(if form is :entry | :program { "Answer key" } else { "Queue" })
+    tab.click("I'm the instructor")
+  }
+
+  match form {
+    :mark => {
+      start_turn(tab, "Ada")
+      tab.click("Line 2")
+    }
+    :entry => tab.click("Line 2")
+    :finding => tab.click(css("[data-line='9'] button", text: "Accept as a new fault"))
+    :dismissal => tab.click(css("[data-line='9'] button", text: "Dismiss"))
+    :program => tab.click("Edit the program")
+    :new_program => {}
+  }
+
+  tab
+}
+
+test "every form keeps its text through Escape, a click beside it and Back" {
+  set_time_limit(5m)
+  form = each(Form.mark, :entry, :finding, :dismissal, :program, :new_program)
+  tab = open_form(form)
+  tab.type(form.field, "Half a tho")
+  tab.press("escape")
+  if tab.is_visible("Keep writing") { tab.click("Keep writing") }
+  expect tab.value(form.field) == "Half a tho"
+  tab.point_at(css("html"), 2.0, 2.0)
+  tab.pointer_down()
+  tab.pointer_up()
+  if tab.is_visible("Keep writing") { tab.click("Keep writing") }
+  expect tab.value(form.field) == "Half a tho"
+  tab.back()
+  tab.click("Stay")
+  expect tab.value(form.field) == "Half a tho"
+}
