@@ -1,10 +1,11 @@
 // Dismissing marks, and taking that back.
 import widgets/dialog
 import ../course
+import ../parts/leave_guard { LeaveGuard }
 import ../parts/marks { Quote }
 import ../rules/tally { Remark }
 
-fn set_dismissals(id: Int, remarks: [Remark], reply: Text?) {
+fn set_dismissals(id: Int, remarks: [Remark], reply: Text?) -> ignorable Bool {
   course.change(id, exercise => {
     for remark in remarks { exercise.set_dismissal(remark.student, remark.mark, reply) }
   })
@@ -13,13 +14,22 @@ fn set_dismissals(id: Int, remarks: [Remark], reply: Text?) {
 pub view DismissDialog(id: Int, remarks: [Remark], on.close) {
   var reply = ""
 
-  <dialog.Dialog aria-label="Dismiss" on.close={on.close()}>
-    <form
-      on.submit={
-        set_dismissals(id, remarks, @reply.trim())
-        on.close()
-      }
-    >
+  // Escape or a click outside may be a slip.
+  action ask_to_close() {
+    skip if running
+
+    is_sure = @reply.is_blank() or await dialog.confirm(
+      "Throw away your reply?",
+      accept: "Throw it away",
+      decline: "Keep writing",
+      is_destructive: true,
+    )
+
+    if is_sure { await on.close() }
+  }
+
+  <dialog.Dialog aria-label="Dismiss" on.close={ask_to_close()}>
+    <form on.submit={if set_dismissals(id, remarks, @reply.trim()) { on.close() }}>
       <h2>"Not a fault"</h2>
       <ul class="quotes">
         for at, remark in remarks key at { <Quote remark={remark}/> }
@@ -33,6 +43,7 @@ pub view DismissDialog(id: Int, remarks: [Remark], on.close) {
       </footer>
     </form>
   </dialog.Dialog>
+  <LeaveGuard is_on={not @reply.is_blank()}/>
 }
 
 pub view Dismissed(id: Int, remarks: [Remark]) {

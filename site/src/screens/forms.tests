@@ -36,18 +36,27 @@ fn open_form(form: Form) -> BrowserTab {
   tab
 }
 
+// Nothing behind a dialog can be a target, so the pointer is dragged out of the field to get there.
+fn click_the_corner(tab: BrowserTab, field: Str) {
+  box = tab.bounding_box(field)
+  tab.point_at(field, 10.0, 10.0)
+  tab.pointer_down()
+  tab.point_at(field, 2.0 - box.x, 2.0 - box.y)
+  tab.pointer_up()
+  tab.pointer_down()
+  tab.pointer_up()
+}
+
 test "every form keeps its text through Escape, a click beside it and Back" {
   set_time_limit(5m)
   form = each(Form.mark, :entry, :finding, :dismissal, :program, :new_program)
   tab = open_form(form)
   tab.type(form.field, "Half a tho")
   tab.press("escape")
-  if tab.is_visible("Keep writing") { tab.click("Keep writing") }
+  if form == :dismissal { tab.click("Keep writing") }
   expect tab.value(form.field) == "Half a tho"
-  tab.point_at(css("html"), 2.0, 2.0)
-  tab.pointer_down()
-  tab.pointer_up()
-  if tab.is_visible("Keep writing") { tab.click("Keep writing") }
+  click_the_corner(tab, form.field)
+  if form == :dismissal { tab.click("Keep writing") }
   expect tab.value(form.field) == "Half a tho"
   tab.back()
   tab.click("Stay")

@@ -158,3 +158,15 @@ test "a reply isn't thrown away when its dismissal is refused" {
   first.click("Dismiss 3 marks")
   expect first.value("Your reply, if you have one") == "Everyone takes two quizzes."
 }
+
+test "Escape closes a dismissal, and asks first if there's a reply" {
+  tab = open_as_instructor(gradebook, "queue")
+  for reply in ["", "No."] {
+    judge(tab, 9, "Dismiss")
+    tab.type("Your reply, if you have one", reply)
+    expect tab.is_visible("Not a fault")
+    tab.press("escape")
+    if not reply.is_empty() { tab.click("Throw it away") }
+    expect not tab.is_visible("Not a fault") and findings(tab).size == 3
+  }
+}
