@@ -1,6 +1,6 @@
 import test_tabs { BrowserTab, css, open_tab }
 import ./steps {
-  gradebook, guest_list, hand_in, open_as_instructor, pins, scores, select, start_turn,
+  add_mark, gradebook, guest_list, hand_in, open_as_instructor, pins, scores, select, start_turn,
 }
 
 with test_tabs
@@ -95,4 +95,20 @@ test "a decoy can be rewritten and deleted, which leaves the faults and the scor
   expect tab.texts(css("[data-role=decoy] h3")) == ["Renamed"]
   expect tab.texts(css("[data-role=fault] h3")) == faults
   expect scores(tab).map(row => row.cut(' ').1 else "").join("") == "4333221"
+}
+
+test "the instructor is told if a change takes a fault from a student who keeps their score" {
+  student = open_tab(gradebook)
+  start_turn(student, "Ada")
+  add_mark(student, 29, 31, "Error handling")
+  hand_in(student)
+  tab = open_as_instructor(gradebook, "answers")
+  tab.click("Line 31")
+  tab.type("Title", "Printing can fail")
+  tab.click("Error handling")
+  tab.click("Save fault")
+  tab.click("Edit fault 5")
+  tab.click("Add a place")
+  tab.click("Line 29")
+  expect effects(tab) == ["This changes which faults Ada caught, but not how many."]
 }
