@@ -18,8 +18,9 @@ pub data EntryDraft {
   judged: List<Mark> = [],  // The marks that it answers, if it was begun from the queue.
 }
 
-// `spent` are those whose only marks on the fault are already paying for other faults.
-pub data Effect { gainers: List<Name>, losers: List<Name>, spent: List<Name> }
+// `moved` are those who keep their score, but for other faults. `spent` are those whose only marks
+// on the fault are already paying for other faults.
+pub data Effect { gainers: List<Name>, losers: List<Name>, moved: List<Name>, spent: List<Name> }
 
 pub fn EntryDraft.of(role: Role, entry: Entry, original: Entry? = none) -> EntryDraft {
   EntryDraft {
@@ -116,6 +117,7 @@ pub fn EntryDraft.effect_on(self, exercise: Exercise) -> Effect? {
   Effect {
     gainers: gainers(papers, before, after),
     losers: gainers(papers, after, before),
+    moved: [],
     spent: spent.map(paper => paper.student),
   }
 }

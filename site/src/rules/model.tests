@@ -162,6 +162,12 @@ fn save(edit exercise: Exercise, draft: EntryDraft) {
   for at, row in rows_of(exercise) {
     expect texts(effect.gainers).has(row.student) == (row.caught() > before[at].caught())
     expect texts(effect.losers).has(row.student) == (row.caught() < before[at].caught())
+
+    // Everyone who would lose a fault is named, even if they gain another in its place.
+    was = before[at].catches + [false]
+    has_lost = List.filled_by(row.catches.size, it => was[it] and not row.catches[it]).has(true)
+    expect has_lost == texts(effect.losers + effect.moved).has(row.student)
+    expect not texts(effect.moved).has(row.student) or row.caught() == before[at].caught()
     is_spent = draft.role == :fault
       and position is some(fault)
       and not row.catches[fault]
