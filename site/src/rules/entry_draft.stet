@@ -1,7 +1,7 @@
 // An entry of the key while the instructor is writing it, and what saving it would do to the
 // scores.
 import ./exercise { Exercise, Refusal, Role, changes_only, is_inside, is_rewritten }
-import ./grading { fits_any }
+import ./grading { fits_any, grade }
 import ./key { Entry, Key, Kind, Kinds, Mark, Words }
 import ./name { Name }
 import ./span { Span }
@@ -114,10 +114,16 @@ pub fn EntryDraft.effect_on(self, exercise: Exercise) -> Effect? {
       and paper.marks.any(mark => mark.fits(entry, after.widest))
   })
 
+  moved = papers.filter(paper => {
+    was = grade(before, paper.marks)
+    was.score() == paper.grade.score()
+      and was.verdicts.any(verdict => verdict is :found(fault) and not paper.has_found(fault))
+  })
+
   Effect {
     gainers: gainers(papers, before, after),
     losers: gainers(papers, after, before),
-    moved: [],
+    moved: moved.map(paper => paper.student),
     spent: spent.map(paper => paper.student),
   }
 }

@@ -137,6 +137,11 @@ view Preview(effect: Effect) {
   if not effect.losers.is_empty() {
     <p class="effect danger">"This takes a point from {list_names(effect.losers)}."</p>
   }
+  if not effect.moved.is_empty() {
+    <p class="effect warning">
+      "This changes which faults {list_names(effect.moved)} caught, but not how many."
+    </p>
+  }
   if not effect.spent.is_empty() {
     <p class="effect muted">
       "{list_names(effect.spent)} marked it too, but with a mark that already earns another fault."
