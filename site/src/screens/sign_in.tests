@@ -19,3 +19,30 @@ test "a review that was saved under a no-break space can be resumed" {
   tab.click("That's me")
   expect tab.texts(css(".mark h3")) == ["Wrong logic, line 3"]
 }
+
+test "a name finds its review, whichever space it was saved with and whichever is typed" {
+  set_time_limit(120s)
+  tab = open_tab(guest_list)
+  leave_old_review(tab, "Ada{each(" ", "\u{a0}", " \u{2003}", "\u{3000}")}King", 3)
+  for space in [" ", "\u{a0}", "\u{202f} ", "\u{3000}"] {
+    start_turn(tab, "ada{space}king")
+    tab.click("That's me")
+    expect tab.texts(css(".mark h3")) == ["Wrong logic, line 3"]
+    tab.click("Finish later")
+  }
+
+  start_turn(tab, "AdaKing")
+  expect tab.is_visible("You haven't marked anything yet.")
+}
+
+test "two old reviews whose names differ only by a space can each be resumed" {
+  tab = open_tab(guest_list)
+  reviews = [("Ada\u{a0}King", 3), ("Ada King", 5)]
+  for (student, line) in reviews { leave_old_review(tab, student, line) }
+  for (student, line) in reviews {
+    start_turn(tab, student)
+    tab.click("That's me")
+    expect tab.texts(css(".mark h3")) == ["Wrong logic, line {line}"]
+    tab.click("Finish later")
+  }
+}
