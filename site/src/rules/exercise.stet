@@ -119,6 +119,14 @@ pub fn Exercise.review_by(self, student: Name) -> Review? {
   @reviews[try @position_of(student)]
 }
 
+// An earlier version saved names with any kind of space in them, so several may match what's typed.
+// The one with the very same spaces comes first.
+pub fn Exercise.review_to_resume(self, typed: Str) -> Review? {
+  if Name.of(typed) is some(exact) and @review_by(exact) is some(review) { return review }
+  student = try Name.from_typed(typed)
+  @reviews.first_where(review => Name.from_typed(review.student.text)?.identity == student.identity)
+}
+
 // Does nothing if the student has a review already.
 pub fn Exercise.enroll(edit self, student: Name) {
   claim identical(self, Exercise { ..old self, reviews: @reviews })

@@ -24,7 +24,7 @@ pub view SignIn(id: Int, exercise: Exercise) {
       return Window.focus("student-name")
     }
 
-    if exercise.review_by(student) is some(review) {
+    if exercise.review_to_resume(@typed) is some(review) {
       await return_as(id, review.student, review.is_handed_in)
     } else if course.change(id, it => it.enroll(student)) {
       seat.give_to(id, student)
