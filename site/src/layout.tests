@@ -55,3 +55,16 @@ test "on a phone, the form doesn't cover the tapped line, and the score is in vi
   wait(1s)
   expect 50.0 < tab.bounding_box(css("h1")).y < 200.0
 }
+
+fn open_code(lines: [Text]) -> BrowserTab {
+  tab = open_tab("/?setup=yes")
+  tab.type("Title", "Odd characters")
+  tab.paste("Code", lines.join("\n"))
+  tab.click("Next: mark the faults")
+  tab
+}
+
+test "the rows stay over code that has zero-width spaces in it" {
+  set_time_limit(120s)
+  expect_rows_to_match_code(open_code(List.filled_by(30, at => "\u{200b}x = {at + 1}")), 30)
+}
