@@ -68,3 +68,33 @@ test "the rows stay over code that has zero-width spaces in it" {
   set_time_limit(120s)
   expect_rows_to_match_code(open_code(List.filled_by(30, at => "\u{200b}x = {at + 1}")), 30)
 }
+
+test "every line is under its own row, whatever characters it has" {
+  set_time_limit(120s)
+  odd = [
+    "",
+    "\t",
+    "\u{c}",
+    "\u{1b}",
+    "\u{85}",
+    "\u{a0}",
+    "\u{ad}",
+    "\u{200e}",
+    "\u{202e}",
+    "\u{2028}",
+    "\u{3000}",
+    "\u{feff}",
+    "e\u{301}\u{301}\u{301}",
+    "😀",
+    "日本語",
+    "ไทย",
+    "مرحبا",
+    "wide ".repeat(60),
+  ]
+  tab = open_code([""] + odd.map(it => "a{it}b") + ["", "end"])
+  for width in [1280, 360] {
+    tab.resize(width, 800)
+    expect tab.bounding_boxes(css(".listing .code-line")).map(box => box.y)
+      == tab.bounding_boxes(css(".picker button")).map(box => box.y)
+  }
+}
