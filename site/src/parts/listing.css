@@ -44,6 +44,9 @@ header strong { color: var(--foreground); font-family: var(--font-code) }
   line-height: var(--row);
 }
 
+/* Nothing in a line, such as an invisible character's badge, may push the code out from under its rows. */
+.code :global(.code-line) { height: var(--row) }
+
 .tints, .pins, .heat { display: grid; grid-template-rows: repeat(var(--lines), var(--row)) }
 .tints { position: absolute; inset: 0 }
 
