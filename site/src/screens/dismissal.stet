@@ -18,12 +18,13 @@ pub view DismissDialog(id: Int, remarks: [Remark], on.close) {
   action ask_to_close() {
     skip if running
 
-    is_sure = @reply.is_blank() or await dialog.confirm(
-      "Throw away your reply?",
-      accept: "Throw it away",
-      decline: "Keep writing",
-      is_destructive: true,
-    )
+    is_sure = @reply.is_blank()
+      or await dialog.confirm(
+        "Throw away your reply?",
+        accept: "Throw it away",
+        decline: "Keep writing",
+        is_destructive: true,
+      )
 
     if is_sure { await on.close() }
   }
