@@ -110,8 +110,12 @@ fn finding_at(line: Line, take remarks: List<Remark>) -> Finding {
   Finding { span: Span { first, last }, remarks }
 }
 
+spec fn Finding.has_kind(self, kind: Kind) -> Bool {
+  any remark in @remarks { remark.mark.kind == kind }
+}
+
 pub fn Finding.kinds(self) -> Kinds {
-  claim every remark in @remarks { result.has(remark.mark.kind) }
+  claim every kind: Kind { result.has(kind) == @has_kind(kind) }
 
   var kinds = List<Kind>()
   for remark in @remarks {
@@ -152,11 +156,17 @@ fn Finding.marks(self) -> List<Mark> { @remarks.map(remark => remark.mark) }
 
 // The students' own words are a start for the instructor's.
 pub fn Finding.as_new_fault(self) -> EntryDraft {
+  // It proposes no line or type that the finding doesn't have, which would credit other marks.
+  claim result.places == [@span] and every kind in result.kinds { @has_kind(kind) }
+
   first = @remarks[0].mark
   entry = @as_entry("{first.kind.label} at {@span.label()}")
   EntryDraft { ..EntryDraft.of(:fault, entry), why: first.note, judged: @marks() }
 }
 
 pub fn Finding.as_known(self, role: Role, entry: Entry) -> EntryDraft {
+  claim every place in result.places { place == @span or entry.places().has(place) }
+  claim every kind in result.kinds { @has_kind(kind) or entry.kinds.has(kind) }
+
   EntryDraft { ..EntryDraft.of(role, @merged_into(entry), original: copy entry), judged: @marks() }
 }
