@@ -22,10 +22,13 @@ It comes with three sample exercises. Two have made-up classmates, and the grade
 The brief leaves these open, and this is what the page does for now.
 
 - **What if the mark on a newly accepted fault already earns another?** Two of the brief's rules meet there, and "one mark, one fault" wins. The instructor is told who that affects before she saves.
-- **Should widening a fault be able to move a mark?** A mark that fits two faults, when it can pay for only one, goes to the one that's earlier in the key. So counting a finding as an early fault can take another student's mark off a later one. Their score stays, and the preview doesn't mention it, but the class's list changes.
+- **Which fault does a mark earn if it fits two?** The one that's earlier in the key, even if the mark is exactly on the later one. So widening an early fault can take a student's mark off a later one. Their score stays, but the class's list changes, and the instructor is told before she saves. It could go to the nearer fault instead.
 - **How large is a huge stretch?** More than five lines, or more than a quarter of a program that has fewer than 20. One line always counts.
 - **Does the type have to be right?** Yes, but a fault can have several fair types, and a mark in the right place with another type goes to the queue. Explanations are required and shown, but aren't graded.
-- **Should a wrong mark cost anything?** It only breaks a tie. So a student who covers the program with small marks of every type would earn every fault, though the instructor would see that in her queue.
+- **Should a wrong mark cost anything?** It only breaks a tie. So 56 five-line marks, of every type, earn all of the gradebook's faults and first place, though the instructor would see that in her queue. A limit on the number of marks, or on the lines that they cover together, would stop it.
+- **Should a second mark on a fault be queued?** It counts as a repeat, and isn't, and nor is a mark on a decoy. If one is really about something else, the instructor finds it only by clicking its line on **Class**.
+- **What becomes of a fault whose code is all deleted?** It goes to the line that takes its place, which may be sound. So does one whose code is moved, if it's also rewritten or has a copy elsewhere. The form tells the instructor to look the key over, but doesn't say which faults to look at.
+- **Is the browser's storage safe enough?** All the exercises are one saved value. A browser that's killed can lose the last minute, and if two tabs save within a few milliseconds, one change may be lost. If one exercise is damaged, the samples are shown in place of them all. Only the first screen says so, and only until the next save, which moves the old text to the key `planted-bugs.unread`. A record for each exercise would be safer, but earlier versions of the page couldn't read it.
 - **Who may see the answers?** Anyone who says that they're the instructor, or gives the name of someone who has handed in. That stops accidents, and not cheating.
 
 ## The rules, and what's proved
@@ -46,29 +49,30 @@ A mark *fits* a fault if it isn't huge, shares a line with one of the fault's pl
 
 - **The queue** has each mark that fits no fault or decoy, isn't huge and hasn't been dismissed. It has nothing else, and no mark twice.
 - **Saving a new fault credits everyone** who has a mark that fits it and was earning nothing, even a dismissed one. Their score goes up by one, and nobody gains or loses any other fault.
-- **A finding that's accepted, or counted as a known fault,** can be saved, and everyone in it then has that fault. That's with the places and types that the form proposes, and if no other tab has changed the exercise.
+- **A finding that's accepted, or counted as a known fault,** can be saved, and everyone in it then has that fault. That's with the places and types that the form proposes, and if no other tab has changed the exercise. The form proposes none beyond the finding's and the known fault's.
+- **A finding is judged once.** It can't be saved as a fault or a decoy if another tab has meanwhile made the key fit one of its marks.
 - **Counting a finding as a known fault lowers no score,** and nor does giving a fault more places or types. Saving a decoy changes no score.
 
 **Changes**
 
 - **A name has one review** of an exercise. A student's step is accepted just when they've started and haven't handed in, the mark that it changes is theirs, and its lines are in the program. It does what it says, and touches nothing else.
 - **A dismissal, deleting a review, and adding, rewriting or deleting an entry of the key** each change just that one thing. One that's refused changes nothing.
+- **An edit of the program** is refused if the program isn't the one that the form opened with.
 - **No method of an exercise** can change the code once anyone has started, or a handed-in review's marks apart from the instructor's replies. That covers methods that are added later.
 
-Two more are proved of the page itself. Adding an exercise replaces none. And a handler deletes an exercise, a review or an entry, or hands in, only after a yes in a dialog, though nothing proves that the dialog asked the right question. That proof relies on Stet's experimental model of a page, and covers handing in only by way of `take_step` in marking.stet.
+Two more are proved of the page itself. Adding an exercise replaces none. And the calls that delete an exercise, a review or an entry, or hand in, come only after a yes in a dialog, though nothing proves that the dialog asked the right question. That proof relies on Stet's experimental model of a page. It covers handing in only by way of `take_step` in marking.stet, and wouldn't stop a new handler that replaced a whole exercise, or a new method that dropped its reviews.
 
 **Where the proofs stop.** Apart from those two, they don't cover the screens. The ones about Save are in saving.stet, which makes the same calls as the screens, and it's only tested that the screens make them. The proofs say nothing of a call that panics, except in grading.
 
 **Checked at run time.** Saved data and opened files are refused if they have a student twice, or a mark or an entry outside the program.
 
-**Only tested.** That's all that the screens draw and which rule each handler calls, the curtain over the answers, saving and files, and changes from two tabs. In the rules, it's which names count as the same, which of two marks on a fault is credited, how the queue is grouped and ordered, and where the key goes when the code is edited. model.tests compares the rest with a plain model on generated classes: the preview of who gains or loses, the rows of the scores and the spreadsheet, averages, the counts beside each line, and who a decoy fooled.
+**Only tested.** That's all that the screens draw and which rule each handler calls, the curtain over the answers, whose turn it is, that forms keep what's typed, saving and files, and changes from two tabs. In the rules, it's which names count as the same and which review one resumes, which of two marks on a fault is credited, how the queue is grouped and ordered, and where the key goes when the code is edited. model.tests compares the rest with a plain model on generated classes: the preview of who gains, loses or has a mark moved, the rows of the scores and the spreadsheet, averages, the counts beside each line, and who a decoy fooled.
 
 ## Other things that it does
 
 - Grades aren't saved, but are worked out from the key, so any change to the key regrades everyone.
-- A second mark on a fault counts as a repeat, and isn't queued. If it's really about something else, the instructor can find it by clicking its line on **Class**.
-- Capitals and spacing don't make a different name. But a review that an earlier version saved under a name with a no-break or other unusual space keeps that name, so typing it starts a new review. Deleting a review lets that student start again.
-- Tabs of one browser share the exercises, and each has its own turn. If two save within a few milliseconds of each other, the browser may lose one of the changes.
+- Capitals and spacing don't make a different name, but any other character does, even an invisible one or a curly apostrophe. Deleting a review lets that student start again.
+- Tabs of one browser share the exercises, and each has its own turn. A turn is at one exercise, so opening another asks for the name again.
 
 ## The code
 

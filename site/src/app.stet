@@ -13,7 +13,7 @@ import ./screens/setup { NewExercise }
 
 const config = site.Config { base: "./" }
 
-// No screen deletes an exercise, a review or a part of the key without a yes.
+// No screen calls these without a yes. That doesn't cover one that replaces a whole exercise.
 claim before course.remove(_) { dialog.confirm returned true }
 claim before Exercise.remove_review(_, _) { dialog.confirm returned true }
 claim before Exercise.remove_entry(_, _, _) { dialog.confirm returned true }
