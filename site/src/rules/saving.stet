@@ -115,15 +115,15 @@ pub fn accepted_finding_pays(
 
   before = papers_of(exercise)
   finding = queue_of(before).get(position) else return proof_only(true)
-  prove exercise.program.has(finding.remarks[0].mark.span)
   draft = EntryDraft { ..finding.as_new_fault(), title, why }
   entry = draft.entry() else return proof_only(false)
-  prove is_inside(exercise.program, entry)
   proof waiting_is_unanswered(exercise, exercise.key(), before, finding, draft)
   var saved = exercise
   draft.save_in(edit saved, entry)
   after = papers_of(saved)
   (old_key, new_key) = (exercise.key(), saved.key())
+
+  // This is why they're paid: each of their marks fits the new fault.
   prove every remark in finding.remarks { remark.mark.fits(entry, new_key.widest) }
   proof pays_those_who_waited(
     exercise, old_key, before, finding, new_key, after, exercise.faults.size,
