@@ -17,19 +17,23 @@ It comes with three sample exercises. Two have made-up classmates, and the grade
 - **The instructor** pastes a program into **Plant your own**. In **Answer key** she marks each fault, the other places where it could fairly be noticed, and the decoys. In **Queue** she accepts a finding as a new fault, counts it as a fault or a decoy that she has already, or dismisses it with a reply.
 - **An exercise's menu** copies it for a new class, or downloads it as a backup that **Open a file** reads. Scores can be downloaded as CSV.
 
+## Rules and limits
+
+The brief leaves these open, and the owner has settled them.
+
+- **"One mark, one fault" outranks crediting everyone.** A mark that already earns a fault doesn't earn a newly accepted one too. The instructor is told who that affects before she saves.
+- **A mark that fits two faults earns the earlier in the key,** even if it's exactly on the later one. So widening an early fault can take a student's mark off a later one. Their score stays, but the class's list changes, and the instructor is told before she saves.
+- **A huge stretch** is more than five lines, or more than a quarter of a program that has fewer than 20. One line always counts.
+- **The type must be fair.** A fault can have several fair types, and a mark in the right place with another type goes to the queue. Explanations are required and shown, but aren't graded.
+- **Repeats and marks on decoys aren't queued.** If one is really about something else, the instructor finds it only by clicking its line on **Class**.
+- **The curtain has no password.** The answers are shown to anyone who says that they're the instructor, or gives the name of someone who has handed in. That stops accidents, and not cheating.
+- **A killed browser can lose the last minute,** and if two tabs save within a few milliseconds, one change may be lost.
+
 ## Open questions
 
-The brief leaves these open, and this is what the page does for now.
-
-- **What if the mark on a newly accepted fault already earns another?** Two of the brief's rules meet there, and "one mark, one fault" wins. The instructor is told who that affects before she saves.
-- **Which fault does a mark earn if it fits two?** The one that's earlier in the key, even if the mark is exactly on the later one. So widening an early fault can take a student's mark off a later one. Their score stays, but the class's list changes, and the instructor is told before she saves. It could go to the nearer fault instead.
-- **How large is a huge stretch?** More than five lines, or more than a quarter of a program that has fewer than 20. One line always counts.
-- **Does the type have to be right?** Yes, but a fault can have several fair types, and a mark in the right place with another type goes to the queue. Explanations are required and shown, but aren't graded.
 - **Should a wrong mark cost anything?** It only breaks a tie. So 56 five-line marks, of every type, earn all of the gradebook's faults and first place, though the instructor would see that in her queue. A limit on the number of marks, or on the lines that they cover together, would stop it.
-- **Should a second mark on a fault be queued?** It counts as a repeat, and isn't, and nor is a mark on a decoy. If one is really about something else, the instructor finds it only by clicking its line on **Class**.
 - **What becomes of a fault whose code is all deleted?** It goes to the line that takes its place, which may be sound. So does one whose code is moved, if it's also rewritten or has a copy elsewhere. The form tells the instructor to look the key over, but doesn't say which faults to look at.
-- **Is the browser's storage safe enough?** All the exercises are one saved value. A browser that's killed can lose the last minute, and if two tabs save within a few milliseconds, one change may be lost. If one exercise is damaged, the samples are shown in place of them all. Only the first screen says so, and only until the next save, which moves the old text to the key `planted-bugs.unread`. A record for each exercise would be safer, but earlier versions of the page couldn't read it.
-- **Who may see the answers?** Anyone who says that they're the instructor, or gives the name of someone who has handed in. That stops accidents, and not cheating.
+- **Is the browser's storage safe enough?** All the exercises are one saved value. If one exercise is damaged, the samples are shown in place of them all. Only the first screen says so, and only until the next save, which moves the old text to the key `planted-bugs.unread`. A record for each exercise would be safer, but earlier versions of the page couldn't read it.
 
 ## The rules, and what's proved
 
