@@ -5,21 +5,19 @@ import widgets/tooltips
 import ./address
 import ./course
 import ./parts/top_bar { TopBar }
-import ./rules/exercise as exercise_rules { Exercise }
 import ./screens/exercise { ExerciseScreen }
 import ./screens/home { Home }
-import ./screens/marking
 import ./screens/setup { NewExercise }
 
 const config = site.Config { base: "./" }
 
-// No screen calls these without a yes. That doesn't cover one that replaces a whole exercise.
+// No screen deletes an exercise, a review or an entry, or hands in, without a yes.
 claim before course.remove(_) { dialog.confirm returned true }
-claim before Exercise.remove_review(_, _) { dialog.confirm returned true }
-claim before Exercise.remove_entry(_, _, _) { dialog.confirm returned true }
 
-// Nor does a student hand in without one.
-claim before marking.take_step(_, _, step) { step != :hand_in or dialog.confirm returned true }
+claim before course.change(_, change) {
+  change is not :remove_review(_) | :remove_entry(_, _) | :take_step(_, :hand_in)
+    or dialog.confirm returned true
+}
 
 view Page() {
   <div class="shell">

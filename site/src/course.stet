@@ -3,6 +3,7 @@
 import json { Json }
 import storage
 import widgets/toasts
+import ./rules/change { Change }
 import ./rules/exercise { Exercise, Refusal }
 import ./samples/checkout
 import ./samples/gradebook
@@ -47,10 +48,10 @@ pub fn remove(id: Int) {
 pub fn add(exercise: Exercise) -> ignorable Int { @store.change(course => course.add(exercise)) }
 
 // Returns false if the rules refuse the change, and tells the person why.
-pub fn change(id: Int, make_change: pure fn(edit Exercise) fails Refusal) -> ignorable Bool {
+pub fn change(id: Int, wanted: Change) -> ignorable Bool {
   @store.change(course => {
     edit exercise = course.exercises.get(id) else fail Refusal.out_of_date
-    make_change(edit exercise)
+    wanted.make_in(edit exercise)
   }) catch refusal {
     toasts.show(refusal.message, kind: :error)
     return false

@@ -63,7 +63,12 @@ fn has_places(program: Program, entry: Entry) -> Bool {
 }
 
 spec fn is_as_handed_in(was: Review, now: Review) -> Bool {
-  now.is_handed_in and now.marks.size == was.marks.size and every at, mark in was.marks {
+  now.is_handed_in and has_same_marks(was, now)
+}
+
+// The instructor's replies may differ.
+pub spec fn has_same_marks(was: Review, now: Review) -> Bool {
+  now.marks.size == was.marks.size and every at, mark in was.marks {
     now.marks[at] == Mark { ..mark, dismissal: now.marks[at].dismissal }
   }
 }

@@ -22,9 +22,7 @@ fn delete_entry(id: Int, role: Role, entry: Entry) {
     is_destructive: true,
   )
 
-  if is_sure {
-    course.change(id, exercise => exercise.remove_entry(role, entry))
-  }
+  if is_sure { course.change(id, :remove_entry(role, entry)) }
 }
 
 pub view AnswerKey(id: Int, exercise: Exercise) {

@@ -6,9 +6,7 @@ import ../parts/marks { Quote }
 import ../rules/tally { Remark }
 
 fn set_dismissals(id: Int, remarks: [Remark], reply: Text?) -> ignorable Bool {
-  course.change(id, exercise => {
-    for remark in remarks { exercise.set_dismissal(remark.student, remark.mark, reply) }
-  })
+  course.change(id, :set_dismissals(remarks, reply))
 }
 
 pub view DismissDialog(id: Int, remarks: [Remark], on.close) {

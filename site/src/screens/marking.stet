@@ -14,8 +14,8 @@ import ../rules/name { Name }
 import ../seat
 import ./mark_form { Draft, MarkForm }
 
-pub fn take_step(id: Int, student: Name, step: Step) -> ignorable Bool {
-  course.change(id, exercise => exercise.take_step(student, step))
+fn take_step(id: Int, student: Name, step: Step) -> ignorable Bool {
+  course.change(id, :take_step(student, step))
 }
 
 fn confirm_hand_in(id: Int, review: Review) {

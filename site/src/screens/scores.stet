@@ -99,9 +99,7 @@ fn delete_review(id: Int, student: Name) {
     is_destructive: true,
   )
 
-  if is_sure {
-    course.change(id, exercise => exercise.remove_review(student))
-  }
+  if is_sure { course.change(id, :remove_review(student)) }
 }
 
 pub view DeleteReview(id: Int, student: Name) {

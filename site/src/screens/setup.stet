@@ -28,9 +28,7 @@ fn create(program: Program) {
 }
 
 fn update(id: Int, from: Program, program: Program) {
-  if course.change(id, exercise => exercise.set_program(from, program)) {
-    router.push(address.of(id, :answers))
-  }
+  if course.change(id, :set_program(from, program)) { router.push(address.of(id, :answers)) }
 }
 
 pub view NewExercise() {

@@ -26,7 +26,7 @@ pub view SignIn(id: Int, exercise: Exercise) {
 
     if exercise.review_to_resume(@typed) is some(review) {
       await return_as(id, review.student, review.is_handed_in)
-    } else if course.change(id, it => it.enroll(student)) {
+    } else if course.change(id, :enroll(student)) {
       seat.give_to(id, student)
     }
   }

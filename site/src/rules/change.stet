@@ -1,0 +1,50 @@
+// All that a screen can do to an exercise. A screen names a change and hands over no code of its
+// own, so the claims here cover every screen, and any case that's added.
+import ./entry_draft { EntryDraft }
+import ./exercise { Exercise, Refusal, Review, Role, Step, has_same_marks }
+import ./key { Entry }
+import ./name { Name }
+import ./program { Program }
+import ./tally { Remark }
+
+pub type Change =
+  | enroll(Name)
+  | take_step(Name, Step)
+  | remove_review(Name)
+  | set_dismissals(List<Remark>, reply: Text?)
+  | save_entry(EntryDraft, Entry)
+  | remove_entry(Role, Entry)
+  | set_program(from: Program, to: Program)
+
+// The review is still there, with the same marks unless its own student has taken a step.
+spec fn Change.leaves(self, was: Review, reviews: [Review]) -> Bool {
+  any now in reviews {
+    now.student == was.student
+      and (has_same_marks(was, now) or (self is :take_step(student, _) and was.is_by(student)))
+  }
+}
+
+// No review is lost, apart from one that the change names for removal.
+pub spec fn Change.loses_nothing(self, before: Exercise, after: Exercise) -> Bool {
+  every was in before.reviews {
+    @leaves(was, after.reviews) or (self is :remove_review(student) and was.is_by(student))
+  }
+}
+
+pub fn Change.make_in(self, edit exercise: Exercise) fails Refusal {
+  claim @loses_nothing(old exercise, exercise)
+
+  match self {
+    :enroll(student) => exercise.enroll(student)
+    :take_step(student, step) => exercise.take_step(student, step)
+    :remove_review(student) => exercise.remove_review(student)
+    :set_dismissals(remarks, reply) => for remark in remarks {
+      invariant @loses_nothing(old exercise, exercise)
+
+      exercise.set_dismissal(remark.student, remark.mark, reply)
+    }
+    :save_entry(draft, entry) => draft.save_in(edit exercise, entry)
+    :remove_entry(role, entry) => exercise.remove_entry(role, entry)
+    :set_program(from, to) => exercise.set_program(from, to)
+  }
+}
