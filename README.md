@@ -63,10 +63,11 @@ A mark *fits* a fault if it isn't huge, shares a line with one of the fault's pl
 - **A dismissal, deleting a review, and adding, rewriting or deleting an entry of the key** each change just that one thing. One that's refused changes nothing.
 - **An edit of the program** is refused if the program isn't the one that the form opened with.
 - **No method of an exercise** can change the code once anyone has started, or a handed-in review's marks apart from the instructor's replies. That covers methods that are added later.
+- **No review is lost** by any change that a screen can ask for, unless it names that review or its exercise for deletion. Only a student's own step changes their marks, and adding an exercise replaces none. That covers changes that are added later.
 
-Two more are proved of the page itself. Adding an exercise replaces none. And the calls that delete an exercise, a review or an entry, or hand in, come only after a yes in a dialog, though nothing proves that the dialog asked the right question. That proof relies on Stet's experimental model of a page. It covers handing in only by way of `take_step` in marking.stet, and wouldn't stop a new handler that replaced a whole exercise, or a new method that dropped its reviews.
+One more is proved of the page itself. Deleting an exercise, a review or an entry, or handing in, comes only after a yes in a dialog, though nothing proves that the dialog asked the right question. That proof relies on Stet's experimental model of a page. The compiler also checks that nothing is saved except by the few functions in course.stet and seat.stet that app.stet lists.
 
-**Where the proofs stop.** Apart from those two, they don't cover the screens. The ones about Save are in saving.stet, which makes the same calls as the screens, and it's only tested that the screens make them. The proofs say nothing of a call that panics, except in grading.
+**Where the proofs stop.** Apart from that one, they don't cover the screens. The ones about Save are in saving.stet, which makes the same calls as the screens, and it's only tested that the screens make them. The proofs say nothing of a call that panics, except in grading.
 
 **Checked at run time.** Saved data and opened files are refused if they have a student twice, or a mark or an entry outside the program.
 
@@ -80,7 +81,7 @@ Two more are proved of the page itself. Adding an exercise replaces none. And th
 
 ## The code
 
-In site/src, rules/ has no vars or views. Begin with grading.stet, which rests on the matching in pairing.stet. saving.stet has only proofs. course.stet and seat.stet hold the state, screens/ and parts/ draw it, and samples/ has the sample exercises.
+In site/src, rules/ has no vars or views. Begin with grading.stet, which rests on the matching in pairing.stet. saving.stet has only proofs, and change.stet lists all that a screen can do to an exercise. course.stet and seat.stet hold the state, screens/ and parts/ draw it, and samples/ has the sample exercises.
 
 It uses Stet's look, code_view, data_table, the panes' divider, dialogs, menus, toasts, tooltips, avatars, icons and the uploads' file button. It leaves these parts:
 

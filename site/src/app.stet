@@ -8,6 +8,7 @@ import ./parts/top_bar { TopBar }
 import ./screens/exercise { ExerciseScreen }
 import ./screens/home { Home }
 import ./screens/setup { NewExercise }
+import ./seat
 
 const config = site.Config { base: "./" }
 
@@ -18,6 +19,12 @@ claim before course.change(_, change) {
   change is not :remove_review(_) | :remove_entry(_, _) | :take_step(_, :hand_in)
     or dialog.confirm returned true
 }
+
+// Nor can it go round those by saving in some other way.
+claim never uses Storage.set except [
+  course.add, course.add_samples, course.change, course.remove,
+  seat.give_to, seat.give_to_instructor, seat.leave,
+]
 
 view Page() {
   <div class="shell">
