@@ -28,3 +28,13 @@ pub fn hand_in(edit exercise: Exercise, student: Str, marks: [Mark]) {
   for each in marks { exercise.take_step(named(student), :add(each)) }
   exercise.take_step(named(student), :hand_in)
 }
+
+// These 56 marks cover the gradebook's 34 lines, five at a time, in every type.
+pub fn blanket_marks() -> List<Mark> {
+  var marks = List<Mark>()
+  for first in 1..=34 by 5 {
+    for kind in Kind.all { marks.push(mark(first, min(first + 4, 34), kind: kind)) }
+  }
+
+  marks
+}

@@ -1,4 +1,5 @@
 import ../rules/findings { queue_of }
+import ../rules/helpers { blanket_marks, named }
 import ../rules/tally { papers_of }
 import ./checkout
 import ./gradebook
@@ -16,4 +17,15 @@ test "the gradebook's class has the scores and the queue that were worked out by
   papers = papers_of(gradebook.exercise())
   expect papers.map(paper => paper.grade.score()) == [4, 2, 3, 1, 3, 2, 3]
   expect queue_of(papers).map(finding => finding.span) == [Span.at(15), Span.at(9), Span.at(19)]
+}
+
+test "marking every five lines in every type doesn't catch all of the gradebook's faults" {
+  var exercise = gradebook.exercise()
+  exercise.enroll(named("Zed"))
+  for each in blanket_marks() {
+    exercise.take_step(named("Zed"), :add(each)) catch _ {}
+  }
+
+  exercise.take_step(named("Zed"), :hand_in)
+  expect papers_of(exercise)[7].grade.score() < 5
 }
