@@ -56,10 +56,30 @@ pub type Exercise {
     }
   }
 
+  // Nor is a review handed in that spends more than the allowance. One that's in already may.
+  claim every method {
+    every now in @reviews {
+      not now.is_handed_in
+        or is_within_allowance(self, spending(self, now.marks))
+        or any was in old @reviews { was.is_handed_in and was.is_by(now.student) }
+    }
+  }
+
 pub Exercise is Json
 
 fn has_places(program: Program, entry: Entry) -> Bool {
   program.has(entry.span) and entry.also_at.all(place => program.has(place))
+}
+
+// A mark spends each line that it covers, unless it's too wide to earn anything.
+spec fn spending(exercise: Exercise, marks: [Mark]) -> Int {
+  widest = widest_mark(exercise.program.line_count())
+  marks.sum(mark => if mark.span.size() <= widest { mark.span.size() } else { 0 })
+}
+
+// That's half the program's lines, rounded up, or three for each fault, whichever is more.
+spec fn is_within_allowance(exercise: Exercise, spent: Int) -> Bool {
+  2 * spent <= exercise.program.line_count() + 1 or spent <= 3 * exercise.faults.size
 }
 
 spec fn is_as_handed_in(was: Review, now: Review) -> Bool {
