@@ -24,6 +24,7 @@ The brief leaves these open, and the owner has settled them.
 - **"One mark, one fault" outranks crediting everyone.** A mark that already earns a fault doesn't earn a newly accepted one too. The instructor is told who that affects before she saves.
 - **A mark that fits two faults earns the earlier in the key,** even if it's exactly on the later one. So widening an early fault can take a student's mark off a later one. Their score stays, but the class's list changes, and the instructor is told before she saves.
 - **A huge stretch** is more than five lines, or more than a quarter of a program that has fewer than 20. One line always counts.
+- **Each review has an allowance of lines:** half the program's, rounded up, or three for each fault now in the key, whichever is more. A mark spends every line that it covers, even where marks overlap, but one that's too wide spends none. Adding, editing or undoing is refused if it raises the total and leaves it above the allowance. A review that's over, because it's old or the key has shrunk, can't be handed in until it's trimmed. One that's already handed in is graded in full.
 - **The type must be fair.** A fault can have several fair types, and a mark in the right place with another type goes to the queue. Explanations are required and shown, but aren't graded.
 - **Repeats and marks on decoys aren't queued.** If one is really about something else, the instructor finds it only by clicking its line on **Class**.
 - **The curtain has no password.** The answers are shown to anyone who says that they're the instructor, or gives the name of someone who has handed in. That stops accidents, and not cheating.
@@ -31,7 +32,6 @@ The brief leaves these open, and the owner has settled them.
 
 ## Open questions
 
-- **Should a wrong mark cost anything?** It only breaks a tie. So 56 five-line marks, of every type, earn all of the gradebook's faults and first place, though the instructor would see that in her queue. A limit on the number of marks, or on the lines that they cover together, would stop it.
 - **What becomes of a fault whose code is all deleted?** It goes to the line that takes its place, which may be sound. So does one whose code is moved, if it's also rewritten or has a copy elsewhere. The form tells the instructor to look the key over, but doesn't say which faults to look at.
 - **Is the browser's storage safe enough?** All the exercises are one saved value. If one exercise is damaged, the samples are shown in place of them all. Only the first screen says so, and only until the next save, which moves the old text to the key `planted-bugs.unread`. A record for each exercise would be safer, but earlier versions of the page couldn't read it.
 
@@ -59,7 +59,8 @@ A mark *fits* a fault if it isn't huge, shares a line with one of the fault's pl
 
 **Changes**
 
-- **A name has one review** of an exercise. A student's step is accepted just when they've started and haven't handed in, the mark that it changes is theirs, and its lines are in the program. It does what it says, and touches nothing else.
+- **A name has one review** of an exercise. A student's step is accepted just when they've started and haven't handed in, the mark that it changes is theirs, its lines are in the program, and the allowance permits it. It does what it says, and touches nothing else.
+- **No review is handed in that spends more than its allowance,** by any method of an exercise. The allowance, and the count of lines left, are just as given above. A file that's opened may still hold such a review.
 - **A dismissal, deleting a review, and adding, rewriting or deleting an entry of the key** each change just that one thing. One that's refused changes nothing.
 - **An edit of the program** is refused if the program isn't the one that the form opened with.
 - **No method of an exercise** can change the code once anyone has started, or a handed-in review's marks apart from the instructor's replies. That covers methods that are added later.

@@ -20,6 +20,8 @@ pub table Refusal | message: Str {
   handed_in       | "That review has already been handed in."
   has_reviews     | "The code can't change once a student has started on it."
   outside_program | "Those lines aren't in the program."
+  too_few_lines   | "You don't have enough lines left for that. Narrow or remove a mark."
+  over_allowance  | "Your marks are over the allowance of lines. Trim them before you hand in."
   out_of_date     | "That has just been changed or removed in another tab."
 }
 
@@ -130,6 +132,30 @@ pub fn Exercise.key(self) -> Key {
   Key { faults: @faults, decoys: @decoys, widest: widest_mark(@program.line_count()) }
 }
 
+// The most lines that a review's marks may cover between them.
+pub fn Exercise.allowance(self) -> Int {
+  claim every spent: Int { (spent <= result) == is_within_allowance(self, spent) }
+
+  max((@program.line_count() + 1) / 2, 3 * @faults.size)
+}
+
+// This is below zero for a review that's over.
+pub fn Exercise.lines_left(self, review: Review) -> Int {
+  claim result == @allowance() - spending(self, review.marks)
+
+  widest = widest_mark(@program.line_count())
+  @allowance() - review.marks.sum(mark => mark.cost(widest))
+}
+
+fn Step.extra_cost(self, widest: Int) -> Int {
+  match self {
+    :add(mark) => mark.cost(widest)
+    :rewrite(from, to) => to.cost(widest) - from.cost(widest)
+    :remove(mark) => -mark.cost(widest)
+    :hand_in => 0
+  }
+}
+
 fn Exercise.position_of(self, student: Name) -> Size? {
   @reviews.find_where(review => review.is_by(student))
 }
@@ -164,12 +190,21 @@ pub fn Exercise.enroll(edit self, student: Name) {
   if @position_of(student) is none { @reviews.push(Review { student }) }
 }
 
-spec fn is_allowed(program: Program, review: Review, step: Step) -> Bool {
+// A total may stay above the allowance, so long as it doesn't rise.
+spec fn may_go(exercise: Exercise, from: Int, to: Int) -> Bool {
+  to <= from or is_within_allowance(exercise, to)
+}
+
+spec fn is_allowed(exercise: Exercise, review: Review, step: Step) -> Bool {
+  spent = spending(exercise, review.marks)
   not review.is_handed_in and match step {
-    :add(mark) => program.has(mark.span)
-    :rewrite(from, to) => review.marks.has(from) and program.has(to.span)
+    :add(mark) => exercise.program.has(mark.span)
+      and may_go(exercise, spent, spent + spending(exercise, [mark]))
+    :rewrite(from, to) => review.marks.has(from)
+      and exercise.program.has(to.span)
+      and may_go(exercise, spent, spent - spending(exercise, [from]) + spending(exercise, [to]))
     :remove(mark) => review.marks.has(mark)
-    :hand_in => true
+    :hand_in => is_within_allowance(exercise, spent)
   }
 }
 
@@ -193,18 +228,22 @@ pub fn Exercise.take_step(edit self, student: Name, step: Step) {
 
   // A step that's allowed is accepted and does just what it says, and any other does nothing.
   claim succeeds
-    == any review in old @reviews { review.is_by(student) and is_allowed(@program, review, step) }
+    == any review in old @reviews { review.is_by(student) and is_allowed(old self, review, step) }
   claim if fails { @reviews == old @reviews }
   claim every at, review in old @reviews {
     if succeeds and review.is_by(student) { is_outcome(review, step, @reviews[at]) }
   }
 
-  edit review = @reviews[@position_of(student) else fail Refusal.out_of_date]
+  position = @position_of(student) else fail Refusal.out_of_date
+  (left, extra) = (@lines_left(@reviews[position]), step.extra_cost(@key().widest))
+  edit review = @reviews[position]
   if review.is_handed_in { fail Refusal.handed_in }
   if step is :add(mark) | :rewrite(_, mark) and not @program.has(mark.span) {
     fail Refusal.outside_program
   }
 
+  if extra > 0 and extra > left { fail Refusal.too_few_lines }
+  if step == :hand_in and left < 0 { fail Refusal.over_allowance }
   match step {
     :add(mark) => review.marks.push(mark)
     :rewrite(from, to) => review.marks[position_in(review.marks, from)] = to

@@ -166,3 +166,36 @@ test "a place keeps just its own lines, whatever is edited, indented or moved" (
     expect old_numbers(exercise.program.excerpt(moved)) == kept
   }
 }
+
+fn allowance_for(line_count: Size, fault_count: Size) -> Int {
+  var exercise = Exercise(Program { title: "Lines", source: "a" + "\na".repeat(line_count - 1) })
+  for _ in 0..fault_count { exercise.add_entry(:fault, entry(1, 1)) }
+  exercise.add_entry(:decoy, entry(1, 1))
+  exercise.allowance()
+}
+
+test allowance_for {
+  1, 0  => 1
+  8, 3  => 9
+  8, 2  => 6
+  34, 5 => 17
+  35, 5 => 18
+  35, 7 => 21
+}
+
+test "a review that's over may change in any way that doesn't raise its total" {
+  var exercise = exercise_with(List.filled(9, entry(1, 1)))
+  ana = named("Ana")
+  exercise.enroll(ana)
+  for _ in 0..5 { exercise.take_step(ana, :add(mark(1, 5))) }
+  for _ in 0..3 { exercise.remove_entry(:fault, entry(1, 1)) }
+  expect exercise.lines_left(exercise.reviews[0]) == -5
+  expect exercise.take_step(ana, :add(mark(9, 9))) fails Refusal.too_few_lines
+  exercise.take_step(ana, :add(mark(1, 6)))
+  exercise.take_step(ana, :rewrite(mark(1, 5), mark(2, 6)))
+  exercise.take_step(ana, :rewrite(mark(1, 5), mark(2, 2)))
+  expect exercise.take_step(ana, :rewrite(mark(2, 2), mark(2, 3))) fails Refusal.too_few_lines
+  expect exercise.take_step(ana, :hand_in) fails Refusal.over_allowance
+  exercise.take_step(ana, :rewrite(mark(2, 2), mark(2, 9)))
+  exercise.take_step(ana, :hand_in)
+}

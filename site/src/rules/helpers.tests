@@ -1,4 +1,5 @@
-import ./exercise { Exercise }
+import json
+import ./exercise { Exercise, Review }
 import ./name { Name }
 import ./program { Program }
 import ./key { Entry, Kind, Mark }
@@ -37,4 +38,10 @@ pub fn blanket_marks() -> List<Mark> {
   }
 
   marks
+}
+
+// Puts a review first in an exercise's JSON, as a version with fewer rules could have saved it.
+pub fn old_file(exercise: Exercise, review: Review) -> Text {
+  comma = if exercise.reviews.is_empty() { "" } else { "," }
+  json.encode(exercise).replace(`"reviews":[`, `"reviews":[` + json.encode(review) + comma)
 }

@@ -58,6 +58,11 @@ pub fn Entry.touches(self, span: Span) -> Bool {
 
 pub fn Mark.is_wider_than(self, widest: Int) -> Bool { @span.size() > widest }
 
+// How much of its review's allowance the mark spends.
+pub fn Mark.cost(self, widest: Int) -> Int {
+  if @is_wider_than(widest) { 0 } else { @span.size() }
+}
+
 pub fn Mark.fits(self, entry: Entry, widest: Int) -> Bool {
   claim result
     == (@span.last - @span.first < widest
