@@ -78,6 +78,8 @@ html, body { background: var(--paper) }
   text-align: center;
 }
 
+.allowance { margin: 0; font-weight: 600 }
+
 .prompt {
   display: flex;
   gap: 0.7rem;

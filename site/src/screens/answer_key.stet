@@ -53,6 +53,9 @@ pub view AnswerKey(id: Int, exercise: Exercise) {
       <p class="muted">
         "A mark is credited if it touches one of a fault's places, names one of its types, and covers at most {exercise.key().widest.with_noun("line", "lines")}."
       </p>
+      <p class="muted">
+        "Each review has an allowance of {exercise.allowance().with_noun("line", "lines")}: half the program, rounded up, or three for each fault if that's more. A mark spends every line that it covers, unless it's too wide."
+      </p>
     }
     if @draft.places.is_empty() {
       <p class="prompt">

@@ -44,6 +44,13 @@ view Rules() {
       </p>
     </div>
     <div>
+      <Icon name={icons.ruler}/>
+      <h3>"Spend your lines well"</h3>
+      <p>
+        "Your marks share an allowance: half the program's lines, or three for each fault if that's more. Each mark spends the lines that it covers."
+      </p>
+    </div>
+    <div>
       <Icon name={icons.sparkles}/>
       <h3>"Surprise the instructor"</h3>
       <p>

@@ -12,7 +12,7 @@ pub fn Draft.of(mark: Mark) -> Draft {
 
 pub fn Draft.is_begun(self) -> Bool { @kind is not none or not @note.is_blank() }
 
-pub view MarkForm(edit draft: Draft, span: Span, widest: Int, on.save: Mark, on.cancel) {
+pub view MarkForm(edit draft: Draft, span: Span, widest: Int, on.save: Mark, on.cancel, children: view()) {
   var was_tried = false
 
   fn submit() {
@@ -25,6 +25,7 @@ pub view MarkForm(edit draft: Draft, span: Span, widest: Int, on.save: Mark, on.
   <LinePanel span={span}>
     <form aria-label="Your mark" on.submit={submit()}>
       <h2>"What's wrong with {span.label()}?"</h2>
+      children()
       if span.size() > widest {
         <p class="alert warning" role="status">
           "That's {span.size()} lines. A mark on more than {widest} earns nothing."

@@ -33,6 +33,7 @@ pub view Marking(id: Int, exercise: Exercise, review: Review) {
   var draft = Draft {}
   var removed: Mark? = none
   live widest = exercise.key().widest
+  live lines_left = exercise.lines_left(review)
   live pins = List.filled_by(review.marks.size, at => {
     Pin { span: review.marks[at].span, label: letter(at), tone: :mine }
   })
@@ -83,12 +84,15 @@ pub view Marking(id: Int, exercise: Exercise, review: Review) {
         widest={@widest}
         on.save={save(value)}
         on.cancel={close_form()}
-      />
+      >
+        <LinesLeft count={@lines_left} allowance={exercise.allowance()}/>
+      </MarkForm>
     } else {
       <p class="prompt">
         <Icon name={icons.mouse_pointer_click}/>
         "Click a line that looks wrong. Drag, or tap both ends, to take in up to {@widest}."
       </p>
+      <LinesLeft count={@lines_left} allowance={exercise.allowance()}/>
     }
     <section class="stack">
       <h2>"Your marks"</h2>
@@ -107,7 +111,7 @@ pub view Marking(id: Int, exercise: Exercise, review: Review) {
     <footer class="row">
       <button
         class="primary"
-        disabled={@draft.is_begun()}
+        disabled={@draft.is_begun() or @lines_left < 0}
         on.click={await confirm_hand_in(id, review)}
       >
         "Hand in my review"
@@ -117,10 +121,24 @@ pub view Marking(id: Int, exercise: Exercise, review: Review) {
       </button>
       if @draft.is_begun() {
         <small class="muted">"Finish or cancel this mark first."</small>
+      } else if @lines_left < 0 {
+        <small class="muted">"Narrow or remove a mark first."</small>
       }
     </footer>
     <LeaveGuard is_on={@draft.is_begun()}/>
   </Workspace>
+}
+
+view LinesLeft(count: Int, allowance: Int) {
+  lines = count.abs().with_noun("line", "lines")
+
+  <p class="allowance" class.muted={count >= 0} class.danger={count < 0} role="status">
+    if count < 0 {
+      "You're {lines} over your allowance of {allowance}."
+    } else {
+      "You have {lines} left, of {allowance}."
+    }
+  </p>
 }
 
 view MarkCard(label: Str, mark: Mark, widest: Int, is_locked: Bool, on.edit, on.remove) {

@@ -1,5 +1,7 @@
-import test_tabs { BrowserTab, css, open_tab }
-import ./steps { add_mark, gradebook, guest_list, hand_in, pins, select, start_turn }
+import test_tabs { BrowserTab, css, open_tab, wait }
+import ./steps {
+  add_mark, gradebook, guest_list, hand_in, open_as_instructor, pins, select, start_turn,
+}
 
 with test_tabs
 
@@ -119,4 +121,99 @@ test "an offer to undo ends with the turn" {
   expect tab.is_visible("Undo")
   tab.click("Finish later")
   expect not tab.is_visible("Undo")
+}
+
+const too_few_lines = "You don't have enough lines left for that. Narrow or remove a mark."
+
+fn allowance(tab: BrowserTab) -> Text { tab.texts(css(".allowance")).join("|") }
+
+fn zeds_turn() -> BrowserTab {
+  tab = open_tab(gradebook)
+  start_turn(tab, "Zed")
+  expect allowance(tab) == "You have 17 lines left, of 17."
+  for first in [1, 6, 11] { add_mark(tab, first, first + 4, "Off by one") }
+  expect allowance(tab) == "You have 2 lines left, of 17."
+  tab
+}
+
+test "a mark that would go over the allowance is refused, and its form keeps the text" {
+  tab = zeds_turn()
+  add_mark(tab, 16, 20, "Off by one", note: "Needs >=.")
+  expect tab.is_visible(too_few_lines) and tab.value("Explanation") == "Needs >=."
+  expect allowance(tab) == "You have 2 lines left, of 17."
+  select(tab, 18, 19)
+  tab.click("Add mark")
+  expect allowance(tab) == "You have 0 lines left, of 17."
+  add_mark(tab, 7, 7, "Resource leak")
+  tab.click("Cancel")
+  expect marks(tab).size == 4
+  hand_in(tab)
+  expect tab.texts(css("h1")) == ["You caught 2 of 5"]
+  expect tab.texts(css(".pair:has(.matched) h3"))
+    == ["The best score is dropped", "Exactly 90 earns a B"]
+}
+
+fn move_mark(tab: BrowserTab, label: Str, first: Int, last: Int) {
+  tab.click("Edit mark {label}")
+  select(tab, first, last)
+  tab.click("Save mark")
+}
+
+test "a mark that's too wide spends nothing, and an edit or an undo can't go over either" {
+  tab = zeds_turn()
+  add_mark(tab, 18, 19, "Off by one")
+  add_mark(tab, 6, 21, "Off by one")
+  expect tab.is_visible("This is too wide to earn anything.")
+  expect allowance(tab) == "You have 0 lines left, of 17."
+  move_mark(tab, "E", 6, 7)
+  expect tab.is_visible(too_few_lines)
+  tab.click("Cancel")
+  move_mark(tab, "D", 26, 27)
+  wait(10s)
+  tab.click("Remove mark B")
+  add_mark(tab, 6, 7, "Off by one")
+  expect allowance(tab) == "You have 3 lines left, of 17." and not tab.is_visible(too_few_lines)
+  tab.click("Undo")
+  expect tab.is_visible(too_few_lines)
+  expect marks(tab) == ["1–5", "11–15", "26–27", "6–21", "6–7"].map(it => "Off by one, lines {it}")
+}
+
+test "a student whom a shrinking key leaves over can reword a mark, but has to trim to hand in" {
+  set_time_limit(120s)
+  instructor = open_tab("/?setup=yes")
+  instructor.type("Title", "Letters")
+  instructor.type("Code", "a\nb\nc\nd\ne\nf\ng\nh")
+  instructor.click("Next: mark the faults")
+  for line in 1..=3 {
+    instructor.click("Line {line}")
+    instructor.type("Title", "Letter {line}")
+    instructor.click("Wrong value")
+    instructor.click("Save fault")
+  }
+
+  expect instructor.has_text(css("main"), "Each review has an allowance of 9 lines")
+  tab = open_tab("/?exercise=4")
+  start_turn(tab, "Ada")
+  for first in [1, 3, 5, 7] { add_mark(tab, first, first + 1, "Wrong value") }
+  expect allowance(tab) == "You have 1 line left, of 9."
+
+  // The key shrinks while she's being asked.
+  tab.click("Hand in my review")
+  instructor.click("Delete fault 3")
+  instructor.click("Delete")
+  tab.click("Hand in")
+  expect tab.is_visible("Your marks are over the allowance of lines. Trim them before you hand in.")
+  expect allowance(tab) == "You're 2 lines over your allowance of 6."
+  tab.click("Edit mark A")
+  tab.type("Explanation", "Reworded.")
+  tab.click("Save mark")
+  expect tab.texts(css(".mark .note"))[0] == "Reworded." and tab.is_disabled("Hand in my review")
+  tab.click("Remove mark D")
+  hand_in(tab)
+  expect tab.texts(css("h1")) == ["You caught 1 of 2"]
+}
+
+test "the first screen and the answer key explain the allowance" {
+  expect open_tab("/").has_text(css(".rules"), "half the program's lines, or three for each fault")
+  expect open_as_instructor(gradebook, "answers").has_text(css("main"), "an allowance of 17 lines")
 }
