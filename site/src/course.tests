@@ -27,3 +27,53 @@ test "a hand-in that can't be saved doesn't happen, and can be tried again" {
   tab.reload()
   expect tab.texts(css("h1")) == ["You caught 1 of 5"]
 }
+
+type Event = mark | fill | make_room | hand_in | reload | save_elsewhere
+type Events = List<Event> where it.size <= 8
+
+test "a student sees the answers just when her hand-in is saved, whatever the storage does" (
+  events: Events,
+) {
+  set_time_limit(5m)
+  tab = open_tab(guest_list)
+  start_turn(tab, "Ada")
+
+  // A tab with unsaved marks can't save over what another has saved since.
+  var (shown, saved, is_full, is_behind) = (0, 0, false, false)
+  for event in events + [:fill, :hand_in, :make_room, :hand_in, :reload, :hand_in] {
+    match event {
+      :mark => {
+        add_mark(tab, 11, 11, "Off by one")
+        shown += 1
+        if not is_full and not is_behind { saved = shown }
+      }
+      :fill | :make_room => {
+        is_full = event == :fill
+        tab.set_storage_full(is_full)
+      }
+      :reload => {
+        tab.reload()
+        (shown, is_behind) = (saved, false)
+      }
+      :save_elsewhere => if not is_full {
+        other = open_tab("/")
+        other.click("More for The checkout")
+        other.click("Copy for a new class")
+        other.close()
+        is_behind = shown > saved
+      }
+      :hand_in => {
+        hand_in(tab)
+        if not is_full and not is_behind { break }
+      }
+    }
+
+    expect marks(tab).size == shown and not shows_answers(tab)
+  }
+
+  for _ in 0..2 {
+    expect tab.texts(css("h1")) == ["You caught {min(shown, 1)} of 5"]
+    expect tab.count(css("[data-lane='You'] .pin")) == shown
+    tab.reload()
+  }
+}
