@@ -28,6 +28,7 @@ The brief leaves these open, and the owner has settled them.
 - **The type must be fair.** A fault can have several fair types, and a mark in the right place with another type goes to the queue. Explanations are required and shown, but aren't graded.
 - **Repeats and marks on decoys aren't queued.** If one is really about something else, the instructor finds it only by clicking its line on **Class**.
 - **The curtain has no password.** The answers are shown to anyone who says that they're the instructor, or gives the name of someone who has handed in. That stops accidents, and not cheating.
+- **A hand-in that can't be saved doesn't happen.** The student is told, sees no answers and can try again. Any other change that can't be saved stays on screen, with a warning, and goes in with the next save. Make room from that same tab, by deleting an exercise: once another tab has saved, one with unsaved changes can't save until it's reloaded, which drops them.
 - **A killed browser can lose the last minute,** and if two tabs save within a few milliseconds, one change may be lost.
 
 ## Open questions
@@ -72,7 +73,7 @@ One more is proved of the page itself. Deleting an exercise, a review or an entr
 
 **Checked at run time.** Saved data and opened files are refused if they have a student twice, or a mark or an entry outside the program.
 
-**Only tested.** That's all that the screens draw and which rule each handler calls, the curtain over the answers, whose turn it is, that forms keep what's typed, saving and files, and changes from two tabs. In the rules, it's which names count as the same and which review one resumes, which of two marks on a fault is credited, how the queue is grouped and ordered, and where the key goes when the code is edited. model.tests compares the rest with a plain model on generated classes: the preview of who gains, loses or has a mark moved, the rows of the scores and the spreadsheet, averages, the counts beside each line, and who a decoy fooled.
+**Only tested.** That's all that the screens draw and which rule each handler calls, the curtain over the answers, whose turn it is, that forms keep what's typed, saving and files, that a hand-in has to be saved, and changes from two tabs. In the rules, it's which names count as the same and which review one resumes, which of two marks on a fault is credited, how the queue is grouped and ordered, and where the key goes when the code is edited. model.tests compares the rest with a plain model on generated classes: the preview of who gains, loses or has a mark moved, the rows of the scores and the spreadsheet, averages, the counts beside each line, and who a decoy fooled.
 
 ## Other things that it does
 

@@ -33,10 +33,27 @@ pub fn remove(id: Int) { @store.change(course => course.remove(id)) }
 // Returns the new exercise's id.
 pub fn add(exercise: Exercise) -> ignorable Int { @store.change(course => course.add(exercise)) }
 
-// Returns false if the rules refuse the change, and tells the person why.
+// Returns false if the change is refused, and tells the person why.
 pub fn change(id: Int, wanted: Change) -> ignorable Bool {
-  @store.change(course => course.change(id, wanted)) catch refusal {
+  before_hand_in = @store.change(course => {
+    before = if wanted is :take_step(_, :hand_in) { some(copy course) } else { none }
+    course.change(id, wanted)
+    before
+  }) catch refusal {
     toasts.show(refusal.message, kind: :error)
+    return false
+  }
+
+  // The slot keeps a change that it couldn't save. That suits a mark, but a hand-in would show the
+  // answers, and a reload would then undo it. `set` won't do here, as it ignores other tabs' saves.
+  if @store.has_failed and before_hand_in is some(before) {
+    @store.change(course => course = copy before)
+    toasts.show(
+      "Your review couldn't be saved, so it isn't handed in. The browser's storage may be full. Ask your instructor to make room from this tab, and try again.",
+      kind: :error,
+      duration: 15s,
+    )
+
     return false
   }
 

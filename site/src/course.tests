@@ -29,18 +29,17 @@ test "a hand-in that can't be saved doesn't happen, and can be tried again" {
 }
 
 type Event = mark | fill | make_room | hand_in | reload | save_elsewhere
-type Events = List<Event> where it.size <= 8
 
-test "a student sees the answers just when her hand-in is saved, whatever the storage does" (
-  events: Events,
-) {
-  set_time_limit(5m)
+test "a student sees the answers just when her hand-in is saved, whatever the storage does" {
+  set_time_limit(120s)
+  var events: List<Event> = [each(Event.mark, :fill), each(Event.mark, :fill), :fill, :hand_in]
+  events += [:make_room, each(Event.mark, :reload, :save_elsewhere), each(Event.fill, :make_room)]
   tab = open_tab(guest_list)
   start_turn(tab, "Ada")
 
   // A tab with unsaved marks can't save over what another has saved since.
   var (shown, saved, is_full, is_behind) = (0, 0, false, false)
-  for event in events + [:fill, :hand_in, :make_room, :hand_in, :reload, :hand_in] {
+  for event in events + [:hand_in, :make_room, :hand_in, :reload, :hand_in] {
     match event {
       :mark => {
         add_mark(tab, 11, 11, "Off by one")
