@@ -76,3 +76,47 @@ test "a student sees the answers just when her hand-in is saved, whatever the st
     tab.reload()
   }
 }
+
+fn titles(tab: BrowserTab) -> List<Text> { tab.texts(css(".exercises h3")) }
+
+fn notices(tab: BrowserTab) -> List<Text> { tab.texts(css(".unread strong")) }
+
+fn saved_text(tab: BrowserTab) -> Text { tab.stored(:local, "planted-bugs") else panic("no save") }
+
+fn after_adas_hand_in() -> BrowserTab {
+  tab = open_tab(guest_list)
+  start_turn(tab, "Ada")
+  hand_in(tab)
+  tab.click("Next student")
+  tab.visit("/")
+  tab
+}
+
+const chens_mark = `"first":21,"last":22`
+const damaged_mark = `"first":21,"last":99`
+
+test "one damaged exercise hides no other, and is kept until it's deleted after a yes" {
+  set_time_limit(120s)
+  tab = after_adas_hand_in()
+  tab.store(:local, "planted-bugs", saved_text(tab).replace(chens_mark, damaged_mark))
+  tab.reload()
+  expect titles(tab) == ["The gradebook", "The guest list"]
+  expect notices(tab) == ["One exercise, “The checkout”, couldn't be read."]
+  tab.click("The guest list")
+  expect tab.texts(css(".roster strong")) == ["Ada"]
+  start_turn(tab, "Bo")
+  tab.visit("/")
+  tab.reload()
+  tab.click("Download its text")
+  text = tab.downloads()[0].text()
+  expect text.contains(damaged_mark) and text.contains("The checkout")
+  tab.click("Delete it…")
+  tab.click("Cancel")
+  expect notices(tab).size == 1
+  tab.click("Delete it…")
+  tab.click("Delete")
+  expect notices(tab).is_empty()
+  tab.reload()
+  expect notices(tab).is_empty() and titles(tab).size == 2
+  expect tab.stored_keys(:local) == ["planted-bugs"] and not saved_text(tab).contains("checkout")
+}
