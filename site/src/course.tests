@@ -120,3 +120,39 @@ test "one damaged exercise hides no other, and is kept until it's deleted after 
   expect notices(tab).is_empty() and titles(tab).size == 2
   expect tab.stored_keys(:local) == ["planted-bugs"] and not saved_text(tab).contains("checkout")
 }
+
+// Gives the damaged save, the exercises that can still be read, and the text that can't.
+fn damage(saved: Str) -> (Text, List<Text>, Text) {
+  all: List<Text> = ["The gradebook", "The checkout", "The guest list"]
+  (from, to, lost) = each(
+    (`"student":"Bruno"`, `"student":"AMARA"`, "The gradebook"),
+    (`"file_name":"gradebook.py"`, `"file_name":7`, "The gradebook"),
+    (`"title":"The checkout"`, `"title":"","title":""`, "The checkout"),
+    (`"kinds":["wrong_value"]`, `"kinds":["newer_type"]`, "The checkout"),
+    (`"student":"Ada"`, `"pupil":"Ada"`, "The guest list"),
+    (`{"exercises":`, `{"exorcises":`, ""),
+    (`"next_id":4}`, `"next_i`, ""),
+  )
+
+  damaged = saved.replace(from, to)
+  (damaged, all.filter(title => title != lost), if lost.is_empty() { damaged } else { to })
+}
+
+test "whatever is damaged, the rest opens, and no later save loses the text or its notice" {
+  set_time_limit(120s)
+  tab = after_adas_hand_in()
+  (damaged, readable, unread) = damage(saved_text(tab))
+  tab.store(:local, "planted-bugs", damaged)
+  if each(true, false) { tab.reload() }
+  expect titles(tab) == readable and notices(tab).size == 1
+  for item in ["Copy for a new class", "Delete…"] {
+    tab.click("More for {readable[0]}")
+    tab.click(item)
+  }
+
+  tab.click("Delete")
+  tab.reload()
+  expect titles(tab) == readable[1..] + ["{readable[0]} (new class)"] and notices(tab).size == 1
+  tab.click("Download its text")
+  expect tab.downloads()[0].text().contains(unread) and damaged.contains(tab.downloads()[0].text())
+}
