@@ -29,12 +29,12 @@ The brief leaves these open, and the owner has settled them.
 - **Repeats and marks on decoys aren't queued.** If one is really about something else, the instructor finds it only by clicking its line on **Class**.
 - **The curtain has no password.** The answers are shown to anyone who says that they're the instructor, or gives the name of someone who has handed in. That stops accidents, and not cheating.
 - **A hand-in that can't be saved doesn't happen.** The student is told, sees no answers and can try again. Any other change that can't be saved stays on screen, with a warning, and goes in with the next save. Make room from that same tab, by deleting an exercise: once another tab has saved, one with unsaved changes can't save until it's reloaded, which drops them.
+- **A damaged exercise hides no other.** The first screen names it until it's deleted there, after a yes, and offers its text, which **Open a file** reads once it's mended. Every save keeps that text. A save that isn't valid JSON, or has no list of exercises, is kept whole in the same way, and the samples are shown.
 - **A killed browser can lose the last minute,** and if two tabs save within a few milliseconds, one change may be lost.
 
 ## Open questions
 
 - **What becomes of a fault whose code is all deleted?** It goes to the line that takes its place, which may be sound. So does one whose code is moved, if it's also rewritten or has a copy elsewhere. The form tells the instructor to look the key over, but doesn't say which faults to look at.
-- **Is the browser's storage safe enough?** All the exercises are one saved value. If one exercise is damaged, the samples are shown in place of them all. Only the first screen says so, and only until the next save, which moves the old text to the key `planted-bugs.unread`. A record for each exercise would be safer, but earlier versions of the page couldn't read it.
 
 ## The rules, and what's proved
 
@@ -66,12 +66,13 @@ A mark *fits* a fault if it isn't huge, shares a line with one of the fault's pl
 - **An edit of the program** is refused if the program isn't the one that the form opened with.
 - **No method of an exercise** can change the code once anyone has started, or a handed-in review's marks apart from the instructor's replies. That covers methods that are added later.
 - **No review is lost** by any change that a screen can ask for, unless it names that review or its exercise for deletion. Only a student's own step changes their marks, and adding an exercise replaces none. That covers changes that are added later.
+- **Text that couldn't be read stays** through every change but its own deletion. Finding that text in a save is only tested.
 
-One more is proved of the page itself. Deleting an exercise, a review or an entry, or handing in, comes only after a yes in a dialog, though nothing proves that the dialog asked the right question. That proof relies on Stet's experimental model of a page. The compiler also checks that nothing is saved except by the few functions in course.stet and seat.stet that app.stet lists.
+One more is proved of the page itself. Deleting an exercise, a review, an entry or unread text, or handing in, comes only after a yes in a dialog, though nothing proves that the dialog asked the right question. That proof relies on Stet's experimental model of a page. The compiler also checks that nothing is saved except by the few functions in course.stet and seat.stet that app.stet lists.
 
 **Where the proofs stop.** Apart from that one, they don't cover the screens. The ones about Save are in saving.stet, which makes the same calls as the screens, and it's only tested that the screens make them. The proofs say nothing of a call that panics, except in grading.
 
-**Checked at run time.** Saved data and opened files are refused if they have a student twice, or a mark or an entry outside the program.
+**Checked at run time.** A saved exercise is set aside, and an opened file is refused, if it has a student twice, or a mark or an entry outside the program.
 
 **Only tested.** That's all that the screens draw and which rule each handler calls, the curtain over the answers, whose turn it is, that forms keep what's typed, saving and files, that a hand-in has to be saved, and changes from two tabs. In the rules, it's which names count as the same and which review one resumes, which of two marks on a fault is credited, how the queue is grouped and ordered, and where the key goes when the code is edited. model.tests compares the rest with a plain model on generated classes: the preview of who gains, loses or has a mark moved, the rows of the scores and the spreadsheet, averages, the counts beside each line, and who a decoy fooled.
 

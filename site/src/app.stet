@@ -12,8 +12,10 @@ import ./seat
 
 const config = site.Config { base: "./" }
 
-// No screen deletes an exercise, a review or an entry, or hands in, without a yes.
+// No screen deletes an exercise, a review, an entry or unread text, or hands in, without a yes.
 claim before course.remove(_) { dialog.confirm returned true }
+
+claim before course.discard(_) { dialog.confirm returned true }
 
 claim before course.change(_, change) {
   change is not :remove_review(_) | :remove_entry(_, _) | :take_step(_, :hand_in)
@@ -22,7 +24,7 @@ claim before course.change(_, change) {
 
 // Nor can it go round those by saving in some other way.
 claim never uses Storage.set except [
-  course.add, course.add_samples, course.change, course.remove,
+  course.add, course.add_samples, course.change, course.discard, course.remove,
   seat.give_to, seat.give_to_instructor, seat.leave,
 ]
 

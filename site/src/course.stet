@@ -3,16 +3,16 @@
 import storage
 import widgets/toasts
 import ./rules/change as change_rules { Change }
-import ./rules/course { Course }
+import ./rules/course { Course, Unread }
 import ./rules/exercise { Exercise }
 import ./samples/checkout
 import ./samples/gradebook
 import ./samples/guests
 
-live store = storage.slot("planted-bugs", sample_course())
+live store = storage.slot("planted-bugs", sample_course(), from_text: read_course)
 
 pub live exercises = @store.value.exercises
-pub live is_unreadable = @store.is_unreadable
+pub live unread = @store.value.unread
 
 fn add_samples_to(edit course: Course) {
   for sample in [gradebook.exercise(), checkout.exercise(), guests.exercise()] {
@@ -26,9 +26,27 @@ fn sample_course() -> Course {
   course
 }
 
+// What can't be read becomes part of the course, so that every later save has it too.
+fn read_course(text: Str) -> Course? {
+  Course.read(text) else {
+    var course = sample_course()
+    course.keep(:save(text))
+    course
+  }
+}
+
 pub fn add_samples() { @store.change(course => add_samples_to(edit course)) }
 
 pub fn remove(id: Int) { @store.change(course => course.remove(id)) }
+
+pub fn discard(damaged: Unread) {
+  @store.change(course => course.discard(damaged))
+
+  // The slot keeps a copy of the save that had the damage in it.
+  if Storage.get(:local, "planted-bugs.replaced") is some(text) and text.contains(damaged.text()) {
+    _ = Storage.set(:local, "planted-bugs.replaced", none)
+  }
+}
 
 // Returns the new exercise's id.
 pub fn add(exercise: Exercise) -> ignorable Int { @store.change(course => course.add(exercise)) }

@@ -131,9 +131,10 @@ fn damage(saved: Str) -> (Text, List<Text>, Text) {
     (`"kinds":["wrong_value"]`, `"kinds":["newer_type"]`, "The checkout"),
     (`"student":"Ada"`, `"pupil":"Ada"`, "The guest list"),
     (`{"exercises":`, `{"exorcises":`, ""),
-    (`"next_id":4}`, `"next_i`, ""),
+    (`"next_id":4`, `"next_i`, ""),
   )
 
+  expect saved.contains(from)
   damaged = saved.replace(from, to)
   (damaged, all.filter(title => title != lost), if lost.is_empty() { damaged } else { to })
 }
@@ -141,7 +142,7 @@ fn damage(saved: Str) -> (Text, List<Text>, Text) {
 test "whatever is damaged, the rest opens, and no later save loses the text or its notice" {
   set_time_limit(120s)
   tab = after_adas_hand_in()
-  (damaged, readable, unread) = damage(saved_text(tab))
+  (damaged, readable, lost) = damage(saved_text(tab))
   tab.store(:local, "planted-bugs", damaged)
   if each(true, false) { tab.reload() }
   expect titles(tab) == readable and notices(tab).size == 1
@@ -154,5 +155,5 @@ test "whatever is damaged, the rest opens, and no later save loses the text or i
   tab.reload()
   expect titles(tab) == readable[1..] + ["{readable[0]} (new class)"] and notices(tab).size == 1
   tab.click("Download its text")
-  expect tab.downloads()[0].text().contains(unread) and damaged.contains(tab.downloads()[0].text())
+  expect tab.downloads()[0].text().contains(lost) and damaged.contains(tab.downloads()[0].text())
 }

@@ -3,6 +3,7 @@ import browser
 import json
 import widgets/toasts
 import ./course
+import ./rules/course as course_rules { Unread }
 import ./rules/exercise { Exercise }
 import ./rules/scores { spreadsheet }
 
@@ -13,6 +14,11 @@ pub fn download_scores(exercise: Exercise) {
 // The file has the key and the reviews too, so it's a backup and not a handout.
 pub fn download_exercise(exercise: Exercise) {
   Files.download(File([json.pretty(json.encode(exercise))], "{exercise.program.title}.json"))
+}
+
+// An exercise's text can be opened as a file once it has been mended.
+pub fn download_unread(unread: Unread) {
+  Files.download(File([unread.text()], "{unread.title() else "Saved text"} (unread).json"))
 }
 
 // The file becomes a new exercise, and never replaces one.

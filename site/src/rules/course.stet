@@ -1,12 +1,25 @@
 // All the exercises, as they're saved.
-import json { Json }
+import json { Json, RawJson }
 import ./change { Change }
 import ./exercise { Exercise, Refusal }
 
-pub type Course { pub readonly exercises: Map<Int, Exercise> = Map(), next_id: Int = 1 }
+// Saved text that couldn't be read: one exercise, or a save that couldn't even be taken apart.
+pub type Unread = exercise(Text) | save(Text)
+pub Unread is Json
+
+pub type Course {
+  pub readonly exercises: Map<Int, Exercise> = Map(),
+  next_id: Int = 1,
+  pub readonly unread: List<Unread> = [],
+}
   // Whatever methods are added, no class's work is replaced, even if the saved counter is wrong.
   claim every method except [change, remove] {
     every id, exercise in old @exercises { @exercises.get(id) == exercise }
+  }
+
+  // Nor is text dropped that couldn't be read.
+  claim every method except [discard] {
+    every text in old @unread { @unread.has(text) }
   }
 
 pub Course is Json
@@ -38,3 +51,72 @@ pub fn Course.change(edit self, id: Int, change: Change) {
   edit exercise = @exercises.get(id) else fail Refusal.out_of_date
   change.make_in(edit exercise)
 }
+
+pub fn Course.discard(edit self, unread: Unread) {
+  claim @unread == (old @unread).filter(other => other != unread)
+
+  @unread.retain(other => other != unread)
+}
+
+// An exercise that can be read after all, as one with a damaged id can, is added as a new one.
+pub fn Course.keep(edit self, unread: Unread) {
+  claim @unread.has(unread) or @exercises.size == old @exercises.size + 1
+
+  if unread is :exercise(text) and json.try_decode<Exercise>(text) is some(exercise) {
+    @add(exercise)
+  } else {
+    @unread.push(unread)
+  }
+}
+
+// A saved Course whose parts haven't been read yet, so that damage to one can't hide the others.
+data Outline { exercises: List<RawJson>, next_id: RawJson? = none, unread: RawJson? = none }
+Outline is Json
+
+// Returns none if the text can't even be taken apart.
+pub fn Course.read(text: Str) -> Course? {
+  // A lenient reader would take a save with a misspelled field for one with no exercises.
+  whole = json.decode_strict<Course>(text) catch _ { return read_in_parts(text) }
+  if whole.unread.is_empty() { whole } else { read_in_parts(text) }
+}
+
+fn read_in_parts(text: Str) -> Course? {
+  outline = try json.try_decode<Outline>(text)
+  var exercises = Map<Int, Exercise>(), rest = List<Unread>()
+  if outline.unread is some(saved) {
+    rest = json.try_decode<List<Unread>>(saved.text()) else [:save(saved.text())]
+  }
+
+  for row in outline.exercises {
+    (id, saved) = json.try_decode<(RawJson, RawJson)>(row.text()) else {
+      rest.push(:exercise(row.text()))
+      continue
+    }
+
+    if id.text().to_int() is some(number)
+        and not exercises.has(number)
+        and json.try_decode<Exercise>(saved.text()) is some(exercise) {
+      exercises[number] = exercise
+    } else {
+      rest.push(:exercise(saved.text()))
+    }
+  }
+
+  // A damaged counter loses nothing, since `add` skips the ids that are taken.
+  var course = Course { exercises, next_id: outline.next_id?.text().to_int() else 1 }
+  for unread in rest { course.keep(unread) }
+  course
+}
+
+pub fn Unread.text(self) -> Str {
+  match self {
+    :exercise(text) | :save(text) => text
+  }
+}
+
+data Titled { title: Text }
+data Headed { program: Titled }
+Titled is Json
+Headed is Json
+
+pub fn Unread.title(self) -> Text? { json.try_decode<Headed>(@text())?.program.title }

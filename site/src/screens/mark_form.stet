@@ -12,7 +12,14 @@ pub fn Draft.of(mark: Mark) -> Draft {
 
 pub fn Draft.is_begun(self) -> Bool { @kind is not none or not @note.is_blank() }
 
-pub view MarkForm(edit draft: Draft, span: Span, widest: Int, on.save: Mark, on.cancel, children: view()) {
+pub view MarkForm(
+  edit draft: Draft,
+  span: Span,
+  widest: Int,
+  on.save: Mark,
+  on.cancel,
+  children: view(),
+) {
   var was_tried = false
 
   fn submit() {

@@ -21,7 +21,7 @@ h2 { margin: 0 auto 0 0; font-size: 1.5rem }
 .facts { display: flex; flex-wrap: wrap; gap: 0.5rem; justify-content: space-between; align-items: baseline; font-size: 0.87rem }
 
 .more { position: absolute; top: 0.7rem; right: 0.7rem }
-.alert, .empty { margin-top: 1rem }
+.empty { margin-top: 1rem }
 
 @media (max-width: 30rem) {
   h2 { width: 100% }

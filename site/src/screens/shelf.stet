@@ -8,6 +8,7 @@ import ../course
 import ../files
 import ../parts/beetle { Beetle }
 import ../rules/exercise { Exercise }
+import ./unread { UnreadNotice }
 
 pub view Shelf() {
   <section>
@@ -23,11 +24,7 @@ pub view Shelf() {
       </uploads.FileButton>
       <a class="button" href={address.new_exercise}><Icon name={icons.sprout}/>"Plant your own"</a>
     </header>
-    if course.is_unreadable {
-      <p class="alert warning" role="alert">
-        "What this browser had saved couldn't be read, so these are the samples."
-      </p>
-    }
+    for at, unread in course.unread key at { <UnreadNotice unread={unread}/> }
     if course.exercises.is_empty() {
       <div class="empty">
         <p>"There are no exercises. Plant your own, or bring back the samples."</p>
