@@ -29,7 +29,7 @@ The brief leaves these open, and the owner has settled them.
 - **Repeats and marks on decoys aren't queued.** If one is really about something else, the instructor finds it only by clicking its line on **Class**.
 - **The curtain has no password.** The answers are shown to anyone who says that they're the instructor, or gives the name of someone who has handed in. That stops accidents, and not cheating.
 - **A hand-in that can't be saved doesn't happen.** The student is told, sees no answers and can try again. Any other change that can't be saved stays on screen, with a warning, and goes in with the next save. Make room from that same tab, by deleting an exercise: once another tab has saved, one with unsaved changes can't save until it's reloaded, which drops them.
-- **A damaged exercise hides no other.** The first screen names it until it's deleted there, after a yes, and offers its text, which **Open a file** reads once it's mended. Every save keeps that text. A save that isn't valid JSON, or has no list of exercises, is kept whole in the same way, and the samples are shown.
+- **A damaged exercise hides no other.** The first screen names it until it's deleted there, after a yes, and offers its text, which **Open a file** reads once it's mended. Every save keeps that text. A save that isn't valid JSON, or has no list of exercises, is kept whole in the same way, and the samples are shown. A save that an earlier version set aside comes back as extra exercises. Damage that leaves an exercise readable isn't noticed.
 - **A killed browser can lose the last minute,** and if two tabs save within a few milliseconds, one change may be lost.
 
 ## Open questions

@@ -24,8 +24,15 @@ claim before course.change(_, change) {
 
 // Nor can it go round those by saving in some other way.
 claim never uses Storage.set except [
-  course.add, course.add_samples, course.change, course.discard, course.remove,
-  seat.give_to, seat.give_to_instructor, seat.leave,
+  course.add,
+  course.add_samples,
+  course.change,
+  course.discard,
+  course.recover_set_aside,
+  course.remove,
+  seat.give_to,
+  seat.give_to_instructor,
+  seat.leave,
 ]
 
 view Page() {

@@ -35,6 +35,25 @@ fn read_course(text: Str) -> Course? {
   }
 }
 
+// Earlier versions moved a whole save to this key if any of it was damaged.
+const set_aside_key = "planted-bugs.unread"
+
+var is_recovered = false
+
+fn recover_set_aside() {
+  text = Storage.get(:local, set_aside_key) else return
+  if not @is_recovered { @store.change(course => course.take_in(text)) }
+  @is_recovered = true
+  if not @store.has_failed { _ = Storage.set(:local, set_aside_key, none) }
+}
+
+// If storage is full, the old text stays where it is until a later save has succeeded.
+task recover {
+  restart on @store.has_failed
+
+  recover_set_aside()
+}
+
 pub fn add_samples() { @store.change(course => add_samples_to(edit course)) }
 
 pub fn remove(id: Int) { @store.change(course => course.remove(id)) }

@@ -157,3 +157,27 @@ test "whatever is damaged, the rest opens, and no later save loses the text or i
   tab.click("Download its text")
   expect tab.downloads()[0].text().contains(lost) and damaged.contains(tab.downloads()[0].text())
 }
+
+test "a save that an earlier version set aside comes back, once, and only then is cleared" {
+  set_time_limit(120s)
+  tab = after_adas_hand_in()
+  set_aside = saved_text(tab).replace(chens_mark, damaged_mark)
+  tab.store(:local, "planted-bugs", none)
+  tab.store(:local, "planted-bugs.unread", set_aside)
+  is_full = each(false, true)
+  tab.set_storage_full(is_full)
+  tab.reload()
+  if is_full {
+    expect titles(tab).size == 5 and tab.stored(:local, "planted-bugs.unread") == set_aside
+    tab.set_storage_full(false)
+    tab.click("The checkout")
+    start_turn(tab, "Bo")
+  }
+
+  tab.visit("/")
+  tab.reload()
+  expect titles(tab)[3..] == ["The gradebook", "The guest list"]
+  expect tab.texts(css(".facts span"))[4] == "5 faults · 1 handed in"
+  expect notices(tab) == ["One exercise, “The checkout”, couldn't be read."]
+  expect tab.stored(:local, "planted-bugs.unread") is none
+}

@@ -69,6 +69,13 @@ pub fn Course.keep(edit self, unread: Unread) {
   }
 }
 
+// Adds the exercises of another save as new ones, and keeps what can't be read of it.
+pub fn Course.take_in(edit self, text: Str) {
+  other = Course.read(text) else return @keep(:save(text))
+  for _, exercise in other.exercises { @add(exercise) }
+  for unread in other.unread { @keep(unread) }
+}
+
 // A saved Course whose parts haven't been read yet, so that damage to one can't hide the others.
 data Outline { exercises: List<RawJson>, next_id: RawJson? = none, unread: RawJson? = none }
 Outline is Json

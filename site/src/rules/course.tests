@@ -60,3 +60,10 @@ test "whatever befalls one exercise's text, the others open, and a save keeps it
   expect course.unread == if course.exercises.has(2) { [] } else { [:exercise(damaged)] }
   expect Course.read(json.encode(course)) == course
 }
+
+test "another save is taken in beside what's there, whether or not it can be read" {
+  var course = opened(old_save([row("1", "Ana")], "2"))
+  for text in [old_save([row("1", "Ben"), "[2,7]"], "3"), "not JSON"] { course.take_in(text) }
+  expect students(course) == ["1 Ana", "2 Ben"]
+  expect course.unread == [:exercise("7"), :save("not JSON")]
+}
