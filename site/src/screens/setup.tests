@@ -1,5 +1,7 @@
 import test_tabs { BrowserTab, css, open_tab }
-import ./steps { add_mark, gradebook, hand_in, open_as_instructor, pins, select, start_turn }
+import ./steps {
+  add_mark, gradebook, guest_list, hand_in, open_as_instructor, pins, select, start_turn,
+}
 
 with test_tabs
 
@@ -93,4 +95,38 @@ test "a new title doesn't undo another tab's edit of the code, and isn't thrown 
   expect second.is_visible("4 lines") and pins(second, "Key") == ["1 at 4 / span 1"]
   expect first.is_visible("That has just been changed or removed in another tab.")
   expect first.value("Title") == "Capitals"
+}
+
+// Types an edit of the guest list's code, presses Save, and returns what was typed.
+fn edit_guest_list(tab: BrowserTab, from: Str, to: Str) -> Text {
+  tab.click("Edit the program")
+  code = tab.value("Code").replace(from, to)
+  tab.type("Code", code)
+  tab.click("Save")
+  code
+}
+
+// The titles that the question quotes.
+fn asked_about(tab: BrowserTab) -> List<Text> {
+  question = tab.texts(css("dialog")).join("")
+  question.split_text("“").list()[1..].map(rest => "{rest.cut_text("”").0}")
+}
+
+test "deleting a fault's only line asks first, and No keeps the typing" {
+  set_time_limit(120s)
+  tab = open_as_instructor(guest_list, "answers")
+  code = edit_guest_list(tab, "    printf(name);\n", "")
+  expect asked_about(tab) == ["A name is used as a format"]
+  tab.click("Keep editing")
+  expect tab.value("Code") == code and open_tab(guest_list).is_visible("35 lines")
+  tab.click("Save")
+  tab.click("Save anyway")
+  expect tab.is_visible("34 lines") and pins(tab, "Key").has("4 at 26 / span 1")
+}
+
+test "a comment at the top of the code asks nothing" {
+  set_time_limit(120s)
+  tab = open_as_instructor(guest_list, "answers")
+  _ = edit_guest_list(tab, "#include <stdio.h>", "// Guests\n#include <stdio.h>")
+  expect tab.count(css("dialog")) == 0 and pins(tab, "Key").has("4 at 27 / span 1")
 }
