@@ -199,3 +199,44 @@ test "a review that's over may change in any way that doesn't raise its total" {
   exercise.take_step(ana, :rewrite(mark(2, 2), mark(2, 9)))
   exercise.take_step(ana, :hand_in)
 }
+
+type Fate = kept | reworded | deleted | emptied | replaced
+type Fates = List<Fate> where it.size == 6
+type Line6 = Int where 1 <= it <= 6
+
+// Each of six lines has a word of its own, which only it and its rewording have.
+fn six_lines(fates: Fates) -> Program {
+  var lines = List<Text>()
+  for at, fate in fates {
+    match fate {
+      :kept => lines.push("call{at + 1}(x{at + 1});")
+      :reworded => lines.push("call{at + 1}(other);")
+      :deleted => {}
+      :emptied => lines.push("")
+      :replaced => lines.push("unrelated();")
+    }
+  }
+
+  Program { title: "Six lines", source: "top\n{lines.join("\n")}\nend" }
+}
+
+test "with no yes, an edit is saved only if every place is still on some of its own code" (
+  fates: Fates,
+  first: Line6,
+  last: Line6,
+  role: Role,
+  is_second_place: Bool,
+) {
+  (own, top) = (Span.between(first + 1, last + 1), Span.at(1))
+  (span, other) = if is_second_place { (top, own) } else { (own, top) }
+  var exercise = Exercise(six_lines(List.filled(6, Fate.kept)))
+  exercise.add_entry(role, Entry { ..entry(1, 1), span, also_at: [other] })
+  exercise.set_program(copy exercise.program, six_lines(fates)) catch _ {
+    expect not fates[own.first - 2..own.last - 1].has(:kept)
+    return
+  }
+
+  place = (exercise.faults + exercise.decoys)[0].places()[Int(is_second_place)]
+  code = exercise.program.excerpt(place)
+  expect List.filled_by(own.size(), at => "call{own.first - 1 + at}(").any(it => code.contains(it))
+}
