@@ -28,13 +28,10 @@ The brief leaves these open, and the owner has settled them.
 - **The type must be fair.** A fault can have several fair types, and a mark in the right place with another type goes to the queue. Explanations are required and shown, but aren't graded.
 - **Repeats and marks on decoys aren't queued.** If one is really about something else, the instructor finds it only by clicking its line on **Class**.
 - **The curtain has no password.** The answers are shown to anyone who says that they're the instructor, or gives the name of someone who has handed in. That stops accidents, and not cheating.
+- **The key follows an edit of the code, up to a point.** A place follows lines that stay, however they're indented, and lines that are rewritten where they stand, if they keep a word, name or number. It follows code that's moved only if that's unchanged and has no copy elsewhere. If a place has nothing left to follow, the instructor is asked first, with each fault and decoy named, and a yes puts it on the line that takes its place. The page compares text and not meaning, so it doesn't ask when a fault is mended, or is replaced by other code that shares a word with it, and it can mix up lines that are alike.
 - **A hand-in that can't be saved doesn't happen.** The student is told, sees no answers and can try again. Any other change that can't be saved stays on screen, with a warning, and goes in with the next save. Make room from that same tab, by deleting an exercise: once another tab has saved, one with unsaved changes can't save until it's reloaded, which drops them.
 - **A damaged exercise hides no other.** The first screen names it until it's deleted there, after a yes, and offers its text, which **Open a file** reads once it's mended. Every save keeps that text. A save that isn't valid JSON, or has no list of exercises, is kept whole in the same way, and the samples are shown. A save that an earlier version set aside comes back as extra exercises. Damage that leaves an exercise readable isn't noticed.
 - **A killed browser can lose the last minute,** and if two tabs save within a few milliseconds, one change may be lost.
-
-## Open questions
-
-- **What becomes of a fault whose code is all deleted?** It goes to the line that takes its place, which may be sound. So does one whose code is moved, if it's also rewritten or has a copy elsewhere. The form tells the instructor to look the key over, but doesn't say which faults to look at.
 
 ## The rules, and what's proved
 
@@ -63,12 +60,12 @@ A mark *fits* a fault if it isn't huge, shares a line with one of the fault's pl
 - **A name has one review** of an exercise. A student's step is accepted just when they've started and haven't handed in, the mark that it changes is theirs, its lines are in the program, and the allowance permits it. It does what it says, and touches nothing else.
 - **No review is handed in that spends more than its allowance,** by any method of an exercise. The allowance, and the count of lines left, are just as given above. A file that's opened may still hold such a review.
 - **A dismissal, deleting a review, and adding, rewriting or deleting an entry of the key** each change just that one thing. One that's refused changes nothing.
-- **An edit of the program** is refused if the program isn't the one that the form opened with.
+- **An edit of the program** is refused if the program isn't the one that the form opened with, or if it's found to leave nothing of a place that the instructor wasn't warned of. Finding those places is only tested.
 - **No method of an exercise** can change the code once anyone has started, or a handed-in review's marks apart from the instructor's replies. That covers methods that are added later.
 - **No review is lost** by any change that a screen can ask for, unless it names that review or its exercise for deletion. Only a student's own step changes their marks, and adding an exercise replaces none. That covers changes that are added later.
 - **Text that couldn't be read stays** through every change but its own deletion. Finding that text in a save is only tested.
 
-One more is proved of the page itself. Deleting an exercise, a review, an entry or unread text, or handing in, comes only after a yes in a dialog, though nothing proves that the dialog asked the right question. That proof relies on Stet's experimental model of a page. The compiler also checks that nothing is saved except by the few functions in course.stet and seat.stet that app.stet lists.
+One more is proved of the page itself. Deleting an exercise, a review, an entry or unread text, handing in, or saving an edit that needs that warning, comes only after a yes in a dialog, though nothing proves that the dialog asked the right question. That proof relies on Stet's experimental model of a page. The compiler also checks that nothing is saved except by the few functions in course.stet and seat.stet that app.stet lists.
 
 **Where the proofs stop.** Apart from that one, they don't cover the screens. The ones about Save are in saving.stet, which makes the same calls as the screens, and it's only tested that the screens make them. The proofs say nothing of a call that panics, except in grading.
 

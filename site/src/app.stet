@@ -22,6 +22,13 @@ claim before course.change(_, change) {
     or dialog.confirm returned true
 }
 
+// Nor does it vouch for a warning about the key that it never gave.
+claim before course.change(_, change) {
+  if change is :set_program(_, _, warned_of) {
+    warned_of.is_empty() or dialog.confirm returned true
+  }
+}
+
 // Nor can it go round those by saving in some other way.
 claim never uses Storage.set except [
   course.add,

@@ -14,7 +14,7 @@ pub type Change =
   | set_dismissals(List<Remark>, reply: Text?)
   | save_entry(EntryDraft, Entry)
   | remove_entry(Role, Entry)
-  | set_program(from: Program, to: Program)
+  | set_program(from: Program, to: Program, warned_of: List<Entry>)
 
 // The review is still there, with the same marks unless its own student has taken a step.
 spec fn Change.leaves(self, was: Review, reviews: [Review]) -> Bool {
@@ -45,6 +45,6 @@ pub fn Change.make_in(self, edit exercise: Exercise) fails Refusal {
     }
     :save_entry(draft, entry) => draft.save_in(edit exercise, entry)
     :remove_entry(role, entry) => exercise.remove_entry(role, entry)
-    :set_program(from, to) => exercise.set_program(from, to)
+    :set_program(from, to, warned_of) => exercise.set_program(from, to, warned_of: warned_of)
   }
 }

@@ -346,10 +346,20 @@ pub fn Exercise.remove_entry(edit self, role: Role, entry: Entry) {
   }
 }
 
-pub fn Exercise.set_program(edit self, from: Program, program: Program) {
-  // Nothing is replaced that the instructor didn't have in front of her.
+// The faults and decoys with a place that this edit would leave nothing of to follow.
+pub fn Exercise.stranded_by(self, program: Program) -> List<Entry> {
+  if program.source == @program.source { return [] }
+  moves = line_moves(@program.lines(), program.lines())
+  (@faults + @decoys).filter(entry => not entry.places().all(place => moves.can_follow(place)))
+}
+
+// `warned_of` are the stranded entries that the instructor has agreed to.
+pub fn Exercise.set_program(edit self, from: Program, program: Program, warned_of: [Entry] = []) {
+  // Nothing is replaced that the instructor didn't have in front of her, or stranded unawares.
   claim succeeds
-    == (old @program == from and (@reviews.is_empty() or program.source == from.source))
+    == (old @program == from
+      and (@reviews.is_empty() or program.source == from.source)
+      and every entry in (old self).stranded_by(program) { warned_of.has(entry) })
 
   // Nobody's marks end up on code that they never saw.
   claim @reviews == old @reviews and (@reviews.is_empty() or @program.source == old @program.source)
@@ -364,6 +374,7 @@ pub fn Exercise.set_program(edit self, from: Program, program: Program) {
   if @program != from { fail Refusal.out_of_date }
   if program.source != @program.source {
     if not @reviews.is_empty() { fail Refusal.has_reviews }
+    if not @stranded_by(program).all(entry => warned_of.has(entry)) { fail Refusal.out_of_date }
     moves = line_moves(@program.lines(), program.lines())
     @faults = @faults.map(entry => move_entry(entry, moves, program))
     @decoys = @decoys.map(entry => move_entry(entry, moves, program))

@@ -56,15 +56,38 @@ fn copies_of(code: [Text], lines: [Text]) -> List<Int> {
   starts
 }
 
+// Gives the line where the span's code now starts, if it had just one copy and still has.
+fn LineMoves.only_copy_of(self, span: Span) -> Int? {
+  code = @before[span.first - 1..span.last]
+  if copies_of(code, @before).size == 1 and copies_of(code, @after) is [first] {
+    first
+  } else {
+    none
+  }
+}
+
+const punctuation = ascii_set_where(c => c is not 'a'..='z' | '0'..='9' | '_')
+
+fn words_in(line: Str) -> List<Text> {
+  spaced = line.lower_ascii().bytes.map(byte => if punctuation.has(byte) { ' ' } else { byte })
+  spaced.words().list().map(word => word.utf8_lossy())
+}
+
+// The diff pairs a line with whatever was put in its place, and any blank line or brace with
+// another. So unless the span's code is whole, a line counts only if it has kept one of its words.
+pub fn LineMoves.can_follow(self, span: Span) -> Bool {
+  @only_copy_of(span) is not none
+    or @kept.count(((from, _)) => span.has(from)) == span.size()
+    or (@kept + @rewritten).any(((from, to)) => {
+      span.has(from) and words_in(@before[from - 1]).any(word => words_in(@after[to - 1]).has(word))
+    })
+}
+
 // A diff takes code that was moved to be deleted, so code that has just one copy is looked for
 // first. Any other span goes to what's left of its lines, or else to the line that took their
 // place.
 fn LineMoves.ends_of(self, span: Span) -> (Int, Int) {
-  code = @before[span.first - 1..span.last]
-  if copies_of(code, @before).size == 1 and copies_of(code, @after) is [first] {
-    return (first, first + code.size - 1)
-  }
-
+  if @only_copy_of(span) is some(first) { return (first, first + span.size() - 1) }
   left = (@kept + @rewritten).filter(((from, _)) => span.has(from)).sorted()
   if not left.is_empty() { return (left[0].1, left[left.size - 1].1) }
   above = @kept.last_where(((from, _)) => from < span.first)?.1 else 0

@@ -35,3 +35,23 @@ test "any place has somewhere to go, even among repeated lines, and stays put if
     }
   }
 }
+
+// A slash stands for a new line.
+fn is_followed(before: Str, first: Int, last: Int, after: Str) -> Bool {
+  (old_lines, new_lines) = (before.split('/').list(), after.split('/').list())
+  line_moves(old_lines.map(it => "{it}"), new_lines.map(it => "{it}"))
+    .can_follow(Span { first, last })
+}
+
+test is_followed {
+  "a/f(x);/b", 2, 2, "a/b"           => false
+  "a/f(x);/b", 2, 2, "a//b"          => false
+  "a/f(x);/b", 2, 2, "a/g(y);/b"     => false
+  "a/f(x);/b", 2, 2, "a/g(X);/b"     => true
+  "a/f(é);/b", 2, 2, "a/g(é);/b"     => true
+  "f(x)/a/b/c", 1, 1, "a/b/c/f(x)"   => true
+  "f(x)/a/b/c", 1, 1, "a/b/c/f(y)"   => false
+  "f(x)/a/f(x)", 1, 1, "a/f(x)"      => false
+  "a/f(x)//g(x)/}/b", 2, 5, "a//}/b" => false
+  "a/}/b/}", 2, 2, "new/a/}/b/}"     => true
+}

@@ -1,11 +1,12 @@
 // Where the instructor gives the program that's to be reviewed.
 import router
 import extra/code_view
+import widgets/dialog
 import ../address
 import ../course
 import ../parts/leave_guard { LeaveGuard }
 import ../rules/exercise { Exercise }
-import ../rules/key { Words }
+import ../rules/key { Entry, Words }
 import ../rules/program { Program, tidy_source }
 import ../seat
 
@@ -27,8 +28,27 @@ fn create(program: Program) {
   router.replace(address.of(id, :answers))
 }
 
-fn update(id: Int, from: Program, program: Program) {
-  if course.change(id, :set_program(from, program)) { router.push(address.of(id, :answers)) }
+fn confirm_stranding(exercise: Exercise, stranded: [Entry]) -> Bool {
+  names = stranded.map(entry => {
+    "the {if exercise.faults.has(entry) { "fault" } else { "decoy" }} “{entry.title}”"
+  })
+
+  await dialog.confirm(
+    "Save, though the key can't follow this edit?",
+    detail: "It leaves nothing of a place that you marked for {names.join(", and for ")}. Each such place will move to a nearby line, which may be sound.",
+    accept: "Save anyway",
+    decline: "Keep editing",
+  )
+}
+
+fn update(id: Int, exercise: Exercise, from: Program, program: Program) {
+  // There's no point in asking about an edit that will be refused.
+  is_open = exercise.program == from and exercise.reviews.is_empty()
+  stranded = if is_open { exercise.stranded_by(program) } else { [] }
+  if not stranded.is_empty() and not await confirm_stranding(exercise, stranded) { return }
+  if course.change(id, :set_program(from, program, stranded)) {
+    router.push(address.of(id, :answers))
+  }
 }
 
 pub view NewExercise() {
@@ -60,7 +80,7 @@ pub view EditProgram(id: Int, exercise: Exercise) {
     action="Save"
     back={address.of(id, :answers)}
     is_locked={is_locked}
-    on.save={update(id, @opened, value)}
+    on.save={await update(id, exercise, @opened, value)}
   >
     if is_locked {
       "Students have started on this code, so it can't change. To change it, copy the exercise for a new class."

@@ -130,3 +130,24 @@ test "a comment at the top of the code asks nothing" {
   _ = edit_guest_list(tab, "#include <stdio.h>", "// Guests\n#include <stdio.h>")
   expect tab.count(css("dialog")) == 0 and pins(tab, "Key").has("4 at 27 / span 1")
 }
+
+test "the question names each fault and decoy concerned, and a yes covers no other" {
+  set_time_limit(120s)
+  tab = open_as_instructor(guest_list, "answers")
+  tab.click("Edit the program")
+  lines = tab.value("Code").lines().map(line => "{line}")
+  tab.type("Code", (lines[..8] + lines[9..12] + lines[14..]).join("\n"))
+  tab.click("Save")
+  expect asked_about(tab) == ["There's no room for the terminator", "*g before g has a value"]
+  expect tab.has_text(css("dialog"), "the decoy “*g")
+
+  other = open_as_instructor(guest_list, "answers")
+  other.click("Line 14")
+  other.type("Title", "Added meanwhile")
+  other.click("Wrong value")
+  other.click("Save fault")
+  tab.click("Save anyway")
+  expect tab.is_visible("That has just been changed or removed in another tab.")
+  tab.click("Save")
+  expect asked_about(tab)[1] == "Added meanwhile" and other.is_visible("35 lines")
+}
