@@ -1,5 +1,5 @@
 import test_tabs { BrowserTab, css, open_tab }
-import ./steps { add_mark, guest_list, start_turn }
+import ./steps { add_mark, gradebook, guest_list, hand_in, start_turn }
 
 with test_tabs
 
@@ -45,4 +45,22 @@ test "two old reviews whose names differ only by a space can each be resumed" {
     expect tab.texts(css(".mark h3")) == ["Wrong logic, line {line}"]
     tab.click("Finish later")
   }
+}
+
+test "a curly apostrophe doesn't make a new student, but leaving it out does" {
+  tab = open_tab(guest_list)
+  start_turn(tab, "O'Brien")
+  hand_in(tab)
+  tab.click("Next student")
+  start_turn(tab, "o’brien")
+  expect tab.is_visible("O'Brien has already handed in")
+  tab.click("Go back")
+  start_turn(tab, "OBrien")
+  expect tab.is_visible("You haven't marked anything yet.")
+}
+
+test "nor does a zero-width space" {
+  tab = open_tab(gradebook)
+  start_turn(tab, "Chen\u{200b}")
+  expect tab.is_visible("Chen has already handed in")
 }
