@@ -1,4 +1,4 @@
-import ./helpers { entry, exercise_with, hand_in, mark, named }
+import ./helpers { entry, exercise_with, hand_in, mark, named, old_file }
 import ./span { Span }
 
 test "a name is the same student whatever its capitals and spacing" {
@@ -239,4 +239,58 @@ test "with no yes, an edit is saved only if every place is still on some of its 
   place = (exercise.faults + exercise.decoys)[0].places()[Int(is_second_place)]
   code = exercise.program.excerpt(place)
   expect List.filled_by(own.size(), at => "call{own.first - 1 + at}(").any(it => code.contains(it))
+}
+
+type Six = Size where it < 6
+type Four = Size where it < 4
+type Hidden = List<(Size, Six)> where it.size <= 3
+data Spelling { apostrophe: Four, hidden: Hidden, is_upper: Bool, has_wide_space: Bool }
+
+// Every spelling is of Zoë O'Brien, with invisible characters anywhere in it, even before the
+// accent.
+fn Spelling.text(self) -> Text {
+  space = if @has_wide_space { "\u{a0}" } else { " " }
+  var parts: List<Text> = [
+    "Zo",
+    "e",
+    "\u{308}",
+    space,
+    "O",
+    ["'", "‘", "’", "ʼ"][@apostrophe],
+    "Brien",
+  ]
+  for (at, which) in @hidden {
+    invisible = ["\u{200b}", "\u{200c}", "\u{200d}", "\u{2060}", "\u{feff}", "\u{ad}"][which]
+    parts.insert(at % (parts.size + 1), invisible)
+  }
+
+  if @is_upper { parts.join("").upper_ascii() } else { parts.join("") }
+}
+
+test "every spelling of a name finds the one review, and can't start another" (
+  first: Spelling,
+  second: Spelling,
+) {
+  var exercise = exercise_with([])
+  for name in ["Zoë OBrien", "ZoëO'Brien", first.text(), second.text()] {
+    exercise.enroll(named(name))
+  }
+
+  expect exercise.reviews.size == 3
+  expect exercise.review_to_resume(second.text()) == exercise.reviews[2]
+}
+
+test "an old file that has two spellings opens, and each resumes its own review" (
+  first: Spelling,
+  second: Spelling,
+) {
+  names = [first, second].filter_map(spelling => Name.of(spelling.text()))
+  if names[0].identity == names[1].identity { return }
+  var exercise = exercise_with([])
+  for student in names {
+    exercise = json.decode<Exercise>(old_file(exercise, Review { student }))
+  }
+
+  expect [first, second].map(it => exercise.review_to_resume(it.text())?.student)
+    == names.map(name => some(name))
 }
