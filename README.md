@@ -57,7 +57,7 @@ A mark *fits* a fault if it isn't huge, shares a line with one of the fault's pl
 
 **Changes**
 
-- **A name has one review** of an exercise. A student's step is accepted just when they've started and haven't handed in, the mark that it changes is theirs, its lines are in the program, and the allowance permits it. It does what it says, and touches nothing else.
+- **A name has one review** of an exercise, and signing in starts none for another spelling of it. A student's step is accepted just when they've started and haven't handed in, the mark that it changes is theirs, its lines are in the program, and the allowance permits it. It does what it says, and touches nothing else.
 - **No review is handed in that spends more than its allowance,** by any method of an exercise. The allowance, and the count of lines left, are just as given above. A file that's opened may still hold such a review.
 - **A dismissal, deleting a review, and adding, rewriting or deleting an entry of the key** each change just that one thing. One that's refused changes nothing.
 - **An edit of the program** is refused if the program isn't the one that the form opened with, or if it's found to leave nothing of a place that the instructor wasn't warned of. Finding those places is only tested.
@@ -76,7 +76,7 @@ One more is proved of the page itself. Deleting an exercise, a review, an entry 
 ## Other things that it does
 
 - Grades aren't saved, but are worked out from the key, so any change to the key regrades everyone.
-- Capitals and spacing don't make a different name, but any other character does, even an invisible one or a curly apostrophe. Deleting a review lets that student start again.
+- Capitals and spacing don't make a different name. Nor do ‘, ’ or ʼ in place of ', or U+200B to U+200D, U+2060, U+FEFF and the soft hyphen. Any other character does. If an old save has two spellings of a name, each resumes its own review, and a third resumes the earlier. Deleting a review lets that student start again.
 - Tabs of one browser share the exercises, and each has its own turn. A turn is at one exercise, so opening another asks for the name again.
 
 ## The code

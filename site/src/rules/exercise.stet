@@ -170,24 +170,29 @@ pub fn Exercise.review_by(self, student: Name) -> Review? {
   @reviews[try @position_of(student)]
 }
 
-// An earlier version saved names with any kind of space in them, so several may match what's typed.
-// The one with the very same spaces comes first.
+// An old save may have several spellings of a name. The very same one comes first, and then one
+// that differs only in its kinds of space.
 pub fn Exercise.review_to_resume(self, typed: Str) -> Review? {
-  if Name.of(typed) is some(exact) and @review_by(exact) is some(review) { return review }
-  student = try Name.from_typed(typed)
-  @reviews.first_where(review => Name.from_typed(review.student.text)?.identity == student.identity)
+  exact = try Name.of(typed)
+  if @review_by(exact) is some(review) { return review }
+  alike = @reviews.filter(review => review.student.is_like(exact))
+  spaced = Name.from_typed(typed)?.identity
+  alike.first_where(review => Name.from_typed(review.student.text)?.identity == spaced)
+    else alike.first()
 }
 
-// Does nothing if the student has a review already.
+// Does nothing if the student has a review already, under any spelling.
 pub fn Exercise.enroll(edit self, student: Name) {
   claim identical(self, Exercise { ..old self, reviews: @reviews })
-  claim if (old self).review_by(student) is none {
-    @reviews == old @reviews + [Review { student }]
-  } else {
+  claim if any review in old @reviews { review.student.is_like(student) } {
     @reviews == old @reviews
+  } else {
+    @reviews == old @reviews + [Review { student }]
   }
 
-  if @position_of(student) is none { @reviews.push(Review { student }) }
+  if not @reviews.any(review => review.student.is_like(student)) {
+    @reviews.push(Review { student })
+  }
 }
 
 // A total may stay above the allowance, so long as it doesn't rise.

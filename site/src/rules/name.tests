@@ -10,7 +10,7 @@ test "an accent is the same however it was typed, but it counts" {
   expect Name.from_typed("Zoe")?.identity != Name.from_typed("Zoë")?.identity
 }
 
-expect Name.from_typed("\u{200b}") is none
+expect Name.from_typed("\u{200b}") is none and Name.from_typed("\u{ad} \u{2060}") is none
 
 test "a name is the same student once it has been saved and read back" (typed: Text) {
   name = Name.from_typed(typed) else return

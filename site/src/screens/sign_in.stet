@@ -19,15 +19,13 @@ pub view SignIn(id: Int, exercise: Exercise) {
   }
 
   fn start() {
-    student = Name.from_typed(@typed) else {
-      @problem = "Give your name first."
-      return Window.focus("student-name")
-    }
-
     if exercise.review_to_resume(@typed) is some(review) {
       await return_as(id, review.student, review.is_handed_in)
-    } else if course.change(id, :enroll(student)) {
-      seat.give_to(id, student)
+    } else if Name.from_typed(@typed) is some(student) {
+      if course.change(id, :enroll(student)) { seat.give_to(id, student) }
+    } else {
+      @problem = "Give your name first."
+      Window.focus("student-name")
     }
   }
 

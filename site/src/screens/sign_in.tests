@@ -1,5 +1,5 @@
 import test_tabs { BrowserTab, css, open_tab }
-import ./steps { add_mark, gradebook, guest_list, hand_in, start_turn }
+import ./steps { add_mark, gradebook, guest_list, hand_in, scores, start_turn }
 
 with test_tabs
 
@@ -63,4 +63,27 @@ test "nor does a zero-width space" {
   tab = open_tab(gradebook)
   start_turn(tab, "Chen\u{200b}")
   expect tab.is_visible("Chen has already handed in")
+}
+
+test "an old save with both spellings has both scores, and each leads to its own review" {
+  tab = open_tab(guest_list)
+  for (student, line) in [("O'Brien", 20), ("Stand-in", 3)] {
+    start_turn(tab, student)
+    add_mark(tab, line, line, "Wrong logic")
+    hand_in(tab)
+    tab.click("Next student")
+  }
+
+  saved = tab.stored(:local, "planted-bugs") else ""
+  tab.store(:local, "planted-bugs", saved.replace("Stand-in", "O’Brien"))
+  for (student, score) in [("O'Brien", 1), ("O’Brien", 0)] {
+    tab.visit(guest_list)
+    start_turn(tab, student)
+    tab.click("That's me")
+    tab.reload()
+    expect tab.texts(css("h1")) == ["You caught {score} of 5"]
+    expect scores(tab) == ["O'Brien 1", "O’Brien 0"]
+    tab.click("Review")
+    tab.click("Next student")
+  }
 }
