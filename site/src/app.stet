@@ -5,6 +5,7 @@ import widgets/tooltips
 import ./address
 import ./course
 import ./parts/top_bar { TopBar }
+import ./rules/exercise as exercise_rules { Exercise }
 import ./screens/exercise { ExerciseScreen }
 import ./screens/home { Home }
 import ./screens/setup { NewExercise }
@@ -21,6 +22,10 @@ claim before course.change(_, change) {
   change is not :remove_review(_) | :remove_entry(_, _) | :take_step(_, :hand_in)
     or dialog.confirm returned true
 }
+
+// That holds even if another kind of change comes to call these.
+claim before Exercise.remove_review(_, _) { dialog.confirm returned true }
+claim before Exercise.remove_entry(_, _, _) { dialog.confirm returned true }
 
 // Nor does it vouch for a warning about the key that it never gave.
 claim before course.change(_, change) {
