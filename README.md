@@ -19,7 +19,7 @@ It comes with three sample exercises. Two have made-up classmates, and the grade
 
 ## Rules and limits
 
-The brief leaves these open, and the owner has settled them.
+These go beyond the brief.
 
 - **"One mark, one fault" outranks crediting everyone.** A mark that already earns a fault doesn't earn a newly accepted one too. The instructor is told who that affects before she saves.
 - **A mark that fits two faults earns the earlier in the key,** even if it's exactly on the later one. So widening an early fault can take a student's mark off a later one. Their score stays, but the class's list changes, and the instructor is told before she saves.
@@ -30,7 +30,7 @@ The brief leaves these open, and the owner has settled them.
 - **The curtain has no password.** The answers are shown to anyone who says that they're the instructor, or gives the name of someone who has handed in. That stops accidents, and not cheating.
 - **The key follows an edit of the code, up to a point.** A place follows lines that stay, however they're indented, and lines that are rewritten where they stand, if they keep a word, name or number. It follows code that's moved only if that's unchanged and has no copy elsewhere. If a place has nothing left to follow, the instructor is asked first, with each fault and decoy named, and a yes puts it on the line that takes its place. The page compares text and not meaning, so it doesn't ask when a fault is mended, or is replaced by other code that shares a word with it, and it can mix up lines that are alike.
 - **A hand-in that can't be saved doesn't happen.** The student is told, sees no answers and can try again. Any other change that can't be saved stays on screen, with a warning, and goes in with the next save. Make room from that same tab, by deleting an exercise: once another tab has saved, one with unsaved changes can't save until it's reloaded, which drops them.
-- **A damaged exercise hides no other.** The first screen names it until it's deleted there, after a yes, and offers its text, which **Open a file** reads once it's mended. Every save keeps that text. A save that isn't valid JSON, or has no list of exercises, is kept whole in the same way, and the samples are shown. A save that an earlier version set aside comes back as extra exercises. Damage that leaves an exercise readable isn't noticed.
+- **A damaged exercise hides no other.** The first screen names it until it's deleted there, after a yes, and offers its text, which **Open a file** reads once it's mended. Every save keeps that text, except one by an earlier version of the page. A save that isn't valid JSON, or has no list of exercises, is kept whole in the same way, and the samples are shown. A save that an earlier version set aside comes back as extra exercises. Damage that leaves an exercise readable isn't noticed.
 - **A killed browser can lose the last minute,** and if two tabs save within a few milliseconds, one change may be lost.
 
 ## The rules, and what's proved
@@ -62,10 +62,10 @@ A mark *fits* a fault if it isn't huge, shares a line with one of the fault's pl
 - **A dismissal, deleting a review, and adding, rewriting or deleting an entry of the key** each change just that one thing. One that's refused changes nothing.
 - **An edit of the program** is refused if the program isn't the one that the form opened with, or if it's found to leave nothing of a place that the instructor wasn't warned of. Finding those places is only tested.
 - **No method of an exercise** can change the code once anyone has started, or a handed-in review's marks apart from the instructor's replies. That covers methods that are added later.
-- **No review is lost** by any change that a screen can ask for, unless it names that review or its exercise for deletion. Only a student's own step changes their marks, and adding an exercise replaces none. That covers changes that are added later.
+- **No review is lost** by any change that a screen can ask for, unless it names that review or its exercise for deletion. Only a student's own step changes their marks, apart from the instructor's replies, and adding an exercise replaces none. That covers changes that are added later.
 - **Text that couldn't be read stays** through every change but its own deletion. Finding that text in a save is only tested.
 
-One more is proved of the page itself. Deleting an exercise, a review, an entry or unread text, handing in, or saving an edit that needs that warning, comes only after a yes in a dialog, though nothing proves that the dialog asked the right question. That proof relies on Stet's experimental model of a page. The compiler also checks that nothing is saved except by the few functions in course.stet and seat.stet that app.stet lists.
+One more is proved of the page itself. Deleting an exercise, a review, an entry or unread text, handing in, or saving an edit that needs that warning, comes only after a yes in a dialog, though nothing proves that the dialog asked the right question. That proof relies on Stet's experimental model of a page, and covers handing in only as a student's step. The compiler also checks that nothing is saved except by the few functions in course.stet and seat.stet that app.stet lists. It's only tested that those keep to the rules above, as when one reads a save or takes back a hand-in.
 
 **Where the proofs stop.** Apart from that one, they don't cover the screens. The ones about Save are in saving.stet, which makes the same calls as the screens, and it's only tested that the screens make them. The proofs say nothing of a call that panics, except in grading.
 
