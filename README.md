@@ -17,6 +17,15 @@ It comes with three sample exercises. Two have made-up classmates, and the grade
 - **The instructor** pastes a program into **Plant your own**. In **Answer key** she marks each fault, the other places where it could fairly be noticed, and the decoys. In **Queue** she accepts a finding as a new fault, counts it as a fault or a decoy that she has already, or dismisses it with a reply.
 - **An exercise's menu** copies it for a new class, or downloads it as a backup that **Open a file** reads. Scores can be downloaded as CSV.
 
+### On the students' own devices
+
+1. **Hand it out.** The instructor chooses **Download a handout** in the exercise's menu, and sends that file to the class. It has the title, brief, file name, code and number of faults, and nothing else.
+2. **Review it.** A student gives it to **Open a file** in their own browser, and marks it as usual. **Download my review** gives a file with just their marks, to send back. They see no score, and can go on editing and download again. Several can share a device.
+3. **Collect.** On **Scores**, she chooses **Collect reviews** and picks all the files at once. A report says what came of each.
+4. **Give back the results.** She sends out **Download, with its answers**, and each student opens it and gives their name. That file has the whole class's reviews.
+
+**Names are taken on trust.** Nothing shows who really made a file, and anyone can give any name or edit a file by hand. Every browser also comes with the samples and their answers, so those are only good for practice.
+
 ## Rules and limits
 
 These go beyond the brief.
@@ -32,6 +41,22 @@ These go beyond the brief.
 - **A hand-in that can't be saved doesn't happen.** The student is told, sees no answers and can try again. Any other change that can't be saved stays on screen, with a warning, and goes in with the next save. Make room from that same tab, by deleting an exercise: once another tab has saved, one with unsaved changes can't save until it's reloaded, which drops them.
 - **A damaged exercise hides no other.** The first screen names it until it's deleted there, after a yes, and offers its text, which **Open a file** reads once it's mended. Every save keeps that text, except one by an earlier version of the page. A save that isn't valid JSON, or has no list of exercises, is kept whole in the same way, and the samples are shown. A save that an earlier version set aside comes back as extra exercises. Damage that leaves an exercise readable isn't noticed.
 - **A killed browser can lose the last minute,** and if two tabs save within a few milliseconds, one change may be lost.
+
+### Handouts and collecting
+
+- **A handout has only Review.** It has no key, nothing is handed in on it, and its program can't be edited. It's saved, kept if damaged, and deleted as an exercise is.
+- **The same handout is listed once.** One that differs in anything, even its title or number of faults, is another handout, and starts with no marks. A damaged handout's mended text is added beside it if that has marks to bring back.
+- **Once a handout has been downloaded, every change to that exercise's code asks first.** A backup remembers that, and a copy for a new class doesn't.
+- **Files are collected in order,** and each gets the first of these that applies:
+  1. *Unreadable:* it's damaged, or isn't a review. That includes a blank name, and a mark outside the file's own code. Damage that leaves a review readable isn't noticed.
+  2. *Other code:* its code isn't exactly this exercise's. The title, brief and file name don't matter.
+  3. *Already here:* the review that its name would resume is handed in, with the same lines, types and explanations in any order. A mark that's there twice counts twice.
+  4. *Over:* it spends more than the allowance of the key as it is now.
+  5. *Name taken:* its name would resume a review, finished or not.
+  6. *Added:* it's handed in like any other. A reply or a score in the file is ignored.
+- **For a taken name,** the instructor sees both sets of marks. She keeps the review that's here, replaces it after a yes, or adds the file under a free name. A replaced review keeps its place and the spelling of its name, and loses its replies. Any of the three is refused if that review has changed since she was shown it, or the file is no longer fit to add.
+- **A review that can't be saved isn't added, and replaces none.** The others that fit are still added, and the report offers to try again.
+- **The report** has first the files that wait for her, then those that a student has to send again, and then the rest. It lasts until she closes it, collects into that exercise again or reloads. Files can always be picked again.
 
 ## The rules, and what's proved
 
