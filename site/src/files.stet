@@ -5,6 +5,7 @@ import widgets/toasts
 import ./course
 import ./rules/course as course_rules { Unread }
 import ./rules/exercise { Exercise }
+import ./rules/handout { write_handout }
 import ./rules/scores { spreadsheet }
 
 pub fn download_scores(exercise: Exercise) {
@@ -14,6 +15,10 @@ pub fn download_scores(exercise: Exercise) {
 // The file has the key and the reviews too, so it's a backup and not a handout.
 pub fn download_exercise(exercise: Exercise) {
   Files.download(File([json.pretty(json.encode(exercise))], "{exercise.program.title}.json"))
+}
+
+pub fn download_handout(exercise: Exercise) {
+  Files.download(File([write_handout(exercise)], "{exercise.program.title} (handout).json"))
 }
 
 // An exercise's text can be opened as a file once it has been mended.

@@ -70,6 +70,9 @@ view ExerciseCard(id: Int, exercise: Exercise) {
         <menus.MenuItem on.click={course.add(exercise.for_new_class())}>
           "Copy for a new class"
         </menus.MenuItem>
+        <menus.MenuItem on.click={files.download_handout(exercise)}>
+          "Download a handout"
+        </menus.MenuItem>
         <menus.MenuItem on.click={files.download_exercise(exercise)}>
           "Download, with its answers"
         </menus.MenuItem>

@@ -1,19 +1,9 @@
 import test_tabs { BrowserTab, css, open_tab }
-import ./steps { add_mark, guest_list, hand_in, start_turn }
+import ./steps { add_mark, choose, guest_list, hand_in, open_file, start_turn }
 
 with test_tabs
 
 fn facts(tab: BrowserTab) -> List<Text> { tab.texts(css(".facts span")) }
-
-fn choose(tab: BrowserTab, exercise: Str, item: Str) {
-  tab.click("More for {exercise}")
-  tab.click(item)
-}
-
-fn open_file(tab: BrowserTab, text: Str) {
-  tab.add_file("exercise.json", "application/json", text.bytes)
-  tab.type(css("input[type=file]"), "exercise.json")
-}
 
 test "a review counts on its exercise's card only once it's handed in" {
   tab = open_tab(guest_list)

@@ -1,9 +1,29 @@
 // The steps that the page tests share.
-import test_tabs { BrowserTab, css, open_tab }
+import test_tabs { BrowserTab, TestFile, css, open_tab }
 
 pub const gradebook = "/?exercise=1"
 pub const checkout = "/?exercise=2"
 pub const guest_list = "/?exercise=3"
+
+pub fn choose(tab: BrowserTab, exercise: Str, item: Str) {
+  tab.click("More for {exercise}")
+  tab.click(item)
+}
+
+pub fn open_file(tab: BrowserTab, text: Str) {
+  tab.add_file("exercise.json", "application/json", text.bytes)
+  tab.type(css("input[type=file]"), "exercise.json")
+}
+
+pub fn last_download(tab: BrowserTab) -> TestFile {
+  tab.downloads().last() else panic("nothing was downloaded")
+}
+
+pub fn get_handout(tab: BrowserTab, exercise: Str = "The gradebook") -> Text {
+  tab.click("Find the Planted Bugs")
+  choose(tab, exercise, "Download a handout")
+  last_download(tab).text()
+}
 
 pub fn start_turn(tab: BrowserTab, student: Str) {
   tab.type("Your name", student)
