@@ -27,10 +27,10 @@ claim before course.change(_, change) {
 claim before Exercise.remove_review(_, _) { dialog.confirm returned true }
 claim before Exercise.remove_entry(_, _, _) { dialog.confirm returned true }
 
-// Nor does it vouch for a warning about the key that it never gave.
+// Nor does it vouch for a warning about the key or the handouts that it never gave.
 claim before course.change(_, change) {
-  if change is :set_program(_, _, warned_of) {
-    warned_of.is_empty() or dialog.confirm returned true
+  if change is :set_program(_, _, warned_of, may_outdate) {
+    (warned_of.is_empty() and not may_outdate) or dialog.confirm returned true
   }
 }
 

@@ -17,7 +17,8 @@ pub fn download_exercise(exercise: Exercise) {
   Files.download(File([json.pretty(json.encode(exercise))], "{exercise.program.title}.json"))
 }
 
-pub fn download_handout(exercise: Exercise) {
+pub fn download_handout(id: Int, exercise: Exercise) {
+  if not exercise.is_handed_out { course.change(id, :hand_out) }
   Files.download(File([write_handout(exercise)], "{exercise.program.title} (handout).json"))
 }
 

@@ -14,7 +14,8 @@ pub type Change =
   | set_dismissals(List<Remark>, reply: Text?)
   | save_entry(EntryDraft, Entry)
   | remove_entry(Role, Entry)
-  | set_program(from: Program, to: Program, warned_of: List<Entry>)
+  | set_program(from: Program, to: Program, warned_of: List<Entry>, may_outdate: Bool)
+  | hand_out
 
 // The review is still there, with the same marks unless its own student has taken a step.
 spec fn Change.leaves(self, was: Review, reviews: [Review]) -> Bool {
@@ -45,6 +46,9 @@ pub fn Change.make_in(self, edit exercise: Exercise) fails Refusal {
     }
     :save_entry(draft, entry) => draft.save_in(edit exercise, entry)
     :remove_entry(role, entry) => exercise.remove_entry(role, entry)
-    :set_program(from, to, warned_of) => exercise.set_program(from, to, warned_of: warned_of)
+    :set_program(from, to, warned_of, may_outdate) => {
+      exercise.set_program(from, to, warned_of: warned_of, may_outdate: may_outdate)
+    }
+    :hand_out => exercise.hand_out()
   }
 }

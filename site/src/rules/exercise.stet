@@ -30,6 +30,7 @@ pub type Exercise {
   pub readonly faults: List<Entry> = [],
   pub readonly decoys: List<Entry> = [],
   pub readonly reviews: List<Review> = [],
+  pub readonly is_handed_out: Bool = false,  // Whether a handout of it has ever been downloaded.
 }
   // Nobody has two reviews, or a fault could pay them twice.
   // allow(slow-guard): a class has dozens of students, and not thousands.
@@ -113,12 +114,20 @@ pub fn Exercise.new(program: Program) -> Exercise { Exercise { program } }
 pub fn Exercise.for_new_class(self) -> Exercise {
   claim result.faults == @faults and result.decoys == @decoys and result.reviews.is_empty()
   claim result.program == Program { ..@program, title: result.program.title }
+  claim not result.is_handed_out
 
   Exercise {
     ..self,
     program: Program { ..@program, title: "{@program.title} (new class)" },
     reviews: [],
+    is_handed_out: false,
   }
+}
+
+pub fn Exercise.hand_out(edit self) {
+  claim identical(self, Exercise { ..old self, is_handed_out: true })
+
+  @is_handed_out = true
 }
 
 pub fn Exercise.key(self) -> Key {
@@ -358,12 +367,14 @@ pub fn Exercise.stranded_by(self, program: Program) -> List<Entry> {
   (@faults + @decoys).filter(entry => not entry.places().all(place => moves.can_follow(place)))
 }
 
-// `warned_of` are the stranded entries that the instructor has agreed to.
-pub fn Exercise.set_program(edit self, from: Program, program: Program, warned_of: [Entry] = []) {
+// `warned_of` are the stranded entries that the instructor has agreed to, and `may_outdate` says
+// that she has agreed to leave the handouts with old code.
+pub fn Exercise.set_program(edit self, from: Program, program: Program, warned_of: [Entry] = [], may_outdate: Bool = false) {
   // Nothing is replaced that the instructor didn't have in front of her, or stranded unawares.
   claim succeeds
     == (old @program == from
       and (@reviews.is_empty() or program.source == from.source)
+      and (may_outdate or not old @is_handed_out or program.source == from.source)
       and every entry in (old self).stranded_by(program) { warned_of.has(entry) })
 
   // Nobody's marks end up on code that they never saw.
@@ -379,6 +390,7 @@ pub fn Exercise.set_program(edit self, from: Program, program: Program, warned_o
   if @program != from { fail Refusal.out_of_date }
   if program.source != @program.source {
     if not @reviews.is_empty() { fail Refusal.has_reviews }
+    if @is_handed_out and not may_outdate { fail Refusal.out_of_date }
     if not @stranded_by(program).all(entry => warned_of.has(entry)) { fail Refusal.out_of_date }
     moves = line_moves(@program.lines(), program.lines())
     @faults = @faults.map(entry => move_entry(entry, moves, program))

@@ -28,14 +28,32 @@ fn create(program: Program) {
   router.replace(address.of(id, :answers))
 }
 
-fn confirm_stranding(exercise: Exercise, stranded: [Entry]) -> Bool {
+const handout_warning = "This edit means that reviews of the old code can't be collected."
+
+fn stranding_warning(exercise: Exercise, stranded: [Entry]) -> Text {
   names = stranded.map(entry => {
     "the {if exercise.faults.has(entry) { "fault" } else { "decoy" }} “{entry.title}”"
   })
 
+  "It leaves nothing of a place that you marked for {names.join(", and for ")}. Each such place will move to a nearby line, which may be sound."
+}
+
+// An edit that needs both warnings gets them in one question.
+fn confirm_edit(exercise: Exercise, stranded: [Entry], outdates: Bool) -> Bool {
+  var reasons = List<Text>(), details = List<Text>()
+  if outdates {
+    reasons.push("you've handed out this code")
+    details.push(handout_warning)
+  }
+
+  if not stranded.is_empty() {
+    reasons.push("the key can't follow this edit")
+    details.push(stranding_warning(exercise, stranded))
+  }
+
   await dialog.confirm(
-    "Save, though the key can't follow this edit?",
-    detail: "It leaves nothing of a place that you marked for {names.join(", and for ")}. Each such place will move to a nearby line, which may be sound.",
+    "Save, though {reasons.join(", and ")}?",
+    detail: details.join(" "),
     accept: "Save anyway",
     decline: "Keep editing",
   )
@@ -45,8 +63,10 @@ fn update(id: Int, exercise: Exercise, from: Program, program: Program) {
   // There's no point in asking about an edit that will be refused.
   is_open = exercise.program == from and exercise.reviews.is_empty()
   stranded = if is_open { exercise.stranded_by(program) } else { [] }
-  if not stranded.is_empty() and not await confirm_stranding(exercise, stranded) { return }
-  if course.change(id, :set_program(from, program, stranded)) {
+  outdates = is_open and exercise.is_handed_out and program.source != from.source
+  needs_yes = outdates or not stranded.is_empty()
+  if needs_yes and not await confirm_edit(exercise, stranded, outdates) { return }
+  if course.change(id, :set_program(from, program, stranded, outdates)) {
     router.push(address.of(id, :answers))
   }
 }

@@ -1,6 +1,7 @@
 import test_tabs { BrowserTab, css, open_tab }
 import ./steps {
-  add_mark, gradebook, guest_list, hand_in, open_as_instructor, pins, select, start_turn,
+  add_mark, choose, get_handout, gradebook, guest_list, hand_in, open_as_instructor, pins, select,
+  start_turn,
 }
 
 with test_tabs
@@ -150,4 +151,53 @@ test "the question names each fault and decoy concerned, and a yes covers no oth
   expect tab.is_visible("That has just been changed or removed in another tab.")
   tab.click("Save")
   expect asked_about(tab)[1] == "Added meanwhile" and other.is_visible("35 lines")
+}
+
+const handout_question = "Save, though you've handed out this code?"
+
+fn open_handed_out() -> BrowserTab {
+  _ = get_handout(open_tab("/"), exercise: "The guest list")
+  open_as_instructor(guest_list, "answers")
+}
+
+test "once it's handed out, each change to the code asks first, and a new title doesn't" {
+  set_time_limit(120s)
+  tab = open_handed_out()
+  tab.click("Edit the program")
+  tab.type("Title", "Guests")
+  tab.click("Save")
+  expect tab.title() == "Answer key · Guests"
+  for lines in [35, 36] {
+    code = edit_guest_list(tab, "#include <stdio.h>", "// Guests\n#include <stdio.h>")
+    expect tab.is_visible(handout_question)
+    tab.click("Keep editing")
+    expect tab.value("Code") == code and open_tab(guest_list).is_visible("{lines} lines")
+    tab.click("Save")
+    tab.click("Save anyway")
+    expect tab.is_visible("{lines + 1} lines")
+  }
+}
+
+test "a copy for a new class hasn't been handed out" {
+  set_time_limit(120s)
+  tab = open_handed_out()
+  tab.visit("/")
+  choose(tab, "The guest list", "Copy for a new class")
+  tab.visit("/?exercise=4&screen=answers")
+  _ = edit_guest_list(tab, "#include <stdio.h>", "// Guests\n#include <stdio.h>")
+  expect tab.is_visible("36 lines")
+}
+
+test "a yes about the key doesn't cover a handout that another tab downloads meanwhile" {
+  set_time_limit(120s)
+  tab = open_as_instructor(guest_list, "answers")
+  _ = edit_guest_list(tab, "    printf(name);\n", "")
+  other = open_handed_out()
+  tab.click("Save anyway")
+  expect other.is_visible("35 lines")
+  tab.click("Save")
+  expect tab.has_text(css("dialog"), "reviews of the old code can't be collected")
+  expect asked_about(tab) == ["A name is used as a format"]
+  tab.click("Save anyway")
+  expect other.is_visible("34 lines")
 }

@@ -70,7 +70,7 @@ view ExerciseCard(id: Int, exercise: Exercise) {
         <menus.MenuItem on.click={course.add(exercise.for_new_class())}>
           "Copy for a new class"
         </menus.MenuItem>
-        <menus.MenuItem on.click={files.download_handout(exercise)}>
+        <menus.MenuItem on.click={files.download_handout(id, exercise)}>
           "Download a handout"
         </menus.MenuItem>
         <menus.MenuItem on.click={files.download_exercise(exercise)}>
