@@ -40,6 +40,7 @@ claim never uses Storage.set except [
   course.add_samples,
   course.change,
   course.discard,
+  course.open,
   course.recover_set_aside,
   course.remove,
   seat.give_to,

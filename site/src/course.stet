@@ -70,6 +70,9 @@ pub fn discard(damaged: Unread) {
 // Returns the new exercise's id.
 pub fn add(exercise: Exercise) -> ignorable Int { @store.change(course => course.add(exercise)) }
 
+// Returns none for a handout that's here already.
+pub fn open(exercise: Exercise) -> Int? { @store.change(course => course.open(exercise)) }
+
 // Returns false if the change is refused, and tells the person why.
 pub fn change(id: Int, wanted: Change) -> ignorable Bool {
   before_hand_in = @store.change(course => {

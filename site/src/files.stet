@@ -5,7 +5,7 @@ import widgets/toasts
 import ./course
 import ./rules/course as course_rules { Unread }
 import ./rules/exercise { Exercise }
-import ./rules/handout { write_handout }
+import ./rules/handout { read_handout, write_handout }
 import ./rules/scores { spreadsheet }
 
 pub fn download_scores(exercise: Exercise) {
@@ -27,16 +27,22 @@ pub fn download_unread(unread: Unread) {
   Files.download(File([unread.text()], "{unread.title() else "Saved text"} (unread).json"))
 }
 
-// The file becomes a new exercise, and never replaces one.
+// The file becomes a new exercise or handout, and never replaces one.
 pub action open_exercise(file: File) {
   queue if running
 
   text = await Files.read_text(file) else ""
-  exercise = json.try_decode<Exercise>(text) else return toasts.show(
-    "That file isn't an exercise from this page, or it's damaged.",
-    kind: :error,
-  )
+  exercise = json.try_decode<Exercise>(text)
+    else read_handout(text)
+    else return toasts.show(
+      "That file isn't an exercise from this page, or it's damaged.",
+      kind: :error,
+    )
 
-  course.add(exercise)
-  toasts.show("Added “{exercise.program.title}”.", kind: :success)
+  what = "{if exercise.is_handout() { "the handout " } else { "" }}“{exercise.program.title}”"
+  id = course.open(exercise) else return toasts.show("You have {what} already.")
+  toasts.show("Added {what}.", kind: :success)
+
+  // On a student's phone it would be far down, below the samples.
+  if exercise.is_handout() { Window.scroll_into_view("exercise-{id}") }
 }

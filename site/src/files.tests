@@ -1,6 +1,10 @@
 // A handout's way to a student, and their review's way out again.
 import test_tabs { BrowserTab, css, open_tab }
-import ./screens/steps { get_handout, gradebook, last_download, open_as_instructor, pins }
+import ./address { Screen }
+import ./screens/steps {
+  add_mark, add_zeds_marks, choose, get_handout, gradebook, last_download, open_as_instructor,
+  open_file, open_handout, pins, start_turn,
+}
 
 with test_tabs
 
@@ -23,4 +27,72 @@ test "a handout is the same whatever the key says and whoever has handed in" {
   }
 
   expect not first.contains("Amara") and not first.contains("Exactly 90")
+}
+
+fn facts(tab: BrowserTab) -> List<Text> { tab.texts(css(".facts span")) }
+
+fn zeds_turn(handout: Str) -> BrowserTab {
+  tab = open_handout(handout)
+  start_turn(tab, "Zed")
+  tab
+}
+
+test "a handout is marked within its allowance, and opening it again adds and loses nothing" {
+  set_time_limit(120s)
+  handout = get_handout(open_tab("/"))
+  tab = zeds_turn(handout)
+  expect tab.is_visible("5 faults to find") and tab.is_visible("You have 17 lines left, of 17.")
+  add_zeds_marks(tab)
+  expect tab.is_visible("You have 12 lines left, of 17.")
+  tab.click("Find the Planted Bugs")
+  tab.reload()
+  open_file(tab, handout)
+  expect tab.is_visible("You have the handout “The gradebook” already.")
+  expect facts(tab)[3..] == ["5 faults · 1 started"] and tab.texts(css(".badge")) == ["Handout"]
+  tab.click("The gradebook (handout)")
+  expect tab.count(css(".mark")) == 4
+}
+
+test "a handout has no other screen, whatever the address and whoever asks" {
+  set_time_limit(120s)
+  tab = zeds_turn(get_handout(open_tab("/")))
+  is_instructor = each(false, true)
+  for screen in Screen.all {
+    if is_instructor {
+      tab.visit("{gradebook}&screen=queue")
+      tab.click("I'm the instructor")
+    }
+
+    tab.visit("/?exercise=4&screen={screen.name}&student=Zed&setup=yes")
+    expect tab.title() == "Review · The gradebook" and tab.count(css("nav a")) == 0
+    expect tab.is_visible(if is_instructor { "Whose turn is it?" } else { "Your marks" })
+  }
+}
+
+test "a handout's menu only deletes it, after a yes" {
+  tab = zeds_turn(get_handout(open_tab("/")))
+  tab.visit("/")
+  tab.click("More for The gradebook (handout)")
+  expect tab.texts(css("[role=menuitem]")) == ["Delete…"]
+  tab.click("Delete…")
+  expect tab.is_visible("Its 1 review will be gone for good.") and facts(tab).size == 4
+  tab.click("Delete")
+  tab.reload()
+  expect facts(tab).size == 3
+}
+
+test "a damaged handout is kept, and its mended text brings back its marks" {
+  set_time_limit(120s)
+  handout = get_handout(open_tab("/"))
+  tab = zeds_turn(handout)
+  add_mark(tab, 32, 32, "Wrong logic")
+  (sound, damaged) =
+    (`"first":32,"last":32},"kind":"logic"`, `"first":32,"last":99},"kind":"logic"`)
+  tab.store(:local, "planted-bugs", tab.stored(:local, "planted-bugs")?.replace(sound, damaged))
+  tab.visit("/")
+  expect facts(tab).size == 3 and tab.is_visible("One exercise, “The gradebook”, couldn't be read.")
+  for text in [handout.first_bytes(400), handout[..]] { open_file(tab, text) }
+  tab.click("Download its text")
+  open_file(tab, last_download(tab).text().replace(damaged, sound))
+  expect facts(tab)[3..] == ["5 faults · 0 started", "5 faults · 1 started"]
 }

@@ -9,7 +9,9 @@ import ../seat
 import ./beetle { Beetle }
 
 pub view TopBar() {
-  live open_id = if address.exercise_id is some(id) and course.exercises.has(id) {
+  // A handout has only one screen, so it gets no links.
+  live open_id = if address.exercise_id is some(id)
+      and course.exercises.get(id)?.is_handout() == false {
     some(id)
   } else {
     none

@@ -35,6 +35,23 @@ pub fn Course.add(edit self, take exercise: Exercise) -> ignorable Int {
   @next_id - 1
 }
 
+// The mended text of a damaged handout may have marks that the one here lacks.
+fn covers_handout(here: Exercise, opened: Exercise) -> Bool {
+  opened.is_handout()
+    and here.hidden_faults == opened.hidden_faults
+    and here.program == opened.program
+    and opened.reviews.all(review => here.reviews.has(review))
+}
+
+// Adds what was read from a file, and returns its id. That's none for a handout that's here.
+pub fn Course.open(edit self, exercise: Exercise) -> Int? {
+  claim (result is none) == any _, here in old @exercises { covers_handout(here, exercise) }
+  claim if result is some(id) { @exercises.get(id) == exercise } else { identical(self, old self) }
+
+  if @exercises.any((_, here) => covers_handout(here, exercise)) { return none }
+  @add(exercise)
+}
+
 pub fn Course.remove(edit self, id: Int) {
   claim not @exercises.has(id)
   claim every other, exercise in old @exercises { other == id or @exercises.get(other) == exercise }

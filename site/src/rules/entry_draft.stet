@@ -82,6 +82,7 @@ pub fn EntryDraft.save_in(self, edit exercise: Exercise, entry: Entry) fails Ref
   spec was = (old exercise).entries(@role)
   claim succeeds
     == (is_inside(exercise.program, entry)
+      and not exercise.is_handout()
       and not @is_answered_by((old exercise).key())
       and if @original is some(from) { was.has(from) })
   claim changes_only(@role, old exercise, exercise)

@@ -1,4 +1,5 @@
-// An exercise is a program, its answer key, and each student's review of it.
+// An exercise is a program, its answer key, and each student's review of it. A handout that has
+// been opened is an exercise too, with the number of faults in place of a key.
 import json { Json }
 import ./key { Entry, Key, Mark, widest_mark }
 import ./line_moves { LineMoves, line_moves, move_span }
@@ -22,6 +23,7 @@ pub table Refusal | message: Str {
   outside_program | "Those lines aren't in the program."
   too_few_lines   | "You don't have enough lines left for that. Narrow or remove a mark."
   over_allowance  | "Your marks are over the allowance of lines. Trim them before you hand in."
+  handout         | "A handout can only be marked."
   out_of_date     | "That has just been changed or removed in another tab."
 }
 
@@ -31,19 +33,29 @@ pub type Exercise {
   pub readonly decoys: List<Entry> = [],
   pub readonly reviews: List<Review> = [],
   pub readonly is_handed_out: Bool = false,  // Whether a handout of it has ever been downloaded.
+  pub readonly hidden_faults: Size? = none,  // If it's a handout, this is how many are to be found.
 }
   // Nobody has two reviews, or a fault could pay them twice.
   // allow(slow-guard): a class has dozens of students, and not thousands.
   claim every later in 0..@reviews.size {
     every earlier in 0..later { not @reviews[earlier].is_by(@reviews[later].student) }
-  },
-    "has a student twice"
-  claim every entry in @faults { has_places(@program, entry) }, "has a fault outside the program"
-  claim every entry in @decoys { has_places(@program, entry) }, "has a decoy outside the program"
+  }
+
+  // No fault, decoy or mark is outside the program.
+  claim every entry in @faults { has_places(@program, entry) }
+  claim every entry in @decoys { has_places(@program, entry) }
   claim every review in @reviews {
     every mark in review.marks { @program.has(mark.span) }
-  },
-    "has a mark outside the program"
+  }
+
+  // A handout has nothing to grade, or to grade by.
+  claim @hidden_faults is none or (@faults.is_empty() and @decoys.is_empty())
+  claim @hidden_faults is none or every review in @reviews { not review.is_handed_in }
+
+  // Whatever methods are added, a handout stays one, and keeps its program.
+  claim every method {
+    @hidden_faults == old @hidden_faults and (@hidden_faults is none or @program == old @program)
+  }
 
   // Whatever methods are added, nobody's marks end up on code that they never saw.
   claim every method {
@@ -82,7 +94,8 @@ spec fn spending(exercise: Exercise, marks: [Mark]) -> Int {
 
 // That's half the program's lines, rounded up, or three for each fault, whichever is more.
 spec fn is_within_allowance(exercise: Exercise, spent: Int) -> Bool {
-  2 * spent <= exercise.program.line_count() + 1 or spent <= 3 * exercise.faults.size
+  2 * spent <= exercise.program.line_count() + 1
+    or spent <= 3 * (exercise.hidden_faults else exercise.faults.size)
 }
 
 spec fn is_as_handed_in(was: Review, now: Review) -> Bool {
@@ -109,6 +122,14 @@ spec fn is_removed<T: Equal>(before: [T], after: [T], item: T) -> Bool {
 }
 
 pub fn Exercise.new(program: Program) -> Exercise { Exercise { program } }
+
+pub fn Exercise.handout(program: Program, fault_count: Size) -> Exercise {
+  Exercise { program, hidden_faults: fault_count }
+}
+
+pub fn Exercise.is_handout(self) -> Bool { @hidden_faults is not none }
+
+pub fn Exercise.fault_count(self) -> Size { @hidden_faults else @faults.size }
 
 // The same program and key, with no reviews.
 pub fn Exercise.for_new_class(self) -> Exercise {
@@ -145,7 +166,7 @@ pub fn Exercise.key(self) -> Key {
 pub fn Exercise.allowance(self) -> Int {
   claim every spent: Int { (spent <= result) == is_within_allowance(self, spent) }
 
-  max((@program.line_count() + 1) / 2, 3 * @faults.size)
+  max((@program.line_count() + 1) / 2, 3 * @fault_count())
 }
 
 // This is below zero for a review that's over.
@@ -218,7 +239,7 @@ spec fn is_allowed(exercise: Exercise, review: Review, step: Step) -> Bool {
       and exercise.program.has(to.span)
       and may_go(exercise, spent, spent - spending(exercise, [from]) + spending(exercise, [to]))
     :remove(mark) => review.marks.has(mark)
-    :hand_in => is_within_allowance(exercise, spent)
+    :hand_in => is_within_allowance(exercise, spent) and not exercise.is_handout()
   }
 }
 
@@ -248,6 +269,7 @@ pub fn Exercise.take_step(edit self, student: Name, step: Step) {
     if succeeds and review.is_by(student) { is_outcome(review, step, @reviews[at]) }
   }
 
+  if step == :hand_in and @is_handout() { fail Refusal.handout }
   position = @position_of(student) else fail Refusal.out_of_date
   (left, extra) = (@lines_left(@reviews[position]), step.extra_cost(@key().widest))
   edit review = @reviews[position]
@@ -304,6 +326,7 @@ pub spec fn Exercise.entries(self, role: Role) -> [Entry] {
 // The program, the reviews and the other half of the key are as they were.
 pub spec fn changes_only(role: Role, before: Exercise, after: Exercise) -> Bool {
   after.program == before.program
+    and after.hidden_faults == before.hidden_faults
     and after.reviews == before.reviews
     and if role == :fault { after.decoys == before.decoys } else { after.faults == before.faults }
 }
@@ -314,7 +337,7 @@ pub spec fn is_inside(program: Program, entry: Entry) -> Bool {
 }
 
 pub fn Exercise.add_entry(edit self, role: Role, entry: Entry) {
-  claim succeeds == is_inside(@program, entry)
+  claim succeeds == (is_inside(@program, entry) and not @is_handout())
   claim changes_only(role, old self, self)
   claim if fails {
     identical(self, old self)
@@ -322,6 +345,7 @@ pub fn Exercise.add_entry(edit self, role: Role, entry: Entry) {
     @entries(role) == (old self).entries(role) + [entry]
   }
 
+  if @is_handout() { fail Refusal.handout }
   if not has_places(@program, entry) { fail Refusal.outside_program }
   match role {
     :fault => @faults.push(entry)
@@ -369,10 +393,17 @@ pub fn Exercise.stranded_by(self, program: Program) -> List<Entry> {
 
 // `warned_of` are the stranded entries that the instructor has agreed to, and `may_outdate` says
 // that she has agreed to leave the handouts with old code.
-pub fn Exercise.set_program(edit self, from: Program, program: Program, warned_of: [Entry] = [], may_outdate: Bool = false) {
+pub fn Exercise.set_program(
+  edit self,
+  from: Program,
+  program: Program,
+  warned_of: [Entry] = [],
+  may_outdate: Bool = false,
+) {
   // Nothing is replaced that the instructor didn't have in front of her, or stranded unawares.
   claim succeeds
     == (old @program == from
+      and not @is_handout()
       and (@reviews.is_empty() or program.source == from.source)
       and (may_outdate or not old @is_handed_out or program.source == from.source)
       and every entry in (old self).stranded_by(program) { warned_of.has(entry) })
@@ -387,6 +418,7 @@ pub fn Exercise.set_program(edit self, from: Program, program: Program, warned_o
     @faults == old @faults and @decoys == old @decoys
   }
 
+  if @is_handout() { fail Refusal.handout }
   if @program != from { fail Refusal.out_of_date }
   if program.source != @program.source {
     if not @reviews.is_empty() { fail Refusal.has_reviews }

@@ -5,10 +5,19 @@ import ./program { Program }
 
 // The program goes by another name, or the file could be read as an exercise with an empty key.
 data Handout { program: Program, fault_count: Size }
-Handout is Json { is_saved = true; program as "handout" }
+
+Handout is Json {
+  is_saved = true
+  program as "handout"
+}
 
 pub fn write_handout(exercise: Exercise) -> Text {
   json.pretty(json.encode(Handout { program: exercise.program, fault_count: exercise.faults.size }))
+}
+
+pub fn read_handout(text: Str) -> Exercise? {
+  handout = try json.try_decode<Handout>(text)
+  Exercise.handout(handout.program, handout.fault_count)
 }
 
 // Not a byte of the file depends on the reviews, or on anything in the key but the count of faults.

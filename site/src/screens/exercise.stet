@@ -21,17 +21,18 @@ fn paper_by(papers: [Paper], student: Name?) -> Paper? {
 pub view ExerciseScreen(id: Int, exercise: Exercise) {
   live papers = papers_of(exercise)
   live own_paper = paper_by(@papers, seat.student_at(id))
-  live may_look = match address.screen {
+  live screen: address.Screen = if exercise.is_handout() { :review } else { address.screen }
+  live may_look = match @screen {
     :review => true
     :class | :scores => seat.has_instructor or @own_paper is not none
     :queue | :answers => seat.has_instructor
   }
 
-  <title>"{address.screen.label} · {exercise.program.title}"</title>
+  <title>"{@screen.label} · {exercise.program.title}"</title>
   if not @may_look {
     <Curtain id={id}/>
   } else {
-    match address.screen {
+    match @screen {
       :review => <Turn id={id} exercise={exercise} papers={@papers}/>
       :class => <ClassScreen exercise={exercise} papers={@papers}/>
       :queue => <Queue id={id} exercise={exercise} papers={@papers}/>

@@ -8,7 +8,7 @@ h2 { margin: 0 auto 0 0; font-size: 1.5rem }
   padding: 0;
 }
 
-.exercises li { position: relative; transition: box-shadow 0.15s, border-color 0.15s }
+.exercises li { position: relative; scroll-margin-top: 4rem; transition: box-shadow 0.15s, border-color 0.15s }
 .exercises li:hover { border-color: var(--ring); box-shadow: var(--shadow) }
 .exercises h3 { font-size: 1.3rem }
 .exercises h3 a { color: inherit; text-decoration: none }
@@ -16,7 +16,7 @@ h2 { margin: 0 auto 0 0; font-size: 1.5rem }
 /* The title's link covers its whole card. */
 .exercises h3 a::after { position: absolute; inset: 0; content: "" }
 
-.specimens { display: flex; flex-wrap: wrap; gap: 0.25rem; min-height: 1.75rem; padding-right: 2.5rem }
+.specimens { display: flex; flex-wrap: wrap; gap: 0.25rem; align-items: center; min-height: 1.75rem; padding-right: 2.5rem }
 .brief { flex: 1; color: var(--muted-foreground) }
 .facts { display: flex; flex-wrap: wrap; gap: 0.5rem; justify-content: space-between; align-items: baseline; font-size: 0.87rem }
 

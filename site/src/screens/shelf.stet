@@ -40,9 +40,10 @@ pub view Shelf() {
 action delete_exercise(id: Int, exercise: Exercise) {
   skip if running
 
+  answers = if exercise.is_handout() { "" } else { "answer key and " }
   is_sure = await dialog.confirm(
     "Delete “{exercise.program.title}”?",
-    detail: "Its answer key and {exercise.reviews.size.with_noun("review", "reviews")} will be gone for good.",
+    detail: "Its {answers}{exercise.reviews.size.with_noun("review", "reviews")} will be gone for good.",
     accept: "Delete",
     is_destructive: true,
   )
@@ -53,29 +54,39 @@ action delete_exercise(id: Int, exercise: Exercise) {
 view ExerciseCard(id: Int, exercise: Exercise) {
   program = exercise.program
   handed_in = exercise.reviews.count(review => review.is_handed_in)
+  progress = if exercise.is_handout() {
+    "{exercise.reviews.size} started"
+  } else {
+    "{handed_in} handed in"
+  }
 
-  <li class="sheet">
+  full_title = "{program.title}{if exercise.is_handout() { " (handout)" } else { "" }}"
+
+  <li class="sheet" id="exercise-{id}">
     <div class="specimens">
+      if exercise.is_handout() { <span class="badge primary">"Handout"</span> }
       for fault in 0..exercise.faults.size { <Beetle fault={fault}/> }
     </div>
-    <h3><a href={address.of(id, :review)}>{program.title}</a></h3>
+    <h3><a href={address.of(id, :review)} aria-label={full_title}>{program.title}</a></h3>
     <p class="brief">{program.brief}</p>
     <p class="facts">
-      <span>"{exercise.faults.size.with_noun("fault", "faults")} · {handed_in} handed in"</span>
+      <span>"{exercise.fault_count().with_noun("fault", "faults")} · {progress}"</span>
       if not program.file_name.is_empty() { <code>{program.file_name}</code> }
     </p>
     <div class="more">
-      <menus.Menu class="ghost icon" aria-label="More for {program.title}">
+      <menus.Menu class="ghost icon" aria-label="More for {full_title}">
         view label() { <Icon name={icons.ellipsis}/> }
-        <menus.MenuItem on.click={course.add(exercise.for_new_class())}>
-          "Copy for a new class"
-        </menus.MenuItem>
-        <menus.MenuItem on.click={files.download_handout(id, exercise)}>
-          "Download a handout"
-        </menus.MenuItem>
-        <menus.MenuItem on.click={files.download_exercise(exercise)}>
-          "Download, with its answers"
-        </menus.MenuItem>
+        if not exercise.is_handout() {
+          <menus.MenuItem on.click={course.add(exercise.for_new_class())}>
+            "Copy for a new class"
+          </menus.MenuItem>
+          <menus.MenuItem on.click={files.download_handout(id, exercise)}>
+            "Download a handout"
+          </menus.MenuItem>
+          <menus.MenuItem on.click={files.download_exercise(exercise)}>
+            "Download, with its answers"
+          </menus.MenuItem>
+        }
         <menus.MenuItem on.click={delete_exercise(id, exercise)}>"Delete…"</menus.MenuItem>
       </menus.Menu>
     </div>

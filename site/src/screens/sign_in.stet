@@ -88,7 +88,13 @@ view Roster(exercise: Exercise) {
           <div>
             <strong>{review.student.text}</strong>
             <small>
-              if review.is_handed_in { "Handed in" } else { "Not finished" }
+              if review.is_handed_in {
+                "Handed in"
+              } else if exercise.is_handout() {
+                "Started"
+              } else {
+                "Not finished"
+              }
             </small>
           </div>
         </li>

@@ -25,6 +25,18 @@ pub fn get_handout(tab: BrowserTab, exercise: Str = "The gradebook") -> Text {
   last_download(tab).text()
 }
 
+// Opens a handout on a student's own device, and goes to where they give their name.
+pub fn open_handout(
+  handout: Str,
+  title: Str = "The gradebook",
+  device: Str = "phone",
+) -> BrowserTab {
+  tab = open_tab("/", browser: device)
+  open_file(tab, handout)
+  tab.click("{title} (handout)")
+  tab
+}
+
 pub fn start_turn(tab: BrowserTab, student: Str) {
   tab.type("Your name", student)
   tab.click("Start my review")
@@ -40,6 +52,14 @@ pub fn add_mark(tab: BrowserTab, first: Int, last: Int, kind: Str, note: Str = "
   tab.click(kind)
   tab.type("Explanation", note)
   tab.click("Add mark")
+}
+
+// Of these marks on the gradebook, two catch a fault, one waits and one is on a decoy.
+pub fn add_zeds_marks(tab: BrowserTab) {
+  add_mark(tab, 7, 7, "Resource leak", note: "Left open.")
+  add_mark(tab, 15, 15, "Missing check", note: "May be empty.")
+  add_mark(tab, 18, 19, "Off by one", note: "Needs >=.")
+  add_mark(tab, 30, 30, "Off by one", note: "Starts at 1.")
 }
 
 pub fn hand_in(tab: BrowserTab) {
