@@ -6,7 +6,9 @@ import ./course
 import ./rules/course as course_rules { Unread }
 import ./rules/exercise { Exercise }
 import ./rules/handout { read_handout, write_handout }
+import ./rules/name { Name }
 import ./rules/scores { spreadsheet }
+import ./rules/sent_review { SentReview }
 
 pub fn download_scores(exercise: Exercise) {
   Files.download(File([spreadsheet(exercise)], "{exercise.program.title} scores.csv"))
@@ -22,6 +24,13 @@ pub fn download_handout(id: Int, exercise: Exercise) {
   Files.download(File([write_handout(exercise)], "{exercise.program.title} (handout).json"))
 }
 
+pub fn download_review(exercise: Exercise, student: Name) {
+  sent = SentReview.of(exercise, student) else panic("the student has no review")
+  file_name = "{student.text} - {exercise.program.title} (review).json"
+  Files.download(File([json.pretty(json.encode(sent))], file_name))
+  toasts.show("Now send “{file_name}” to your instructor.", kind: :success)
+}
+
 // An exercise's text can be opened as a file once it has been mended.
 pub fn download_unread(unread: Unread) {
   Files.download(File([unread.text()], "{unread.title() else "Saved text"} (unread).json"))
@@ -32,6 +41,13 @@ pub action open_exercise(file: File) {
   queue if running
 
   text = await Files.read_text(file) else ""
+  if SentReview.read(text) is some(sent) {
+    return toasts.show(
+      "That's {sent.student.text}'s review of “{sent.program.title}”. The instructor collects it on that exercise's Scores, with “Collect reviews”.",
+      duration: 15s,
+    )
+  }
+
   exercise = json.try_decode<Exercise>(text)
     else read_handout(text)
     else return toasts.show(

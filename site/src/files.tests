@@ -96,3 +96,42 @@ test "a damaged handout is kept, and its mended text brings back its marks" {
   open_file(tab, last_download(tab).text().replace(damaged, sound))
   expect facts(tab)[3..] == ["5 faults · 0 started", "5 faults · 1 started"]
 }
+
+test "students who share a device each download just their own marks, and see no score" {
+  set_time_limit(120s)
+  tab = zeds_turn(get_handout(open_tab("/")))
+  add_zeds_marks(tab)
+  always(
+    () => not tab.has_text(css("main"), "caught"),
+    () => {
+      tab.click("Download my review")
+      tab.click("Finish later")
+      start_turn(tab, "Yan")
+      add_mark(tab, 15, 15, "Error handling", note: "Divides by zero.")
+      tab.click("Download my review")
+      add_mark(tab, 6, 21, "Wrong logic", note: "Somewhere here.")
+      tab.click("Download my review")
+    },
+  )
+
+  expect tab.has_text(css("main"), "Send the file to your instructor")
+  expect tab.texts(css("h1")) == ["The gradebook"] and not tab.is_visible("Hand in my review")
+  expect tab.downloads().map(file => file.name)
+    == ["Zed", "Yan", "Yan"].map(name => "{name} - The gradebook (review).json")
+  words = ["Zed", "Left open.", "Starts at 1.", "Yan", "Divides by zero.", "Somewhere here."]
+  expect tab.downloads().map(file => words.filter(it => file.text().contains(it)).join(" ")) == [
+    "Zed Left open. Starts at 1.",
+    "Yan Divides by zero.",
+    "Yan Divides by zero. Somewhere here.",
+  ]
+}
+
+test "a review that's opened as a file changes nothing, and the page says where it goes" {
+  tab = open_tab("/")
+  zed = zeds_turn(get_handout(tab))
+  zed.click("Download my review")
+  saved = tab.stored(:local, "planted-bugs")
+  open_file(tab, last_download(zed).text())
+  expect tab.has_text(css(".toasts"), "on that exercise's Scores, with “Collect reviews”")
+  expect tab.stored(:local, "planted-bugs") == saved and facts(tab).size == 3
+}

@@ -3,6 +3,7 @@ import icons { Icon }
 import widgets/dialog
 import widgets/toasts
 import ../course
+import ../files
 import ../parts/briefing { Briefing }
 import ../parts/leave_guard { LeaveGuard }
 import ../parts/listing { Lane, Listing, Pin, Tint }
@@ -27,6 +28,14 @@ fn confirm_hand_in(id: Int, review: Review) {
   )
 
   if is_sure { take_step(id, review.student, :hand_in) }
+}
+
+fn finish(id: Int, exercise: Exercise, review: Review) {
+  if exercise.is_handout() {
+    files.download_review(exercise, review.student)
+  } else {
+    await confirm_hand_in(id, review)
+  }
 }
 
 pub view Marking(id: Int, exercise: Exercise, review: Review) {
@@ -112,9 +121,9 @@ pub view Marking(id: Int, exercise: Exercise, review: Review) {
       <button
         class="primary"
         disabled={@draft.is_begun() or @lines_left < 0}
-        on.click={await confirm_hand_in(id, review)}
+        on.click={await finish(id, exercise, review)}
       >
-        "Hand in my review"
+        if exercise.is_handout() { "Download my review" } else { "Hand in my review" }
       </button>
       <button class="ghost" disabled={@draft.is_begun()} on.click={seat.leave()}>
         "Finish later"
@@ -125,6 +134,11 @@ pub view Marking(id: Int, exercise: Exercise, review: Review) {
         <small class="muted">"Narrow or remove a mark first."</small>
       }
     </footer>
+    if exercise.is_handout() {
+      <small class="muted">
+        "Send the file to your instructor, who will score it. You can go on editing, and download it again."
+      </small>
+    }
     <LeaveGuard is_on={@draft.is_begun()}/>
   </Workspace>
 }
