@@ -200,13 +200,19 @@ pub fn Exercise.review_by(self, student: Name) -> Review? {
   @reviews[try @position_of(student)]
 }
 
+pub fn Exercise.review_to_resume(self, typed: Str) -> Review? { @review_like(try Name.of(typed)) }
+
 // An old save may have several spellings of a name. The very same one comes first, and then one
 // that differs only in its kinds of space.
-pub fn Exercise.review_to_resume(self, typed: Str) -> Review? {
-  exact = try Name.of(typed)
+pub fn Exercise.review_like(self, exact: Name) -> Review? {
+  claim match result {
+    some(review) => @reviews.has(review) and review.student.is_like(exact)
+    none => every review in @reviews { not review.student.is_like(exact) }
+  }
+
   if @review_by(exact) is some(review) { return review }
   alike = @reviews.filter(review => review.student.is_like(exact))
-  spaced = Name.from_typed(typed)?.identity
+  spaced = Name.from_typed(exact.text)?.identity
   alike.first_where(review => Name.from_typed(review.student.text)?.identity == spaced)
     else alike.first()
 }
@@ -290,6 +296,29 @@ pub fn Exercise.take_step(edit self, student: Name, step: Step) {
 
 fn position_in<T: Equal>(items: [T], item: T) -> Size {
   items.find(item) else fail Refusal.out_of_date
+}
+
+// These marks could be handed in here.
+spec fn are_fit_for(exercise: Exercise, marks: [Mark]) -> Bool {
+  not exercise.is_handout()
+    and is_within_allowance(exercise, spending(exercise, marks))
+    and every mark in marks { exercise.program.has(mark.span) }
+}
+
+// Reviews have been added at the end, if at all, and everything else is just as it was.
+pub spec fn only_adds_reviews(before: Exercise, after: Exercise) -> Bool {
+  identical(after, Exercise { ..before, reviews: after.reviews })
+    and after.reviews.size >= before.reviews.size
+    and every at, review in before.reviews { after.reviews[at] == review }
+}
+
+pub fn Exercise.add_review(edit self, review: Review) {
+  proved require are_fit_for(self, review.marks)
+  proved require every other in @reviews { not other.student.is_like(review.student) }
+  claim identical(self, Exercise { ..old self, reviews: @reviews })
+  claim @reviews == old @reviews + [review]
+
+  @reviews.push(review)
 }
 
 pub fn Exercise.remove_review(edit self, student: Name) {

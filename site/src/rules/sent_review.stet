@@ -1,6 +1,6 @@
 // The file that brings one student's marks back from their own device.
 import json { Json }
-import ./exercise { Exercise }
+import ./exercise { Exercise, Review }
 import ./key { Kind, Mark, Words }
 import ./name { Name }
 import ./program { Program }
@@ -46,4 +46,10 @@ pub fn SentReview.of(exercise: Exercise, student: Name) -> SentReview? {
 pub fn SentReview.read(text: Str) -> SentReview? {
   sent = try json.try_decode<SentReview>(text)
   if Name.from_typed(sent.student.text) is none { none } else { sent }
+}
+
+// This is the review that the student would have, had they handed in these marks.
+pub fn SentReview.review(self) -> Review {
+  marks = @marks.map(mark => Mark { span: mark.span, kind: mark.kind, note: mark.note })
+  Review { student: @student, marks, is_handed_in: true }
 }

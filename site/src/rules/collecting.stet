@@ -1,0 +1,64 @@
+// What comes of a review's file when the instructor collects it.
+import ./exercise { Exercise, Review, only_adds_reviews }
+import ./sent_review { SentMark, SentReview }
+
+pub type Outcome = other_code | already_here | over(lines: Int) | name_taken(by: Review) | added
+
+fn is_handed_in_as(review: Review, sent: SentReview) -> Bool {
+  claim result
+    == (review.is_handed_in
+      and is_permutation(review.marks.map(mark => SentMark.of(mark)), sent.marks))
+
+  marks = review.marks.map(mark => SentMark.of(mark))
+  review.is_handed_in
+    and marks.size == sent.marks.size
+    and (marks + sent.marks).all(
+      mark => marks.count(it => it == mark) == sent.marks.count(it => it == mark)
+    )
+}
+
+// This only says what collecting the file would do.
+pub fn outcome_of(exercise: Exercise, sent: SentReview) -> Outcome {
+  // A file is added just when it's on this code, within the allowance, and under a free name.
+  claim (result == :added)
+    == (sent.program.source == exercise.program.source
+      and exercise.lines_left(sent.review()) >= 0
+      and every review in exercise.reviews { not review.student.is_like(sent.student) })
+
+  // The instructor is never offered a file that's unfit to add, or someone else's review to
+  // replace.
+  claim if result is :name_taken(review) {
+    sent.program.source == exercise.program.source
+      and exercise.lines_left(sent.review()) >= 0
+      and exercise.reviews.has(review)
+      and review.student.is_like(sent.student)
+  }
+
+  if sent.program.source != exercise.program.source { return :other_code }
+  namesake = exercise.review_like(sent.student)
+  if namesake is some(review) and is_handed_in_as(review, sent) { return :already_here }
+  left = exercise.lines_left(sent.review())
+  if left < 0 { return :over(-left) }
+  if namesake is some(review) { :name_taken(review) } else { :added }
+}
+
+pub fn collect(edit exercise: Exercise, files: [SentReview]) -> List<Outcome> {
+  proved require not exercise.is_handout()
+  claim result.size == files.size
+  claim only_adds_reviews(old exercise, exercise)
+
+  // None of the files could be added afterward, so collecting them again changes nothing.
+  claim every sent in files { outcome_of(exercise, sent) != :added }
+  claim if every sent in files { outcome_of(old exercise, sent) != :added } {
+    identical(exercise, old exercise)
+  }
+
+  var outcomes = List<Outcome>()
+  for sent in files {
+    outcome = outcome_of(exercise, sent)
+    if outcome == :added { exercise.add_review(sent.review()) }
+    outcomes.push(outcome)
+  }
+
+  outcomes
+}
