@@ -39,6 +39,7 @@ claim never uses Storage.set except [
   course.add,
   course.add_samples,
   course.change,
+  course.collect,
   course.discard,
   course.open,
   course.recover_set_aside,

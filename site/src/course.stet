@@ -3,8 +3,10 @@
 import storage
 import widgets/toasts
 import ./rules/change as change_rules { Change }
+import ./rules/collecting { Outcome }
 import ./rules/course { Course, Unread }
 import ./rules/exercise { Exercise }
+import ./rules/sent_review { SentReview }
 import ./samples/checkout
 import ./samples/gradebook
 import ./samples/guests
@@ -98,4 +100,8 @@ pub fn change(id: Int, wanted: Change) -> ignorable Bool {
   }
 
   true
+}
+
+pub fn collect(id: Int, files: [SentReview]) -> List<Outcome> {
+  @store.change(course => course.collect(id, files))
 }

@@ -1,7 +1,9 @@
 // All the exercises, as they're saved.
 import json { Json, RawJson }
 import ./change { Change }
-import ./exercise { Exercise, Refusal }
+import ./collecting { Outcome }
+import ./exercise { Exercise, Refusal, only_adds_reviews }
+import ./sent_review { SentReview }
 
 // Saved text that couldn't be read: one exercise, or a save that couldn't even be taken apart.
 pub type Unread = exercise(Text) | save(Text)
@@ -13,7 +15,7 @@ pub type Course {
   pub readonly unread: List<Unread> = [],
 }
   // Whatever methods are added, no class's work is replaced, even if the saved counter is wrong.
-  claim every method except [change, remove] {
+  claim every method except [change, collect, remove] {
     every id, exercise in old @exercises { @exercises.get(id) == exercise }
   }
 
@@ -67,6 +69,17 @@ pub fn Course.change(edit self, id: Int, change: Change) {
 
   edit exercise = @exercises.get(id) else fail Refusal.out_of_date
   change.make_in(edit exercise)
+}
+
+pub fn Course.collect(edit self, id: Int, files: [SentReview]) -> List<Outcome> {
+  claim every other, was in old @exercises {
+    @exercises.get(other) is some(now)
+      and if other == id { only_adds_reviews(was, now) } else { now == was }
+  }
+
+  edit exercise = @exercises.get(id) else fail Refusal.out_of_date
+  if exercise.is_handout() { fail Refusal.handout }
+  collecting.collect(edit exercise, files)
 }
 
 pub fn Course.discard(edit self, unread: Unread) {

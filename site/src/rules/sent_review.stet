@@ -48,6 +48,12 @@ pub fn SentReview.read(text: Str) -> SentReview? {
   if Name.from_typed(sent.student.text) is none { none } else { sent }
 }
 
+data Signed { student: Name }
+Signed is Json
+
+// This can be known even of a file whose marks are damaged.
+pub fn student_in(text: Str) -> Text? { json.try_decode<Signed>(text)?.student.text }
+
 // This is the review that the student would have, had they handed in these marks.
 pub fn SentReview.review(self) -> Review {
   marks = @marks.map(mark => Mark { span: mark.span, kind: mark.kind, note: mark.note })

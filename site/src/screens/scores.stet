@@ -1,5 +1,6 @@
 // A row for each student who has handed in, which leads to their marks.
 import icons { Icon }
+import uploads
 import extra/data_table
 import widgets/dialog
 import ../address
@@ -7,11 +8,13 @@ import ../course
 import ../files
 import ../parts/beetle { Beetle }
 import ../parts/marks { fault_label }
+import ../reports
 import ../rules/exercise { Exercise }
 import ../rules/name { Name }
 import ../rules/scores { score_of }
 import ../rules/tally { Paper }
 import ../seat
+import ./report { ReportSheet }
 
 pub view ScoresScreen(id: Int, exercise: Exercise, papers: [Paper]) {
   live columns = [
@@ -28,12 +31,26 @@ pub view ScoresScreen(id: Int, exercise: Exercise, papers: [Paper]) {
   <main class="scores">
     <header class="row">
       <hgroup><p class="eyebrow">{exercise.program.title}</p><h1>"Scores"</h1></hgroup>
+      if seat.has_instructor {
+        <uploads.DropZone on.files={reports.collect(id, value)}>
+          <uploads.FileButton
+            accept=".json"
+            aria-busy={reports.collect.running}
+            on.files={reports.collect(id, value)}
+          >
+            <Icon name={icons.folder_input}/>"Collect reviews"
+          </uploads.FileButton>
+        </uploads.DropZone>
+      }
       if seat.has_instructor and not papers.is_empty() {
         <button on.click={files.download_scores(exercise)}>
           <Icon name={icons.download}/>"Download as CSV"
         </button>
       }
     </header>
+    if seat.has_instructor and reports.latest.get(id) is some(latest) {
+      <ReportSheet id={id} report={latest}/>
+    }
     <div class="sheet">
       <data_table.Table table={@table} label="Scores" empty="Nobody has handed in yet.">
         view cell(row, field) {

@@ -1,0 +1,31 @@
+// Each exercise's latest report. It outlasts its screen, so that the instructor can go and make
+// room, or look at the queue, and then carry on.
+import widgets/toasts
+import ./course
+import ./rules/report { Row }
+import ./rules/sent_review { SentReview, student_in }
+
+// `reviews` has what was read from the files, by their rows' positions.
+pub data Report { rows: List<Row> = [], reviews: Map<Size, SentReview> = Map() }
+
+pub var latest = Map<Int, Report>()
+
+pub action collect(id: Int, files: List<File>) {
+  queue if running
+
+  var report = Report {}
+  for position, file in files {
+    text = await Files.read_text(file) else ""
+    report.rows.push(Row { position, file: Files.name(file), student: student_in(text) else "" })
+    if SentReview.read(text) is some(sent) { report.reviews[position] = sent }
+  }
+
+  outcomes = course.collect(id, report.reviews.values()) catch refusal {
+    return toasts.show(refusal.message, kind: :error)
+  }
+
+  for at, position in report.reviews.keys() { report.rows[position].record(outcomes[at]) }
+  @latest[id] = report
+}
+
+pub fn close(id: Int) { _ = @latest.swap_remove(id) }

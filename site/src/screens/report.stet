@@ -1,0 +1,39 @@
+// What came of each file that the instructor has collected.
+import extra/data_table
+import ../reports { Report }
+import ../rules/report as report_rules { counts }
+
+pub view ReportSheet(id: Int, report: Report) {
+  live columns = [
+    data_table.column("file", "File", sortable: false, cell_class: "wrap"),
+    data_table.column("student", "Student", sortable: false, cell_class: "wrap"),
+    data_table.column("outcome", "Outcome", cell_class: "wrap", has_data: false),
+  ]
+  live rows = report.rows.sorted_by(row => row.status.order)
+  live table = data_table.table(@rows, row => "{row.position}", @columns)
+
+  <section class="sheet report" aria-label="Report">
+    <header class="row">
+      <h2>"Report on {report.rows.size.with_noun("file", "files")}"</h2>
+      <button class="ghost small end" on.click={reports.close(id)}>"Close the report"</button>
+    </header>
+    <p class="row counts" role="status">
+      for (status, count) in counts(report.rows) key status.name {
+        <span class="badge {status.tone}">"{status.label}: {count}"</span>
+      }
+    </p>
+    <data_table.Table table={@table} label="Files">
+      view cell(row, field) {
+        if field == "outcome" {
+          <div class="told">
+            <strong class={row.status.tone}>{row.status.label}</strong>
+            if not row.detail.is_empty() { <small class="muted">{row.detail}</small> }
+          </div>
+        } else {
+          "{@table.cell_text(row, field)}"
+        }
+      }
+    </data_table.Table>
+    if @table.page_count > 1 { <data_table.Footer table={@table}/> }
+  </section>
+}

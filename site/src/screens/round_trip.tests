@@ -1,0 +1,44 @@
+// The steps that the tests of collecting share.
+import test_tabs { BrowserTab, css, open_tab }
+import ./steps { add_mark, add_zeds_marks, get_handout, last_download, open_handout, start_turn }
+
+// Starts a turn on a device of the student's own, with a handout from yet another browser.
+pub fn own_turn(student: Str, title: Str = "The gradebook") -> BrowserTab {
+  handout = get_handout(open_tab("/", browser: "office"), exercise: title)
+  tab = open_handout(handout, title: title, device: student)
+  start_turn(tab, student)
+  tab
+}
+
+pub fn get_review(tab: BrowserTab) -> Text {
+  tab.click("Download my review")
+  last_download(tab).text()
+}
+
+pub fn zeds_device() -> BrowserTab {
+  tab = own_turn("Zed")
+  add_zeds_marks(tab)
+  tab
+}
+
+// Gives the files all at once, as 1.json, 2.json and so on. A test can pick only one at a time, so
+// several are dropped on the button.
+pub fn collect(tab: BrowserTab, texts: [Text]) {
+  names = List.filled_by(texts.size, at => "{at + 1}.json")
+  for at, text in texts { tab.add_file(names[at], "application/json", text.bytes) }
+  if names.size == 1 {
+    tab.type(css("input[type=file][multiple]"), names[0])
+  } else {
+    tab.drop_files("Collect reviews", names.map(name => name[..]))
+  }
+}
+
+pub fn outcomes(tab: BrowserTab) -> List<Text> { tab.texts(css(".told strong")) }
+
+// Gives a student's faults caught, false alarms and marks waiting, from the Scores screen.
+pub fn figures(tab: BrowserTab, student: Str) -> List<Text> {
+  at = tab.texts(css(".row-link")).find(student) else panic("the student isn't listed")
+  tab.texts(css("[aria-label=Scores] tbody tr:nth-child({at + 1}) td"))[3..]
+}
+
+pub fn handed_in(tab: BrowserTab) -> Int { tab.count(css(".row-link")) }
