@@ -75,6 +75,10 @@ pub fn add(exercise: Exercise) -> ignorable Int { @store.change(course => course
 // Returns none for a handout that's here already.
 pub fn open(exercise: Exercise) -> Int? { @store.change(course => course.open(exercise)) }
 
+// The slot keeps a change that it couldn't save, which suits a mark but not a whole review. `set`
+// won't do here, as it ignores other tabs' saves.
+fn go_back_to(before: Course) { @store.change(course => course = copy before) }
+
 // Returns false if the change is refused, and tells the person why.
 pub fn change(id: Int, wanted: Change) -> ignorable Bool {
   before_hand_in = @store.change(course => {
@@ -86,10 +90,9 @@ pub fn change(id: Int, wanted: Change) -> ignorable Bool {
     return false
   }
 
-  // The slot keeps a change that it couldn't save. That suits a mark, but a hand-in would show the
-  // answers, and a reload would then undo it. `set` won't do here, as it ignores other tabs' saves.
+  // An unsaved hand-in would show the answers, and a reload would then undo it.
   if @store.has_failed and before_hand_in is some(before) {
-    @store.change(course => course = copy before)
+    go_back_to(before)
     toasts.show(
       "Your review couldn't be saved, so it isn't handed in. The browser's storage may be full. Ask your instructor to make room from this tab, and try again.",
       kind: :error,
@@ -102,6 +105,18 @@ pub fn change(id: Int, wanted: Change) -> ignorable Bool {
   true
 }
 
-pub fn collect(id: Int, files: [SentReview]) -> List<Outcome> {
-  @store.change(course => course.collect(id, files))
+// A review that can't be saved isn't added, and has no outcome.
+pub fn collect(id: Int, files: [SentReview]) -> List<Outcome?> {
+  // One save is much quicker than one for each. But if they don't all fit, some of them still may.
+  match collect_in_one_save(id, files) {
+    some(outcomes) => outcomes.map(outcome => some(outcome))
+    none => files.map(sent => collect_in_one_save(id, [sent]).map(outcomes => outcomes[0]))
+  }
+}
+
+fn collect_in_one_save(id: Int, files: [SentReview]) -> List<Outcome>? {
+  (before, outcomes) = @store.change(course => (copy course, course.collect(id, files)))
+  if not @store.has_failed or not outcomes.has(:added) { return outcomes }
+  go_back_to(before)
+  none
 }

@@ -8,6 +8,10 @@ import ./rules/sent_review { SentReview, student_in }
 // `reviews` has what was read from the files, by their rows' positions.
 pub data Report { rows: List<Row> = [], reviews: Map<Size, SentReview> = Map() }
 
+pub fn Report.review_at(self, position: Size) -> SentReview {
+  @reviews.get(position) else panic("that file was unreadable")
+}
+
 pub var latest = Map<Int, Report>()
 
 pub action collect(id: Int, files: List<File>) {
@@ -20,12 +24,23 @@ pub action collect(id: Int, files: List<File>) {
     if SentReview.read(text) is some(sent) { report.reviews[position] = sent }
   }
 
-  outcomes = course.collect(id, report.reviews.values()) catch refusal {
+  collect_rows(id, report, report.reviews.keys())
+}
+
+fn collect_rows(id: Int, take report: Report, positions: [Size]) {
+  reviews = positions.map(position => report.review_at(position))
+  outcomes = course.collect(id, reviews) catch refusal {
     return toasts.show(refusal.message, kind: :error)
   }
 
-  for at, position in report.reviews.keys() { report.rows[position].record(outcomes[at]) }
+  for at, position in positions { report.rows[position].record(outcomes[at]) }
   @latest[id] = report
+}
+
+// The files go in the order that they were picked, as they did the first time.
+pub fn try_again(id: Int, report: Report) {
+  unsaved = report.rows.filter(row => row.status == :not_saved)
+  collect_rows(id, report, unsaved.map(row => row.position))
 }
 
 pub fn close(id: Int) { _ = @latest.swap_remove(id) }

@@ -5,6 +5,7 @@ import ./sent_review { SentReview }
 
 // Those that wait for the instructor come first, and then those that have to be sent again.
 pub table Status | label: Str | order: Int | tone: Literal {
+  not_saved | "Couldn't be saved" | 1 | "danger"
   name_taken | "Name taken" | 1 | "warning"
   unreadable | "Unreadable" | 2 | "danger"
   other_code | "Other code" | 2 | "danger"
@@ -24,13 +25,15 @@ pub data Row {
 
 pub Row is fields.Fields
 
-pub fn Row.record(edit self, outcome: Outcome) {
+// There's no outcome for a review that couldn't be saved.
+pub fn Row.record(edit self, outcome: Outcome?) {
   told: (Status, Text) = match outcome {
-    :other_code => (:other_code, "It wasn't made on this exercise's code.")
-    :already_here => (:already_here, "")
-    :over(lines) => (:over, "It's {lines.with_noun("line", "lines")} over the allowance.")
-    :name_taken(_) => (:name_taken, "")
-    :added => (:added, "")
+    some(:other_code) => (:other_code, "It wasn't made on this exercise's code.")
+    some(:already_here) => (:already_here, "")
+    some(:over(lines)) => (:over, "It's {lines.with_noun("line", "lines")} over the allowance.")
+    some(:name_taken(_)) => (:name_taken, "")
+    some(:added) => (:added, "")
+    none => (:not_saved, "Storage may be full. Make room from this tab.")
   }
 
   (@status, @detail) = told

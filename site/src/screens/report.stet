@@ -15,6 +15,9 @@ pub view ReportSheet(id: Int, report: Report) {
   <section class="sheet report" aria-label="Report">
     <header class="row">
       <h2>"Report on {report.rows.size.with_noun("file", "files")}"</h2>
+      if report.rows.any(row => row.status == :not_saved) {
+        <button class="small" on.click={reports.try_again(id, report)}>"Try again"</button>
+      }
       <button class="ghost small end" on.click={reports.close(id)}>"Close the report"</button>
     </header>
     <p class="row counts" role="status">

@@ -152,3 +152,42 @@ test "only the instructor can collect, or see the report" {
   tab.click("Scores")
   expect handed_in(tab) == 8 and not tab.is_visible("Collect reviews") and outcomes(tab).is_empty()
 }
+
+test "a review that can't be saved isn't added, and can be tried again" {
+  set_time_limit(120s)
+  zeds = get_review(zeds_device())
+  (has_saved, is_tidied_here) = (each(true, false), each(true, false))
+  if has_saved { _ = get_handout(open_tab("/")) }
+  tab = open_as_instructor(gradebook, "scores")
+  tab.set_storage_full(true)
+  always(() => handed_in(tab) == 7, () => collect(tab, [zeds]))
+  expect outcomes(tab) == ["Couldn't be saved"]
+  tab.reload()
+  expect handed_in(tab) == 7
+  picked: List<Text> = ["", zeds, zeds, zeds.replace("Zed", "Chen")]
+  collect(tab, picked)
+  tab.click("Try again")
+  expect outcomes(tab) == ["Couldn't be saved", "Couldn't be saved", "Name taken", "Unreadable"]
+
+  // The save that makes room mustn't bring the review in with it.
+  tab.set_storage_full(false)
+  tidier = if is_tidied_here { tab } else { open_tab("/") }
+  tab.click("Find the Planted Bugs")
+  choose(tidier, "The checkout", "Delete…")
+  tidier.click("Delete")
+  tab.back()
+  expect handed_in(tab) == 7
+  tab.click("Try again")
+
+  // To the slot, samples that it never managed to save are an unsaved change, so this tab can't
+  // save over the other's until it's reloaded.
+  if not has_saved and not is_tidied_here {
+    expect outcomes(tab)[0] == "Couldn't be saved" and handed_in(tab) == 7
+    tab.reload()
+    collect(tab, picked)
+  }
+
+  expect outcomes(tab) == ["Name taken", "Unreadable", "Added", "Already here"]
+  tab.visit("/")
+  expect tab.texts(css(".facts span")) == ["5 faults · 8 handed in", "5 faults · 0 handed in"]
+}
