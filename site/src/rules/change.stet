@@ -1,5 +1,6 @@
-// All that a screen can do to an exercise. A screen names a change and hands over no code of its
-// own, so the claims here cover every screen, and any case that's added.
+// All that a screen can do to an exercise, apart from collecting files. A screen names a change and
+// hands over no code of its own, so the claims here cover every screen, and any case that's added.
+import ./collecting { Clash }
 import ./entry_draft { EntryDraft }
 import ./exercise { Exercise, Refusal, Review, Role, Step, has_same_marks }
 import ./key { Entry }
@@ -16,6 +17,8 @@ pub type Change =
   | remove_entry(Role, Entry)
   | set_program(from: Program, to: Program, warned_of: List<Entry>, may_outdate: Bool)
   | hand_out
+  | replace_review(Clash)
+  | add_review_as(Clash, Name)
 
 // The review is still there, with the same marks unless its own student has taken a step.
 spec fn Change.leaves(self, was: Review, reviews: [Review]) -> Bool {
@@ -25,10 +28,12 @@ spec fn Change.leaves(self, was: Review, reviews: [Review]) -> Bool {
   }
 }
 
-// No review is lost, apart from one that the change names for removal.
+// No review is lost, apart from one that the change names for removal or replacement.
 pub spec fn Change.loses_nothing(self, before: Exercise, after: Exercise) -> Bool {
   every was in before.reviews {
-    @leaves(was, after.reviews) or (self is :remove_review(student) and was.is_by(student))
+    @leaves(was, after.reviews)
+      or (self is :remove_review(student) and was.is_by(student))
+      or (self is :replace_review(clash) and was == clash.here)
   }
 }
 
@@ -50,5 +55,7 @@ pub fn Change.make_in(self, edit exercise: Exercise) fails Refusal {
       exercise.set_program(from, to, warned_of: warned_of, may_outdate: may_outdate)
     }
     :hand_out => exercise.hand_out()
+    :replace_review(clash) => clash.replace_in(edit exercise)
+    :add_review_as(clash, student) => clash.add_in(edit exercise, student)
   }
 }

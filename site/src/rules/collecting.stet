@@ -1,5 +1,6 @@
 // What comes of a review's file when the instructor collects it.
-import ./exercise { Exercise, Review, only_adds_reviews }
+import ./exercise { Exercise, Refusal, Review, is_rewritten, only_adds_reviews }
+import ./name { Name }
 import ./sent_review { SentMark, SentReview }
 
 pub type Outcome = other_code | already_here | over(lines: Int) | name_taken(by: Review) | added
@@ -61,4 +62,42 @@ pub fn collect(edit exercise: Exercise, files: [SentReview]) -> List<Outcome> {
   }
 
   outcomes
+}
+
+// A file whose name is taken, and the review that has that name, as the instructor was shown it.
+pub data Clash { sent: SentReview, here: Review }
+
+// This is false once that review has changed, or the file has become unfit to add.
+pub fn Clash.stands_in(self, exercise: Exercise) -> Bool {
+  not exercise.is_handout() and outcome_of(exercise, @sent) == :name_taken(@here)
+}
+
+pub fn Clash.replace_in(self, edit exercise: Exercise) fails Refusal {
+  claim succeeds == @stands_in(old exercise)
+  claim if fails { identical(exercise, old exercise) }
+
+  // Only the very review that she saw is replaced, and none of its replies is left.
+  claim if succeeds {
+    is_rewritten((old exercise).reviews, exercise.reviews, @here, Review {
+      ..@sent.review(),
+      student: @here.student,
+    })
+  }
+
+  if not @stands_in(exercise) { fail Refusal.out_of_date }
+  exercise.replace_review(@here, @sent.review().marks)
+}
+
+pub fn Clash.add_in(self, edit exercise: Exercise, student: Name) fails Refusal {
+  claim succeeds
+    == (@stands_in(old exercise)
+      and every review in (old exercise).reviews { not review.student.is_like(student) })
+  claim if fails { identical(exercise, old exercise) }
+  claim if succeeds {
+    exercise.reviews == (old exercise).reviews + [Review { ..@sent.review(), student }]
+  }
+
+  if not @stands_in(exercise) { fail Refusal.out_of_date }
+  if exercise.review_like(student) is not none { fail Refusal.name_taken }
+  exercise.add_review(Review { ..@sent.review(), student })
 }

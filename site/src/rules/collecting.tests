@@ -91,3 +91,47 @@ test "collecting files is the same as those students handing in here, and a seco
   expect collected == by_hand and papers_of(collected) == papers_of(by_hand)
   expect not collect(edit collected, files.reversed()).has(:added) and collected == by_hand
 }
+
+fn anas_clash() -> Clash {
+  Clash { sent: file("ana", List.filled(7, mark(1, 3))), here: class().reviews[0] }
+}
+
+// The allowance is 21 lines, which is just what Ana's file spends.
+fn larger_class() -> Exercise {
+  var exercise = class()
+  for _ in 0..6 { exercise.add_entry(:fault, entry(1, 1)) }
+  exercise
+}
+
+test "a replaced review keeps its place and its name, and loses its replies" {
+  var exercise = larger_class()
+  anas_clash().replace_in(edit exercise)
+  Clash { sent: file("BEN", []), here: class().reviews[1] }.replace_in(edit exercise)
+  var by_hand = larger_class().for_new_class()
+  hand_in(edit by_hand, "Ana", List.filled(7, mark(1, 3)))
+  hand_in(edit by_hand, "Ben", [])
+  expect exercise.reviews == by_hand.reviews
+  expect outcome_of(exercise, anas_clash().sent) == :already_here
+}
+
+test "a file is added under another name only if that's free" {
+  var exercise = larger_class()
+  for taken in ["Ana", "ben\u{200b}"] {
+    expect anas_clash().add_in(edit exercise, named(taken)) fails Refusal.name_taken
+  }
+
+  anas_clash().add_in(edit exercise, named("Ana B"))
+  expect exercise.reviews.map(review => review.marks.size) == [3, 0, 7]
+}
+
+test "a choice is refused once the review has changed or gone, or the file is over" {
+  var exercise = larger_class()
+  match each(1..=3) {
+    1 => exercise.set_dismissal(named("Ana"), mark(1, 1), "")
+    2 => exercise.remove_review(named("Ana"))
+    else => exercise.remove_entry(:fault, entry(1, 1))
+  }
+
+  expect anas_clash().replace_in(edit exercise) fails Refusal.out_of_date
+  expect anas_clash().add_in(edit exercise, named("Ana B")) fails Refusal.out_of_date
+}

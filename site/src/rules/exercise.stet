@@ -24,6 +24,7 @@ pub table Refusal | message: Str {
   too_few_lines   | "You don't have enough lines left for that. Narrow or remove a mark."
   over_allowance  | "Your marks are over the allowance of lines. Trim them before you hand in."
   handout         | "A handout can only be marked."
+  name_taken      | "That name is taken too."
   out_of_date     | "That has just been changed or removed in another tab."
 }
 
@@ -62,8 +63,9 @@ pub type Exercise {
     (old @reviews).is_empty() or @program.source == old @program.source
   }
 
-  // Nor does a review change once it's handed in, apart from the instructor's replies.
-  claim every method {
+  // Nor does a review change once it's handed in, apart from the instructor's replies, unless she
+  // replaces it with a file.
+  claim every method except [replace_review] {
     every was in old @reviews {
       every now in @reviews {
         if was.is_handed_in and now.is_by(was.student) { is_as_handed_in(was, now) }
@@ -319,6 +321,20 @@ pub fn Exercise.add_review(edit self, review: Review) {
   claim @reviews == old @reviews + [review]
 
   @reviews.push(review)
+}
+
+// The review keeps its place and its spelling of the name, so whoever resumed it still does.
+pub fn Exercise.replace_review(edit self, review: Review, marks: List<Mark>) {
+  proved require @reviews.has(review) and are_fit_for(self, marks)
+  claim identical(self, Exercise { ..old self, reviews: @reviews })
+  claim is_rewritten(old @reviews, @reviews, review, Review {
+    student: review.student,
+    marks,
+    is_handed_in: true,
+  })
+
+  position = @reviews.find(review) else panic("the review isn't here")
+  @reviews[position] = Review { student: review.student, marks, is_handed_in: true }
 }
 
 pub fn Exercise.remove_review(edit self, student: Name) {

@@ -4,14 +4,14 @@ import ./collecting { Outcome }
 import ./sent_review { SentReview }
 
 // Those that wait for the instructor come first, and then those that have to be sent again.
-pub table Status | label: Str | order: Int | tone: Literal {
-  not_saved | "Couldn't be saved" | 1 | "danger"
-  name_taken | "Name taken" | 1 | "warning"
-  unreadable | "Unreadable" | 2 | "danger"
-  other_code | "Other code" | 2 | "danger"
-  over | "Over" | 2 | "danger"
-  added | "Added" | 3 | "success"
-  already_here | "Already here" | 3 | "muted"
+pub table Status | label: Str          | order: Int | tone: Literal {
+  not_saved      | "Couldn't be saved" | 1          | "danger"
+  name_taken     | "Name taken"        | 1          | "warning"
+  unreadable     | "Unreadable"        | 2          | "danger"
+  other_code     | "Other code"        | 2          | "danger"
+  over           | "Over"              | 2          | "danger"
+  added          | "Added"             | 3          | "success"
+  already_here   | "Already here"      | 3          | "muted"
 }
 
 // `position` is the file's place among those that were picked.
