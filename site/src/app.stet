@@ -27,6 +27,9 @@ claim before course.change(_, change) {
 claim before Exercise.remove_review(_, _) { dialog.confirm returned true }
 claim before Exercise.remove_entry(_, _, _) { dialog.confirm returned true }
 
+// Nor does it put a file in a review's place without one.
+claim before Exercise.replace_review(_, _, _) { dialog.confirm returned true }
+
 // Nor does it vouch for a warning about the key or the handouts that it never gave.
 claim before course.change(_, change) {
   if change is :set_program(_, _, warned_of, may_outdate) {
@@ -37,6 +40,7 @@ claim before course.change(_, change) {
 // Nor can it go round those by saving in some other way.
 claim never uses Storage.set except [
   course.add,
+  course.add_review_as,
   course.add_samples,
   course.change,
   course.collect,
@@ -44,6 +48,7 @@ claim never uses Storage.set except [
   course.open,
   course.recover_set_aside,
   course.remove,
+  course.replace_review,
   seat.give_to,
   seat.give_to_instructor,
   seat.leave,

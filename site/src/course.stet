@@ -3,13 +3,14 @@
 import storage
 import widgets/toasts
 import ./rules/change as change_rules { Change }
-import ./rules/collecting { Outcome }
+import ./rules/collecting { Clash, Outcome }
 import ./rules/course { Course, Unread }
 import ./rules/exercise { Exercise }
 import ./rules/sent_review { SentReview }
 import ./samples/checkout
 import ./samples/gradebook
 import ./samples/guests
+import ./rules/name { Name }
 
 live store = storage.slot("planted-bugs", sample_course(), from_text: read_course)
 
@@ -119,4 +120,23 @@ fn collect_in_one_save(id: Int, files: [SentReview]) -> List<Outcome>? {
   if not @store.has_failed or not outcomes.has(:added) { return outcomes }
   go_back_to(before)
   none
+}
+
+// Each of these returns false, and changes nothing, if the review can't be saved.
+pub fn replace_review(id: Int, clash: Clash) -> Bool { change_if_saved(id, :replace_review(clash)) }
+
+pub fn add_review_as(id: Int, clash: Clash, student: Name) -> Bool {
+  change_if_saved(id, :add_review_as(clash, student))
+}
+
+fn change_if_saved(id: Int, wanted: Change) -> Bool {
+  before = @store.change(course => {
+    was = copy course
+    course.change(id, wanted)
+    was
+  })
+
+  if not @store.has_failed { return true }
+  go_back_to(before)
+  false
 }

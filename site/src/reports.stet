@@ -2,6 +2,8 @@
 // room, or look at the queue, and then carry on.
 import widgets/toasts
 import ./course
+import ./rules/collecting { Clash, outcome_of }
+import ./rules/name { Name }
 import ./rules/report { Row }
 import ./rules/sent_review { SentReview, student_in }
 
@@ -17,6 +19,8 @@ pub var latest = Map<Int, Report>()
 pub action collect(id: Int, files: List<File>) {
   queue if running
 
+  // Otherwise a choice that was begun in the old report could end up in the new one.
+  close(id)
   var report = Report {}
   for position, file in files {
     text = await Files.read_text(file) else ""
@@ -39,8 +43,46 @@ fn collect_rows(id: Int, take report: Report, positions: [Size]) {
 
 // The files go in the order that they were picked, as they did the first time.
 pub fn try_again(id: Int, report: Report) {
-  unsaved = report.rows.filter(row => row.status == :not_saved)
-  collect_rows(id, report, unsaved.map(row => row.position))
+  waiting = report.rows.filter(row => row.can_try_again())
+  collect_rows(id, report, waiting.map(row => row.position))
 }
 
 pub fn close(id: Int) { _ = @latest.swap_remove(id) }
+
+fn change_row(id: Int, position: Size, change: fn(edit Row)) {
+  if edit @latest.get(id) is some(report) { change(edit report.rows[position]) }
+}
+
+// Says why a file's name is no longer taken by the review that the instructor was shown.
+pub fn refuse(id: Int, position: Size, sent: SentReview) {
+  now = outcome_of(course.exercises.get(id) else return, sent)
+  edit report = @latest.get(id) else return
+  report.rows[position].record_change(now)
+  reason = copy report.rows[position].detail
+  toasts.show("Nothing was changed. {reason}", kind: :error)
+}
+
+pub fn keep(id: Int, position: Size, clash: Clash) {
+  if not clash.stands_in(course.exercises.get(id) else return) { return refuse(id, position, clash.sent) }
+  change_row(id, position, row => row.set(:left_out, "You kept the review that was here."))
+}
+
+pub fn replace_review(id: Int, position: Size, clash: Clash) {
+  is_saved = course.replace_review(id, clash) catch _ { return refuse(id, position, clash.sent) }
+  change_row(id, position, row => if is_saved { row.set(:replaced, "") } else { row.record(none) })
+}
+
+// Returns false if that name is taken too.
+pub fn add_as(id: Int, position: Size, clash: Clash, student: Name) -> Bool {
+  is_saved = course.add_review_as(id, clash, student) catch refusal {
+    if refusal == :name_taken { return false }
+    refuse(id, position, clash.sent)
+    return true
+  }
+
+  change_row(id, position, row => {
+    if is_saved { row.set(:added, "It's under the name {student.text}.") } else { row.record(none) }
+  })
+
+  true
+}

@@ -6,12 +6,15 @@ import ./sent_review { SentReview }
 // Those that wait for the instructor come first, and then those that have to be sent again.
 pub table Status | label: Str          | order: Int | tone: Literal {
   not_saved      | "Couldn't be saved" | 1          | "danger"
+  name_freed     | "Not added yet"     | 1          | "warning"
   name_taken     | "Name taken"        | 1          | "warning"
   unreadable     | "Unreadable"        | 2          | "danger"
   other_code     | "Other code"        | 2          | "danger"
   over           | "Over"              | 2          | "danger"
   added          | "Added"             | 3          | "success"
+  replaced       | "Replaced"          | 3          | "success"
   already_here   | "Already here"      | 3          | "muted"
+  left_out       | "Left out"          | 3          | "muted"
 }
 
 // `position` is the file's place among those that were picked.
@@ -25,18 +28,32 @@ pub data Row {
 
 pub Row is fields.Fields
 
+pub fn Row.can_try_again(self) -> Bool { @status is :not_saved | :name_freed }
+
+pub fn Row.set(edit self, status: Status, detail: Str) {
+  @status = status
+  @detail = detail
+}
+
 // There's no outcome for a review that couldn't be saved.
 pub fn Row.record(edit self, outcome: Outcome?) {
-  told: (Status, Text) = match outcome {
-    some(:other_code) => (:other_code, "It wasn't made on this exercise's code.")
-    some(:already_here) => (:already_here, "")
-    some(:over(lines)) => (:over, "It's {lines.with_noun("line", "lines")} over the allowance.")
-    some(:name_taken(_)) => (:name_taken, "")
-    some(:added) => (:added, "")
-    none => (:not_saved, "Storage may be full. Make room from this tab.")
+  match outcome {
+    some(:other_code) => @set(:other_code, "It wasn't made on this exercise's code.")
+    some(:already_here) => @set(:already_here, "That name has handed in the same marks.")
+    some(:over(lines)) => @set(:over, "It's {lines.with_noun("line", "lines")} over the allowance.")
+    some(:name_taken(_)) => @set(:name_taken, "")
+    some(:added) => @set(:added, "")
+    none => @set(:not_saved, "Storage may be full. Make room from this tab.")
   }
+}
 
-  (@status, @detail) = told
+// The name was taken, but things have changed since, and `now` is what collecting it would do.
+pub fn Row.record_change(edit self, now: Outcome) {
+  match now {
+    :added => @set(:name_freed, "The review that had this name has been deleted.")
+    :name_taken(review) => @set(:name_taken, "{review.student.text}'s review has changed in another tab.")
+    else => @record(now)
+  }
 }
 
 pub fn counts(rows: [Row]) -> List<(Status, Int)> {

@@ -49,7 +49,7 @@ pub view ScoresScreen(id: Int, exercise: Exercise, papers: [Paper]) {
       }
     </header>
     if seat.has_instructor and reports.latest.get(id) is some(latest) {
-      <ReportSheet id={id} report={latest}/>
+      <ReportSheet id={id} exercise={exercise} report={latest}/>
     }
     <div class="sheet">
       <data_table.Table table={@table} label="Scores" empty="Nobody has handed in yet.">
