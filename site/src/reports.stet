@@ -63,7 +63,10 @@ pub fn refuse(id: Int, position: Size, sent: SentReview) {
 }
 
 pub fn keep(id: Int, position: Size, clash: Clash) {
-  if not clash.stands_in(course.exercises.get(id) else return) { return refuse(id, position, clash.sent) }
+  if not clash.stands_in(course.exercises.get(id) else return) {
+    return refuse(id, position, clash.sent)
+  }
+
   change_row(id, position, row => row.set(:left_out, "You kept the review that was here."))
 }
 

@@ -48,10 +48,11 @@ pub fn Row.record(edit self, outcome: Outcome?) {
 }
 
 // The name was taken, but things have changed since, and `now` is what collecting it would do.
-pub fn Row.record_change(edit self, now: Outcome) {
+pub fn Row.record_change(edit self, take now: Outcome) {
   match now {
     :added => @set(:name_freed, "The review that had this name has been deleted.")
-    :name_taken(review) => @set(:name_taken, "{review.student.text}'s review has changed in another tab.")
+    :name_taken(review) =>
+      @set(:name_taken, "{review.student.text}'s review has changed in another tab.")
     else => @record(now)
   }
 }
