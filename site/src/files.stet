@@ -56,9 +56,6 @@ pub action open_exercise(file: File) {
     )
 
   what = "{if exercise.is_handout() { "the handout " } else { "" }}“{exercise.program.title}”"
-  id = course.open(exercise) else return toasts.show("You have {what} already.")
+  if course.open(exercise) is none { return toasts.show("You have {what} already.") }
   toasts.show("Added {what}.", kind: :success)
-
-  // On a student's phone it would be far down, below the samples.
-  if exercise.is_handout() { Window.scroll_into_view("exercise-{id}") }
 }

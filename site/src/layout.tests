@@ -1,6 +1,9 @@
 // These need a real layout, so they run in Chromium.
 import test_tabs { BrowserTab, css, open_blank_tab, open_tab, wait }
-import ./screens/steps { gradebook, hand_in, open_as_instructor, start_turn }
+import ./screens/round_trip { collect, get_review }
+import ./screens/steps {
+  get_handout, gradebook, hand_in, open_as_instructor, open_file, start_turn,
+}
 
 with test_tabs
 
@@ -97,4 +100,32 @@ test "every line is under its own row, whatever characters it has" {
     expect tab.bounding_boxes(css(".listing .code-line")).map(box => box.y)
       == tab.bounding_boxes(css(".picker button")).map(box => box.y)
   }
+}
+
+fn expect_in_view(tab: BrowserTab, target: Str) {
+  wait(1s)
+  box = tab.bounding_box(target)
+  expect 0.0 <= box.x and box.x + box.width <= 360.0 and 0.0 <= box.y < 740.0
+  expect not tab.overflows_horizontally(css("html")) and not tab.overflows_horizontally(target)
+}
+
+test "a handout is opened, marked, downloaded and collected on a phone" {
+  set_time_limit(120s)
+  tab = open_phone("/")
+  open_file(tab, get_handout(open_tab("/", browser: "office")))
+  expect_in_view(tab, css("#exercise-4"))
+  tab.tap("The gradebook (handout)")
+  start_turn(tab, "Chen")
+  tab.tap("Line 7")
+  tab.tap("Resource leak")
+  tab.type("Explanation", "Left_open_".repeat(9))
+  tab.tap("Add mark")
+  review = get_review(tab)
+  expect_in_view(tab, "Download my review")
+  tab.visit("{gradebook}&screen=scores")
+  tab.tap("I'm the instructor")
+  collect(tab, [review, "", review.replace("Chen", "Zed")])
+  expect_in_view(tab, css(".report"))
+  tab.tap("Compare and choose for 1.json")
+  expect_in_view(tab, css(".clash"))
 }

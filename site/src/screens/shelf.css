@@ -8,7 +8,7 @@ h2 { margin: 0 auto 0 0; font-size: 1.5rem }
   padding: 0;
 }
 
-.exercises li { position: relative; scroll-margin-top: 4rem; transition: box-shadow 0.15s, border-color 0.15s }
+.exercises li { position: relative; scroll-margin-block: 4rem 8rem; transition: box-shadow 0.15s, border-color 0.15s }
 .exercises li:hover { border-color: var(--ring); box-shadow: var(--shadow) }
 .exercises h3 { font-size: 1.3rem }
 .exercises h3 a { color: inherit; text-decoration: none }

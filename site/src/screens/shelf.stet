@@ -11,6 +11,17 @@ import ../rules/exercise { Exercise }
 import ./unread { UnreadNotice }
 
 pub view Shelf() {
+  var ids_on_arrival = course.exercises.keys()
+  live new_id = course.exercises.keys().last_where(id => not @ids_on_arrival.has(id))
+
+  // On a student's phone, a handout that has just been opened is far down, below the samples.
+  task show_new_handout {
+    restart on @new_id
+
+    id = @new_id else return
+    if course.exercises.get(id)?.is_handout() == true { Window.scroll_into_view("exercise-{id}") }
+  }
+
   <section>
     <header class="row">
       <h2>"Exercises"</h2>
