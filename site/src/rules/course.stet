@@ -77,6 +77,12 @@ pub fn Course.collect(edit self, id: Int, files: [SentReview]) -> List<Outcome> 
       and if other == id { only_adds_reviews(was, now) } else { now == was }
   }
 
+  claim if succeeds {
+    result.size == files.size and every at, sent in files {
+      result[at] != :added or (@exercises.get(id) is some(now) and now.reviews.has(sent.review()))
+    }
+  }
+
   edit exercise = @exercises.get(id) else fail Refusal.out_of_date
   if exercise.is_handout() { fail Refusal.handout }
   collecting.collect(edit exercise, files)
