@@ -21,7 +21,7 @@ It comes with three sample exercises. Two have made-up classmates, and the grade
 
 1. **Hand it out.** The instructor chooses **Download a handout** in the exercise's menu, and sends that file to the class. It has the title, brief, file name, code and number of faults, and nothing else.
 2. **Review it.** A student gives it to **Open a file** in their own browser, and marks it as usual. **Download my review** gives a file with just their marks, to send back. They see no score, and can go on editing and download again. Several can share a device.
-3. **Collect.** On **Scores**, she chooses **Collect reviews** and picks all the files at once. A report says what came of each.
+3. **Collect.** On **Scores**, she chooses **Collect reviews** and picks all the files at once, or drops them on that button. A report says what came of each.
 4. **Give back the results.** She sends out **Download, with its answers**, and each student opens it and gives their name. That file has the whole class's reviews.
 
 **Names are taken on trust.** Nothing shows who really made a file, and anyone can give any name or edit a file by hand. Every browser also comes with the samples and their answers, so those are only good for practice.
@@ -44,7 +44,7 @@ These go beyond the brief.
 
 ### Handouts and collecting
 
-- **A handout has only Review.** It has no key, nothing is handed in on it, and its program can't be edited. It's saved, kept if damaged, and deleted as an exercise is.
+- **A handout has only Review.** It has no key, nothing is handed in on it, and its program can't be edited. It's saved, kept if damaged, and deleted as an exercise is. An earlier version of the page would take a saved handout for an exercise with an empty key.
 - **The same handout is listed once.** One that differs in anything, even its title or number of faults, is another handout, and starts with no marks. A damaged handout's mended text is added beside it if that has marks to bring back.
 - **Once a handout has been downloaded, every change to that exercise's code asks first.** A backup remembers that, and a copy for a new class doesn't.
 - **Files are collected in order,** and each gets the first of these that applies:
@@ -55,7 +55,7 @@ These go beyond the brief.
   5. *Name taken:* its name would resume a review, finished or not.
   6. *Added:* it's handed in like any other. A reply or a score in the file is ignored.
 - **For a taken name,** the instructor sees both sets of marks. She keeps the review that's here, replaces it after a yes, or adds the file under a free name. A replaced review keeps its place and the spelling of its name, and loses its replies. Any of the three is refused if that review has changed since she was shown it, or the file is no longer fit to add.
-- **A review that can't be saved isn't added, and replaces none.** The others that fit are still added, and the report offers to try again.
+- **A review that can't be saved isn't added, and replaces none.** The others that fit are still added, and the report offers to try again. Finding which fit takes a save for each: in one run with storage full, 200 files held the page for 20 s, against 0.3 s with room to spare.
 - **The report** has first the files that wait for her, then those that a student has to send again, and then the rest. It lasts until she closes it, collects into that exercise again or reloads. Files can always be picked again.
 
 ## The rules, and what's proved
@@ -80,23 +80,33 @@ A mark *fits* a fault if it isn't huge, shares a line with one of the fault's pl
 - **A finding is judged once.** It can't be saved as a fault or a decoy if another tab has meanwhile made the key fit one of its marks.
 - **Counting a finding as a known fault lowers no score,** and nor does giving a fault more places or types. Saving a decoy changes no score.
 
+**Handouts and collecting**
+
+- **A handout gives nothing away.** Two exercises with the same program and number of faults give the same file, byte for byte.
+- **An opened handout** never has a key or a handed-in review, and no method changes its program or number of faults.
+- **A student's file is made from** just their name, their marks and the program. Writing it out and reading it back are only tested.
+- **A file that has been read is added** just when it's on this code, is within the allowance, and has a free name. One that's called already here really is, and one that's called over is over by that many lines. Which is reported when several of already here, over and name taken apply is only tested.
+- **Collecting only adds reviews,** and just those that it reports as added. Collecting the same files straight afterward changes nothing.
+- **A collected review scores as a handed-in one.** If that student instead made those marks here and handed them in, the exercise would be the very same.
+- **Replacing a review** is accepted just when the file is still fit to add, and its name still leads to the very review that the instructor saw. It changes no other, and leaves none of its replies. Adding the file under another name needs the same, and a free name.
+
 **Changes**
 
-- **A name has one review** of an exercise, and signing in starts none for another spelling of it. A student's step is accepted just when they've started and haven't handed in, the mark that it changes is theirs, its lines are in the program, and the allowance permits it. It does what it says, and touches nothing else.
+- **A name has one review** of an exercise, and signing in starts none for another spelling of it. A student's step is accepted just when they've started and haven't handed in, the mark that it changes is theirs, its lines are in the program, and the allowance permits it, except that nothing is handed in on a handout. It does what it says, and touches nothing else.
 - **No review is handed in that spends more than its allowance,** by any method of an exercise. The allowance, and the count of lines left, are just as given above. A file that's opened may still hold such a review.
 - **A dismissal, deleting a review, and adding, rewriting or deleting an entry of the key** each change just that one thing. One that's refused changes nothing.
-- **An edit of the program** is refused if the program isn't the one that the form opened with, or if it's found to leave nothing of a place that the instructor wasn't warned of. Finding those places is only tested.
-- **No method of an exercise** can change the code once anyone has started, or a handed-in review's marks apart from the instructor's replies. That covers methods that are added later.
-- **No review is lost** by any change that a screen can ask for, unless it names that review or its exercise for deletion. Only a student's own step changes their marks, apart from the instructor's replies, and adding an exercise replaces none. That covers changes that are added later.
+- **An edit of the program** is refused if the program isn't the one that the form opened with, if it changes handed-out code with no warning, or if it's found to leave nothing of a place that the instructor wasn't warned of. Finding those places is only tested.
+- **No method of an exercise** can change the code once anyone has started. Nor can any change a handed-in review's marks, apart from the instructor's replies and her replacing it with a file. That covers methods that are added later.
+- **No review is lost** by any change that a screen can ask for, unless it names that review for deletion or replacement, or its exercise for deletion. Otherwise only a student's own step changes their marks, apart from the instructor's replies, and adding an exercise replaces none. That covers changes that are added later.
 - **Text that couldn't be read stays** through every change but its own deletion. Finding that text in a save is only tested.
 
-One more is proved of the page itself. Deleting an exercise, a review, an entry or unread text, handing in, or saving an edit that needs that warning, comes only after a yes in a dialog, though nothing proves that the dialog asked the right question. That proof relies on Stet's experimental model of a page, and covers handing in only as a student's step. The compiler also checks that nothing is saved except by the few functions in course.stet and seat.stet that app.stet lists. It's only tested that those keep to the rules above, as when one reads a save or takes back a hand-in.
+One more is proved of the page itself. Deleting an exercise, a review, an entry or unread text, replacing a review, handing in, or saving an edit that needs one of those warnings, comes only after a yes in a dialog, though nothing proves that the dialog asked the right question. That proof relies on Stet's experimental model of a page, and covers handing in only as a student's step. The compiler also checks that nothing is saved except by the few functions in course.stet and seat.stet that app.stet lists. It's only tested that those keep to the rules above, as when one reads a save or takes back a review that couldn't be saved.
 
 **Where the proofs stop.** Apart from that one, they don't cover the screens. The ones about Save are in saving.stet, which makes the same calls as the screens, and it's only tested that the screens make them. The proofs say nothing of a call that panics, except in grading.
 
-**Checked at run time.** A saved exercise is set aside, and an opened file is refused, if it has a student twice, or a mark or an entry outside the program.
+**Checked at run time.** A saved exercise is set aside, and an opened file is refused, if it has a student twice, or a mark or an entry outside the program, or is a handout with a key or a hand-in.
 
-**Only tested.** That's all that the screens draw and which rule each handler calls, the curtain over the answers, whose turn it is, that forms keep what's typed, saving and files, that a hand-in has to be saved, and changes from two tabs. In the rules, it's which names count as the same and which review one resumes, which of two marks on a fault is credited, how the queue is grouped and ordered, and where the key goes when the code is edited. model.tests compares the rest with a plain model on generated classes: the preview of who gains, loses or has a mark moved, the rows of the scores and the spreadsheet, averages, the counts beside each line, and who a decoy fooled.
+**Only tested.** That's all that the screens draw and which rule each handler calls, the curtain over the answers, whose turn it is, that forms keep what's typed, saving and files, that a hand-in or a collected review has to be saved, the report, and changes from two tabs. In the rules, it's which names count as the same and which review one resumes, which of two marks on a fault is credited, how the queue is grouped and ordered, and where the key goes when the code is edited. model.tests compares the rest with a plain model on generated classes: the preview of who gains, loses or has a mark moved, the rows of the scores and the spreadsheet, averages, the counts beside each line, and who a decoy fooled.
 
 ## Other things that it does
 
@@ -106,9 +116,9 @@ One more is proved of the page itself. Deleting an exercise, a review, an entry 
 
 ## The code
 
-In site/src, rules/ has no vars or views. Begin with grading.stet, which rests on the matching in pairing.stet. saving.stet has only proofs, and change.stet lists all that a screen can do to an exercise. course.stet and seat.stet hold the state, screens/ and parts/ draw it, and samples/ has the sample exercises.
+In site/src, rules/ has no vars or views. Begin with grading.stet, which rests on the matching in pairing.stet. saving.stet has only proofs. handout.stet and sent_review.stet are the two files of the round trip, collecting.stet judges those that come back, and change.stet lists all else that a screen can do to an exercise. course.stet, seat.stet and reports.stet hold the state, screens/ and parts/ draw it, and samples/ has the sample exercises.
 
-It uses Stet's look, code_view, data_table, the panes' divider, dialogs, menus, toasts, tooltips, avatars, icons and the uploads' file button. It leaves these parts:
+It uses Stet's look, code_view, data_table, the panes' divider, dialogs, menus, toasts, tooltips, avatars, icons and the uploads' file button and drop zone. It leaves these parts:
 
 - **code_view's `marked`** shows one stretch and can't be selected from, so the listing lays its own rows over code_view's lines.
 - **`Panes`** fill their parent, and on a phone the code and the notes have to be one page that scrolls. So only the divider is used.
