@@ -14,7 +14,7 @@ It runs in the browser with no server, and keeps its data there. It's written in
 It comes with three sample exercises. Two have made-up classmates, and the gradebook has a real fault that isn't in its key.
 
 - **A student** gives a name on **Review**, and selects lines by clicking, dragging, the arrow keys with Shift, or a tap on each end. Handing in shows their marks beside the key and their classmates', and opens **Class** and **Scores**. **Next student** hides the answers again.
-- **The instructor** pastes a program into **Plant your own**. In **Answer key** she marks each fault, the other places where it could fairly be noticed, and the decoys. In **Queue** she accepts a finding as a new fault, counts it as a fault or a decoy that she has already, or dismisses it with a reply.
+- **The instructor** pastes a program into **Plant your own**. In **Answer key** she marks each fault, the other places where it could fairly be noticed, and the decoys. In **Queue** she accepts a finding as a new fault, counts it as a fault or a decoy that she has already, or dismisses it with a reply. On a student's results, from **Scores**, she can choose **Don't count this mark** for a lucky one.
 - **An exercise's menu** copies it for a new class, or downloads it as a backup that **Open a file** reads. Scores can be downloaded as CSV.
 
 ### On the students' own devices
@@ -34,13 +34,22 @@ These go beyond the brief.
 - **A mark that fits two faults earns the earlier in the key,** even if it's exactly on the later one. So widening an early fault can take a student's mark off a later one. Their score stays, but the class's list changes, and the instructor is told before she saves.
 - **A huge stretch** is more than five lines, or more than a quarter of a program that has fewer than 20. One line always counts.
 - **Each review has an allowance of lines:** half the program's, rounded up, or three for each fault now in the key, whichever is more. A mark spends every line that it covers, even where marks overlap, but one that's too wide spends none. Adding, editing or undoing is refused if it raises the total and leaves it above the allowance. A review that's over, because it's old or the key has shrunk, can't be handed in until it's trimmed. One that's already handed in is graded in full.
-- **The type must be fair.** A fault can have several fair types, and a mark in the right place with another type goes to the queue. Explanations are required and shown, but aren't graded.
+- **The type must be fair.** A fault can have several fair types, and a mark in the right place with another type goes to the queue. Explanations are required and shown, but only the instructor judges them, by not counting a mark.
 - **Repeats and marks on decoys aren't queued.** If one is really about something else, the instructor finds it only by clicking its line on **Class**.
 - **The curtain has no password.** The answers are shown to anyone who says that they're the instructor, or gives the name of someone who has handed in. That stops accidents, and not cheating.
 - **The key follows an edit of the code, up to a point.** A place follows lines that stay, however they're indented, and lines that are rewritten where they stand, if they keep a word, name or number. It follows code that's moved only if that's unchanged and has no copy elsewhere. If a place has nothing left to follow, the instructor is asked first, with each fault and decoy named, and a yes puts it on the line that takes its place. The page compares text and not meaning, so it doesn't ask when a fault is mended, or is replaced by other code that shares a word with it, and it can mix up lines that are alike.
 - **A hand-in that can't be saved doesn't happen.** The student is told, sees no answers and can try again. Any other change that can't be saved stays on screen, with a warning, and goes in with the next save. Make room from that same tab, by deleting an exercise: once another tab has saved, one with unsaved changes can't save until it's reloaded, which drops them.
 - **A damaged exercise hides no other.** The first screen names it until it's deleted there, after a yes, and offers its text, which **Open a file** reads once it's mended. Every save keeps that text, except one by an earlier version of the page. A save that isn't valid JSON, or has no list of exercises, is kept whole in the same way, and the samples are shown. A save that an earlier version set aside comes back as extra exercises. Damage that leaves an exercise readable isn't noticed.
 - **A killed browser can lose the last minute,** and if two tabs save within a few milliseconds, one change may be lost.
+
+### Not counting a mark
+
+- **The instructor can stop counting a mark that's earning a fault,** with a reply if she has one. It then earns nothing, is a false alarm, isn't queued, and is labelled "Not counted". It still spends its lines, and still shows in the count beside each line.
+- **The student is graded again on their other marks,** so a repeat can take over the fault. Earlier faults still come first, so the fault that they lose may not be the one that the mark was earning. Its card says why.
+- **Her ruling is on the mark, and lasts** through a reload, a backup, and editing or deleting faults, which includes counting a finding as a known fault. As with her replies, it stays if the student's file is already here, goes if she replaces the review, and can't come in a student's file. An earlier version of the page would count the mark, and drop the ruling at its next save.
+- **A new fault still credits everyone who marked it,** as the brief says. If a student's only spare marks on it aren't counted, the first of those earns it, and goes on earning no other fault. The instructor is told who that affects before she saves, and can rule on the mark again afterward.
+- **Count it again** undoes her latest ruling on the mark, and drops that reply.
+- **She's refused, with the reason,** if another tab has removed the mark or it's no longer earning anything. Her reply stays in the form. A mark is known by its contents and its place in the review, so one of two that are alike can be ruled on alone.
 
 ### Handouts and collecting
 
