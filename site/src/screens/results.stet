@@ -47,7 +47,12 @@ pub view Results(
           </span>
         }
       </div>
-      <p class="muted summary">{summary(paper, @classmates)}</p>
+      <p class="muted summary">{summary(@classmates)}</p>
+      if paper.waiting() > 0 {
+        <p class="muted still-waiting">
+          "{paper.waiting().with_noun("mark is", "marks are")} waiting for the instructor, so the score may still rise."
+        </p>
+      }
       <div class="row">children()</div>
     }
     <section class="stack">
@@ -78,17 +83,11 @@ pub view Results(
   </Workspace>
 }
 
-fn summary(paper: Paper, classmates: [Paper]) -> Text {
-  var text = match average_score(classmates) {
+fn summary(classmates: [Paper]) -> Text {
+  match average_score(classmates) {
     some(average) => "The rest of the class averages {average}."
     none => "Nobody else has handed in yet."
   }
-
-  if paper.waiting() > 0 {
-    text += " {paper.waiting().with_noun("mark is", "marks are")} waiting for the instructor, so the score may still rise."
-  }
-
-  text
 }
 
 fn mark_pins(paper: Paper) -> List<Pin> {

@@ -47,8 +47,9 @@ test "the marks that earned nothing each say why" {
 
 test "classmates are counted without the student, and can be read" {
   tab = adas_results()
-  expect tab.texts(css(".summary")) == [
-    "The rest of the class averages 2.6. 1 mark is waiting for the instructor, so the score may still rise.",
+  expect tab.texts(css("p.summary, p.still-waiting")) == [
+    "The rest of the class averages 2.6.",
+    "1 mark is waiting for the instructor, so the score may still rise.",
   ]
   expect tab.texts(css("summary")) == [1, 6, 2, 5, 4].map(n => "{n} of 7 classmates caught it")
   tab.click("2 of 7 classmates caught it")
