@@ -55,7 +55,7 @@ pub fn tone_of(verdict: Verdict) -> Tone {
     :found(_) => :found
     :decoy(_) => :decoy
     :unexpected => :waiting
-    :repeat(_) | :too_wide | :dismissed => :quiet
+    :repeat(_) | :too_wide | :not_counted | :dismissed => :quiet
   }
 }
 
@@ -65,6 +65,7 @@ pub fn verdict_label(verdict: Verdict) -> Text {
     :repeat(fault) => "Fault {fault_label(fault)} again"
     :decoy(_) => "A decoy"
     :too_wide => "Too wide"
+    :not_counted => "Not counted"
     :dismissed => "Dismissed"
     :unexpected => "Waiting"
   }

@@ -2,7 +2,7 @@
 // hands over no code of its own, so the claims here cover every screen, and any case that's added.
 import ./collecting { Clash }
 import ./entry_draft { EntryDraft }
-import ./exercise { Exercise, Refusal, Review, Role, Step, has_same_marks }
+import ./exercise { Exercise, MarkAt, Refusal, Review, Role, Step, has_same_marks }
 import ./key { Entry }
 import ./name { Name }
 import ./program { Program }
@@ -13,6 +13,8 @@ pub type Change =
   | take_step(Name, Step)
   | remove_review(Name)
   | set_dismissals(List<Remark>, reply: Text?)
+  | stop_counting(MarkAt, reply: Text)
+  | count_again(MarkAt)
   | save_entry(EntryDraft, Entry)
   | remove_entry(Role, Entry)
   | set_program(from: Program, to: Program, warned_of: List<Entry>, may_outdate: Bool)
@@ -49,6 +51,8 @@ pub fn Change.make_in(self, edit exercise: Exercise) fails Refusal {
 
       exercise.set_dismissal(remark.student, remark.mark, reply)
     }
+    :stop_counting(target, reply) => exercise.stop_counting(target, reply)
+    :count_again(target) => exercise.count_again(target)
     :save_entry(draft, entry) => draft.save_in(edit exercise, entry)
     :remove_entry(role, entry) => exercise.remove_entry(role, entry)
     :set_program(from, to, warned_of, may_outdate) => {

@@ -112,7 +112,7 @@ pub fn EntryDraft.effect_on(self, exercise: Exercise) -> Effect? {
   spent = papers.filter(paper => {
     @role == :fault
       and not paper.has_found(position)
-      and paper.marks.any(mark => mark.fits(entry, after.widest))
+      and paper.remarks().any(it => it.verdict is :found(_) and it.mark.fits(entry, after.widest))
   })
 
   moved = papers.filter(paper => {

@@ -1,6 +1,7 @@
 // An exercise is a program, its answer key, and each student's review of it. A handout that has
 // been opened is an exercise too, with the number of faults in place of a key.
 import json { Json }
+import ./grading { grade }
 import ./key { Entry, Key, Mark, widest_mark }
 import ./line_moves { LineMoves, line_moves, move_span }
 import ./name { Name }
@@ -17,6 +18,10 @@ pub type Role = fault | decoy
 // so a step from a stale tab can't change the wrong one.
 pub type Step = add(Mark) | rewrite(from: Mark, to: Mark) | remove(Mark) | hand_in
 
+// One of a student's marks, as the instructor was shown it. Its position tells it from one that's
+// just like it, and its contents stop a stale tab from changing the wrong one.
+pub data MarkAt { student: Name, position: Size, mark: Mark }
+
 pub table Refusal | message: Str {
   handed_in       | "That review has already been handed in."
   has_reviews     | "The code can't change once a student has started on it."
@@ -25,6 +30,8 @@ pub table Refusal | message: Str {
   over_allowance  | "Your marks are over the allowance of lines. Trim them before you hand in."
   handout         | "A handout can only be marked."
   name_taken      | "That name is taken too."
+  mark_gone       | "That mark has just been removed or replaced in another tab."
+  not_earning     | "That mark is no longer earning anything."
   out_of_date     | "That has just been changed or removed in another tab."
 }
 
@@ -63,8 +70,8 @@ pub type Exercise {
     (old @reviews).is_empty() or @program.source == old @program.source
   }
 
-  // Nor does a review change once it's handed in, apart from the instructor's replies, unless she
-  // replaces it with a file.
+  // Nor does a review change once it's handed in, apart from the instructor's replies and rulings,
+  // unless she replaces it with a file.
   claim every method except [replace_review] {
     every was in old @reviews {
       every now in @reviews {
@@ -104,11 +111,10 @@ spec fn is_as_handed_in(was: Review, now: Review) -> Bool {
   now.is_handed_in and has_same_marks(was, now)
 }
 
-// The instructor's replies may differ.
+// The instructor's replies and rulings may differ.
 pub spec fn has_same_marks(was: Review, now: Review) -> Bool {
-  now.marks.size == was.marks.size and every at, mark in was.marks {
-    now.marks[at] == Mark { ..mark, dismissal: now.marks[at].dismissal }
-  }
+  now.marks.size == was.marks.size
+    and every at, mark in was.marks { now.marks[at].says_the_same_as(mark) }
 }
 
 // One copy of `from` has become `to`, and everything else is as it was and where it was.
@@ -362,6 +368,69 @@ pub fn Exercise.set_dismissal(edit self, student: Name, mark: Mark, reply: Text?
 
   edit review = @reviews[@position_of(student) else fail Refusal.out_of_date]
   review.marks[position_in(review.marks, mark)].dismissal = reply
+}
+
+spec fn holds(review: Review, target: MarkAt) -> Bool {
+  review.is_by(target.student)
+    and review.is_handed_in
+    and review.marks.get(target.position) is some(mark)
+    and mark.says_the_same_as(target.mark)
+}
+
+// Gives the position of the review that has the mark.
+fn Exercise.holder_of(self, target: MarkAt) -> Size? {
+  claim every at, review in @reviews { (result == some(at)) == holds(review, target) }
+  claim if result is some(at) { at < @reviews.size }
+
+  at = try @position_of(target.student)
+  mark = try @reviews[at].marks.get(target.position)
+  if @reviews[at].is_handed_in and mark.says_the_same_as(target.mark) { at } else { none }
+}
+
+// Nothing has changed but the ruling on that one mark.
+spec fn only_rules_on(target: MarkAt, before: Exercise, after: Exercise) -> Bool {
+  identical(after, Exercise { ..before, reviews: after.reviews })
+    and after.reviews.size == before.reviews.size
+    and every at, was in before.reviews {
+      now = after.reviews[at]
+      now == Review { ..was, marks: now.marks }
+        and now.marks.size == was.marks.size
+        and every position, mark in was.marks {
+          if holds(was, target) and position == target.position {
+            now.marks[position] == Mark { ..mark, ruling: now.marks[position].ruling }
+          } else {
+            now.marks[position] == mark
+          }
+        }
+    }
+}
+
+pub fn Exercise.stop_counting(edit self, target: MarkAt, reply: Text) {
+  claim succeeds == any review in old @reviews {
+    holds(review, target) and grade(@key(), review.marks).verdicts[target.position] is :found(_)
+  }
+
+  claim if fails { identical(self, old self) } else { only_rules_on(target, old self, self) }
+
+  at = @holder_of(target) else fail Refusal.mark_gone
+  verdict = grade(@key(), @reviews[at].marks).verdicts[target.position]
+  if verdict is not :found(_) { fail Refusal.not_earning }
+  @reviews[at].marks[target.position].ruling = reply
+}
+
+pub fn Exercise.count_again(edit self, target: MarkAt) {
+  claim succeeds == any review in old @reviews {
+    holds(review, target)
+      and review.marks[target.position] == target.mark
+      and target.mark.is_ruled_on()
+  }
+
+  claim if fails { identical(self, old self) } else { only_rules_on(target, old self, self) }
+
+  at = @holder_of(target) else fail Refusal.mark_gone
+  edit mark = @reviews[at].marks[target.position]
+  if mark != target.mark or not mark.is_ruled_on() { fail Refusal.out_of_date }
+  mark.ruling = none
 }
 
 pub spec fn Exercise.entries(self, role: Role) -> [Entry] {

@@ -9,6 +9,7 @@ pub type Verdict =
   | repeat(fault: Size)
   | decoy(decoy: Size)
   | too_wide
+  | not_counted
   | dismissed
   | unexpected
 
@@ -18,11 +19,11 @@ pub data Grade { finders: List<Size?>, verdicts: List<Verdict> }
 
 pub fn Grade.score(self) -> Size { count_paid(@finders) }
 
-// Every credit comes from a mark that fits its fault, and no mark earns two.
+// Every credit comes from a mark that fits its fault and is counted, and no mark earns two.
 pub spec fn is_earned(key: Key, marks: [Mark], finders: [Size?]) -> Bool {
   finders.size == key.faults.size and uses_marks_once(finders) and every fault, finder in finders {
     if finder is some(at) {
-      at < marks.size and marks[at].fits(key.faults[fault], key.widest)
+      at < marks.size and marks[at].can_earn(key.faults[fault], key.widest)
     }
   }
 }
@@ -48,7 +49,7 @@ pub spec fn is_grade_of(key: Key, marks: [Mark], given: Grade) -> Bool {
       if given.finders.has(some(at)) {
         verdict is :found(_)
       } else {
-        is_ruling_on(key, marks[at], verdict)
+        is_verdict_on(key, marks[at], verdict)
       }
     }
 }
@@ -65,19 +66,20 @@ pub fn grade(key: Key, marks: [Mark]) -> Grade {
     }
   }
 
-  // Nobody goes without a fault that they marked, unless that mark has paid for another.
+  // Nobody goes without a fault that they marked, unless that mark has paid for another or
+  // isn't counted.
   claim every fault, finder in result.finders {
     every at, mark in marks {
-      if finder is none and mark.fits(key.faults[fault], key.widest) {
+      if finder is none and mark.can_earn(key.faults[fault], key.widest) {
         result.verdicts[at] is :found(_)
       }
     }
   }
 
-  // A mark isn't spent on a later fault while an earlier one that it fits goes unpaid.
+  // A mark isn't spent on a later fault while an earlier one that it can earn goes unpaid.
   claim every later, finder in result.finders {
     every earlier in 0..later {
-      if finder is some(at) and marks[at].fits(key.faults[earlier], key.widest) {
+      if finder is some(at) and marks[at].can_earn(key.faults[earlier], key.widest) {
         result.finders[earlier] is not none
       }
     }
@@ -105,6 +107,16 @@ pub spec fn fits_any(mark: Mark, entries: [Entry], widest: Int) -> Bool {
   any entry in entries { mark.fits(entry, widest) }
 }
 
+pub spec fn can_earn_any(key: Key, mark: Mark) -> Bool {
+  any fault in key.faults { mark.can_earn(fault, key.widest) }
+}
+
+spec fn can_earn_first(key: Key, mark: Mark, position: Size) -> Bool {
+  position < key.faults.size
+    and mark.can_earn(key.faults[position], key.widest)
+    and every earlier in 0..position { not mark.can_earn(key.faults[earlier], key.widest) }
+}
+
 spec fn fits_first(mark: Mark, entries: [Entry], position: Size, widest: Int) -> Bool {
   position < entries.size
     and mark.fits(entries[position], widest)
@@ -113,6 +125,7 @@ spec fn fits_first(mark: Mark, entries: [Entry], position: Size, widest: Int) ->
 
 spec fn is_outside(key: Key, mark: Mark) -> Bool {
   mark.span.size() <= key.widest
+    and not mark.is_ruled_on()
     and not fits_any(mark, key.faults, key.widest)
     and not fits_any(mark, key.decoys, key.widest)
 }
@@ -122,13 +135,16 @@ pub spec fn is_unanswered(key: Key, mark: Mark) -> Bool {
 }
 
 // What's said of a mark that pays for nothing. Just one verdict passes for each mark.
-spec fn is_ruling_on(key: Key, mark: Mark, verdict: Verdict) -> Bool {
+spec fn is_verdict_on(key: Key, mark: Mark, verdict: Verdict) -> Bool {
   match verdict {
     :found(_) => false
     :too_wide => mark.span.size() > key.widest
-    :repeat(fault) => fits_first(mark, key.faults, fault, key.widest)
-    :decoy(decoy) =>
-      fits_first(mark, key.decoys, decoy, key.widest) and not fits_any(mark, key.faults, key.widest)
+    :repeat(fault) => can_earn_first(key, mark, fault)
+    :not_counted =>
+      mark.is_ruled_on() and mark.span.size() <= key.widest and not can_earn_any(key, mark)
+    :decoy(decoy) => fits_first(mark, key.decoys, decoy, key.widest)
+      and not mark.is_ruled_on()
+      and not fits_any(mark, key.faults, key.widest)
     :dismissed => is_outside(key, mark) and mark.dismissal is not none
     :unexpected => is_unanswered(key, mark)
   }
@@ -138,7 +154,7 @@ fn share_out(key: Key, marks: [Mark]) -> List<Size?> {
   claim is_best(key, marks, result)
   claim every fault, finder in result {
     every at, mark in marks {
-      if finder is none and mark.fits(key.faults[fault], key.widest) { result.has(some(at)) }
+      if finder is none and mark.can_earn(key.faults[fault], key.widest) { result.has(some(at)) }
     }
   }
 
@@ -152,12 +168,12 @@ fn share_out(key: Key, marks: [Mark]) -> List<Size?> {
 // The closest mark comes first, as it's the likeliest to be about this fault.
 fn choices_for(fault: Entry, marks: [Mark], widest: Int) -> List<Size> {
   claim every at: Size {
-    result.has(at) == (at < marks.size and marks[at].fits(fault, widest))
+    result.has(at) == (at < marks.size and marks[at].can_earn(fault, widest))
   }
 
   positions = List.filled_by(marks.size, at => Size(at))
   positions
-    .filter(at => marks[at].fits(fault, widest))
+    .filter(at => marks[at].can_earn(fault, widest))
     .sorted_by(at => fault.distance(marks[at].span))
 }
 
@@ -165,7 +181,11 @@ fn choices_for(fault: Entry, marks: [Mark], widest: Int) -> List<Size> {
 fn judge(key: Key, mark: Mark, paid_for: Size?) -> Verdict {
   if paid_for is some(fault) { return :found(fault) }
   if mark.is_wider_than(key.widest) { return :too_wide }
-  if key.faults.find_where(it => mark.fits(it, key.widest)) is some(fault) { return :repeat(fault) }
+  if key.faults.find_where(it => mark.can_earn(it, key.widest)) is some(fault) {
+    return :repeat(fault)
+  }
+
+  if mark.is_ruled_on() { return :not_counted }
   if key.decoys.find_where(it => mark.fits(it, key.widest)) is some(decoy) { return :decoy(decoy) }
   if mark.dismissal is none { :unexpected } else { :dismissed }
 }
@@ -174,7 +194,7 @@ proof fn earlier_faults_come_first(key: Key, marks: [Mark], finders: [Size?]) {
   require is_best(key, marks, finders)
   claim every later in 0..finders.size {
     every earlier in 0..later {
-      if finders[later] is some(at) and marks[at].fits(key.faults[earlier], key.widest) {
+      if finders[later] is some(at) and marks[at].can_earn(key.faults[earlier], key.widest) {
         finders[earlier] is not none
       }
     }
@@ -186,11 +206,11 @@ proof fn earlier_faults_come_first(key: Key, marks: [Mark], finders: [Size?]) {
 // If the earlier fault were unpaid, moving the mark up to it would put that pairing ahead.
 proof fn cannot_move_up(key: Key, marks: [Mark], finders: [Size?], earlier: Int, later: Int) {
   require is_best(key, marks, finders) and 0 <= earlier < later < finders.size
-  claim if finders[later] is some(at) and marks[at].fits(key.faults[earlier], key.widest) {
+  claim if finders[later] is some(at) and marks[at].can_earn(key.faults[earlier], key.widest) {
     finders[earlier] is not none
   }
 
-  if finders[later] is some(at) and marks[at].fits(key.faults[earlier], key.widest) {
+  if finders[later] is some(at) and marks[at].can_earn(key.faults[earlier], key.widest) {
     spec moved = finders.with_item_at(later, none).with_item_at(earlier, some(at))
     prove is_earned(key, marks, moved)
   }
@@ -214,7 +234,7 @@ pub proof fn accepting_credits_everyone(
   }
 
   claim every at, mark in marks {
-    if mark.fits(accepted, before.widest) and not earlier.finders.has(some(at)) {
+    if mark.can_earn(accepted, before.widest) and not earlier.finders.has(some(at)) {
       later.finders[before.faults.size] is not none and later.score() == earlier.score() + 1
     }
   }
@@ -226,7 +246,7 @@ pub proof fn accepting_credits_everyone(
   }
 
   prove every at, mark in marks {
-    if mark.fits(accepted, before.widest) and not earlier.finders.has(some(at)) {
+    if mark.can_earn(accepted, before.widest) and not earlier.finders.has(some(at)) {
       is_earned(after, marks, earlier.finders + [some(at)])
     }
   }
@@ -255,10 +275,13 @@ pub proof fn widening_lowers_no_score(
   prove is_earned(after, marks, earlier.finders)
 }
 
-// A mark that fits just one fault can't be spent elsewhere, so its student has that fault.
+// A mark that can earn just one fault can't be spent elsewhere, so its student has that fault.
 pub proof fn only_fit_is_paid(key: Key, marks: [Mark], finders: [Size?], at: Size, fault: Size) {
   require is_best(key, marks, finders) and at < marks.size and fault < key.faults.size
-  require every other, entry in key.faults { marks[at].fits(entry, key.widest) == (other == fault) }
+  require every other, entry in key.faults {
+    marks[at].can_earn(entry, key.widest) == (other == fault)
+  }
+
   claim finders[fault] is not none
 
   if finders[fault] is none {

@@ -34,6 +34,7 @@ pub data Mark {
   kind: Kind,
   note: Words,
   dismissal: Text? = none,  // If the instructor has dismissed the mark, this is her reply.
+  ruling: Text? = none,     // If she has ruled that it doesn't count, this is her reply.
 }
 
 pub Mark is Json
@@ -70,6 +71,21 @@ pub fn Mark.fits(self, entry: Entry, widest: Int) -> Bool {
       and (entry.span.overlaps(@span) or any place in entry.also_at { place.overlaps(@span) }))
 
   not @is_wider_than(widest) and entry.kinds.has(@kind) and entry.touches(@span)
+}
+
+pub fn Mark.is_ruled_on(self) -> Bool { @ruling is not none }
+
+pub fn Mark.can_earn(self, fault: Entry, widest: Int) -> Bool {
+  claim result == (@fits(fault, widest) and @ruling is none)
+
+  @fits(fault, widest) and not @is_ruled_on()
+}
+
+// The student's own part of the mark is the same, whatever the instructor has said of it.
+pub fn Mark.says_the_same_as(self, other: Mark) -> Bool {
+  claim result == (@span == other.span and @kind == other.kind and @note == other.note)
+
+  other == Mark { ..self, dismissal: other.dismissal, ruling: other.ruling }
 }
 
 // How far a span is from the nearest of the entry's places.

@@ -4,7 +4,7 @@
 import csv
 import json
 import ./entry_draft { EntryDraft }
-import ./exercise { Exercise }
+import ./exercise { Exercise, MarkAt }
 import ./findings { queue_of }
 import ./helpers { entry, exercise_with, hand_in, mark, named }
 import ./key { Entry, Kind, Mark }
@@ -25,10 +25,12 @@ type Judgment =
   | accept_as_decoy
   | merge(Few)
   | dismiss
+  | stop_counting(student: Few, fault: Few)
+  | count_again(student: Few)
   | move_fault(Few, Place)
   | delete_fault(Few)
 
-type Judgments = List<Judgment> where it.size <= 5
+type Judgments = List<Judgment> where it.size <= 8
 
 const widest = 5
 
@@ -53,13 +55,13 @@ fn is_about(given: Mark, target: Entry) -> Bool {
     and lines_of(given.span).any(line => lines.has(line))
 }
 
+fn may_pay(given: Mark, fault: Entry) -> Bool { is_about(given, fault) and given.ruling is none }
+
 // Tries every way to give each of these faults a mark of its own.
 fn can_pay(faults: [Entry], marks: [Mark]) -> Bool {
   first = faults.first() else return true
   for at, given in marks {
-    if is_about(given, first) and can_pay(faults[1..], marks[..at] + marks[at + 1..]) {
-      return true
-    }
+    if may_pay(given, first) and can_pay(faults[1..], marks[..at] + marks[at + 1..]) { return true }
   }
 
   false
@@ -83,10 +85,11 @@ fn Row.caught(self) -> Int { @catches.count(is_caught => is_caught) }
 
 fn rows_of(exercise: Exercise) -> List<Row> {
   exercise.reviews.filter(review => review.is_handed_in).map(review => {
-    wrong = review.marks.filter(given => not exercise.faults.any(fault => is_about(given, fault)))
+    wrong = review.marks.filter(given => not exercise.faults.any(fault => may_pay(given, fault)))
     waiting = wrong.count(given => {
       not is_huge(given)
         and given.dismissal is none
+        and given.ruling is none
         and not exercise.decoys.any(decoy => is_about(given, decoy))
     })
 
@@ -140,7 +143,9 @@ fn check_class(exercise: Exercise) {
     outranking = exercise.faults + exercise.decoys[..at]
     fooled = rows.filter(
       row => row.marks.any(
-        given => is_about(given, decoy) and not outranking.any(other => is_about(given, other))
+        given => is_about(given, decoy)
+          and given.ruling is none
+          and not outranking.any(other => is_about(given, other))
       )
     )
     expect texts(fooled_by(papers, at)) == students(fooled)
@@ -171,9 +176,41 @@ fn save(edit exercise: Exercise, draft: EntryDraft) {
     is_spent = draft.role == :fault
       and position is some(fault)
       and not row.catches[fault]
-      and row.marks.any(given => is_about(given, saved))
+      and row.marks.any(given => may_pay(given, saved))
     expect texts(effect.spent).has(row.student) == is_spent
   }
+}
+
+// Stops counting a mark, and checks who loses what, and that it could be taken back.
+fn stop_counting(edit exercise: Exercise, student: Size, fault: Size) {
+  paper = papers_of(exercise)[student]
+  earning = paper.grade.finders.filter_map(finder => finder)
+  if earning.is_empty() { return }
+  position = earning[fault % earning.size]
+  target = MarkAt { student: paper.student, position, mark: paper.marks[position] }
+  before = copy exercise
+  exercise.stop_counting(target, "Lucky.")
+  for at, row in rows_of(exercise) {
+    was = rows_of(before)[at]
+    if at != student {
+      expect row == was
+      continue
+    }
+
+    expect was.caught() - 1 <= row.caught() and row.false_alarms == was.false_alarms + 1
+    expect row.waiting == was.waiting
+    for other, is_caught in row.catches { expect was.catches[other] or not is_caught }
+  }
+
+  var undone = copy exercise
+  undone.count_again(MarkAt { ..target, mark: exercise.reviews[student].marks[position] })
+  expect undone == before
+}
+
+fn count_again(edit exercise: Exercise, student: Size) {
+  review = copy exercise.reviews[student]
+  position = review.marks.find_where(given => given.ruling is not none) else return
+  exercise.count_again(MarkAt { student: review.student, position, mark: review.marks[position] })
 }
 
 fn judge(edit exercise: Exercise, judgment: Judgment) {
@@ -188,6 +225,8 @@ fn judge(edit exercise: Exercise, judgment: Judgment) {
     (:dismiss, some(first)) => for remark in first.remarks {
       exercise.set_dismissal(remark.student, remark.mark, "No.")
     }
+    (:stop_counting(student, fault), _) => stop_counting(edit exercise, student, fault)
+    (:count_again(student), _) => count_again(edit exercise, student)
     (:move_fault(at, place), _) if at < faults.size =>
       save(edit exercise, EntryDraft.of(:fault, place.as_entry(), original: copy faults[at]))
     (:delete_fault(at), _) if at < faults.size => exercise.remove_entry(:fault, faults[at])

@@ -28,9 +28,9 @@ test "a damaged review can't be read" {
   expect SentReview.read(anas_file().replace(from, to)) is none
 }
 
-test "a reply or a score that's written into a file is left behind" {
+test "a reply, a ruling or a score that's written into a file is left behind" {
   forged = anas_file()
-    .replace(`"kind"`, `"dismissal":"Well done","kind"`)
+    .replace(`"kind"`, `"dismissal":"Well done","ruling":"No","kind"`)
     .replace(`"marks"`, `"score":5,"marks"`)
   expect forged != anas_file() and SentReview.read(forged) == SentReview.read(anas_file())
 }

@@ -1,6 +1,6 @@
 // What the whole class did. Only reviews that have been handed in are counted.
 import ./exercise { Exercise, Review }
-import ./grading { Grade, Verdict, fits_any, grade, is_grade_of, is_unanswered }
+import ./grading { Grade, Verdict, can_earn_any, grade, is_grade_of, is_unanswered }
 import ./key { Entry, Key, Mark }
 import ./name { Name }
 
@@ -56,14 +56,14 @@ pub fn Paper.has_found(self, fault: Size) -> Bool {
 
 // A mark that's waiting for the instructor, or that repeats a real fault, isn't a false alarm.
 pub fn Paper.false_alarms(self) -> Size {
-  @grade.verdicts.count(verdict => verdict is :decoy(_) | :dismissed | :too_wide)
+  @grade.verdicts.count(verdict => verdict is :decoy(_) | :dismissed | :too_wide | :not_counted)
 }
 
 pub fn Paper.waiting(self) -> Size { @grade.verdicts.count(verdict => verdict == :unexpected) }
 
-// A mark that's right about a fault never counts against its student.
+// A mark that's right about a fault never counts against its student, unless it isn't counted.
 spec fn is_false_alarm(key: Key, mark: Mark) -> Bool {
-  not fits_any(mark, key.faults, key.widest) and not is_unanswered(key, mark)
+  not can_earn_any(key, mark) and not is_unanswered(key, mark)
 }
 
 // The figures beside a student's name follow from their marks and the key.
@@ -79,7 +79,7 @@ pub proof fn figures_follow_the_marks(key: Key, paper: Paper) {
   verdicts = paper.grade.verdicts
   counts_agree(
     verdicts,
-    verdict => verdict is :decoy(_) | :dismissed | :too_wide,
+    verdict => verdict is :decoy(_) | :dismissed | :too_wide | :not_counted,
     paper.marks,
     mark => is_false_alarm(key, mark),
   )

@@ -91,13 +91,14 @@ pub view OtherMark(label: Str, remark: Remark, answers: Key, edit lit: List<Span
 }
 
 fn ruling(remark: Remark, answers: Key) -> Text {
-  reply = remark.mark.dismissal else ""
+  reply = remark.mark.ruling else remark.mark.dismissal else ""
   match remark.verdict {
     :found(_) | :repeat(_) => "It's a real fault, but each fault pays only once."
     :decoy(at) => "It only looks wrong. {answers.decoys[at].why}"
     :too_wide => "A mark on more than {answers.widest.with_noun("line", "lines")} earns nothing."
     :dismissed if reply.is_blank() => "The instructor looked, and doesn't count this as a fault."
-    :dismissed => "The instructor says: {reply}"
+    :not_counted if reply.is_blank() => "The instructor looked, and doesn't count this mark."
+    :dismissed | :not_counted => "The instructor says: {reply}"
     :unexpected => "This isn't in the key, so the instructor will judge it."
   }
 }
