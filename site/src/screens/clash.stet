@@ -76,7 +76,9 @@ view Side(title: Str, marks: [Mark], children: view()) {
         <li>
           <strong>{describe(mark)}</strong>
           <p class="note">{mark.note}</p>
-          if mark.dismissal is some(reply) {
+          if mark.ruling is some(reply) {
+            <small class="muted">"Not counted. {reply}"</small>
+          } else if mark.dismissal is some(reply) {
             <small class="muted">"You dismissed it. {reply}"</small>
           }
         </li>

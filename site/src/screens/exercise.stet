@@ -10,6 +10,7 @@ import ./class { ClassScreen }
 import ./marking { Marking }
 import ./queue { Queue }
 import ./results { Results }
+import ./ruling { Doubt, RulingButtons, RulingDialog }
 import ./scores { DeleteReview, ScoresScreen }
 import ./setup { EditProgram }
 import ./sign_in { SignIn }
@@ -38,7 +39,7 @@ pub view ExerciseScreen(id: Int, exercise: Exercise) {
       :queue => <Queue id={id} exercise={exercise} papers={@papers}/>
       :answers if address.is_setup => <EditProgram id={id} exercise={exercise}/>
       :answers => <AnswerKey id={id} exercise={exercise}/>
-      :scores => <ScoresOrPaper id={id} exercise={exercise} papers={@papers}/>
+      :scores => <ScoresOrPaper key={address.student?.identity} id={id} exercise={exercise} papers={@papers}/>
     }
   }
 }
@@ -57,8 +58,16 @@ view Turn(id: Int, exercise: Exercise, papers: [Paper]) {
 }
 
 view ScoresOrPaper(id: Int, exercise: Exercise, papers: [Paper]) {
+  // It's kept here so that the reply outlasts a review that another tab deletes.
+  var doubt: Doubt? = none
+
   if paper_by(papers, address.student) is some(paper) {
     <Results exercise={exercise} papers={papers} paper={paper} is_own={false}>
+      view beside_mark(at) {
+        if seat.has_instructor {
+          <RulingButtons id={id} paper={paper} position={at} on.doubt={@doubt = value}/>
+        }
+      }
       <a class="button" href={address.of(id, :scores)}>
         <Icon name={icons.arrow_left}/>"All scores"
       </a>
@@ -67,6 +76,7 @@ view ScoresOrPaper(id: Int, exercise: Exercise, papers: [Paper]) {
   } else {
     <ScoresScreen id={id} exercise={exercise} papers={papers}/>
   }
+  if @doubt is some(doubt) { <RulingDialog id={id} doubt={doubt} on.close={@doubt = none}/> }
 }
 
 // This stops a stray click from spoiling the exercise. It doesn't stop anyone who means to look.

@@ -1,6 +1,6 @@
 // No form loses what's being written in it unless its writer says so.
 import test_tabs { BrowserTab, css, open_tab }
-import ./steps { start_turn }
+import ./steps { doubt, read_results, start_turn }
 
 with test_tabs
 
@@ -9,6 +9,7 @@ table Form    | field: Str {
   entry       | "Explanation"
   finding     | "Explanation"
   dismissal   | "Your reply, if you have one"
+  ruling      | "Your reply, if you have one"
   program     | "What the program is meant to do"
   new_program | "What the program is meant to do"
 }
@@ -16,7 +17,7 @@ table Form    | field: Str {
 fn open_form(form: Form) -> BrowserTab {
   tab = open_tab("/")
   tab.click(if form == :new_program { "Plant your own" } else { "The gradebook" })
-  if form is :entry | :finding | :dismissal | :program {
+  if form is :entry | :finding | :dismissal | :ruling | :program {
     tab.click(if form is :entry | :program { "Answer key" } else { "Queue" })
     tab.click("I'm the instructor")
   }
@@ -29,6 +30,10 @@ fn open_form(form: Form) -> BrowserTab {
     :entry => tab.click("Line 2")
     :finding => tab.click(css("[data-line='9'] button", text: "Accept as a new fault"))
     :dismissal => tab.click(css("[data-line='9'] button", text: "Dismiss"))
+    :ruling => {
+      read_results(tab, "Bruno")
+      doubt(tab, 4)
+    }
     :program => tab.click("Edit the program")
     :new_program => {}
   }
@@ -49,14 +54,14 @@ fn click_the_corner(tab: BrowserTab, field: Str) {
 
 test "every form keeps its text through Escape, a click beside it and Back" {
   set_time_limit(5m)
-  form = each(Form.mark, :entry, :finding, :dismissal, :program, :new_program)
+  form = each(Form.mark, :entry, :finding, :dismissal, :ruling, :program, :new_program)
   tab = open_form(form)
   tab.type(form.field, "Half a tho")
   tab.press("escape")
-  if form == :dismissal { tab.click("Keep writing") }
+  if form is :dismissal | :ruling { tab.click("Keep writing") }
   expect tab.value(form.field) == "Half a tho"
   click_the_corner(tab, form.field)
-  if form == :dismissal { tab.click("Keep writing") }
+  if form is :dismissal | :ruling { tab.click("Keep writing") }
   expect tab.value(form.field) == "Half a tho"
   tab.back()
   tab.click("Stay")

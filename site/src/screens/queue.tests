@@ -1,6 +1,7 @@
 import test_tabs { BrowserTab, css, open_tab }
 import ./steps {
-  add_mark, gradebook, guest_list, hand_in, open_as_instructor, pins, scores, start_turn,
+  add_mark, gradebook, guest_list, hand_in, open_as_instructor, pins, read_results, scores,
+  start_turn,
 }
 
 with test_tabs
@@ -10,11 +11,6 @@ fn judge(tab: BrowserTab, line: Int, button: Str) {
 }
 
 fn findings(tab: BrowserTab) -> List<Text> { tab.texts(css(".finding h3")) }
-
-fn read_results(tab: BrowserTab, student: Str) {
-  tab.click("Scores")
-  tab.click(student)
-}
 
 test "unexpected marks are grouped by their lines, with the most popular first" {
   tab = open_as_instructor(gradebook, "queue")

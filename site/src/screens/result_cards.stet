@@ -13,6 +13,7 @@ pub fn fault_tone(paper: Paper, fault: Size) -> Tone {
   if paper.has_found(fault) { :found } else { :missed }
 }
 
+// The children go under the mark that caught it.
 pub view FaultPair(
   program: Program,
   position: Size,
@@ -20,6 +21,7 @@ pub view FaultPair(
   paper: Paper,
   classmates: [Paper],
   edit lit: List<Span>,
+  children: view(),
 ) {
   live finds = all_remarks(classmates).filter(remark => remark.verdict == :found(position))
   tone = fault_tone(paper, position)
@@ -38,6 +40,7 @@ pub view FaultPair(
         <Tag label={letter(at)} tone={:found}/>
         <div>
           <small>{describe(paper.marks[at])}</small><p class="note">{paper.marks[at].note}</p>
+          <div class="row mark-buttons">children()</div>
         </div>
       </div>
     } else if near_miss(paper, fault) is some(hint) {
@@ -76,7 +79,7 @@ fn near_miss(paper: Paper, fault: Entry) -> Text? {
   none
 }
 
-pub view OtherMark(label: Str, remark: Remark, answers: Key, edit lit: List<Span>) {
+pub view OtherMark(label: Str, remark: Remark, answers: Key, edit lit: List<Span>, children: view()) {
   tone = tone_of(remark.verdict)
 
   <LinkedCard class="other-mark" spans={[remark.mark.span]} lit={edit @lit}>
@@ -87,6 +90,7 @@ pub view OtherMark(label: Str, remark: Remark, answers: Key, edit lit: List<Span
     </div>
     <p class="note">{remark.mark.note}</p>
     <p class="ruling note">{ruling(remark, answers)}</p>
+    <div class="row mark-buttons">children()</div>
   </LinkedCard>
 }
 

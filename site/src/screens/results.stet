@@ -8,12 +8,14 @@ import ../rules/span { Span }
 import ../rules/tally { Paper, attention, average_score }
 import ./result_cards { FaultPair, OtherMark, fault_tone }
 
-// The children are the buttons under the score.
+// The children are the buttons under the score, and `beside_mark` draws those for the mark at a
+// position.
 pub view Results(
   exercise: Exercise,
   papers: [Paper],
   paper: Paper,
   is_own: Bool,
+  beside_mark: view(Size),
   children: view(),
 ) {
   var lit: List<Span> = []
@@ -68,7 +70,9 @@ pub view Results(
           paper={paper}
           classmates={@classmates}
           lit={edit @lit}
-        />
+        >
+          if paper.grade.finders[position] is some(at) { beside_mark(at) }
+        </FaultPair>
       }
     </section>
     if paper.grade.score() < paper.marks.size {
@@ -76,7 +80,9 @@ pub view Results(
         <h2>"Other marks"</h2>
         for at, remark in paper.remarks() key at {
           if remark.verdict is :found(_) { continue }
-          <OtherMark label={letter(at)} remark={remark} answers={@answers} lit={edit @lit}/>
+          <OtherMark label={letter(at)} remark={remark} answers={@answers} lit={edit @lit}>
+            beside_mark(at)
+          </OtherMark>
         }
       </section>
     }

@@ -69,7 +69,7 @@ pub view ScoresScreen(id: Int, exercise: Exercise, papers: [Paper]) {
       if @table.page_count > 1 { <data_table.Footer table={@table}/> }
     </div>
     <p class="muted">
-      "A false alarm is a mark that's on a decoy, is too wide, or was dismissed. It costs nothing, but it breaks a tie."
+      "A false alarm is a mark that's on a decoy, is too wide, was dismissed or isn't counted. It costs nothing, but it breaks a tie."
     </p>
     if seat.has_instructor { <Unfinished id={id} exercise={exercise}/> }
   </main>

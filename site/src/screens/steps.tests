@@ -82,6 +82,22 @@ pub fn open_as_instructor(exercise: Str, screen: Str) -> BrowserTab {
   tab
 }
 
+pub fn read_results(tab: BrowserTab, student: Str) {
+  tab.click("Scores")
+  tab.click(student)
+}
+
+// On a student's results, opens the form for the mark that's earning a fault, counting from 1.
+pub fn doubt(tab: BrowserTab, fault: Int) {
+  tab.click(css(".pair:nth-of-type({fault}) button", text: "Don't count this mark"))
+}
+
+pub fn stop_counting(tab: BrowserTab, fault: Int, reply: Str = "") {
+  doubt(tab, fault)
+  tab.type("Your reply, if you have one", reply)
+  tab.click("Don't count it")
+}
+
 // Gives the students on the Scores screen, from the top, each with how many faults they caught.
 pub fn scores(tab: BrowserTab) -> List<Text> {
   tab.click("Scores")

@@ -1,0 +1,35 @@
+// Not counting a mark, and taking that back.
+import ../course
+import ../rules/exercise { MarkAt }
+import ../rules/tally { Paper, Remark }
+import ./reply_dialog { ReplyDialog }
+
+// A mark that's being ruled on, as it was when the instructor began.
+pub data Doubt { target: MarkAt, remark: Remark }
+
+pub view RulingButtons(id: Int, paper: Paper, position: Size, on.doubt: Doubt) {
+  remark = paper.remarks().get(position) else return
+  target = MarkAt { student: paper.student, position, mark: remark.mark }
+
+  if remark.verdict is :found(_) {
+    <button class="small" on.click={on.doubt(Doubt { target, remark })}>
+      "Don't count this mark"
+    </button>
+  }
+  if remark.mark.is_ruled_on() {
+    <button class="small" on.click={course.change(id, :count_again(target))}>
+      "Count it again"
+    </button>
+  }
+}
+
+pub view RulingDialog(id: Int, doubt: Doubt, on.close) {
+  <ReplyDialog
+    label="Don't count a mark"
+    title="Don't count this mark?"
+    remarks={[doubt.remark]}
+    accept="Don't count it"
+    on.send={if course.change(id, :stop_counting(doubt.target, value)) { on.close() }}
+    on.close={on.close()}
+  />
+}

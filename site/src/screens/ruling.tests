@@ -1,0 +1,206 @@
+import test_tabs { BrowserTab, css, open_tab }
+import ./round_trip { collect, figures, get_review, outcomes, own_turn }
+import ./steps {
+  add_mark, checkout, choose, doubt, gradebook, hand_in, last_download, open_as_instructor,
+  open_file, read_results, start_turn, stop_counting,
+}
+
+with test_tabs
+
+const reply = "Say what goes wrong."
+const reply_field = "Your reply, if you have one"
+
+fn results_of(student: Str, exercise: Str = gradebook) -> BrowserTab {
+  tab = open_as_instructor(exercise, "scores")
+  tab.click(student)
+  tab
+}
+
+// Bruno's mark on line 19 isn't counted.
+fn after_ruling() -> BrowserTab {
+  tab = results_of("Bruno")
+  stop_counting(tab, 4, reply: reply)
+  tab
+}
+
+// Gives a student's faults caught, false alarms and marks waiting.
+fn standing(tab: BrowserTab, student: Str) -> List<Text> {
+  tab.click("Scores")
+  figures(tab, student)
+}
+
+fn get_csv(tab: BrowserTab) -> Text {
+  tab.click("Scores")
+  tab.click("Download as CSV")
+  last_download(tab).text()
+}
+
+fn delete_fault(tab: BrowserTab, number: Int) {
+  for target in ["Answer key", "Delete fault {number}", "Delete"] { tab.click(target) }
+}
+
+fn has_buttons(tab: BrowserTab) -> Bool {
+  tab.has_text(css("main"), "Don't count this mark") or tab.has_text(css("main"), "Count it again")
+}
+
+test "a mark that isn't counted is a false alarm on Scores, in the CSV and on Class" {
+  set_time_limit(120s)
+  tab = after_ruling()
+  expect tab.texts(css("h1")) == ["Bruno caught 1 of 5"] and tab.count(css("dialog")) == 0
+  expect tab.texts(css(".pair .mark-buttons button")) == ["Don't count this mark"]
+  expect tab.texts(css(".other-mark .mark-buttons button")) == ["Count it again"]
+  expect standing(tab, "Bruno") == ["1", "2", "0"]
+  expect get_csv(tab).lines().has("Bruno,1,2,0,0,1,0,0,0")
+  tab.click("Class")
+  at = tab.texts(css(".fault-tally h3")).find("Exactly 90 earns a B") else panic("it's missing")
+  expect tab.texts(css(".fault-tally .outcome"))[at] == "3 of 7 walked past"
+  expect tab.has_text(css(".summary"), "caught 2.4 of 5 on average")
+  tab.click("Line 19")
+  expect tab.texts(css(".quote strong"))[1] == "Bruno"
+  expect tab.texts(css(".quote .outcome"))[..2] == ["Caught fault 4", "Not counted"]
+  tab.click("Queue")
+  expect tab.count(css(".finding")) == 3 and tab.count(css(".dismissed")) == 0
+}
+
+test "cancelling changes nothing" {
+  tab = results_of("Bruno")
+  saved = tab.stored(:local, "planted-bugs")
+  doubt(tab, 4)
+  expect tab.texts(css("dialog .note")) == ["Should be >=."]
+  tab.type(reply_field, reply)
+  tab.click("Cancel")
+  expect tab.count(css("dialog")) == 0 and tab.stored(:local, "planted-bugs") == saved
+  expect standing(tab, "Bruno") == ["2", "1", "0"]
+}
+
+fn expect_brunos_view(tab: BrowserTab) {
+  start_turn(tab, "Bruno")
+  tab.click("That's me")
+  expect tab.texts(css("h1")) == ["You caught 1 of 5"] and not has_buttons(tab)
+  expect tab.texts(css(".other-mark .outcome")) == ["Not counted", "A decoy"]
+  expect tab.texts(css(".ruling"))[0] == "The instructor says: {reply}"
+  for student in ["Amara", "Bruno"] {
+    read_results(tab, student)
+    expect tab.has_text(css("h1"), student) and not has_buttons(tab)
+  }
+}
+
+test "the student sees the ruling after a reload and in a backup, until it's taken back" {
+  set_time_limit(120s)
+  instructor = open_as_instructor(gradebook, "scores")
+  before = get_csv(instructor)
+  tab = after_ruling()
+  tab.reload()
+  tab.click("Review")
+  expect_brunos_view(tab)
+
+  tab.visit("/")
+  choose(tab, "The gradebook", "Download, with its answers")
+  phone = open_tab("/", browser: "phone")
+  open_file(phone, last_download(tab).text())
+  phone.click(css("#exercise-4 h3 a"))
+  expect_brunos_view(phone)
+
+  instructor.click("Bruno")
+  instructor.click("Count it again")
+  expect get_csv(instructor) == before
+  expect not (instructor.stored(:local, "planted-bugs") else reply).contains(reply)
+}
+
+test "a repeat takes over the fault, and can be ruled on too" {
+  tab = results_of("Emeka")
+  stop_counting(tab, 4)
+  expect tab.texts(css(".matched small")).last() == "Off by one, line 19"
+  expect tab.texts(css(".ruling"))[0] == "The instructor looked, and doesn't count this mark."
+  expect standing(tab, "Emeka") == ["3", "1", "1"]
+  tab.click("Emeka")
+  stop_counting(tab, 4)
+  expect standing(tab, "Emeka") == ["2", "2", "1"]
+}
+
+test "a mark that fits two faults earns neither" {
+  kim = open_tab(checkout)
+  start_turn(kim, "Kim")
+  add_mark(kim, 34, 34, "Missing check", note: "no idea")
+  hand_in(kim)
+  tab = results_of("Kim", exercise: checkout)
+  stop_counting(tab, 5)
+  expect kim.texts(css("h1")) == ["You caught 0 of 6"] and standing(tab, "Kim") == ["0", "1", "0"]
+}
+
+test "a ruling lasts when faults are edited and deleted" {
+  set_time_limit(120s)
+  tab = after_ruling()
+  for target in ["Answer key", "Edit fault 4"] { tab.click(target) }
+  tab.type("Title", "The cutoffs are left out")
+  expect tab.count(css(".effect")) == 0
+  tab.click("Save fault")
+  delete_fault(tab, 1)
+  expect standing(tab, "Bruno") == ["1", "2", "0"]
+  tab.click("Bruno")
+  expect tab.texts(css("h1")) == ["Bruno caught 1 of 4"]
+  delete_fault(tab, 3)
+  tab.click("Queue")
+  queued = tab.texts(css("[data-line='19'] strong"))
+  expect queued.has("Amara") and not queued.has("Bruno")
+  expect standing(tab, "Bruno") == ["1", "2", "0"]
+  tab.click("Bruno")
+  expect tab.texts(css("h1")) == ["Bruno caught 1 of 3"]
+}
+
+test "a ruling stays if the file is already here, and goes if the review is replaced" {
+  set_time_limit(120s)
+  zed = own_turn("Zed")
+  add_mark(zed, 7, 7, "Resource leak")
+  add_mark(zed, 18, 19, "Off by one")
+  tab = open_as_instructor(gradebook, "scores")
+  collect(tab, [get_review(zed)])
+  tab.click("Zed")
+  stop_counting(tab, 2, reply: reply)
+  expect standing(tab, "Zed") == ["1", "1", "0"]
+  collect(tab, [get_review(zed)])
+  expect outcomes(tab) == ["Already here"] and figures(tab, "Zed") == ["1", "1", "0"]
+
+  zed.click("Edit mark A")
+  zed.type("Explanation", "It's never closed.")
+  zed.click("Save mark")
+  collect(tab, [get_review(zed)])
+  tab.click("Compare and choose for 1.json")
+  expect tab.texts(css(".sides small")) == ["Not counted. {reply}"]
+  for target in ["Replace it with the file…", "Replace"] { tab.click(target) }
+  expect figures(tab, "Zed") == ["2", "0", "0"]
+}
+
+type Meanwhile = fault_deleted | ruled_on | review_deleted
+
+test "a ruling is refused with the reason, and keeps its reply, if another tab got there first" {
+  set_time_limit(120s)
+  (tab, other) = (results_of("Bruno"), results_of("Bruno"))
+  doubt(tab, 4)
+  tab.type(reply_field, reply)
+  meanwhile = each(Meanwhile.fault_deleted, :ruled_on, :review_deleted)
+  match meanwhile {
+    :fault_deleted => delete_fault(other, 4)
+    :ruled_on => stop_counting(other, 4, reply: "No.")
+    :review_deleted => for target in ["Delete Bruno's review", "Delete"] { other.click(target) }
+  }
+
+  saved = tab.stored(:local, "planted-bugs")
+  tab.click("Don't count it")
+  expect tab.value(reply_field) == reply and tab.stored(:local, "planted-bugs") == saved
+  if meanwhile == :review_deleted {
+    expect tab.is_visible("That mark has just been removed or replaced in another tab.")
+  } else {
+    expect tab.is_visible("That mark is no longer earning anything.")
+  }
+
+  other.click("Queue")
+  expect other.texts(css("[data-line='19'] strong")).has("Bruno") == (meanwhile == :fault_deleted)
+}
+
+test "the form doesn't follow the instructor to another screen" {
+  tab = results_of("Bruno")
+  doubt(tab, 4)
+  tab.back()
+  expect tab.texts(css("h1")) == ["Scores"] and tab.count(css("dialog")) == 0
+}
