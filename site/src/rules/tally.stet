@@ -54,6 +54,12 @@ pub fn Paper.has_found(self, fault: Size) -> Bool {
   @grade.finders.get(fault) is some(some(_))
 }
 
+// The position of the mark that would pay for a fault if the instructor counted them all.
+pub fn Paper.finder_without_rulings(self, key: Key, fault: Size) -> Size? {
+  if not @marks.any(mark => mark.is_ruled_on()) { return @grade.finders[fault] }
+  grade(key, @marks.map(mark => Mark { ..mark, ruling: none })).finders[fault]
+}
+
 // A mark that's waiting for the instructor, or that repeats a real fault, isn't a false alarm.
 pub fn Paper.false_alarms(self) -> Size {
   @grade.verdicts.count(verdict => verdict is :decoy(_) | :dismissed | :too_wide | :not_counted)

@@ -17,13 +17,14 @@ pub fn fault_tone(paper: Paper, fault: Size) -> Tone {
 pub view FaultPair(
   program: Program,
   position: Size,
-  fault: Entry,
+  answers: Key,
   paper: Paper,
   classmates: [Paper],
   edit lit: List<Span>,
   children: view(),
 ) {
   live finds = all_remarks(classmates).filter(remark => remark.verdict == :found(position))
+  fault = answers.faults[position]
   tone = fault_tone(paper, position)
 
   <LinkedCard class="pair" spans={fault.places()} lit={edit @lit}>
@@ -43,7 +44,7 @@ pub view FaultPair(
           <div class="row mark-buttons">children()</div>
         </div>
       </div>
-    } else if near_miss(paper, fault) is some(hint) {
+    } else if (why_lost(paper, answers, position) else near_miss(paper, fault)) is some(hint) {
       <p class="near-miss">{hint}</p>
     }
     if not @finds.is_empty() {
@@ -59,6 +60,19 @@ pub view FaultPair(
       <p class="alone">"No classmate caught it."</p>
     }
   </LinkedCard>
+}
+
+// Says how a ruling has cost the student this fault. The mark that isn't counted may be far from it,
+// if this fault's own mark has moved up to an earlier one.
+fn why_lost(paper: Paper, answers: Key, position: Size) -> Text? {
+  fault = answers.faults[position]
+  if paper.marks.find_where(it => it.is_ruled_on() and it.fits(fault, answers.widest)) is some(at) {
+    return "Mark {letter(at)} is here, but the instructor doesn't count it."
+  }
+
+  at = try paper.finder_without_rulings(answers, position)
+  :found(other) = paper.grade.verdicts[at] else panic("a spare mark would have earned the fault")
+  "Mark {letter(at)} is here, but it's needed for fault {fault_label(other)} now that another mark isn't counted."
 }
 
 // Says why a mark that touches a fault wasn't credited with it.

@@ -62,11 +62,11 @@ pub view Results(
       <small class="muted">
         "In the margin, letters are marks, numbers are faults and d is a decoy. A dashed pin is another fair place to notice one."
       </small>
-      for position, fault in exercise.faults key position {
+      for position in 0..exercise.faults.size {
         <FaultPair
           program={exercise.program}
           position={position}
-          fault={fault}
+          answers={@answers}
           paper={paper}
           classmates={@classmates}
           lit={edit @lit}

@@ -79,6 +79,7 @@ fn expect_brunos_view(tab: BrowserTab) {
   expect tab.texts(css("h1")) == ["You caught 1 of 5"] and not has_buttons(tab)
   expect tab.texts(css(".other-mark .outcome")) == ["Not counted", "A decoy"]
   expect tab.texts(css(".ruling"))[0] == "The instructor says: {reply}"
+  expect tab.texts(css(".near-miss")) == ["Mark B is here, but the instructor doesn't count it."]
   for student in ["Amara", "Bruno"] {
     read_results(tab, student)
     expect tab.has_text(css("h1"), student) and not has_buttons(tab)
@@ -126,6 +127,28 @@ test "a mark that fits two faults earns neither" {
   tab = results_of("Kim", exercise: checkout)
   stop_counting(tab, 5)
   expect kim.texts(css("h1")) == ["You caught 0 of 6"] and standing(tab, "Kim") == ["0", "1", "0"]
+}
+
+test "a lost fault's card names the ruling, ahead of any other near miss" {
+  kim = open_tab(checkout)
+  start_turn(kim, "Kim")
+  add_mark(kim, 21, 21, "Wrong value")
+  add_mark(kim, 21, 21, "Security hole")
+  hand_in(kim)
+  stop_counting(results_of("Kim", exercise: checkout), 3)
+  expect kim.texts(css(".near-miss")) == ["Mark B is here, but the instructor doesn't count it."]
+}
+
+test "a fault whose mark has moved up to an earlier one says so" {
+  kim = open_tab(checkout)
+  start_turn(kim, "Kim")
+  for line in [30, 34] { add_mark(kim, line, line, "Missing check") }
+  hand_in(kim)
+  expect kim.texts(css(".matched .tag")) == ["A", "B"]
+  stop_counting(results_of("Kim", exercise: checkout), 5)
+  expect kim.texts(css(".pair .outcome"))[4..] == ["Caught", "Walked past"]
+  expect kim.texts(css(".near-miss"))
+    == ["Mark B is here, but it's needed for fault 5 now that another mark isn't counted."]
 }
 
 test "a ruling lasts when faults are edited and deleted" {
