@@ -19,8 +19,15 @@ pub data EntryDraft {
 }
 
 // `moved` are those who keep their score, but for other faults. `spent` are those whose only marks
-// on the fault are already paying for other faults.
-pub data Effect { gainers: List<Name>, losers: List<Name>, moved: List<Name>, spent: List<Name> }
+// on the fault are already paying for other faults. `overruled` are those whom a new fault credits
+// for a mark that isn't counted.
+pub data Effect {
+  gainers: List<Name>,
+  losers: List<Name>,
+  moved: List<Name>,
+  spent: List<Name>,
+  overruled: List<Name>,
+}
 
 pub fn EntryDraft.of(role: Role, entry: Entry, original: Entry? = none) -> EntryDraft {
   EntryDraft {
@@ -77,6 +84,19 @@ pub fn EntryDraft.is_answered_by(self, key: Key) -> Bool {
   @judged.any(mark => entries.any(entry => mark.fits(entry, key.widest)))
 }
 
+// A new fault credits everyone who marked it, whatever the instructor has ruled so far. An edit
+// neither undoes that nor overrules anything more.
+pub fn EntryDraft.as_saved(self, exercise: Exercise, entry: Entry) -> Entry {
+  claim result == Entry { ..entry, overrules: result.overrules }
+  claim if @original is some(from) { result.overrules == from.overrules }
+
+  if @original is some(from) { return Entry { ..entry, overrules: from.overrules } }
+  if @role == :decoy { return entry }
+  widest = exercise.key().widest
+  overrules = papers_of(exercise).flat_map(paper => paper.rulings_in_the_way(entry, widest))
+  Entry { ..entry, overrules }
+}
+
 // This is what the instructor's Save calls.
 pub fn EntryDraft.save_in(self, edit exercise: Exercise, entry: Entry) fails Refusal {
   spec was = (old exercise).entries(@role)
@@ -89,15 +109,16 @@ pub fn EntryDraft.save_in(self, edit exercise: Exercise, entry: Entry) fails Ref
   claim if fails { identical(exercise, old exercise) }
   claim if succeeds {
     match @original {
-      some(from) => is_rewritten(was, exercise.entries(@role), from, entry)
-      none => exercise.entries(@role) == was + [entry]
+      some(from) => is_rewritten(was, exercise.entries(@role), from, @as_saved(old exercise, entry))
+      none => exercise.entries(@role) == was + [@as_saved(old exercise, entry)]
     }
   }
 
   if @is_answered_by(exercise.key()) { fail Refusal.out_of_date }
+  saved = @as_saved(exercise, entry)
   match @original {
-    some(from) => exercise.rewrite_entry(@role, from, entry)
-    none => exercise.add_entry(@role, entry)
+    some(from) => exercise.rewrite_entry(@role, from, saved)
+    none => exercise.add_entry(@role, saved)
   }
 }
 
@@ -121,10 +142,17 @@ pub fn EntryDraft.effect_on(self, exercise: Exercise) -> Effect? {
       and was.verdicts.any(verdict => verdict is :found(fault) and not paper.has_found(fault))
   })
 
+  overruled = papers.filter(paper => {
+    position == before.faults.size
+      and paper.grade.finders.get(position) is some(some(at))
+      and paper.marks[at].is_ruled_on()
+  })
+
   Effect {
     gainers: gainers(papers, before, after),
     losers: gainers(papers, after, before),
     moved: moved.map(paper => paper.student),
     spent: spent.map(paper => paper.student),
+    overruled: overruled.map(paper => paper.student),
   }
 }

@@ -2,7 +2,7 @@
 // been opened is an exercise too, with the number of faults in place of a key.
 import json { Json }
 import ./grading { grade }
-import ./key { Entry, Key, Mark, widest_mark }
+import ./key { Entry, Key, Mark, Ruling, widest_mark }
 import ./line_moves { LineMoves, line_moves, move_span }
 import ./name { Name }
 import ./program { Program }
@@ -387,7 +387,7 @@ fn Exercise.holder_of(self, target: MarkAt) -> Size? {
   if @reviews[at].is_handed_in and mark.says_the_same_as(target.mark) { at } else { none }
 }
 
-// Nothing has changed but the ruling on that one mark.
+// Nothing has changed but the rulings on that one mark.
 spec fn only_rules_on(target: MarkAt, before: Exercise, after: Exercise) -> Bool {
   identical(after, Exercise { ..before, reviews: after.reviews })
     and after.reviews.size == before.reviews.size
@@ -397,12 +397,21 @@ spec fn only_rules_on(target: MarkAt, before: Exercise, after: Exercise) -> Bool
         and now.marks.size == was.marks.size
         and every position, mark in was.marks {
           if holds(was, target) and position == target.position {
-            now.marks[position] == Mark { ..mark, ruling: now.marks[position].ruling }
+            now.marks[position] == Mark { ..mark, rulings: now.marks[position].rulings }
           } else {
             now.marks[position] == mark
           }
         }
     }
+}
+
+fn Exercise.new_ruling_number(self) -> Int {
+  claim every fault in @faults { not fault.overrules.has(result) }
+
+  marks = @reviews.flat_map(review => review.marks)
+  taken = @faults.flat_map(fault => fault.overrules)
+    + marks.flat_map(mark => mark.rulings.map(ruling => ruling.number))
+  (taken.max() else 0) + 1
 }
 
 pub fn Exercise.stop_counting(edit self, target: MarkAt, reply: Text) {
@@ -415,7 +424,8 @@ pub fn Exercise.stop_counting(edit self, target: MarkAt, reply: Text) {
   at = @holder_of(target) else fail Refusal.mark_gone
   verdict = grade(@key(), @reviews[at].marks).verdicts[target.position]
   if verdict is not :found(_) { fail Refusal.not_earning }
-  @reviews[at].marks[target.position].ruling = reply
+  number = @new_ruling_number()
+  @reviews[at].marks[target.position].rulings.push(Ruling { number, reply })
 }
 
 pub fn Exercise.count_again(edit self, target: MarkAt) {
@@ -430,7 +440,7 @@ pub fn Exercise.count_again(edit self, target: MarkAt) {
   at = @holder_of(target) else fail Refusal.mark_gone
   edit mark = @reviews[at].marks[target.position]
   if mark != target.mark or not mark.is_ruled_on() { fail Refusal.out_of_date }
-  mark.ruling = none
+  _ = mark.rulings.pop()
 }
 
 pub spec fn Exercise.entries(self, role: Role) -> [Entry] {

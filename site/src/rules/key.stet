@@ -25,19 +25,25 @@ pub data Entry {
   span: Span,
   also_at: List<Span> = [],  // These are the other places where it could fairly be noticed.
   kinds: Kinds,              // These are the types that it could fairly be called.
+  overrules: List<Int> = [],  // These are the rulings that gave way so that it credited everyone.
 }
 
 pub Entry is Json
 
+// The instructor's word that a mark doesn't count. Its number is for a new fault to name it by.
+pub data Ruling { number: Int, reply: Text }
+pub Ruling is Json
+
+// A mark that a new fault has credited can be ruled on again, so it may have several rulings.
 pub data Mark {
   span: Span,
   kind: Kind,
   note: Words,
   dismissal: Text? = none,  // If the instructor has dismissed the mark, this is her reply.
-  ruling: Text? = none,     // If she has ruled that it doesn't count, this is her reply.
+  rulings: List<Ruling> = [],
 }
 
-pub Mark is Json
+pub Mark is Json { omits_defaults = true }
 
 // `widest` is the most lines that a mark can cover and still count.
 pub data Key { faults: List<Entry>, decoys: List<Entry>, widest: Int }
@@ -73,19 +79,19 @@ pub fn Mark.fits(self, entry: Entry, widest: Int) -> Bool {
   not @is_wider_than(widest) and entry.kinds.has(@kind) and entry.touches(@span)
 }
 
-pub fn Mark.is_ruled_on(self) -> Bool { @ruling is not none }
+pub fn Mark.is_ruled_on(self) -> Bool { not @rulings.is_empty() }
 
 pub fn Mark.can_earn(self, fault: Entry, widest: Int) -> Bool {
-  claim result == (@fits(fault, widest) and @ruling is none)
+  claim result == (@fits(fault, widest) and every ruling in @rulings { fault.overrules.has(ruling.number) })
 
-  @fits(fault, widest) and not @is_ruled_on()
+  @fits(fault, widest) and @rulings.all(ruling => fault.overrules.has(ruling.number))
 }
 
 // The student's own part of the mark is the same, whatever the instructor has said of it.
 pub fn Mark.says_the_same_as(self, other: Mark) -> Bool {
   claim result == (@span == other.span and @kind == other.kind and @note == other.note)
 
-  other == Mark { ..self, dismissal: other.dismissal, ruling: other.ruling }
+  other == Mark { ..self, dismissal: other.dismissal, rulings: other.rulings }
 }
 
 // How far a span is from the nearest of the entry's places.

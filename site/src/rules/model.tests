@@ -24,6 +24,7 @@ type Judgment =
   | accept
   | accept_as_decoy
   | merge(Few)
+  | add_fault(Place)
   | dismiss
   | stop_counting(student: Few, fault: Few)
   | count_again(student: Few)
@@ -55,7 +56,9 @@ fn is_about(given: Mark, target: Entry) -> Bool {
     and lines_of(given.span).any(line => lines.has(line))
 }
 
-fn may_pay(given: Mark, fault: Entry) -> Bool { is_about(given, fault) and given.ruling is none }
+fn may_pay(given: Mark, fault: Entry) -> Bool {
+  is_about(given, fault) and not given.rulings.any(ruling => not fault.overrules.has(ruling.number))
+}
 
 // Tries every way to give each of these faults a mark of its own.
 fn can_pay(faults: [Entry], marks: [Mark]) -> Bool {
@@ -89,7 +92,7 @@ fn rows_of(exercise: Exercise) -> List<Row> {
     waiting = wrong.count(given => {
       not is_huge(given)
         and given.dismissal is none
-        and given.ruling is none
+        and given.rulings.is_empty()
         and not exercise.decoys.any(decoy => is_about(given, decoy))
     })
 
@@ -144,7 +147,7 @@ fn check_class(exercise: Exercise) {
     fooled = rows.filter(
       row => row.marks.any(
         given => is_about(given, decoy)
-          and given.ruling is none
+          and given.rulings.is_empty()
           and not outranking.any(other => is_about(given, other))
       )
     )
@@ -162,7 +165,7 @@ fn save(edit exercise: Exercise, draft: EntryDraft) {
     some(exercise.faults.size)
   }
 
-  before = rows_of(exercise)
+  (before, papers) = (rows_of(exercise), papers_of(exercise))
   draft.save_in(edit exercise, saved)
   for at, row in rows_of(exercise) {
     expect texts(effect.gainers).has(row.student) == (row.caught() > before[at].caught())
@@ -176,8 +179,21 @@ fn save(edit exercise: Exercise, draft: EntryDraft) {
     is_spent = draft.role == :fault
       and position is some(fault)
       and not row.catches[fault]
-      and row.marks.any(given => may_pay(given, saved))
+      and papers_of(exercise)[at].remarks().any(it => {
+        is_about(it.mark, saved) and (it.mark.rulings.is_empty() or it.verdict is :found(_))
+      })
+
     expect texts(effect.spent).has(row.student) == is_spent
+
+    // A ruling gives way only to a new fault, and only if the student has no other spare mark on
+    // it.
+    is_new_fault = draft.role == :fault and draft.original is none
+    spare =
+      papers[at].remarks().filter(it => it.verdict is not :found(_) and is_about(it.mark, saved))
+    is_credited = is_new_fault and not spare.is_empty()
+    expect not is_credited or row.catches == before[at].catches + [true]
+    is_overruled = is_credited and not spare.any(it => it.mark.rulings.is_empty())
+    expect texts(effect.overruled).has(row.student) == is_overruled
   }
 }
 
@@ -209,7 +225,7 @@ fn stop_counting(edit exercise: Exercise, student: Size, fault: Size) {
 
 fn count_again(edit exercise: Exercise, student: Size) {
   review = copy exercise.reviews[student]
-  position = review.marks.find_where(given => given.ruling is not none) else return
+  position = review.marks.find_where(given => not given.rulings.is_empty()) else return
   exercise.count_again(MarkAt { student: review.student, position, mark: review.marks[position] })
 }
 
@@ -220,6 +236,7 @@ fn judge(edit exercise: Exercise, judgment: Judgment) {
     (:accept, some(first)) => save(edit exercise, first.as_new_fault())
     (:accept_as_decoy, some(first)) =>
       save(edit exercise, EntryDraft { ..first.as_new_fault(), role: :decoy })
+    (:add_fault(place), _) => save(edit exercise, EntryDraft.of(:fault, place.as_entry()))
     (:merge(at), some(first)) if at < faults.size =>
       save(edit exercise, first.as_known(:fault, faults[at]))
     (:dismiss, some(first)) => for remark in first.remarks {

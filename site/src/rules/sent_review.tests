@@ -30,7 +30,7 @@ test "a damaged review can't be read" {
 
 test "a reply, a ruling or a score that's written into a file is left behind" {
   forged = anas_file()
-    .replace(`"kind"`, `"dismissal":"Well done","ruling":"No","kind"`)
+    .replace(`"kind"`, `"dismissal":"Well done","rulings":[{"number":1,"reply":"No"}],"kind"`)
     .replace(`"marks"`, `"score":5,"marks"`)
   expect forged != anas_file() and SentReview.read(forged) == SentReview.read(anas_file())
 }

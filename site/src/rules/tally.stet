@@ -57,7 +57,15 @@ pub fn Paper.has_found(self, fault: Size) -> Bool {
 // The position of the mark that would pay for a fault if the instructor counted them all.
 pub fn Paper.finder_without_rulings(self, key: Key, fault: Size) -> Size? {
   if not @marks.any(mark => mark.is_ruled_on()) { return @grade.finders[fault] }
-  grade(key, @marks.map(mark => Mark { ..mark, ruling: none })).finders[fault]
+  grade(key, @marks.map(mark => Mark { ..mark, rulings: [] })).finders[fault]
+}
+
+// The rulings that have to give way if a new fault is to credit this student. There are none if a
+// spare mark on it is counted, and otherwise they're those of the first spare mark.
+pub fn Paper.rulings_in_the_way(self, fault: Entry, widest: Int) -> List<Int> {
+  spare = @remarks().filter(it => it.verdict is not :found(_) and it.mark.fits(fault, widest))
+  chosen = spare.first_where(it => not it.mark.is_ruled_on()) else spare.first() else return []
+  chosen.mark.rulings.map(ruling => ruling.number)
 }
 
 // A mark that's waiting for the instructor, or that repeats a real fault, isn't a false alarm.

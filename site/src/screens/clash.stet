@@ -76,8 +76,8 @@ view Side(title: Str, marks: [Mark], children: view()) {
         <li>
           <strong>{describe(mark)}</strong>
           <p class="note">{mark.note}</p>
-          if mark.ruling is some(reply) {
-            <small class="muted">"Not counted. {reply}"</small>
+          if mark.rulings.last() is some(ruling) {
+            <small class="muted">"Not counted. {ruling.reply}"</small>
           } else if mark.dismissal is some(reply) {
             <small class="muted">"You dismissed it. {reply}"</small>
           }

@@ -134,6 +134,11 @@ view Preview(effect: Effect) {
   if not effect.gainers.is_empty() {
     <p class="effect success">"This credits {list_names(effect.gainers)}."</p>
   }
+  if not effect.overruled.is_empty() {
+    <p class="effect warning">
+      "A new fault credits everyone who marked it, so {list_names(effect.overruled)} will earn it with a mark that you aren't counting. You can rule on that mark again afterward."
+    </p>
+  }
   if not effect.losers.is_empty() {
     <p class="effect danger">"This takes a point from {list_names(effect.losers)}."</p>
   }

@@ -41,6 +41,12 @@ pub view FaultPair(
         <Tag label={letter(at)} tone={:found}/>
         <div>
           <small>{describe(paper.marks[at])}</small><p class="note">{paper.marks[at].note}</p>
+          if paper.marks[at].rulings.last() is some(earlier) {
+            <p class="overruled note muted">
+              "The instructor had stopped counting this mark, but a new fault credits everyone who marked it."
+              if not earlier.reply.is_blank() { " The reply was: {earlier.reply}" }
+            </p>
+          }
           <div class="row mark-buttons">children()</div>
         </div>
       </div>
@@ -66,8 +72,10 @@ pub view FaultPair(
 // if this fault's own mark has moved up to an earlier one.
 fn why_lost(paper: Paper, answers: Key, position: Size) -> Text? {
   fault = answers.faults[position]
-  if paper.marks.find_where(it => it.is_ruled_on() and it.fits(fault, answers.widest)) is some(at) {
-    return "Mark {letter(at)} is here, but the instructor doesn't count it."
+  for at, mark in paper.marks {
+    if mark.fits(fault, answers.widest) and not mark.can_earn(fault, answers.widest) {
+      return "Mark {letter(at)} is here, but the instructor doesn't count it."
+    }
   }
 
   at = try paper.finder_without_rulings(answers, position)
@@ -109,7 +117,7 @@ pub view OtherMark(label: Str, remark: Remark, answers: Key, edit lit: List<Span
 }
 
 fn ruling(remark: Remark, answers: Key) -> Text {
-  reply = remark.mark.ruling else remark.mark.dismissal else ""
+  reply = remark.mark.rulings.last()?.reply else remark.mark.dismissal else ""
   match remark.verdict {
     :found(_) | :repeat(_) => "It's a real fault, but each fault pays only once."
     :decoy(at) => "It only looks wrong. {answers.decoys[at].why}"

@@ -227,3 +227,29 @@ test "the form doesn't follow the instructor to another screen" {
   tab.back()
   expect tab.texts(css("h1")) == ["Scores"] and tab.count(css("dialog")) == 0
 }
+
+test "a new fault credits a mark that isn't counted, with a warning, until she rules again" {
+  set_time_limit(120s)
+  tab = after_ruling()
+  student = open_tab(gradebook)
+  start_turn(student, "Bruno")
+  student.click("That's me")
+  delete_fault(tab, 4)
+  expect student.texts(css("h1")) == ["You caught 1 of 4"]
+  tab.click("Queue")
+  tab.click(css("[data-line='19'] button", text: "Accept as a new fault"))
+  expect tab.texts(css(".effect")) == [
+    "This credits Amara, Bruno, Chen, Emeka, Freya and Goran.",
+    "A new fault credits everyone who marked it, so Bruno will earn it with a mark that you aren't counting. You can rule on that mark again afterward.",
+  ]
+  tab.click("Save fault")
+  tab.reload()
+  expect standing(tab, "Bruno") == ["2", "1", "0"]
+  expect student.has_text(css(".overruled"), "The reply was: {reply}")
+  tab.click("Bruno")
+  stop_counting(tab, 5, reply: "Still no.")
+  expect student.texts(css("h1")) == ["You caught 1 of 5"]
+  expect student.is_visible("The instructor says: Still no.")
+  tab.click("Count it again")
+  expect standing(tab, "Bruno") == ["2", "1", "0"]
+}
