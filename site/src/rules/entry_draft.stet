@@ -5,7 +5,7 @@ import ./grading { fits_any, grade }
 import ./key { Entry, Key, Kind, Kinds, Mark, Words }
 import ./name { Name }
 import ./span { Span }
-import ./tally { gainers, papers_of }
+import ./tally { gainers, overruling, papers_of }
 
 pub data EntryDraft {
   role: Role = :fault,
@@ -92,9 +92,7 @@ pub fn EntryDraft.as_saved(self, exercise: Exercise, entry: Entry) -> Entry {
 
   if @original is some(from) { return Entry { ..entry, overrules: from.overrules } }
   if @role == :decoy { return entry }
-  widest = exercise.key().widest
-  overrules = papers_of(exercise).flat_map(paper => paper.rulings_in_the_way(entry, widest))
-  Entry { ..entry, overrules }
+  overruling(entry, papers_of(exercise), exercise.key().widest)
 }
 
 // This is what the instructor's Save calls.

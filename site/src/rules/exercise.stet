@@ -1,7 +1,7 @@
 // An exercise is a program, its answer key, and each student's review of it. A handout that has
 // been opened is an exercise too, with the number of faults in place of a key.
 import json { Json }
-import ./grading { grade }
+import ./grading { can_earn_any, grade }
 import ./key { Entry, Key, Mark, Ruling, widest_mark }
 import ./line_moves { LineMoves, line_moves, move_span }
 import ./name { Name }
@@ -420,6 +420,14 @@ pub fn Exercise.stop_counting(edit self, target: MarkAt, reply: Text) {
   }
 
   claim if fails { identical(self, old self) } else { only_rules_on(target, old self, self) }
+
+  // The mark is left with her reply, and can earn no fault in the key.
+  claim every review in @reviews {
+    if succeeds and holds(review, target) {
+      review.marks[target.position].rulings.last()?.reply == reply
+        and not can_earn_any(@key(), review.marks[target.position])
+    }
+  }
 
   at = @holder_of(target) else fail Refusal.mark_gone
   verdict = grade(@key(), @reviews[at].marks).verdicts[target.position]

@@ -269,6 +269,7 @@ pub proof fn widening_lowers_no_score(
 ) {
   require after.faults.size == before.faults.size and after.widest == before.widest
   require every at, fault in before.faults { is_widened(fault, after.faults[at]) }
+  require every at, fault in before.faults { after.faults[at].overrules == fault.overrules }
   require is_best(before, marks, earlier.finders) and is_best(after, marks, later.finders)
   claim later.score() >= earlier.score()
 
@@ -287,4 +288,21 @@ pub proof fn only_fit_is_paid(key: Key, marks: [Mark], finders: [Size?], at: Siz
   if finders[fault] is none {
     prove is_earned(key, marks, finders.with_item_at(fault, some(at)))
   }
+}
+
+// Taking one mark out of the running raises no score.
+pub proof fn barring_raises_no_score(
+  key: Key,
+  before: [Mark],
+  after: [Mark],
+  barred: Size,
+  earlier: Grade,
+  later: Grade,
+) {
+  require barred < before.size == after.size and not can_earn_any(key, after[barred])
+  require every at, mark in before { at == barred or after[at] == mark }
+  require is_best(key, before, earlier.finders) and is_best(key, after, later.finders)
+  claim later.score() <= earlier.score() and not later.finders.has(some(barred))
+
+  prove is_earned(key, before, later.finders)
 }

@@ -23,8 +23,8 @@ pub data Entry {
   title: Words,
   why: Text = "",
   span: Span,
-  also_at: List<Span> = [],  // These are the other places where it could fairly be noticed.
-  kinds: Kinds,              // These are the types that it could fairly be called.
+  also_at: List<Span> = [],   // These are the other places where it could fairly be noticed.
+  kinds: Kinds,               // These are the types that it could fairly be called.
   overrules: List<Int> = [],  // These are the rulings that gave way so that it credited everyone.
 }
 
@@ -82,7 +82,8 @@ pub fn Mark.fits(self, entry: Entry, widest: Int) -> Bool {
 pub fn Mark.is_ruled_on(self) -> Bool { not @rulings.is_empty() }
 
 pub fn Mark.can_earn(self, fault: Entry, widest: Int) -> Bool {
-  claim result == (@fits(fault, widest) and every ruling in @rulings { fault.overrules.has(ruling.number) })
+  claim result
+    == (@fits(fault, widest) and every ruling in @rulings { fault.overrules.has(ruling.number) })
 
   @fits(fault, widest) and @rulings.all(ruling => fault.overrules.has(ruling.number))
 }

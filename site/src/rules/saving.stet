@@ -14,7 +14,7 @@ spec fn is_same_review(before: Paper, after: Paper) -> Bool {
 }
 
 // The student has just the faults that they had. They have the new one too, and a point more, if
-// they marked it with a mark that was earning nothing.
+// they marked it with a mark that was earning nothing, even one that isn't counted.
 spec fn is_credited(accepted: Entry, widest: Int, before: Paper, after: Paper) -> Bool {
   position = before.grade.finders.size
   is_same_review(before, after)
@@ -39,8 +39,10 @@ pub fn new_fault_credits_everyone(
   draft.save_in(edit saved, entry)
   (before, after) = (papers_of(exercise), papers_of(saved))
   (old_key, new_key) = (exercise.key(), saved.key())
+  fault = draft.as_saved(exercise, entry)
+  prove every paper in before { paper.gives_way_to(fault, old_key.widest) }
   prove every at, paper in before { is_credited(entry, old_key.widest, paper, after[at]) } by {
-    accepting_credits_everyone(old_key, new_key, entry, paper.marks, paper.grade, after[at].grade)
+    accepting_credits_everyone(old_key, new_key, fault, paper.marks, paper.grade, after[at].grade)
   }
 
   proof_only(
@@ -117,6 +119,8 @@ pub fn accepted_finding_pays(
   finding = queue_of(before).get(position) else return proof_only(true)
   draft = EntryDraft { ..finding.as_new_fault(), title, why }
   entry = draft.entry() else return proof_only(false)
+  prove exercise.program.has(finding.remarks[0].mark.span)
+  prove is_inside(exercise.program, entry) and not exercise.is_handout()
   proof waiting_is_unanswered(exercise, exercise.key(), before, finding, draft)
   var saved = exercise
   draft.save_in(edit saved, entry)
@@ -156,8 +160,9 @@ pub fn merged_finding_pays(exercise: Exercise, position: Size, known: Entry) -> 
   (old_key, new_key) = (exercise.key(), saved.key())
 
   // Of two faults that are exactly alike, either may be the one that was widened.
+  wider = draft.as_saved(exercise, entry)
   spec found = range_list(0, exercise.faults.size).first_where(
-    at => exercise.faults[at] == known and saved.faults == exercise.faults.with_item_at(at, entry)
+    at => exercise.faults[at] == known and saved.faults == exercise.faults.with_item_at(at, wider)
   )
   prove found is not none
   spec fault = found else 0

@@ -60,12 +60,44 @@ pub fn Paper.finder_without_rulings(self, key: Key, fault: Size) -> Size? {
   grade(key, @marks.map(mark => Mark { ..mark, rulings: [] })).finders[fault]
 }
 
+spec fn Paper.has_spare(self, at: Int, fault: Entry, widest: Int) -> Bool {
+  @marks[at].fits(fault, widest) and @grade.verdicts.get(at) is not some(:found(_))
+}
+
+// If the student has spare marks on the fault, one of those can earn it.
+pub spec fn Paper.gives_way_to(self, fault: Entry, widest: Int) -> Bool {
+  (every at in 0..@marks.size { not @has_spare(at, fault, widest) }) or any at in 0..@marks.size {
+    @has_spare(at, fault, widest) and @marks[at].can_earn(fault, widest)
+  }
+}
+
 // The rulings that have to give way if a new fault is to credit this student. There are none if a
 // spare mark on it is counted, and otherwise they're those of the first spare mark.
-pub fn Paper.rulings_in_the_way(self, fault: Entry, widest: Int) -> List<Int> {
+fn Paper.rulings_in_the_way(self, fault: Entry, widest: Int) -> List<Int> {
+  claim (every at in 0..@marks.size { not @has_spare(at, fault, widest) })
+    or any at in 0..@marks.size {
+      @has_spare(at, fault, widest)
+        and every ruling in @marks[at].rulings { result.has(ruling.number) }
+    }
+
   spare = @remarks().filter(it => it.verdict is not :found(_) and it.mark.fits(fault, widest))
   chosen = spare.first_where(it => not it.mark.is_ruled_on()) else spare.first() else return []
   chosen.mark.rulings.map(ruling => ruling.number)
+}
+
+// The new fault, with the rulings that give way to it.
+pub fn overruling(fault: Entry, papers: [Paper], widest: Int) -> Entry {
+  claim result == Entry { ..fault, overrules: result.overrules }
+  claim every paper in papers { paper.gives_way_to(result, widest) }
+
+  var overrules = List<Int>()
+  for at, paper in papers {
+    invariant every done in papers[..at] { done.gives_way_to(Entry { ..fault, overrules }, widest) }
+
+    overrules += paper.rulings_in_the_way(fault, widest)
+  }
+
+  Entry { ..fault, overrules }
 }
 
 // A mark that's waiting for the instructor, or that repeats a real fault, isn't a false alarm.

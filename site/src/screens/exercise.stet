@@ -39,7 +39,12 @@ pub view ExerciseScreen(id: Int, exercise: Exercise) {
       :queue => <Queue id={id} exercise={exercise} papers={@papers}/>
       :answers if address.is_setup => <EditProgram id={id} exercise={exercise}/>
       :answers => <AnswerKey id={id} exercise={exercise}/>
-      :scores => <ScoresOrPaper key={address.student?.identity} id={id} exercise={exercise} papers={@papers}/>
+      :scores => <ScoresOrPaper
+        key={address.student?.identity}
+        id={id}
+        exercise={exercise}
+        papers={@papers}
+      />
     }
   }
 }
@@ -76,7 +81,9 @@ view ScoresOrPaper(id: Int, exercise: Exercise, papers: [Paper]) {
   } else {
     <ScoresScreen id={id} exercise={exercise} papers={papers}/>
   }
-  if @doubt is some(doubt) { <RulingDialog id={id} doubt={doubt} on.close={@doubt = none}/> }
+  if @doubt is some(doubt) {
+    <RulingDialog id={id} doubt={doubt} on.close={@doubt = none}/>
+  }
 }
 
 // This stops a stray click from spoiling the exercise. It doesn't stop anyone who means to look.

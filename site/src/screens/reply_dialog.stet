@@ -5,7 +5,14 @@ import ../parts/marks { Quote }
 import ../rules/tally { Remark }
 
 // Sending doesn't close it, so that a reply that's refused isn't lost.
-pub view ReplyDialog(label: Str, title: Str, remarks: [Remark], accept: Str, on.send: Text, on.close) {
+pub view ReplyDialog(
+  label: Str,
+  title: Str,
+  remarks: [Remark],
+  accept: Str,
+  on.send: Text,
+  on.close,
+) {
   var reply = ""
 
   // Escape or a click outside may be a slip.

@@ -68,8 +68,8 @@ pub view FaultPair(
   </LinkedCard>
 }
 
-// Says how a ruling has cost the student this fault. The mark that isn't counted may be far from it,
-// if this fault's own mark has moved up to an earlier one.
+// Says how a ruling has cost the student this fault. The mark that isn't counted may be far from
+// it, if this fault's own mark has moved up to an earlier one.
 fn why_lost(paper: Paper, answers: Key, position: Size) -> Text? {
   fault = answers.faults[position]
   for at, mark in paper.marks {
@@ -101,7 +101,13 @@ fn near_miss(paper: Paper, fault: Entry) -> Text? {
   none
 }
 
-pub view OtherMark(label: Str, remark: Remark, answers: Key, edit lit: List<Span>, children: view()) {
+pub view OtherMark(
+  label: Str,
+  remark: Remark,
+  answers: Key,
+  edit lit: List<Span>,
+  children: view(),
+) {
   tone = tone_of(remark.verdict)
 
   <LinkedCard class="other-mark" spans={[remark.mark.span]} lit={edit @lit}>
