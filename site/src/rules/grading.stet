@@ -304,5 +304,6 @@ pub proof fn barring_raises_no_score(
   require is_best(key, before, earlier.finders) and is_best(key, after, later.finders)
   claim later.score() <= earlier.score() and not later.finders.has(some(barred))
 
+  // The later pairing was open to the earlier marks too, and theirs was the best.
   prove is_earned(key, before, later.finders)
 }

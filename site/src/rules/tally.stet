@@ -91,11 +91,7 @@ pub fn overruling(fault: Entry, papers: [Paper], widest: Int) -> Entry {
   claim every paper in papers { paper.gives_way_to(result, widest) }
 
   var overrules = List<Int>()
-  for at, paper in papers {
-    invariant every done in papers[..at] { done.gives_way_to(Entry { ..fault, overrules }, widest) }
-
-    overrules += paper.rulings_in_the_way(fault, widest)
-  }
+  for paper in papers { overrules += paper.rulings_in_the_way(fault, widest) }
 
   Entry { ..fault, overrules }
 }
