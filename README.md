@@ -47,8 +47,8 @@ These go beyond the brief.
 - **The instructor can stop counting a mark that's earning a fault,** with a reply if she has one. It then earns nothing, is a false alarm, isn't queued, and is labelled "Not counted". It still spends its lines, and still shows in the count beside each line.
 - **The student is graded again on their other marks,** so a repeat can take over the fault. Earlier faults still come first, so the fault that they lose may not be the one that the mark was earning. Its card says why.
 - **Her ruling is on the mark, and lasts** through a reload, a backup, and editing or deleting faults, which includes counting a finding as a known fault. As with her replies, it stays if the student's file is already here, goes if she replaces the review, and can't come in a student's file. An earlier version of the page would count the mark, and drop the ruling at its next save.
-- **A new fault still credits everyone who marked it,** as the brief says. If a student's only spare marks on it aren't counted, the first of those earns it, and goes on earning no other fault. The instructor is told who that affects before she saves, and can rule on the mark again afterward.
-- **Count it again** undoes her latest ruling on the mark, and drops that reply.
+- **A new fault still credits everyone who marked it,** as the brief says, even if it's a deleted one that's added again. If a student's only spare marks on it aren't counted, the first of those earns it, and goes on earning no other fault. The instructor is told who that affects before she saves, and can rule on the mark again afterward.
+- **Count it again** undoes her ruling, and drops the reply. If she ruled again after a new fault, it undoes just the latest.
 - **She's refused, with the reason,** if another tab has removed the mark or it's no longer earning anything. Her reply stays in the form. A mark is known by its contents and its place in the review, so one of two that are alike can be ruled on alone.
 
 ### Handouts and collecting
@@ -69,25 +69,28 @@ These go beyond the brief.
 
 ## The rules, and what's proved
 
-A mark *fits* a fault if it isn't huge, shares a line with one of the fault's places, and names one of its types. These are proved of the code in site/src/rules, for any key and any marks.
+A mark *fits* a fault if it isn't huge, shares a line with one of the fault's places, and names one of its types. It *can earn* a fault that it fits, unless the instructor has stopped counting it and that fault didn't overrule her when it was new. These are proved of the code in site/src/rules, for any key and any marks.
 
 **Grading**
 
-- **One mark earns at most one fault, and each fault pays once per student.** Only a mark that fits earns anything, and no other way of sharing out a student's marks would earn more.
-- **Earlier faults come first.** If a student's marks can't pay for all the faults that they fit, the ones that are earlier in the key are paid.
+- **One mark earns at most one fault, and each fault pays once per student.** A mark earns only a fault that it can earn, and no other way of sharing out a student's marks would earn more.
+- **Earlier faults come first.** If a student's marks can't pay for all the faults that they can earn, the ones that are earlier in the key are paid.
 - **A huge stretch earns nothing,** and the limit is just the one given above.
-- **A mark that earns nothing** is too wide, a repeat of a fault that the student has, on a decoy, dismissed or waiting, whichever applies first.
-- **False alarms** are the marks that fit no fault and aren't waiting. Students rank by faults caught, and then by fewest false alarms.
+- **A mark that earns nothing** is too wide, a repeat of a fault that the student has, not counted, on a decoy, dismissed or waiting, whichever applies first.
+- **False alarms** are the marks that can earn no fault and aren't waiting. Students rank by faults caught, and then by fewest false alarms.
 - **Each review that was handed in is graded once,** and no others are. Grading a review always finishes, and can't panic unless it runs out of stack.
 - **The class's list** has every fault, with the most missed first, and names just who caught it and who didn't.
 
 **The instructor's judgments**
 
-- **The queue** has each mark that fits no fault or decoy, isn't huge and hasn't been dismissed. It has nothing else, and no mark twice.
-- **Saving a new fault credits everyone** who has a mark that fits it and was earning nothing, even a dismissed one. Their score goes up by one, and nobody gains or loses any other fault.
+- **The queue** has each mark that fits no fault or decoy, isn't huge, is counted and hasn't been dismissed. It has nothing else, and no mark twice.
+- **Saving a new fault credits everyone** who has a mark that fits it and was earning nothing, even one that's dismissed or isn't counted. Their score goes up by one, and nobody gains or loses any other fault.
 - **A finding that's accepted, or counted as a known fault,** can be saved, and everyone in it then has that fault. That's with the places and types that the form proposes, and if no other tab has changed the exercise. The form proposes none beyond the finding's and the known fault's.
 - **A finding is judged once.** It can't be saved as a fault or a decoy if another tab has meanwhile made the key fit one of its marks.
 - **Counting a finding as a known fault lowers no score,** and nor does giving a fault more places or types. Saving a decoy changes no score.
+- **Not counting a mark** is accepted just when that mark is still at its place in a handed-in review, and is earning a fault. It's then "Not counted" and earns nothing, its student's score doesn't rise, and everyone else's grade is just as it was. Nothing changes but the rulings on that one mark. Which reason a refusal gives is only tested.
+- **Counting it again straight afterward** is always accepted, and gives back the very same exercise.
+- **Editing or deleting an entry changes no ruling,** and Save overrules none in an edit. It's only tested that a new fault overrules no more than it has to.
 
 **Handouts and collecting**
 
@@ -97,7 +100,7 @@ A mark *fits* a fault if it isn't huge, shares a line with one of the fault's pl
 - **A file that has been read is added** just when it's on this code, is within the allowance, and has a free name. One that's called already here really is, and one that's called over is over by that many lines. Which is reported when several of already here, over and name taken apply is only tested.
 - **Collecting only adds reviews,** and just those that it reports as added. Collecting the same files straight afterward changes nothing.
 - **A collected review scores as a handed-in one.** If that student instead made those marks here and handed them in, the exercise would be the very same.
-- **Replacing a review** is accepted just when the file is still fit to add, and its name still leads to the very review that the instructor saw. It changes no other, and leaves none of its replies. Adding the file under another name needs the same, and a free name.
+- **Replacing a review** is accepted just when the file is still fit to add, and its name still leads to the very review that the instructor saw. It changes no other, and leaves none of its replies or rulings. Adding the file under another name needs the same, and a free name.
 
 **Changes**
 
@@ -105,17 +108,17 @@ A mark *fits* a fault if it isn't huge, shares a line with one of the fault's pl
 - **No review is handed in that spends more than its allowance,** by any method of an exercise. The allowance, and the count of lines left, are just as given above. A file that's opened may still hold such a review.
 - **A dismissal, deleting a review, and adding, rewriting or deleting an entry of the key** each change just that one thing. One that's refused changes nothing.
 - **An edit of the program** is refused if the program isn't the one that the form opened with, if it changes handed-out code with no warning, or if it's found to leave nothing of a place that the instructor wasn't warned of. Finding those places is only tested.
-- **No method of an exercise** can change the code once anyone has started. Nor can any change a handed-in review's marks, apart from the instructor's replies and her replacing it with a file. That covers methods that are added later.
-- **No review is lost** by any change that a screen can ask for, unless it names that review for deletion or replacement, or its exercise for deletion. Otherwise only a student's own step changes their marks, apart from the instructor's replies, and adding an exercise replaces none. That covers changes that are added later.
+- **No method of an exercise** can change the code once anyone has started. Nor can any change a handed-in review's marks, apart from the instructor's replies and rulings, and her replacing it with a file. That covers methods that are added later.
+- **No review is lost** by any change that a screen can ask for, unless it names that review for deletion or replacement, or its exercise for deletion. Otherwise only a student's own step changes their marks, apart from the instructor's replies and rulings, and adding an exercise replaces none. That covers changes that are added later.
 - **Text that couldn't be read stays** through every change but its own deletion. Finding that text in a save is only tested.
 
 One more is proved of the page itself. Deleting an exercise, a review, an entry or unread text, replacing a review, handing in, or saving an edit that needs one of those warnings, comes only after a yes in a dialog, though nothing proves that the dialog asked the right question. That proof relies on Stet's experimental model of a page, and covers handing in only as a student's step. The compiler also checks that nothing is saved except by the few functions in course.stet and seat.stet that app.stet lists. It's only tested that those keep to the rules above, as when one reads a save or takes back a review that couldn't be saved.
 
-**Where the proofs stop.** Apart from that one, they don't cover the screens. The ones about Save are in saving.stet, which makes the same calls as the screens, and it's only tested that the screens make them. The proofs say nothing of a call that panics, except in grading.
+**Where the proofs stop.** Apart from that one, they don't cover the screens. The ones about Save and rulings are in saving.stet and rulings.stet, which make the same calls as the screens, and it's only tested that the screens make them. The proofs say nothing of a call that panics, except in grading.
 
 **Checked at run time.** A saved exercise is set aside, and an opened file is refused, if it has a student twice, or a mark or an entry outside the program, or is a handout with a key or a hand-in.
 
-**Only tested.** That's all that the screens draw and which rule each handler calls, the curtain over the answers, whose turn it is, that forms keep what's typed, saving and files, that a hand-in or a collected review has to be saved, the report, and changes from two tabs. In the rules, it's which names count as the same and which review one resumes, which of two marks on a fault is credited, how the queue is grouped and ordered, and where the key goes when the code is edited. model.tests compares the rest with a plain model on generated classes: the preview of who gains, loses or has a mark moved, the rows of the scores and the spreadsheet, averages, the counts beside each line, and who a decoy fooled.
+**Only tested.** That's all that the screens draw and which rule each handler calls, the curtain over the answers, whose turn it is, that forms keep what's typed, saving and files, that a hand-in or a collected review has to be saved, the report, and changes from two tabs. In the rules, it's which names count as the same and which review one resumes, which of two marks on a fault is credited, how the queue is grouped and ordered, and where the key goes when the code is edited. model.tests compares the rest with a plain model on generated classes: the preview of who gains, loses, has a mark moved or has a ruling overruled, the rows of the scores and the spreadsheet, averages, the counts beside each line, and who a decoy fooled.
 
 ## Other things that it does
 
@@ -125,7 +128,7 @@ One more is proved of the page itself. Deleting an exercise, a review, an entry 
 
 ## The code
 
-In site/src, rules/ has no vars or views. Begin with grading.stet, which rests on the matching in pairing.stet. saving.stet has only proofs. handout.stet and sent_review.stet are the two files of the round trip, collecting.stet judges those that come back, and change.stet lists all else that a screen can do to an exercise. course.stet, seat.stet and reports.stet hold the state, screens/ and parts/ draw it, and samples/ has the sample exercises.
+In site/src, rules/ has no vars or views. Begin with grading.stet, which rests on the matching in pairing.stet. saving.stet and rulings.stet have only proofs. handout.stet and sent_review.stet are the two files of the round trip, collecting.stet judges those that come back, and change.stet lists all else that a screen can do to an exercise. course.stet, seat.stet and reports.stet hold the state, screens/ and parts/ draw it, and samples/ has the sample exercises.
 
 It uses Stet's look, code_view, data_table, the panes' divider, dialogs, menus, toasts, tooltips, avatars, icons and the uploads' file button and drop zone. It leaves these parts:
 
