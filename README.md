@@ -76,7 +76,7 @@ A mark *fits* a fault if it isn't huge, shares a line with one of the fault's pl
 - **One mark earns at most one fault, and each fault pays once per student.** A mark earns only a fault that it can earn, and no other way of sharing out a student's marks would earn more.
 - **Earlier faults come first.** If a student's marks can't pay for all the faults that they can earn, the ones that are earlier in the key are paid.
 - **A huge stretch earns nothing,** and the limit is just the one given above.
-- **A mark that earns nothing** is too wide, a repeat of a fault that the student has, not counted, on a decoy, dismissed or waiting, whichever applies first.
+- **A mark that earns nothing** is too wide, a repeat of a fault that it can earn and the student has, not counted, on a decoy, dismissed or waiting, whichever applies first.
 - **False alarms** are the marks that can earn no fault and aren't waiting. Students rank by faults caught, and then by fewest false alarms.
 - **Each review that was handed in is graded once,** and no others are. Grading a review always finishes, and can't panic unless it runs out of stack.
 - **The class's list** has every fault, with the most missed first, and names just who caught it and who didn't.
