@@ -69,7 +69,9 @@ These go beyond the brief.
 
 ## The rules, and what's proved
 
-A mark *fits* a fault if it isn't huge, shares a line with one of the fault's places, and names one of its types. It *can earn* a fault that it fits, unless the instructor has stopped counting it and that fault didn't overrule her when it was new. These are proved of the code in site/src/rules, for any key and any marks.
+A mark *fits* a fault if it isn't huge, shares a line with one of the fault's places, and names one of its types. It *can earn* any fault that it fits. But once the instructor has stopped counting it, which is her *ruling*, it can earn only a fault that was added later and overruled her. An *entry* is a fault or a decoy.
+
+These are proved of the code in site/src/rules, for any key and any marks.
 
 **Grading**
 
@@ -90,35 +92,40 @@ A mark *fits* a fault if it isn't huge, shares a line with one of the fault's pl
 - **Counting a finding as a known fault lowers no score,** and nor does giving a fault more places or types. Saving a decoy changes no score.
 - **Not counting a mark** is accepted just when that mark is still at its place in a handed-in review, and is earning a fault. It's then "Not counted" and earns nothing, its student's score doesn't rise, and everyone else's grade is just as it was. Nothing changes but the rulings on that one mark. Which reason a refusal gives is only tested.
 - **Counting it again straight afterward** is always accepted, and gives back the very same exercise.
-- **Editing or deleting an entry changes no ruling,** and Save overrules none in an edit. It's only tested that a new fault overrules no more than it has to.
+- **A ruling lasts when an entry is edited or deleted.** Only a new fault can overrule it. Nothing proved limits which rulings a new fault overrules, and it can overrule one even though the student's counted marks would have earned that fault.
 
 **Handouts and collecting**
 
 - **A handout gives nothing away.** Two exercises with the same program and number of faults give the same file, byte for byte.
-- **An opened handout** never has a key or a handed-in review, and no method changes its program or number of faults.
+- **An opened handout** never has a key or a handed-in review, and its program and number of faults never change.
 - **A student's file is made from** just their name, their marks and the program. Writing it out and reading it back are only tested.
-- **A file that has been read is added** just when it's on this code, is within the allowance, and has a free name. One that's called already here really is, and one that's called over is over by that many lines. Which is reported when several of already here, over and name taken apply is only tested.
+- **A file that's collected alone is added** just when it has been read, is on this code, is within the allowance, and has a free name. It's only tested that each of several files is judged in the same way, and that the report gives the right reason for one that isn't added.
 - **Collecting only adds reviews,** and just those that it reports as added. Collecting the same files straight afterward changes nothing.
 - **A collected review scores as a handed-in one.** If that student instead made those marks here and handed them in, the exercise would be the very same.
-- **Replacing a review** is accepted just when the file is still fit to add, and its name still leads to the very review that the instructor saw. It changes no other, and leaves none of its replies or rulings. Adding the file under another name needs the same, and a free name.
+- **Replacing a review** changes only the very review that the instructor saw, and leaves none of its replies or rulings. Adding the file under another name needs a free name, and changes no other review. Neither takes a file that's over the allowance. The rest of when they're accepted or refused is only tested.
 
 **Changes**
 
 - **A name has one review** of an exercise, and signing in starts none for another spelling of it. A student's step is accepted just when they've started and haven't handed in, the mark that it changes is theirs, its lines are in the program, and the allowance permits it, except that nothing is handed in on a handout. It does what it says, and touches nothing else.
-- **No review is handed in that spends more than its allowance,** by any method of an exercise. The allowance, and the count of lines left, are just as given above. A file that's opened may still hold such a review.
-- **A dismissal, deleting a review, and adding, rewriting or deleting an entry of the key** each change just that one thing. One that's refused changes nothing.
+- **No review is handed in that spends more than its allowance.** The allowance, and the count of lines left, are just as given above. A file that's opened may still hold such a review.
+- **Dismissing a mark, deleting a review, and adding, rewriting or deleting an entry** each change just that one thing. One that's refused changes nothing. It's only tested that dismissing a finding takes all of its marks or none.
 - **An edit of the program** is refused if the program isn't the one that the form opened with, if it changes handed-out code with no warning, or if it's found to leave nothing of a place that the instructor wasn't warned of. Finding those places is only tested.
-- **No method of an exercise** can change the code once anyone has started. Nor can any change a handed-in review's marks, apart from the instructor's replies and rulings, and her replacing it with a file. That covers methods that are added later.
+- **The code can't change once anyone has started.** Nor can a handed-in review's lines, types or explanations, unless the instructor replaces it with a file. That covers features that are added later.
 - **No review is lost** by any change that a screen can ask for, unless it names that review for deletion or replacement, or its exercise for deletion. Otherwise only a student's own step changes their marks, apart from the instructor's replies and rulings, and adding an exercise replaces none. That covers changes that are added later.
 - **Text that couldn't be read stays** through every change but its own deletion. Finding that text in a save is only tested.
 
 One more is proved of the page itself. Deleting an exercise, a review, an entry or unread text, replacing a review, handing in, or saving an edit that needs one of those warnings, comes only after a yes in a dialog, though nothing proves that the dialog asked the right question. That proof relies on Stet's experimental model of a page, and covers handing in only as a student's step. The compiler also checks that nothing is saved except by the few functions in course.stet and seat.stet that app.stet lists. It's only tested that those keep to the rules above, as when one reads a save or takes back a review that couldn't be saved.
 
-**Where the proofs stop.** Apart from that one, they don't cover the screens. The ones about Save and rulings are in saving.stet and rulings.stet, which make the same calls as the screens, and it's only tested that the screens make them. The proofs say nothing of a call that panics, except in grading.
+**Where the proofs stop.** Apart from that one, they don't cover the screens. Each rule is proved of the function that carries it out, and it's only tested that a button leads to the right function. That includes change.stet, which passes each request on, and is proved only to lose no review. The proofs say nothing of a call that panics, except in grading.
 
 **Checked at run time.** A saved exercise is set aside, and an opened file is refused, if it has a student twice, or a mark or an entry outside the program, or is a handout with a key or a hand-in.
 
-**Only tested.** That's all that the screens draw and which rule each handler calls, the curtain over the answers, whose turn it is, that forms keep what's typed, saving and files, that a hand-in or a collected review has to be saved, the report, and changes from two tabs. In the rules, it's which names count as the same and which review one resumes, which of two marks on a fault is credited, how the queue is grouped and ordered, and where the key goes when the code is edited. model.tests compares the rest with a plain model on generated classes: the preview of who gains, loses, has a mark moved or has a ruling overruled, the rows of the scores and the spreadsheet, averages, the counts beside each line, and who a decoy fooled.
+**Only tested.**
+
+- **On the screens:** all that's drawn, the curtain over the answers, whose turn it is, that forms keep what's typed, and the report.
+- **In saving:** storage and files, changes from two tabs, and that a hand-in or a collected review has to be saved.
+- **In the rules:** which names count as the same, which review a name resumes, which of two marks on a fault is credited, how the queue is grouped and ordered, and where the key goes when the code is edited.
+- **Against a plain model, on generated classes** (model.tests): the rows of the scores and the spreadsheet, averages, the counts beside each line, who a decoy fooled, and the preview of a change to the key.
 
 ## Other things that it does
 
