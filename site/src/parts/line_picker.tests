@@ -1,5 +1,5 @@
-import test_tabs { BrowserTab, css, open_blank_tab }
-import ../screens/steps { gradebook, open_as_instructor }
+import test_tabs { BrowserTab, css, open_blank_tab, open_tab, wait }
+import ../screens/steps { gradebook, open_as_instructor, start_turn }
 
 with test_tabs
 
@@ -64,4 +64,39 @@ test "a finger taps each end, and a third tap starts again" {
   expect selected(tab) == [3, 4, 5]
   tab.tap("Line 1")
   expect selected(tab) == [1]
+}
+
+// Asking for the line's size moves a test to Chromium, where a layout can shift.
+fn point_at_line(tab: BrowserTab, line: Int) {
+  tab.point_at("Line {line}", 100.0, tab.bounding_box("Line {line}").height / 2.0)
+}
+
+fn press_without_moving(tab: BrowserTab, line: Int) {
+  point_at_line(tab, line)
+  tab.pointer_down()
+  wait(100ms)
+  tab.pointer_up()
+}
+
+test "a click marks just its line, and a drag just its stretch, in a narrow window too" {
+  set_time_limit(120s)
+  tab = open_tab(gradebook)
+  tab.resize(each(500, 683, 800, 860, 861), 900)
+  start_turn(tab, "Zed")
+  press_without_moving(tab, 7)
+  tab.click("Resource leak")
+  tab.type("Explanation", "Left open.")
+  tab.click("Add mark")
+  expect tab.texts(css(".mark h3")) == ["Resource leak, line 7"]
+  expect tab.is_visible("You have 16 lines left, of 17.")
+  tab.drag("Line 7", "Line 10")
+  expect tab.is_visible("What's wrong with lines 7–10?")
+}
+
+test "in a narrow window, a click begins a fault at just its line" {
+  set_time_limit(120s)
+  tab = open_as_instructor(gradebook, "answers")
+  tab.resize(800, 900)
+  press_without_moving(tab, 2)
+  expect tab.texts(css(".place")) == ["line 2"]
 }
