@@ -34,6 +34,7 @@ These go beyond the brief.
 - **A mark that fits two faults earns the earlier in the key,** even if it's exactly on the later one. So widening an early fault can take a student's mark off a later one. Their score stays, but the class's list changes, and the instructor is told before she saves.
 - **A huge stretch** is more than five lines, or more than a quarter of a program that has fewer than 20. One line always counts.
 - **Each review has an allowance of lines:** half the program's, rounded up, or three for each fault now in the key, whichever is more. A mark spends every line that it covers, even where marks overlap, but one that's too wide spends none. Adding, editing or undoing is refused if it raises the total and leaves it above the allowance. A review that's over, because it's old or the key has shrunk, can't be handed in until it's trimmed. One that's already handed in is graded in full.
+- **A click or a double click selects only the line that was under the pointer when it began,** at any width. A press becomes a drag once the mouse has moved more than 4 px, or its wheel has turned. In a narrow window the code stays put as the form opens, and a drag goes on behind the form.
 - **The type must be fair.** A fault can have several fair types, and a mark in the right place with another type goes to the queue. Explanations are required and shown, but only the instructor judges them, by not counting a mark.
 - **Repeats and marks on decoys aren't queued.** If one is really about something else, the instructor finds it only by clicking its line on **Class**.
 - **The curtain has no password.** The answers are shown to anyone who says that they're the instructor, or gives the name of someone who has handed in. That stops accidents, and not cheating.

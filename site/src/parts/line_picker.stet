@@ -2,10 +2,15 @@
 // held, by the arrow keys, or on a touch screen by a tap on each end.
 import ../rules/program { Program }
 import ../rules/span { Line, Span }
+import ./clicks { is_second_press }
+
+// A hand can slip by this many pixels during a click.
+const slip = 4.0
 
 pub view LinePicker(program: Program, selection: Span?, on.select: Span) {
   var started_at: Line = 1
   var cursor: Line = 1
+  var held_at: (F64, F64)? = none  // Where in the window the button went down, while it's held.
   var is_dragging = false
   var is_touch = false
 
@@ -15,10 +20,10 @@ pub view LinePicker(program: Program, selection: Span?, on.select: Span) {
 
   // The button may be let go anywhere, even in another window.
   task end_drag {
-    run while @is_dragging
+    run while @held_at is not none
 
     await Window.wait_for(["pointerup", "pointercancel", "blur"])
-    @is_dragging = false
+    @held_at = none
   }
 
   fn pick(line: Line, extends: Bool) {
@@ -28,11 +33,27 @@ pub view LinePicker(program: Program, selection: Span?, on.select: Span) {
   }
 
   // A finger has to be free to scroll, so it selects only once its tap has become a click.
-  fn press(line: Line, event: PointerEvent) {
+  fn hold(event: PointerEvent) {
     @is_touch = event.touch
-    if event.touch or event.button != 0 { return }
-    @is_dragging = true
-    pick(line, event.shift)
+    @is_dragging = false
+    if not event.touch and event.button == 0 { @held_at = (event.client_x, event.client_y) }
+  }
+
+  // This hears mousedown, since pointerdown doesn't count a double click's presses.
+  fn press(line: Line, event: PointerEvent) {
+    if @is_touch or event.button != 0 { return }
+    if is_second_press(event) and selection?.has(line) != true {
+      @held_at = none
+    } else {
+      pick(line, event.shift)
+    }
+  }
+
+  // A line can also come under a mouse that hasn't moved, when the page shifts.
+  fn pass_over(line: Line, event: PointerEvent) {
+    (x, y) = @held_at else return
+    if max((event.client_x - x).abs(), (event.client_y - y).abs()) > slip { @is_dragging = true }
+    if @is_dragging and line != @cursor { pick(line, true) }
   }
 
   fn click(line: Line, event: PointerEvent) {
@@ -58,7 +79,15 @@ pub view LinePicker(program: Program, selection: Span?, on.select: Span) {
     Window.focus("pick-{line}")
   }
 
-  <div class="picker" role="group" aria-label="Lines to select">
+  <div
+    class="picker"
+    class.held={@held_at is not none}
+    class.dragging={@is_dragging}
+    role="group"
+    aria-label="Lines to select"
+    on.pointerdown={hold(event)}
+    on.wheel={@is_dragging = true}
+  >
     for at, text in program.lines() key at {
       line = at + 1
       <button
@@ -69,8 +98,9 @@ pub view LinePicker(program: Program, selection: Span?, on.select: Span) {
         aria-description={text}
         aria-pressed={selection?.has(line) else false}
         tabindex={if line == min(@cursor, program.line_count()) { 0 } else { -1 }}
-        on.pointerdown={press(line, event)}
-        on.pointerenter={if @is_dragging { pick(line, true) }}
+        on.mousedown={press(line, event)}
+        on.pointerenter={pass_over(line, event)}
+        on.pointermove={pass_over(line, event)}
         on.click={click(line, event)}
         on.keydown={step(line, event)}
       ></button>

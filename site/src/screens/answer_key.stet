@@ -57,11 +57,10 @@ pub view AnswerKey(id: Int, exercise: Exercise) {
         "Each review has an allowance of {exercise.allowance().with_noun("line", "lines")}: half the program, rounded up, or three for each fault if that's more. A mark spends every line that it covers, unless it's too wide."
       </p>
     }
-    if @draft.places.is_empty() {
-      <p class="prompt">
-        <Icon name={icons.mouse_pointer_click}/>"Select lines to mark a fault or a decoy."
-      </p>
-    } else {
+    <p class="prompt until-selected">
+      <Icon name={icons.mouse_pointer_click}/>"Select lines to mark a fault or a decoy."
+    </p>
+    if not @draft.places.is_empty() {
       <EntryForm
         id={id}
         exercise={exercise}

@@ -86,6 +86,10 @@ pub view Marking(id: Int, exercise: Exercise, review: Review) {
       />
     }
     view heading() { <Briefing exercise={exercise}/> }
+    <p class="prompt until-selected">
+      <Icon name={icons.mouse_pointer_click}/>
+      "Click a line that looks wrong. Drag, or tap both ends, to take in up to {@widest}."
+    </p>
     if @draft.span is some(span) {
       <MarkForm
         draft={edit @draft}
@@ -97,10 +101,6 @@ pub view Marking(id: Int, exercise: Exercise, review: Review) {
         <LinesLeft count={@lines_left} allowance={exercise.allowance()}/>
       </MarkForm>
     } else {
-      <p class="prompt">
-        <Icon name={icons.mouse_pointer_click}/>
-        "Click a line that looks wrong. Drag, or tap both ends, to take in up to {@widest}."
-      </p>
       <LinesLeft count={@lines_left} allowance={exercise.allowance()}/>
     }
     <section class="stack">
