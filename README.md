@@ -35,6 +35,7 @@ These go beyond the brief.
 - **A huge stretch** is more than five lines, or more than a quarter of a program that has fewer than 20. One line always counts.
 - **Each review has an allowance of lines:** half the program's, rounded up, or three for each fault now in the key, whichever is more. A mark spends every line that it covers, even where marks overlap, but one that's too wide spends none. Adding, editing or undoing is refused if it raises the total and leaves it above the allowance. A review that's over, because it's old or the key has shrunk, can't be handed in until it's trimmed. One that's already handed in is graded in full.
 - **A click or a double click selects only the line that was under the pointer when it began,** at any width. A press becomes a drag once the mouse has moved more than 4 px, or its wheel has turned. In a narrow window the code stays put as the form opens, and a drag goes on behind the form.
+- **A double click on a × removes one thing,** and so does one on **Reopen** or **Count it again**. What makes a double click or tap is up to the browser, so removing the next row from the same spot takes a short pause. Keys need none.
 - **The type must be fair.** A fault can have several fair types, and a mark in the right place with another type goes to the queue. Explanations are required and shown, but only the instructor judges them, by not counting a mark.
 - **Repeats and marks on decoys aren't queued.** If one is really about something else, the instructor finds it only by clicking its line on **Class**.
 - **The curtain has no password.** The answers are shown to anyone who says that they're the instructor, or gives the name of someone who has handed in. That stops accidents, and not cheating.

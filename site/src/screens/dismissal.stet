@@ -1,5 +1,6 @@
 // Dismissing marks, and taking that back.
 import ../course
+import ../parts/clicks { is_second_press }
 import ../parts/marks { Quote }
 import ../rules/tally { Remark }
 import ./reply_dialog { ReplyDialog }
@@ -30,7 +31,7 @@ pub view Dismissed(id: Int, remarks: [Remark]) {
           <button
             class="ghost small"
             aria-label="Reopen {remark.student.text}'s mark on {remark.mark.span.label()}"
-            on.click={set_dismissals(id, [remark], none)}
+            on.click={if not is_second_press(event) { set_dismissals(id, [remark], none) }}
           >
             "Reopen"
           </button>

@@ -2,6 +2,7 @@
 import icons { Icon }
 import widgets/toasts
 import ../course
+import ../parts/clicks { is_second_press }
 import ../parts/leave_guard { LeaveGuard }
 import ../parts/line_panel { LinePanel }
 import ../parts/marks { list_names }
@@ -112,7 +113,7 @@ view Places(edit draft: EntryDraft) {
             type="button"
             class="plain"
             aria-label="Remove {place.label()}"
-            on.click={@draft.remove_place(at)}
+            on.click={if not is_second_press(event) { @draft.remove_place(at) }}
           >
             <Icon name={icons.x}/>
           </button>

@@ -5,6 +5,7 @@ import widgets/toasts
 import ../course
 import ../files
 import ../parts/briefing { Briefing }
+import ../parts/clicks { is_second_press }
 import ../parts/leave_guard { LeaveGuard }
 import ../parts/listing { Lane, Listing, Pin, Tint }
 import ../parts/marks { Tag, describe, letter }
@@ -172,7 +173,7 @@ view MarkCard(label: Str, mark: Mark, widest: Int, is_locked: Bool, on.edit, on.
         class="ghost icon small"
         aria-label="Remove mark {label}"
         disabled={is_locked}
-        on.click={on.remove()}
+        on.click={if not is_second_press(event) { on.remove() }}
       >
         <Icon name={icons.x}/>
       </button>

@@ -1,5 +1,6 @@
 // Not counting a mark, and taking that back.
 import ../course
+import ../parts/clicks { is_second_press }
 import ../rules/exercise { MarkAt }
 import ../rules/tally { Paper, Remark }
 import ./reply_dialog { ReplyDialog }
@@ -17,7 +18,7 @@ pub view RulingButtons(id: Int, paper: Paper, position: Size, on.doubt: Doubt) {
     </button>
   }
   if remark.mark.is_ruled_on() {
-    <button class="small" on.click={course.change(id, :count_again(target))}>
+    <button class="small" on.click={if not is_second_press(event) { course.change(id, :count_again(target)) }}>
       "Count it again"
     </button>
   }
