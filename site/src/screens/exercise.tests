@@ -1,7 +1,8 @@
 import test_tabs { BrowserTab, css, open_tab }
 import ../address { Screen }
 import ./steps {
-  add_mark, checkout, gradebook, guest_list, hand_in, open_as_instructor, start_turn,
+  add_mark, checkout, get_handout, gradebook, guest_list, hand_in, open_as_instructor, open_handout,
+  start_turn,
 }
 
 with test_tabs
@@ -113,4 +114,45 @@ test "a turn that an earlier version saved with no exercise asks for the name ag
   start_turn(tab, "Ada")
   tab.click("That's me")
   expect tab.texts(css(".mark h3")) == ["Security hole, line 26"]
+}
+
+const page_title = "Find the Planted Bugs"
+
+fn asks_for_name(tab: BrowserTab) -> Bool {
+  tab.is_visible("Whose turn is it?")
+    and tab.value("Your name") == ""
+    and tab.count(css(".pin, .mark, .pair")) == 0
+}
+
+test "whoever comes after a student who left by the page's title is asked for their name" {
+  set_time_limit(120s)
+  tab = open_tab(gradebook)
+  start_turn(tab, "Zed")
+  add_mark(tab, 7, 7, "Resource leak")
+  hand_in(tab)
+  tab.click(page_title)
+  way_in = each("Start a review", "The gradebook", "Back")
+  if way_in == "Back" { tab.back() } else { tab.click(way_in) }
+  expect asks_for_name(tab)
+  start_turn(tab, "Zed")
+  tab.click("That's me")
+  expect tab.texts(css("h1")) == ["You caught 1 of 5"]
+  for target in [page_title, "Start a review"] { tab.click(target) }
+  start_turn(tab, "Yan")
+  expect tab.is_visible("You haven't marked anything yet.")
+}
+
+test "the page's title ends a turn on a handout too, and a reload doesn't" {
+  set_time_limit(120s)
+  tab = open_handout(get_handout(open_tab("/")))
+  start_turn(tab, "Zed")
+  add_mark(tab, 7, 7, "Resource leak")
+  for target in [page_title, "The gradebook (handout)"] { tab.click(target) }
+  expect asks_for_name(tab)
+  start_turn(tab, "Zed")
+  tab.click("That's me")
+  for _ in 0..2 {
+    expect tab.texts(css(".mark h3")) == ["Resource leak, line 7"]
+    tab.reload()
+  }
 }
