@@ -156,3 +156,57 @@ test "the page's title ends a turn on a handout too, and a reload doesn't" {
     tab.reload()
   }
 }
+
+type WayOut = title | back | address | odd_address | missing_exercise | cancelled_setup
+
+fn go_to_first_screen(tab: BrowserTab, way: WayOut) {
+  match way {
+    :title => tab.click(page_title)
+    :back => tab.back()
+    :address => tab.visit("/")
+    :odd_address => tab.visit("/?exercise=first")
+    :missing_exercise => {
+      tab.visit("/?exercise=99")
+      tab.click("See all exercises")
+    }
+    :cancelled_setup => {
+      tab.visit("/?setup=yes")
+      tab.click("Cancel")
+    }
+  }
+
+  expect tab.is_visible("Exercises")
+}
+
+test "however the first screen is reached, no screen shows a review until a name is given" {
+  set_time_limit(120s)
+  (tab, other) = (open_tab("/"), open_tab(gradebook))
+  start_turn(other, "Yan")
+  if each(true, false) { tab.click("The gradebook") } else { tab.visit(gradebook) }
+  start_turn(tab, "Zed")
+  add_mark(tab, 7, 7, "Resource leak")
+  is_handed_in = each(true, false)
+  if is_handed_in { hand_in(tab) }
+  saved = tab.stored(:local, "planted-bugs")
+  way = each(WayOut.title, :back, :address, :odd_address, :missing_exercise, :cancelled_setup)
+  go_to_first_screen(tab, way)
+  if way == :back { tab.forward() } else { tab.click("Start a review") }
+  expect asks_for_name(tab)
+  for screen in ["Class", "Scores"] {
+    tab.click(screen)
+    expect tab.is_visible("The answers are behind here")
+  }
+
+  tab.visit(gradebook)
+  expect asks_for_name(tab)
+
+  // His review is as he left it, and the turn in the other tab goes on.
+  expect tab.stored(:local, "planted-bugs") == saved and other.is_visible("Hand in my review")
+}
+
+test "the instructor is still the instructor after the first screen" {
+  tab = open_as_instructor(gradebook, "answers")
+  tab.click(page_title)
+  tab.back()
+  expect tab.texts(css("h1")) == ["Answer key"]
+}
