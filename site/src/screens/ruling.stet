@@ -18,7 +18,10 @@ pub view RulingButtons(id: Int, paper: Paper, position: Size, on.doubt: Doubt) {
     </button>
   }
   if remark.mark.is_ruled_on() {
-    <button class="small" on.click={if not is_second_press(event) { course.change(id, :count_again(target)) }}>
+    <button
+      class="small"
+      on.click={if not is_second_press(event) { course.change(id, :count_again(target)) }}
+    >
       "Count it again"
     </button>
   }
