@@ -50,6 +50,8 @@ test "a handout is marked within its allowance, and opening it again adds and lo
   expect tab.is_visible("You have the handout “The gradebook” already.")
   expect facts(tab)[3..] == ["5 faults · 1 started"] and tab.texts(css(".badge")) == ["Handout"]
   tab.click("The gradebook (handout)")
+  start_turn(tab, "Zed")
+  tab.click("That's me")
   expect tab.count(css(".mark")) == 4
 }
 

@@ -66,8 +66,7 @@ test "a student's turn looks the same whatever the key says" {
 test "a student who opens another exercise doesn't land in a namesake's results" {
   tab = open_tab(guest_list)
   start_turn(tab, "Chen")
-  tab.click("Find the Planted Bugs")
-  tab.click("The gradebook")
+  tab.visit(gradebook)
   expect tab.texts(css("h1")) == ["The gradebook"]
   tab.click("Start my review")
   expect tab.is_visible("Chen has already handed in")

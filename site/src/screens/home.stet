@@ -1,10 +1,19 @@
 import icons { Icon }
 import ../address
 import ../course
+import ../seat
 import ./shelf { Shelf }
 import ./warm_up { WarmUp }
 
 pub view Home() {
+  // A student who comes here may be walking off, and the next mustn't land in their review. It
+  // watches the seat, since Back can bring this screen out of the browser's cache, already drawn.
+  task end_turn {
+    run while seat.student_name is not none
+
+    seat.leave()
+  }
+
   <title>"Find the Planted Bugs"</title>
   <main class="home">
     <section class="hero">

@@ -12,6 +12,8 @@ test "a review counts on its exercise's card only once it's handed in" {
   tab.click("Find the Planted Bugs")
   expect facts(tab)[2] == "5 faults · 0 handed in"
   tab.click("The guest list")
+  start_turn(tab, "Ada")
+  tab.click("That's me")
   hand_in(tab)
   tab.click("Find the Planted Bugs")
   expect facts(tab)[2] == "5 faults · 1 handed in"
