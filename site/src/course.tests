@@ -1,6 +1,10 @@
 // What the page does when its storage is full or damaged.
 import test_tabs { BrowserTab, css, open_tab }
-import ./screens/steps { add_mark, guest_list, hand_in, start_turn }
+import ./screens/round_trip { figures }
+import ./screens/steps {
+  add_mark, gradebook, guest_list, hand_in, last_download, open_file, read_results, start_turn,
+  stop_counting,
+}
 
 with test_tabs
 
@@ -180,4 +184,51 @@ test "a save that an earlier version set aside comes back, once, and only then i
   expect tab.texts(css(".facts span"))[4] == "5 faults · 1 handed in"
   expect notices(tab) == ["One exercise, “The checkout”, couldn't be read."]
   expect tab.stored(:local, "planted-bugs.unread") is none
+}
+
+const samples: List<Text> = ["The gradebook", "The checkout", "The guest list"]
+const refusal = "That file isn't an exercise from this page, or it's damaged."
+
+// Zed hands in, a mark of Bruno's isn't counted, and the save loses its last brace. This gives the
+// text that the page then offers.
+fn cut_save_short(tab: BrowserTab) -> Text {
+  tab.visit(gradebook)
+  start_turn(tab, "Zed")
+  add_mark(tab, 7, 7, "Resource leak")
+  hand_in(tab)
+  for target in ["Queue", "I'm the instructor"] { tab.click(target) }
+  read_results(tab, "Bruno")
+  stop_counting(tab, 4, reply: "Say what goes wrong.")
+  tab.store(:local, "planted-bugs", saved_text(tab).strip_suffix("}"))
+  tab.visit("/")
+  tab.click("Download its text")
+  last_download(tab).text()
+}
+
+test "a save that was damaged as a whole opens once it's mended, beside what's here" {
+  set_time_limit(120s)
+  tab = open_tab("/")
+  text = cut_save_short(tab)
+  open_file(tab, text)
+  expect tab.is_visible(refusal) and titles(tab) == samples
+  open_file(tab, text + "}")
+  expect titles(tab) == samples + samples
+  tab.reload()
+  expect titles(tab) == samples + samples
+  expect tab.texts(css(".facts span"))[0] == "5 faults · 7 handed in"
+  expect tab.texts(css(".facts span"))[3] == "5 faults · 8 handed in"
+  tab.visit("/?exercise=4&screen=scores")
+  expect figures(tab, "Zed") == ["1", "0", "0"] and figures(tab, "Bruno") == ["1", "2", "0"]
+  tab.click("Bruno")
+  expect tab.is_visible("The instructor says: Say what goes wrong.")
+}
+
+test "if one exercise in a mended save is still damaged, the others are added, and she's told" {
+  set_time_limit(120s)
+  tab = open_tab("/")
+  zeds_mark = `"student":"Zed","marks":[{"span":{"first":7,"last":`
+  open_file(tab, cut_save_short(tab).replace("{zeds_mark}7", "{zeds_mark}99") + "}")
+  expect titles(tab) == samples + samples[1..]
+  expect tab.is_visible("Added “The checkout” and “The guest list”.")
+  expect tab.is_visible("One exercise, “The gradebook”, couldn't be read.")
 }
