@@ -1,5 +1,8 @@
 // What the page does when its storage is full or damaged.
+import json
 import test_tabs { BrowserTab, css, open_tab }
+import ./rules/exercise { MarkAt }
+import ./rules/helpers { entry, exercise_with, mark, named }
 import ./screens/round_trip { figures }
 import ./screens/steps {
   add_mark, gradebook, guest_list, hand_in, last_download, open_file, read_results, start_turn,
@@ -231,4 +234,47 @@ test "if one exercise in a mended save is still damaged, the others are added, a
   expect titles(tab) == samples + samples[1..]
   expect tab.is_visible("Added “The checkout” and “The guest list”.")
   expect tab.is_visible("One exercise, “The gradebook”, couldn't be read.")
+}
+
+// This has a reply, a ruling and a handout with a mark, and none of the samples.
+fn classes_work() -> Course {
+  var marked = exercise_with([entry(4, 4)]), handout = Exercise.handout(marked.program, 1)
+  helpers.hand_in(edit marked, "Ana", [mark(4, 4), mark(9, 9)])
+  marked.set_dismissal(named("Ana"), mark(9, 9), "It's fine.")
+  marked.stop_counting(MarkAt { student: named("Ana"), position: 0, mark: mark(4, 4) }, "Lucky.")
+  handout.enroll(named("Ben"))
+  handout.take_step(named("Ben"), :add(mark(7, 7)))
+  var course = Course()
+  for exercise in [marked, handout, exercise_with([])] { course.add(exercise) }
+  course
+}
+
+fn saved_exercises(tab: BrowserTab) -> List<Exercise> {
+  json.decode_strict<Course>(saved_text(tab)).exercises.values()
+}
+
+test "whatever text the page offers, mending and opening it brings back all that was lost" {
+  set_time_limit(120s)
+  (work, tab) = (classes_work(), open_tab("/"))
+  (sound, damaged) = each(
+    (`"student":"Ana"`, `"student":7`),
+    (`"hidden_faults":1`, `"hidden_faults":-1`),
+    (`{"exercises":`, `{"exorcises":`),
+    (`{"exercises":`, `junk{"exercises":`),
+    (`"reply":"Lucky."`, `"reply":"Lucky.`),
+    (`"next_id":4`, `"next_i`),
+  )
+
+  tab.store(:local, "planted-bugs", json.encode(work).replace(sound, damaged))
+  tab.reload()
+
+  // She goes on working before she mends it.
+  for target in [css(".exercises li:last-child .more button"), "Copy for a new class"] {
+    tab.click(target)
+  }
+
+  before = saved_exercises(tab)
+  tab.click("Download its text")
+  open_file(tab, last_download(tab).text().replace(damaged, sound))
+  expect saved_exercises(tab) == before + work.exercises.values().filter(it => not before.has(it))
 }
