@@ -43,6 +43,7 @@ These go beyond the brief.
 - **The key follows an edit of the code, up to a point.** A place follows lines that stay, however they're indented, and lines that are rewritten where they stand, if they keep a word, name or number. It follows code that's moved only if that's unchanged and has no copy elsewhere. If a place has nothing left to follow, the instructor is asked first, with each fault and decoy named, and a yes puts it on the line that takes its place. The page compares text and not meaning, so it doesn't ask when a fault is mended, or is replaced by other code that shares a word with it, and it can mix up lines that are alike.
 - **A hand-in that can't be saved doesn't happen.** The student is told, sees no answers and can try again. Any other change that can't be saved stays on screen, with a warning, and goes in with the next save. Make room from that same tab, by deleting an exercise: once another tab has saved, one with unsaved changes can't save until it's reloaded, which drops them.
 - **A damaged exercise hides no other.** The first screen names it until it's deleted there, after a yes, and offers its text, which **Open a file** reads once it's mended. Every save keeps that text, except one by an earlier version of the page. A save that isn't valid JSON, or has no list of exercises, is kept whole in the same way, and the samples are shown. A save that an earlier version set aside comes back as extra exercises. Damage that leaves an exercise readable isn't noticed.
+- **Opening a whole save** adds each of its exercises and handouts as if it had come alone, and replaces nothing, so the samples may then be listed twice. Any that's still damaged stays just in the file, and a message says so until it's dismissed. A file with nothing readable is refused.
 - **A killed browser can lose the last minute,** and if two tabs save within a few milliseconds, one change may be lost.
 
 ### Not counting a mark
@@ -115,6 +116,7 @@ These are proved of the code in site/src/rules, for any key and any marks.
 - **An edit of the program** is refused if the program isn't the one that the form opened with, if it changes handed-out code with no warning, or if it's found to leave nothing of a place that the instructor wasn't warned of. Finding those places is only tested.
 - **The code can't change once anyone has started.** Nor can a handed-in review's lines, types or explanations, unless the instructor replaces it with a file. That covers features that are added later.
 - **No review is lost** by any change that a screen can ask for, unless it names that review for deletion or replacement, or its exercise for deletion. Otherwise only a student's own step changes their marks, apart from the instructor's replies and rulings, and adding an exercise replaces none. That covers changes that are added later.
+- **Opening a file adds each exercise and handout that was read from it,** unchanged, apart from a handout that's here already with all of its reviews. It adds no more than those. Reading them from the file is only tested.
 - **Text that couldn't be read stays** through every change but its own deletion. Finding that text in a save is only tested.
 
 One more is proved of the page itself. Deleting an exercise, a review, an entry or unread text, replacing a review, handing in, or saving an edit that needs one of those warnings, comes only after a yes in a dialog, though nothing proves that the dialog asked the right question. That proof relies on Stet's experimental model of a page, and covers handing in only as a student's step. The compiler also checks that nothing is saved except by the few functions in course.stet and seat.stet that app.stet lists. It's only tested that those keep to the rules above, as when one reads a save or takes back a review that couldn't be saved.

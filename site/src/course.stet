@@ -73,8 +73,8 @@ pub fn discard(damaged: Unread) {
 // Returns the new exercise's id.
 pub fn add(exercise: Exercise) -> ignorable Int { @store.change(course => course.add(exercise)) }
 
-// Returns none for a handout that's here already.
-pub fn open(exercise: Exercise) -> Int? { @store.change(course => course.open(exercise)) }
+// Returns their new ids, with none for a handout that's here already.
+pub fn open(opened: [Exercise]) -> List<Int?> { @store.change(course => course.open_all(opened)) }
 
 // The slot keeps a change that it couldn't save, which suits a mark but not a whole review. `set`
 // won't do here, as it ignores other tabs' saves.

@@ -1,6 +1,6 @@
 // What the page does when its storage is full or damaged.
 import json
-import test_tabs { BrowserTab, css, open_tab }
+import test_tabs { BrowserTab, css, open_tab, wait }
 import ./rules/exercise { MarkAt }
 import ./rules/helpers { entry, exercise_with, mark, named }
 import ./screens/round_trip { figures }
@@ -277,4 +277,16 @@ test "whatever text the page offers, mending and opening it brings back all that
   tab.click("Download its text")
   open_file(tab, last_download(tab).text().replace(damaged, sound))
   expect saved_exercises(tab) == before + work.exercises.values().filter(it => not before.has(it))
+}
+
+test "a mended save's handout is listed once, and all that's left out is counted" {
+  tab = open_tab("/")
+  saved = json.encode(classes_work())
+  open_file(tab, saved)
+  expect tab.is_visible("Added “Forty lines”, the handout “Forty lines” and “Forty lines”.")
+  open_file(tab, saved.replace(`"student":"Ana"`, `"student":7`).replace("[[1,", "[null,[1,"))
+  expect tab.is_visible("Added “Forty lines”.") and titles(tab).size == 7
+  expect tab.is_visible("You have the handout “Forty lines” already.")
+  wait(1m)
+  expect tab.is_visible("2 exercises, including “Forty lines”, couldn't be read.")
 }

@@ -3,9 +3,10 @@ import browser
 import json
 import widgets/toasts
 import ./course
-import ./rules/course as course_rules { Unread }
+import ./parts/marks { in_words }
+import ./rules/course as course_rules { Course, Unread }
 import ./rules/exercise { Exercise }
-import ./rules/handout { read_handout, write_handout }
+import ./rules/handout { write_handout }
 import ./rules/name { Name }
 import ./rules/scores { spreadsheet }
 import ./rules/sent_review { SentReview }
@@ -31,12 +32,12 @@ pub fn download_review(exercise: Exercise, student: Name) {
   toasts.show("Now send “{file_name}” to your instructor.", kind: :success)
 }
 
-// An exercise's text can be opened as a file once it has been mended.
+// The text can be opened as a file once it has been mended.
 pub fn download_unread(unread: Unread) {
   Files.download(File([unread.text()], "{unread.title() else "Saved text"} (unread).json"))
 }
 
-// The file becomes a new exercise or handout, and never replaces one.
+// Whatever the file has becomes a new exercise or handout, and never replaces one.
 pub action open_exercise(file: File) {
   queue if running
 
@@ -48,14 +49,45 @@ pub action open_exercise(file: File) {
     )
   }
 
-  exercise = json.try_decode<Exercise>(text)
-    else read_handout(text)
-    else return toasts.show(
-      "That file isn't an exercise from this page, or it's damaged.",
-      kind: :error,
-    )
+  found = Course.in_file(text) else return toasts.show(
+    "That file isn't an exercise from this page, or it's damaged.",
+    kind: :error,
+  )
 
-  what = "{if exercise.is_handout() { "the handout " } else { "" }}“{exercise.program.title}”"
-  if course.open(exercise) is none { return toasts.show("You have {what} already.") }
-  toasts.show("Added {what}.", kind: :success)
+  exercises = found.exercises.values()
+  var added = List<Text>(), known = List<Text>()
+  for at, id in course.open(exercises) {
+    if id is none {
+      known.push(describe(exercises[at]))
+    } else {
+      added.push(describe(exercises[at]))
+    }
+  }
+
+  if in_words(added) is some(what) { toasts.show("Added {what}.", kind: :success) }
+  if in_words(known) is some(what) { toasts.show("You have {what} already.") }
+
+  // This stays until it's dismissed, or she might delete the damaged text, thinking that all is
+  // back.
+  if not found.unread.is_empty() {
+    toasts.show("{describe_unread(found.unread)} couldn't be read.", kind: :error, duration: 0s)
+  }
+}
+
+fn describe(exercise: Exercise) -> Text {
+  "{if exercise.is_handout() { "the handout " } else { "" }}“{exercise.program.title}”"
+}
+
+fn describe_unread(parts: [Unread]) -> Text {
+  what: Text = if parts.any(part => part is :save(_)) {
+    "Part of that file"
+  } else if parts.size == 1 {
+    "One exercise"
+  } else {
+    "{parts.size} exercises"
+  }
+
+  titles = parts.filter_map(part => part.title()).map(title => "“{title}”")
+  named = in_words(titles) else return what
+  "{what}, {if titles.size < parts.size { "including " } else { "" }}{named},"
 }

@@ -131,8 +131,10 @@ pub view Quote(remark: Remark, children: view()) {
 }
 
 // As in "Ana, Ben and Cy".
-pub fn list_names(names: [Name]) -> Text {
-  last = names.last() else return "nobody"
-  if names.size == 1 { return last.text }
-  "{names[..names.size - 1].map(name => name.text).join(", ")} and {last.text}"
+pub fn list_names(names: [Name]) -> Text { in_words(names.map(name => name.text)) else "nobody" }
+
+// Gives "a, b and c", or none for an empty list.
+pub fn in_words(items: [Text]) -> Text? {
+  last = try items.last()
+  if items.size == 1 { last } else { "{items[..items.size - 1].join(", ")} and {last}" }
 }

@@ -3,6 +3,7 @@ import json { Json, RawJson }
 import ./change { Change }
 import ./collecting { Outcome }
 import ./exercise { Exercise, Refusal, only_adds_reviews }
+import ./handout { read_handout }
 import ./sent_review { SentReview }
 
 // Saved text that couldn't be read: one exercise, or a save that couldn't even be taken apart.
@@ -52,6 +53,31 @@ pub fn Course.open(edit self, exercise: Exercise) -> Int? {
 
   if @exercises.any((_, here) => covers_handout(here, exercise)) { return none }
   @add(exercise)
+}
+
+// It's here under that id, or else it's a handout that was here already.
+spec fn has_opened(exercises: Map<Int, Exercise>, opened: Exercise, id: Int?) -> Bool {
+  match id {
+    some(number) => exercises.get(number) == opened
+    none => any _, here in exercises { covers_handout(here, opened) }
+  }
+}
+
+// Opens each in turn, just as if it had come alone.
+pub fn Course.open_all(edit self, opened: [Exercise]) -> List<Int?> {
+  claim result.size == opened.size
+    and every at, id in result { has_opened(@exercises, opened[at], id) }
+  claim @exercises.size == old @exercises.size + result.count(id => id is not none)
+
+  var ids = List<Int?>()
+  for exercise in opened {
+    invariant every at, id in ids { has_opened(@exercises, opened[at], id) }
+    invariant @exercises.size == old @exercises.size + ids.count(id => id is not none)
+
+    ids.push(@open(exercise))
+  }
+
+  ids
 }
 
 pub fn Course.remove(edit self, id: Int) {
@@ -107,9 +133,29 @@ pub fn Course.keep(edit self, unread: Unread) {
 
 // Adds the exercises of another save as new ones, and keeps what can't be read of it.
 pub fn Course.take_in(edit self, text: Str) {
-  other = Course.read(text) else return @keep(:save(text))
-  for _, exercise in other.exercises { @add(exercise) }
-  for unread in other.unread { @keep(unread) }
+  // A save that was damaged twice has the earlier one inside it, which may have been mended too.
+  var parts: List<Unread> = [:save(text)], at = 0
+  while at < parts.size {
+    if parts[at] is :save(saved) and Course.read(saved) is some(other) {
+      for _, exercise in other.exercises { @add(exercise) }
+      parts += other.unread
+    } else {
+      @keep(parts[at])
+    }
+
+    at += 1
+  }
+}
+
+// A file may be an exercise, a handout or a whole save. Returns none if it has nothing to add.
+pub fn Course.in_file(text: Str) -> Course? {
+  var course = Course()
+  match json.try_decode<Exercise>(text) else read_handout(text) {
+    some(exercise) => course.add(exercise)
+    none => course.take_in(text)
+  }
+
+  if course.exercises.is_empty() { none } else { course }
 }
 
 // A saved Course whose parts haven't been read yet, so that damage to one can't hide the others.

@@ -1,4 +1,4 @@
-import ./helpers { entry, exercise_with, hand_in, mark }
+import ./helpers { entry, exercise_with, hand_in, mark, named }
 
 fn class_of(student: Str) -> Exercise {
   var exercise = exercise_with([entry(4, 4)])
@@ -66,4 +66,50 @@ test "another save is taken in beside what's there, whether or not it can be rea
   for text in [old_save([row("1", "Ben"), "[2,7]"], "3"), "not JSON"] { course.take_in(text) }
   expect students(course) == ["1 Ana", "2 Ben"]
   expect course.unread == [:exercise("7"), :save("not JSON")]
+}
+
+test "a file with nothing that can be read has nothing to add" {
+  text = each("", "[]", `{}`, old_save([], "1"), old_save(["[1,7]"], "2"))
+  expect Course.in_file(text) is none
+}
+
+test "a save inside a save is opened too, if it has been mended" {
+  inner = old_save([row("1", "Ben")], "2")
+  is_mended = each(true, false)
+  var outer = opened(old_save([row("1", "Ana")], "2"))
+  outer.keep(:save(if is_mended { inner } else { inner.first_bytes(50) }))
+  found = Course.in_file(json.encode(outer)) else panic("nothing was read")
+  expect students(found) == if is_mended { ["1 Ana", "2 Ben"] } else { ["1 Ana"] }
+  expect found.unread.is_empty() == is_mended
+}
+
+type Part = class | handout | marked_handout | damaged
+
+fn text_of(part: Part) -> Text {
+  var handout = Exercise.handout(class_of("Ana").program, 1)
+  if part == :marked_handout { handout.enroll(named("Ben")) }
+  match part {
+    :class => json.encode(class_of("Ana"))
+    :handout | :marked_handout => json.encode(handout)
+    :damaged => json.encode(class_of("Ana")).replace(`"last":5`, `"last":99`)
+  }
+}
+
+fn open_file(edit course: Course, text: Str) {
+  if Course.in_file(text) is some(found) { _ = course.open_all(found.exercises.values()) }
+}
+
+type Parts = List<Part> where it.size <= 5
+
+test "opening a save is the same as opening each of its parts alone" (here: Parts, parts: Parts) {
+  var whole = Course()
+  for part in here { open_file(edit whole, text_of(part)) }
+  var one_by_one = copy whole
+  for part in parts { open_file(edit one_by_one, text_of(part)) }
+  save = old_save(List.filled_by(parts.size, at => "[{at + 1},{text_of(parts[at])}]"), "9")
+  open_file(edit whole, save)
+  expect whole == one_by_one
+  if Course.in_file(save) is some(found) {
+    expect found.unread.size == parts.count(part => part == :damaged)
+  }
 }
