@@ -253,3 +253,44 @@ test "a new fault credits a mark that isn't counted, with a warning, until she r
   tab.click("Count it again")
   expect standing(tab, "Bruno") == ["2", "1", "0"]
 }
+
+// Kim's mark on 15–19 isn't counted, and the finding at 15 is about to be saved as a new fault.
+fn about_to_accept(marks: [(Int, Int)]) -> BrowserTab {
+  kim = open_tab(gradebook)
+  start_turn(kim, "Kim")
+  for (first, last) in marks { add_mark(kim, first, last, "Off by one") }
+  hand_in(kim)
+  tab = results_of("Kim")
+  stop_counting(tab, 4)
+  tab.click("Queue")
+  tab.click(css("[data-line='15'] button", text: "Accept as a new fault"))
+  tab.click("Off by one")
+  tab
+}
+
+test "a new fault leaves a ruling alone if the student's counted marks can earn it" {
+  set_time_limit(120s)
+  tab = about_to_accept([(14, 15), (12, 14), (15, 19)])
+  expect tab.texts(css(".effect")) == ["This credits Amara, Chen, Emeka and Kim."]
+  tab.click("Save fault")
+  expect standing(tab, "Kim") == ["2", "1", "0"]
+  expect tab.texts(css(".row-link"))[4..7] == ["Freya", "Bruno", "Kim"]
+  expect tab.texts(css("tbody td:first-child"))[4..7] == ["5", "6", "6"]
+  tab.click("Kim")
+  expect tab.texts(css("h1")) == ["Kim caught 2 of 6"]
+  expect tab.texts(css(".matched .tag")) == ["B", "A"]
+  expect tab.texts(css(".other-mark .outcome")) == ["Not counted"]
+}
+
+test "a new fault overrules her if the student's only counted mark on it is needed elsewhere" {
+  set_time_limit(120s)
+  tab = about_to_accept([(14, 15), (15, 19)])
+  expect tab.has_text(
+    css(".effect.warning"),
+    "Kim will earn it with a mark that you aren't counting",
+  )
+  tab.click("Save fault")
+  expect standing(tab, "Kim") == ["2", "0", "0"]
+  tab.click("Kim")
+  expect tab.texts(css("h1")) == ["Kim caught 2 of 6"]
+}
