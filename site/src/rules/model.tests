@@ -185,15 +185,34 @@ fn save(edit exercise: Exercise, draft: EntryDraft) {
 
     expect texts(effect.spent).has(row.student) == is_spent
 
-    // A ruling gives way only to a new fault, and only if the student has no other spare mark on
-    // it.
+    // A ruling gives way only to a new fault, and only if the student's counted marks, shared out
+    // afresh, wouldn't earn it.
     is_new_fault = draft.role == :fault and draft.original is none
     spare =
       papers[at].remarks().filter(it => it.verdict is not :found(_) and is_about(it.mark, saved))
     is_credited = is_new_fault and not spare.is_empty()
     expect not is_credited or row.catches == before[at].catches + [true]
-    is_overruled = is_credited and not spare.any(it => it.mark.rulings.is_empty())
+    is_overruled = is_credited and not catches_last(exercise.faults, [], row.marks)
     expect texts(effect.overruled).has(row.student) == is_overruled
+  }
+
+  if draft.role == :fault and draft.original is none { check_each_overruling_is_needed(exercise) }
+}
+
+// Whether the marks would catch the last fault, if it overruled just these rulings.
+fn catches_last(faults: [Entry], overrules: List<Int>, marks: [Mark]) -> Bool {
+  last = faults.size - 1
+  catches(faults[..last] + [Entry { ..faults[last], overrules }], marks)[last]
+}
+
+// Leaving any one of those rulings alone would cost someone the new fault.
+fn check_each_overruling_is_needed(exercise: Exercise) {
+  last = exercise.faults.size - 1
+  overrules = exercise.faults[last].overrules
+  for number in overrules {
+    fewer = overrules.filter(other => other != number)
+    expect rows_of(exercise)
+      .any(row => row.catches[last] and not catches_last(exercise.faults, fewer, row.marks))
   }
 }
 
@@ -275,4 +294,23 @@ test "a class agrees with the model after each of the instructor's judgments" (
   }
 
   expect json.try_decode<Exercise>(json.encode(exercise)) == exercise
+}
+
+// Generated classes seldom have a ruling on a mark that a new fault fits, beside others that it
+// fits.
+test "a new fault agrees with the model, for any three marks around it and any two rulings" {
+  set_time_limit(120s)
+  stretches = [mark(1, 3), mark(3, 3), mark(3, 4), mark(3, 5), mark(4, 4), mark(4, 5), mark(5, 7)]
+  marks = [stretches[each(0..7)], stretches[each(0..7)], stretches[each(0..7)]]
+  between = Judgment.add_fault(Place { start: 4, extra: 0, is_leak: false })
+  for (first, second) in [(0, 0), (0, 1), (1, 0), (1, 1)] {
+    for is_added_early in [false, true] {
+      var exercise = exercise_with([entry(3, 3), entry(5, 5)])
+      hand_in(edit exercise, "Ana", marks)
+      stop_counting(edit exercise, 0, first)
+      if is_added_early { judge(edit exercise, between) }
+      stop_counting(edit exercise, 0, second)
+      judge(edit exercise, between)
+    }
+  }
 }

@@ -51,6 +51,41 @@ pub fn new_fault_credits_everyone(
   )
 }
 
+// The ruling is on one of the student's marks on the new fault, which is at `position`. They have
+// that fault, and wouldn't if every ruling stood.
+spec fn is_owed(
+  number: Int,
+  fault: Entry,
+  position: Size,
+  widest: Int,
+  if_all_stood: Paper,
+  after: Paper,
+) -> Bool {
+  after.has_found(position) and not if_all_stood.has_found(position) and any mark in after.marks {
+    mark.fits(fault, widest) and any ruling in mark.rulings { ruling.number == number }
+  }
+}
+
+pub fn new_fault_overrules_only_for_credit(
+  exercise: Exercise,
+  draft: EntryDraft,
+  entry: Entry,
+) -> ProofOnly<Bool> {
+  proved require draft.role == :fault and draft.original is none
+  claim if succeeds { result }
+
+  var saved = exercise, unforced = exercise
+  draft.save_in(edit saved, entry)
+  unforced.add_entry(:fault, Entry { ..entry, overrules: [] })
+  (if_all_stood, after) = (papers_of(unforced), papers_of(saved))
+  (position, widest) = (exercise.faults.size, exercise.key().widest)
+  proof_only(
+    every number in saved.faults[position].overrules {
+      any at, paper in after { is_owed(number, entry, position, widest, if_all_stood[at], paper) }
+    }
+  )
+}
+
 pub fn wider_fault_lowers_no_score(
   exercise: Exercise,
   draft: EntryDraft,
