@@ -51,7 +51,7 @@ These go beyond the brief.
 - **The instructor can stop counting a mark that's earning a fault,** with a reply if she has one. It then earns nothing, is a false alarm, isn't queued, and is labelled "Not counted". It still spends its lines, and still shows in the count beside each line.
 - **The student is graded again on their other marks,** so a repeat can take over the fault. Earlier faults still come first, so the fault that they lose may not be the one that the mark was earning. Its card says why.
 - **Her ruling is on the mark, and lasts** through a reload, a backup, and editing or deleting faults, which includes counting a finding as a known fault. As with her replies, it stays if the student's file is already here, goes if she replaces the review, and can't come in a student's file. An earlier version of the page would count the mark, and drop the ruling at its next save.
-- **A new fault still credits everyone who marked it,** as the brief says, even if it's a deleted one that's added again. If a student's only spare marks on it aren't counted, the first of those earns it, and goes on earning no other fault. The instructor is told who that affects before she saves, and can rule on the mark again afterward.
+- **A new fault still credits everyone who marked it,** as the brief says, even if it's a deleted one that's added again. It overrules no more than it has to. If a student's counted marks, shared out afresh, would earn it, every ruling on their marks stands. Otherwise the first of their spare marks on it earns it, though it isn't counted, and goes on earning no other fault. The instructor is told who that affects before she saves, and can rule on the mark again afterward. An overruling that has already happened stays, even if it isn't needed.
 - **Count it again** undoes her ruling, and drops the reply. If she ruled again after a new fault, it undoes just the latest.
 - **She's refused, with the reason,** if another tab has removed the mark or it's no longer earning anything. Her reply stays in the form. A mark is known by its contents and its place in the review, so one of two that are alike can be ruled on alone.
 
@@ -96,7 +96,8 @@ These are proved of the code in site/src/rules, for any key and any marks.
 - **Counting a finding as a known fault lowers no score,** and nor does giving a fault more places or types. Saving a decoy changes no score.
 - **Not counting a mark** is accepted just when that mark is still at its place in a handed-in review, and is earning a fault. It's then "Not counted" and earns nothing, its student's score doesn't rise, and everyone else's grade is just as it was. Nothing changes but the rulings on that one mark. Which reason a refusal gives is only tested.
 - **Counting it again straight afterward** is always accepted, and gives back the very same exercise.
-- **A ruling lasts when an entry is edited or deleted.** Only a new fault can overrule it. Nothing proved limits which rulings a new fault overrules, and it can overrule one even though the student's counted marks would have earned that fault.
+- **A ruling lasts when an entry is edited or deleted.** Only a new fault can overrule it.
+- **A new fault overrules a ruling only to credit its student.** The ruling is on a mark that fits the fault, and that student then has the fault, and wouldn't if every ruling stood. It's only tested that just one of their marks is overruled.
 
 **Handouts and collecting**
 
@@ -127,10 +128,10 @@ One more is proved of the page itself. Deleting an exercise, a review, an entry 
 
 **Only tested.**
 
-- **On the screens:** all that's drawn, the curtain over the answers, whose turn it is, that forms keep what's typed, and the report.
+- **On the screens:** all that's drawn, what a click or a drag selects or removes, the curtain over the answers, whose turn it is, that forms keep what's typed, and the report.
 - **In saving:** storage and files, changes from two tabs, and that a hand-in or a collected review has to be saved.
 - **In the rules:** which names count as the same, which review a name resumes, which of two marks on a fault is credited, how the queue is grouped and ordered, and where the key goes when the code is edited.
-- **Against a plain model, on generated classes** (model.tests): the rows of the scores and the spreadsheet, averages, the counts beside each line, who a decoy fooled, and the preview of a change to the key.
+- **Against a plain model, on generated classes** (model.tests): the rows of the scores and the spreadsheet, averages, the counts beside each line, who a decoy fooled, the preview of a change to the key, and that no one overruling could have been left out.
 
 ## Other things that it does
 

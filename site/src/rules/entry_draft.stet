@@ -84,7 +84,7 @@ pub fn EntryDraft.is_answered_by(self, key: Key) -> Bool {
   @judged.any(mark => entries.any(entry => mark.fits(entry, key.widest)))
 }
 
-// A new fault credits everyone who marked it, whatever the instructor has ruled so far. An edit
+// A new fault credits everyone who marked it, and overrules the instructor where it has to. An edit
 // neither undoes that nor overrules anything more.
 pub fn EntryDraft.as_saved(self, exercise: Exercise, entry: Entry) -> Entry {
   claim result == Entry { ..entry, overrules: result.overrules }
@@ -92,7 +92,7 @@ pub fn EntryDraft.as_saved(self, exercise: Exercise, entry: Entry) -> Entry {
 
   if @original is some(from) { return Entry { ..entry, overrules: from.overrules } }
   if @role == :decoy { return entry }
-  overruling(entry, papers_of(exercise), exercise.key().widest)
+  overruling(entry, papers_of(exercise), exercise.key())
 }
 
 // This is what the instructor's Save calls.

@@ -216,6 +216,16 @@ proof fn cannot_move_up(key: Key, marks: [Mark], finders: [Size?], earlier: Int,
   }
 }
 
+// The marks can be shared out so that they earn `score`, with one left over that can earn a new
+// fault.
+pub spec fn has_room_for(key: Key, marks: [Mark], score: Int, fault: Entry) -> Bool {
+  any finders: List<Size?> {
+    is_earned(key, marks, finders) and count_paid(finders) == score and any at, mark in marks {
+      mark.can_earn(fault, key.widest) and not finders.has(some(at))
+    }
+  }
+}
+
 // Accepting a fault leaves everyone the faults that they had. Anyone who marked it with a mark that
 // was earning nothing is credited with it, and their score goes up by one.
 pub proof fn accepting_credits_everyone(
@@ -239,15 +249,24 @@ pub proof fn accepting_credits_everyone(
     }
   }
 
+  // It's earned just when there's room for it.
+  claim (later.finders[before.faults.size] is not none)
+    == has_room_for(before, marks, earlier.score(), accepted)
+  claim later.finders[before.faults.size] is none or later.score() == earlier.score() + 1
+
   prove is_earned(after, marks, earlier.finders + [none])
   prove is_earned(before, marks, later.finders[..before.faults.size])
   prove every size in 0..=before.faults.size {
     count_paid(earlier.finders[..size]) == count_paid(later.finders[..size])
   }
 
-  prove every at, mark in marks {
-    if mark.can_earn(accepted, before.widest) and not earlier.finders.has(some(at)) {
-      is_earned(after, marks, earlier.finders + [some(at)])
+  prove every finders: List<Size?> {
+    every at, mark in marks {
+      if is_earned(before, marks, finders)
+          and mark.can_earn(accepted, before.widest)
+          and not finders.has(some(at)) {
+        is_earned(after, marks, finders + [some(at)])
+      }
     }
   }
 }

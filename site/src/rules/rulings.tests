@@ -142,6 +142,18 @@ test "a ruling gives way only where a new fault would otherwise pass the student
   expect verdicts(exercise) == [:not_counted, :found(1)]
 }
 
+test "an overruling that has already happened stays, even if it wasn't needed" {
+  var exercise = marked([entry(3, 3), entry(5, 5)], [mark(3, 4), mark(1, 3), mark(4, 5)])
+  stop(edit exercise, 2)
+
+  // An earlier version saved the new fault like this.
+  exercise.add_entry(:fault, Entry { ..entry(4, 4), overrules: [1] })
+  exercise = json.decode_strict<Exercise>(json.encode(exercise))
+  rewrite_fault(edit exercise, 2, Entry { ..entry(4, 4), title: "Renamed" })
+  add_fault(edit exercise, entry(20, 20))
+  expect verdicts(exercise) == [:found(0), :repeat(0), :found(2)]
+}
+
 test "a file from before there were rulings has the same scores" {
   text = `{"program":{"title":"T","brief":"","file_name":"","source":"a"},`
     + `"faults":[{"title":"F","why":"","span":{"first":1,"last":1},"also_at":[],"kinds":["leak"]}],`

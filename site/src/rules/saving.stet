@@ -4,7 +4,8 @@ import ./entry_draft { EntryDraft }
 import ./exercise { Exercise, Role, is_inside }
 import ./findings { Finding, is_waiting_in, queue_of }
 import ./grading {
-  accepting_credits_everyone, fits_any, is_widened, only_fit_is_paid, widening_lowers_no_score,
+  accepting_credits_everyone, fits_any, has_room_for, is_widened, only_fit_is_paid,
+  widening_lowers_no_score,
 }
 import ./key { Entry, Key, Words }
 import ./tally { Paper, are_papers_for, papers_of }
@@ -40,7 +41,7 @@ pub fn new_fault_credits_everyone(
   (before, after) = (papers_of(exercise), papers_of(saved))
   (old_key, new_key) = (exercise.key(), saved.key())
   fault = draft.as_saved(exercise, entry)
-  prove every paper in before { paper.gives_way_to(fault, old_key.widest) }
+  prove every paper in before { paper.gives_way_to(fault, old_key) }
   prove every at, paper in before { is_credited(entry, old_key.widest, paper, after[at]) } by {
     accepting_credits_everyone(old_key, new_key, fault, paper.marks, paper.grade, after[at].grade)
   }
@@ -79,9 +80,30 @@ pub fn new_fault_overrules_only_for_credit(
   unforced.add_entry(:fault, Entry { ..entry, overrules: [] })
   (if_all_stood, after) = (papers_of(unforced), papers_of(saved))
   (position, widest) = (exercise.faults.size, exercise.key().widest)
+  (before, key) = (papers_of(exercise), exercise.key())
+  (fault, plain) = (draft.as_saved(exercise, entry), Entry { ..entry, overrules: [] })
+  (saved_key, unforced_key) = (saved.key(), unforced.key())
+  prove every at, paper in before {
+    after[at].has_found(position) == has_room_for(key, paper.marks, paper.grade.score(), fault)
+      and if_all_stood[at].has_found(position)
+        == has_room_for(key, paper.marks, paper.grade.score(), plain)
+  } by {
+    accepting_credits_everyone(key, saved_key, fault, paper.marks, paper.grade, after[at].grade)
+    accepting_credits_everyone(
+      key,
+      unforced_key,
+      plain,
+      paper.marks,
+      paper.grade,
+      if_all_stood[at].grade,
+    )
+  }
+
   proof_only(
     every number in saved.faults[position].overrules {
-      any at, paper in after { is_owed(number, entry, position, widest, if_all_stood[at], paper) }
+      any at, paper in after {
+        is_owed(number, entry, position, widest, if_all_stood[at], paper)
+      }
     }
   )
 }
