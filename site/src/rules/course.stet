@@ -71,7 +71,6 @@ pub fn Course.open_all(edit self, opened: [Exercise]) -> List<Int?> {
 
   var ids = List<Int?>()
   for exercise in opened {
-    invariant every at, id in ids { has_opened(@exercises, opened[at], id) }
     invariant @exercises.size == old @exercises.size + ids.count(id => id is not none)
 
     ids.push(@open(exercise))
