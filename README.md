@@ -97,7 +97,7 @@ These are proved of the code in site/src/rules, for any key and any marks.
 - **Not counting a mark** is accepted just when that mark is still at its place in a handed-in review, and is earning a fault. It's then "Not counted" and earns nothing, its student's score doesn't rise, and everyone else's grade is just as it was. Nothing changes but the rulings on that one mark. Which reason a refusal gives is only tested.
 - **Counting it again straight afterward** is always accepted, and gives back the very same exercise.
 - **A ruling lasts when an entry is edited or deleted.** Only a new fault can overrule it.
-- **A new fault overrules a ruling only to credit its student.** The ruling is on a mark that fits the fault, and that student then has the fault, and wouldn't if every ruling stood. It's only tested that just one of their marks is overruled.
+- **A new fault overrules a ruling only to credit its student.** The ruling is on a mark that fits the fault, and that student then has the fault, and wouldn't if every ruling stood. That goes by the rulings' numbers, which a file that's edited by hand could repeat. It's only tested that just one of their marks is overruled.
 
 **Handouts and collecting**
 
@@ -131,7 +131,7 @@ One more is proved of the page itself. Deleting an exercise, a review, an entry 
 - **On the screens:** all that's drawn, what a click or a drag selects or removes, the curtain over the answers, whose turn it is, that forms keep what's typed, and the report.
 - **In saving:** storage and files, changes from two tabs, and that a hand-in or a collected review has to be saved.
 - **In the rules:** which names count as the same, which review a name resumes, which of two marks on a fault is credited, how the queue is grouped and ordered, and where the key goes when the code is edited.
-- **Against a plain model, on generated classes** (model.tests): the rows of the scores and the spreadsheet, averages, the counts beside each line, who a decoy fooled, the preview of a change to the key, and that no one overruling could have been left out.
+- **Against a plain model, on generated classes** (model.tests): the rows of the scores and the spreadsheet, averages, the counts beside each line, who a decoy fooled, the preview of a change to the key, and that each overruling was needed.
 
 ## Other things that it does
 
