@@ -1,13 +1,14 @@
 import test_tabs { css, open_blank_tab, open_tab }
 import ./address { Screen }
+import ./screens/readings { facts, titles }
 import ./screens/steps { start_turn }
 
 with test_tabs
 
 test "the first screen lists the samples, and each opens its program" {
   tab = open_tab("/")
-  expect tab.texts(css(".exercises h3")) == ["The gradebook", "The checkout", "The guest list"]
-  expect tab.texts(css(".facts span"))
+  expect titles(tab) == ["The gradebook", "The checkout", "The guest list"]
+  expect facts(tab)
     == ["5 faults · 7 handed in", "6 faults · 3 handed in", "5 faults · 0 handed in"]
   tab.click("The guest list")
   expect tab.has_text(css(".listing"), "printf(name);")

@@ -3,15 +3,13 @@ import json
 import test_tabs { BrowserTab, css, open_tab, wait }
 import ./rules/exercise { MarkAt }
 import ./rules/helpers { entry, exercise_with, mark, named }
-import ./screens/round_trip { figures }
+import ./screens/readings { facts, figures, marks, titles }
 import ./screens/steps {
   add_mark, gradebook, guest_list, hand_in, last_download, open_file, read_results, start_turn,
   stop_counting,
 }
 
 with test_tabs
-
-fn marks(tab: BrowserTab) -> List<Text> { tab.texts(css(".mark h3")) }
 
 fn shows_answers(tab: BrowserTab) -> Bool {
   tab.has_text(css("body"), "There's no room for the terminator")
@@ -83,8 +81,6 @@ test "a student sees the answers just when her hand-in is saved, whatever the st
     tab.reload()
   }
 }
-
-fn titles(tab: BrowserTab) -> List<Text> { tab.texts(css(".exercises h3")) }
 
 fn notices(tab: BrowserTab) -> List<Text> { tab.texts(css(".unread strong")) }
 
@@ -184,7 +180,7 @@ test "a save that an earlier version set aside comes back, once, and only then i
   tab.visit("/")
   tab.reload()
   expect titles(tab)[3..] == ["The gradebook", "The guest list"]
-  expect tab.texts(css(".facts span"))[4] == "5 faults · 1 handed in"
+  expect facts(tab)[4] == "5 faults · 1 handed in"
   expect notices(tab) == ["One exercise, “The checkout”, couldn't be read."]
   expect tab.stored(:local, "planted-bugs.unread") is none
 }
@@ -218,8 +214,8 @@ test "a save that was damaged as a whole opens once it's mended, beside what's h
   expect titles(tab) == samples + samples
   tab.reload()
   expect titles(tab) == samples + samples
-  expect tab.texts(css(".facts span"))[0] == "5 faults · 7 handed in"
-  expect tab.texts(css(".facts span"))[3] == "5 faults · 8 handed in"
+  expect facts(tab)[0] == "5 faults · 7 handed in"
+  expect facts(tab)[3] == "5 faults · 8 handed in"
   tab.visit("/?exercise=4&screen=scores")
   expect figures(tab, "Zed") == ["1", "0", "0"] and figures(tab, "Bruno") == ["1", "2", "0"]
   tab.click("Bruno")

@@ -1,9 +1,10 @@
 // A handout's way to a student, and their review's way out again.
 import test_tabs { BrowserTab, css, open_tab }
 import ./address { Screen }
+import ./screens/readings { facts, pins }
 import ./screens/steps {
-  add_mark, add_zeds_marks, choose, get_handout, gradebook, last_download, open_as_instructor,
-  open_file, open_handout, pins, start_turn,
+  add_mark, add_zeds_marks, get_handout, gradebook, last_download, open_as_instructor, open_file,
+  open_handout, start_turn,
 }
 
 with test_tabs
@@ -28,8 +29,6 @@ test "a handout is the same whatever the key says and whoever has handed in" {
 
   expect not first.contains("Amara") and not first.contains("Exactly 90")
 }
-
-fn facts(tab: BrowserTab) -> List<Text> { tab.texts(css(".facts span")) }
 
 fn zeds_turn(handout: Str) -> BrowserTab {
   tab = open_handout(handout)

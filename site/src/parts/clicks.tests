@@ -6,11 +6,10 @@ import ../rules/exercise { MarkAt }
 import ../rules/helpers { entry, exercise_with, hand_in, mark, named }
 import ../rules/key { Entry }
 import ../rules/span { Span }
+import ../screens/readings { marks }
 import ../screens/steps { add_mark, gradebook, open_as_instructor, start_turn }
 
 with test_tabs
-
-fn marks(tab: BrowserTab) -> List<Text> { tab.texts(css(".mark h3")) }
 
 fn with_two_marks() -> BrowserTab {
   tab = open_tab(gradebook)

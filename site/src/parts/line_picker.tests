@@ -1,5 +1,6 @@
 import test_tabs { BrowserTab, css, open_blank_tab, open_tab, wait }
 import ../address { Screen }
+import ../screens/readings { marks }
 import ../screens/steps { gradebook, open_as_instructor, start_turn }
 
 with test_tabs
@@ -88,7 +89,7 @@ test "a click marks just its line, and a drag just its stretch, in a narrow wind
   tab.click("Resource leak")
   tab.type("Explanation", "Left open.")
   tab.click("Add mark")
-  expect tab.texts(css(".mark h3")) == ["Resource leak, line 7"]
+  expect marks(tab) == ["Resource leak, line 7"]
   expect tab.is_visible("You have 16 lines left, of 17.")
   tab.drag("Line 7", "Line 10")
   expect tab.is_visible("What's wrong with lines 7–10?")

@@ -1,6 +1,4 @@
-import ./helpers { entry, exercise_with, hand_in, mark }
-
-fn texts(names: [Name]) -> List<Text> { names.map(name => name.text) }
+import ./helpers { entry, exercise_with, hand_in, mark, texts }
 
 // Gives those who gain, those who lose, those whose mark moves, and those whose mark is spent.
 fn preview(draft: EntryDraft, exercise: Exercise) -> List<List<Text>> {

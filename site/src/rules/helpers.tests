@@ -7,6 +7,8 @@ import ./span { Span }
 
 pub fn named(text: Str) -> Name { Name.from_typed(text) else panic("the name is blank") }
 
+pub fn texts(names: [Name]) -> List<Text> { names.map(name => name.text) }
+
 pub fn entry(first: Int, last: Int, kind: Kind = :logic) -> Entry {
   Entry { title: "At {first}", span: Span { first, last }, kinds: [kind] }
 }

@@ -6,9 +6,8 @@ import json
 import ./entry_draft { EntryDraft }
 import ./exercise { Exercise, MarkAt }
 import ./findings { queue_of }
-import ./helpers { entry, exercise_with, hand_in, mark, named }
+import ./helpers { entry, exercise_with, hand_in, mark, named, texts }
 import ./key { Entry, Kind, Mark }
-import ./name { Name }
 import ./scores { score_of, spreadsheet }
 import ./span { Span }
 import ./tally { attention, average_score, fooled_by, most_missed, papers_of }
@@ -105,8 +104,6 @@ fn rows_of(exercise: Exercise) -> List<Row> {
     }
   })
 }
-
-fn texts(names: [Name]) -> List<Text> { names.map(name => name.text) }
 
 fn students(rows: [Row]) -> List<Text> { rows.map(row => row.student) }
 

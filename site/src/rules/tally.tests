@@ -1,6 +1,4 @@
-import ./helpers { entry, exercise_with, hand_in, mark, named }
-
-fn texts(names: [Name]) -> List<Text> { names.map(name => name.text) }
+import ./helpers { entry, exercise_with, hand_in, mark, named, texts }
 
 // Dev has marked the hardest fault, but hasn't handed in.
 fn small_class() -> Exercise {

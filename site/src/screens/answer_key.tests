@@ -1,7 +1,6 @@
 import test_tabs { BrowserTab, css, open_tab }
-import ./steps {
-  add_mark, gradebook, guest_list, hand_in, open_as_instructor, pins, scores, select, start_turn,
-}
+import ./readings { pins, scores }
+import ./steps { add_mark, gradebook, guest_list, hand_in, open_as_instructor, select, start_turn }
 
 with test_tabs
 

@@ -1,5 +1,6 @@
 import test_tabs { BrowserTab, css, open_tab }
-import ./round_trip { collect, figures, get_review, handed_in, outcomes, own_turn }
+import ./readings { figures, handed_in }
+import ./round_trip { collect, get_review, outcomes, own_turn }
 import ./steps { add_mark, gradebook, open_as_instructor, start_turn }
 
 with test_tabs

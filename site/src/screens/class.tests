@@ -1,7 +1,6 @@
 import test_tabs { css, open_tab }
-import ./steps {
-  add_mark, gradebook, guest_list, hand_in, heat, open_as_instructor, start_turn, tinted,
-}
+import ./readings { heat, tinted }
+import ./steps { add_mark, gradebook, guest_list, hand_in, open_as_instructor, start_turn }
 
 with test_tabs
 

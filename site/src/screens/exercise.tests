@@ -1,5 +1,6 @@
 import test_tabs { BrowserTab, css, open_tab }
 import ../address { Screen }
+import ./readings { marks }
 import ./steps {
   add_mark, checkout, get_handout, gradebook, guest_list, hand_in, open_as_instructor, open_handout,
   start_turn,
@@ -112,7 +113,7 @@ test "a turn that an earlier version saved with no exercise asks for the name ag
   tab.reload()
   start_turn(tab, "Ada")
   tab.click("That's me")
-  expect tab.texts(css(".mark h3")) == ["Security hole, line 26"]
+  expect marks(tab) == ["Security hole, line 26"]
 }
 
 const page_title = "Find the Planted Bugs"
@@ -151,7 +152,7 @@ test "the page's title ends a turn on a handout too, and a reload doesn't" {
   start_turn(tab, "Zed")
   tab.click("That's me")
   for _ in 0..2 {
-    expect tab.texts(css(".mark h3")) == ["Resource leak, line 7"]
+    expect marks(tab) == ["Resource leak, line 7"]
     tab.reload()
   }
 }

@@ -1,7 +1,6 @@
 import test_tabs { BrowserTab, css, open_tab, wait }
-import ./steps {
-  add_mark, gradebook, guest_list, hand_in, open_as_instructor, pins, select, start_turn,
-}
+import ./readings { marks, pins }
+import ./steps { add_mark, gradebook, guest_list, hand_in, open_as_instructor, select, start_turn }
 
 with test_tabs
 
@@ -10,8 +9,6 @@ fn adas_turn() -> BrowserTab {
   start_turn(tab, "Ada")
   tab
 }
-
-fn marks(tab: BrowserTab) -> List<Text> { tab.texts(css(".mark h3")) }
 
 test "a turn needs a name" {
   tab = open_tab(guest_list)

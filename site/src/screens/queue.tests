@@ -1,7 +1,7 @@
 import test_tabs { BrowserTab, css, open_tab }
+import ./readings { pins, scores }
 import ./steps {
-  add_mark, gradebook, guest_list, hand_in, open_as_instructor, pins, read_results, scores,
-  start_turn,
+  add_mark, gradebook, guest_list, hand_in, open_as_instructor, read_results, start_turn,
 }
 
 with test_tabs

@@ -1,5 +1,6 @@
 import test_tabs { BrowserTab, css, open_tab }
-import ./round_trip { collect, figures, get_review, handed_in, outcomes, own_turn, zeds_device }
+import ./readings { facts, figures, handed_in }
+import ./round_trip { collect, get_review, outcomes, own_turn, zeds_device }
 import ./steps {
   add_mark, choose, get_handout, gradebook, hand_in, last_download, open_as_instructor, open_file,
   open_handout, start_turn,
@@ -96,7 +97,7 @@ test "two hundred files from new names are all added" {
   collect(tab, List.filled_by(200, at => zeds.replace("Zed", "Student {at}")))
   expect tab.texts(css(".counts span")) == ["Added: 200"]
   tab.visit("/")
-  expect tab.texts(css(".facts span"))[0] == "5 faults · 207 handed in"
+  expect facts(tab)[0] == "5 faults · 207 handed in"
 }
 
 fn plant_three_in_eight_lines() -> BrowserTab {
@@ -189,5 +190,5 @@ test "a review that can't be saved isn't added, and can be tried again" {
 
   expect outcomes(tab) == ["Name taken", "Unreadable", "Added", "Already here"]
   tab.visit("/")
-  expect tab.texts(css(".facts span")) == ["5 faults · 8 handed in", "5 faults · 0 handed in"]
+  expect facts(tab) == ["5 faults · 8 handed in", "5 faults · 0 handed in"]
 }

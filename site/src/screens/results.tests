@@ -1,7 +1,6 @@
 import test_tabs { BrowserTab, css, open_tab }
-import ./steps {
-  add_mark, checkout, gradebook, guest_list, hand_in, heat, pins, start_turn, tinted,
-}
+import ./readings { heat, pins, tinted }
+import ./steps { add_mark, checkout, gradebook, guest_list, hand_in, start_turn }
 
 with test_tabs
 

@@ -1,6 +1,6 @@
 // The steps that the tests of collecting share.
 import test_tabs { BrowserTab, css, open_tab }
-import ./steps { add_mark, add_zeds_marks, get_handout, last_download, open_handout, start_turn }
+import ./steps { add_zeds_marks, get_handout, last_download, open_handout, start_turn }
 
 // Starts a turn on a device of the student's own, with a handout from yet another browser.
 pub fn own_turn(student: Str, title: Str = "The gradebook") -> BrowserTab {
@@ -34,11 +34,3 @@ pub fn collect(tab: BrowserTab, texts: [Text]) {
 }
 
 pub fn outcomes(tab: BrowserTab) -> List<Text> { tab.texts(css(".told strong")) }
-
-// Gives a student's faults caught, false alarms and marks waiting, from the Scores screen.
-pub fn figures(tab: BrowserTab, student: Str) -> List<Text> {
-  at = tab.texts(css(".row-link")).find(student) else panic("the student isn't listed")
-  tab.texts(css("[aria-label=Scores] tbody tr:nth-child({at + 1}) td"))[3..]
-}
-
-pub fn handed_in(tab: BrowserTab) -> Int { tab.count(css(".row-link")) }

@@ -1,5 +1,6 @@
 import test_tabs { BrowserTab, css, open_tab }
-import ./round_trip { collect, figures, get_review, outcomes, own_turn }
+import ./readings { figures }
+import ./round_trip { collect, get_review, outcomes, own_turn }
 import ./steps {
   add_mark, checkout, choose, doubt, gradebook, hand_in, last_download, open_as_instructor,
   open_file, read_results, start_turn, stop_counting,
@@ -23,12 +24,6 @@ fn after_ruling() -> BrowserTab {
   tab
 }
 
-// Gives a student's faults caught, false alarms and marks waiting.
-fn standing(tab: BrowserTab, student: Str) -> List<Text> {
-  tab.click("Scores")
-  figures(tab, student)
-}
-
 fn get_csv(tab: BrowserTab) -> Text {
   tab.click("Scores")
   tab.click("Download as CSV")
@@ -49,7 +44,7 @@ test "a mark that isn't counted is a false alarm on Scores, in the CSV and on Cl
   expect tab.texts(css("h1")) == ["Bruno caught 1 of 5"] and tab.count(css("dialog")) == 0
   expect tab.texts(css(".pair .mark-buttons button")) == ["Don't count this mark"]
   expect tab.texts(css(".other-mark .mark-buttons button")) == ["Count it again"]
-  expect standing(tab, "Bruno") == ["1", "2", "0"]
+  expect figures(tab, "Bruno") == ["1", "2", "0"]
   expect get_csv(tab).lines().has("Bruno,1,2,0,0,1,0,0,0")
   tab.click("Class")
   at = tab.texts(css(".fault-tally h3")).find("Exactly 90 earns a B") else panic("it's missing")
@@ -70,7 +65,7 @@ test "cancelling changes nothing" {
   tab.type(reply_field, reply)
   tab.click("Cancel")
   expect tab.count(css("dialog")) == 0 and tab.stored(:local, "planted-bugs") == saved
-  expect standing(tab, "Bruno") == ["2", "1", "0"]
+  expect figures(tab, "Bruno") == ["2", "1", "0"]
 }
 
 fn expect_brunos_view(tab: BrowserTab) {
@@ -113,10 +108,10 @@ test "a repeat takes over the fault, and can be ruled on too" {
   stop_counting(tab, 4)
   expect tab.texts(css(".matched small")).last() == "Off by one, line 19"
   expect tab.texts(css(".ruling"))[0] == "The instructor looked, and doesn't count this mark."
-  expect standing(tab, "Emeka") == ["3", "1", "1"]
+  expect figures(tab, "Emeka") == ["3", "1", "1"]
   tab.click("Emeka")
   stop_counting(tab, 4)
-  expect standing(tab, "Emeka") == ["2", "2", "1"]
+  expect figures(tab, "Emeka") == ["2", "2", "1"]
 }
 
 test "a mark that fits two faults earns neither" {
@@ -126,7 +121,7 @@ test "a mark that fits two faults earns neither" {
   hand_in(kim)
   tab = results_of("Kim", exercise: checkout)
   stop_counting(tab, 5)
-  expect kim.texts(css("h1")) == ["You caught 0 of 6"] and standing(tab, "Kim") == ["0", "1", "0"]
+  expect kim.texts(css("h1")) == ["You caught 0 of 6"] and figures(tab, "Kim") == ["0", "1", "0"]
 }
 
 test "a lost fault's card names the ruling, ahead of any other near miss" {
@@ -159,14 +154,14 @@ test "a ruling lasts when faults are edited and deleted" {
   expect tab.count(css(".effect")) == 0
   tab.click("Save fault")
   delete_fault(tab, 1)
-  expect standing(tab, "Bruno") == ["1", "2", "0"]
+  expect figures(tab, "Bruno") == ["1", "2", "0"]
   tab.click("Bruno")
   expect tab.texts(css("h1")) == ["Bruno caught 1 of 4"]
   delete_fault(tab, 3)
   tab.click("Queue")
   queued = tab.texts(css("[data-line='19'] strong"))
   expect queued.has("Amara") and not queued.has("Bruno")
-  expect standing(tab, "Bruno") == ["1", "2", "0"]
+  expect figures(tab, "Bruno") == ["1", "2", "0"]
   tab.click("Bruno")
   expect tab.texts(css("h1")) == ["Bruno caught 1 of 3"]
 }
@@ -180,7 +175,7 @@ test "a ruling stays if the file is already here, and goes if the review is repl
   collect(tab, [get_review(zed)])
   tab.click("Zed")
   stop_counting(tab, 2, reply: reply)
-  expect standing(tab, "Zed") == ["1", "1", "0"]
+  expect figures(tab, "Zed") == ["1", "1", "0"]
   collect(tab, [get_review(zed)])
   expect outcomes(tab) == ["Already here"] and figures(tab, "Zed") == ["1", "1", "0"]
 
@@ -244,14 +239,14 @@ test "a new fault credits a mark that isn't counted, with a warning, until she r
   ]
   tab.click("Save fault")
   tab.reload()
-  expect standing(tab, "Bruno") == ["2", "1", "0"]
+  expect figures(tab, "Bruno") == ["2", "1", "0"]
   expect student.has_text(css(".overruled"), "The reply was: {reply}")
   tab.click("Bruno")
   stop_counting(tab, 5, reply: "Still no.")
   expect student.texts(css("h1")) == ["You caught 1 of 5"]
   expect student.is_visible("The instructor says: Still no.")
   tab.click("Count it again")
-  expect standing(tab, "Bruno") == ["2", "1", "0"]
+  expect figures(tab, "Bruno") == ["2", "1", "0"]
 }
 
 // Kim's mark on 15–19 isn't counted, and the finding at 15 is about to be saved as a new fault.
@@ -273,7 +268,7 @@ test "a new fault leaves a ruling alone if the student's counted marks can earn 
   tab = about_to_accept([(14, 15), (12, 14), (15, 19)])
   expect tab.texts(css(".effect")) == ["This credits Amara, Chen, Emeka and Kim."]
   tab.click("Save fault")
-  expect standing(tab, "Kim") == ["2", "1", "0"]
+  expect figures(tab, "Kim") == ["2", "1", "0"]
   expect tab.texts(css(".row-link"))[4..7] == ["Freya", "Bruno", "Kim"]
   expect tab.texts(css("tbody td:first-child"))[4..7] == ["5", "6", "6"]
   tab.click("Kim")
@@ -290,7 +285,7 @@ test "a new fault overrules her if the student's only counted mark on it is need
     "Kim will earn it with a mark that you aren't counting",
   )
   tab.click("Save fault")
-  expect standing(tab, "Kim") == ["2", "0", "0"]
+  expect figures(tab, "Kim") == ["2", "0", "0"]
   tab.click("Kim")
   expect tab.texts(css("h1")) == ["Kim caught 2 of 6"]
 }

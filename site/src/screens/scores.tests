@@ -1,6 +1,7 @@
 import csv
 import test_tabs { css, open_tab }
-import ./steps { add_mark, gradebook, guest_list, hand_in, open_as_instructor, scores, start_turn }
+import ./readings { scores }
+import ./steps { add_mark, gradebook, guest_list, hand_in, open_as_instructor, start_turn }
 
 with test_tabs
 

@@ -1,6 +1,7 @@
 import test_tabs { BrowserTab, css, open_tab }
+import ./readings { pins }
 import ./steps {
-  add_mark, choose, get_handout, gradebook, guest_list, hand_in, open_as_instructor, pins, select,
+  add_mark, choose, get_handout, gradebook, guest_list, hand_in, open_as_instructor, select,
   start_turn,
 }
 

@@ -1,9 +1,8 @@
 import test_tabs { BrowserTab, css, open_tab }
+import ./readings { facts, titles }
 import ./steps { add_mark, choose, guest_list, hand_in, open_file, start_turn }
 
 with test_tabs
-
-fn facts(tab: BrowserTab) -> List<Text> { tab.texts(css(".facts span")) }
 
 test "a review counts on its exercise's card only once it's handed in" {
   tab = open_tab(guest_list)
@@ -22,7 +21,7 @@ test "a review counts on its exercise's card only once it's handed in" {
 test "a copy for a new class has the key and none of the reviews" {
   tab = open_tab("/")
   choose(tab, "The checkout", "Copy for a new class")
-  expect tab.texts(css(".exercises h3"))[3] == "The checkout (new class)"
+  expect titles(tab)[3] == "The checkout (new class)"
   expect facts(tab)[1] == "6 faults · 3 handed in" and facts(tab)[3] == "6 faults · 0 handed in"
 }
 
@@ -82,5 +81,5 @@ test "deleting an exercise leaves those before and after it" {
   tab = open_tab("/")
   choose(tab, "The checkout", "Delete…")
   tab.click("Delete")
-  expect tab.texts(css(".exercises h3")) == ["The gradebook", "The guest list"]
+  expect titles(tab) == ["The gradebook", "The guest list"]
 }

@@ -1,5 +1,6 @@
 import test_tabs { BrowserTab, css, open_tab }
-import ./steps { add_mark, gradebook, guest_list, hand_in, scores, start_turn }
+import ./readings { marks, scores }
+import ./steps { add_mark, gradebook, guest_list, hand_in, start_turn }
 
 with test_tabs
 
@@ -17,7 +18,7 @@ test "a review that was saved under a no-break space can be resumed" {
   leave_old_review(tab, "Ada\u{a0}King", 3)
   start_turn(tab, "Ada\u{a0}King")
   tab.click("That's me")
-  expect tab.texts(css(".mark h3")) == ["Wrong logic, line 3"]
+  expect marks(tab) == ["Wrong logic, line 3"]
 }
 
 test "a name finds its review, whichever space it was saved with and whichever is typed" {
@@ -27,7 +28,7 @@ test "a name finds its review, whichever space it was saved with and whichever i
   for space in [" ", "\u{a0}", "\u{202f} ", "\u{3000}"] {
     start_turn(tab, "ada{space}king")
     tab.click("That's me")
-    expect tab.texts(css(".mark h3")) == ["Wrong logic, line 3"]
+    expect marks(tab) == ["Wrong logic, line 3"]
     tab.click("Finish later")
   }
 
@@ -42,7 +43,7 @@ test "two old reviews whose names differ only by a space can each be resumed" {
   for (student, line) in reviews {
     start_turn(tab, student)
     tab.click("That's me")
-    expect tab.texts(css(".mark h3")) == ["Wrong logic, line {line}"]
+    expect marks(tab) == ["Wrong logic, line {line}"]
     tab.click("Finish later")
   }
 }

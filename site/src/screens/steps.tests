@@ -67,15 +67,6 @@ pub fn hand_in(tab: BrowserTab) {
   tab.click("Hand in")
 }
 
-// Gives each pin in a margin with where it's drawn, as in "A at 7 / span 2".
-pub fn pins(tab: BrowserTab, lane: Str) -> List<Text> {
-  labels = tab.texts(css("[data-lane='{lane}'] .pin"))
-  List.filled_by(labels.size, at => {
-    style = tab.attribute(css("[data-lane='{lane}'] .pin:nth-child({at + 1})"), "style") else ""
-    "{labels[at]} at {style.replace("grid-row:", "").replace(";", "").trim()}"
-  })
-}
-
 pub fn open_as_instructor(exercise: Str, screen: Str) -> BrowserTab {
   tab = open_tab("{exercise}&screen={screen}")
   tab.click("I'm the instructor")
@@ -96,24 +87,4 @@ pub fn stop_counting(tab: BrowserTab, fault: Int, reply: Str = "") {
   doubt(tab, fault)
   tab.type("Your reply, if you have one", reply)
   tab.click("Don't count it")
-}
-
-// Gives the students on the Scores screen, from the top, each with how many faults they caught.
-pub fn scores(tab: BrowserTab) -> List<Text> {
-  tab.click("Scores")
-  caught = tab.texts(css("tbody td:nth-child(4)"))
-  names = tab.texts(css("tbody .row-link"))
-  List.filled_by(names.size, at => "{names[at]} {caught[at]}")
-}
-
-// Gives the number in the class's margin beside a line, and the length of its bar.
-pub fn heat(tab: BrowserTab, line: Int) -> Text {
-  bar = css(".heat div:nth-child({line})")
-  share = (tab.attribute(bar, "style") else "").replace("--share:", "").replace(";", "")
-  "{tab.texts(bar).join("")} at {share.trim()}"
-}
-
-pub fn tinted(tab: BrowserTab, tone: Str) -> List<Int> {
-  lines = List.filled_by(tab.count(css(".tints div")), at => at + 1)
-  lines.filter(line => tab.count(css("#line-{line}.tone-{tone}")) == 1)
 }
