@@ -5,8 +5,8 @@ import ./rules/exercise { MarkAt }
 import ./rules/helpers { entry, exercise_with, mark, named }
 import ./screens/readings { facts, figures, marks, titles }
 import ./screens/steps {
-  add_mark, gradebook, guest_list, hand_in, last_download, open_file, read_results, start_turn,
-  stop_counting,
+  add_mark, click_each, gradebook, guest_list, hand_in, last_download, open_file, read_results,
+  start_turn, stop_counting,
 }
 
 with test_tabs
@@ -195,7 +195,7 @@ fn cut_save_short(tab: BrowserTab) -> Text {
   start_turn(tab, "Zed")
   add_mark(tab, 7, 7, "Resource leak")
   hand_in(tab)
-  for target in ["Queue", "I'm the instructor"] { tab.click(target) }
+  click_each(tab, ["Queue", "I'm the instructor"])
   read_results(tab, "Bruno")
   stop_counting(tab, 4, reply: "Say what goes wrong.")
   tab.store(:local, "planted-bugs", saved_text(tab).strip_suffix("}"))
@@ -265,9 +265,7 @@ test "whatever text the page offers, mending and opening it brings back all that
   tab.reload()
 
   // She goes on working before she mends it.
-  for target in [css(".exercises li:last-child .more button"), "Copy for a new class"] {
-    tab.click(target)
-  }
+  click_each(tab, [css(".exercises li:last-child .more button"), "Copy for a new class"])
 
   before = saved_exercises(tab)
   tab.click("Download its text")

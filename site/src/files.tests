@@ -2,9 +2,10 @@
 import test_tabs { BrowserTab, css, open_tab }
 import ./address { Screen }
 import ./screens/readings { facts, pins }
+import ./screens/round_trip { get_handout, open_handout }
 import ./screens/steps {
-  add_mark, add_zeds_marks, get_handout, gradebook, last_download, open_as_instructor, open_file,
-  open_handout, start_turn,
+  add_mark, add_zeds_marks, click_each, gradebook, last_download, open_as_instructor, open_file,
+  start_turn,
 }
 
 with test_tabs
@@ -15,13 +16,13 @@ test "a handout is the same whatever the key says and whoever has handed in" {
   first = get_handout(tab)
   expect last_download(tab).name == "The gradebook (handout).json"
   tab.visit("{gradebook}&screen=answers")
-  for target in ["Edit fault 2", "Line 8", "Resource leak", "Wrong logic"] { tab.click(target) }
+  click_each(tab, ["Edit fault 2", "Line 8", "Resource leak", "Wrong logic"])
   tab.type("Title", "Something else")
   tab.click("Save fault")
-  for target in ["Delete decoy d2", "Delete", "Delete decoy d1", "Delete"] { tab.click(target) }
+  click_each(tab, ["Delete decoy d2", "Delete", "Delete decoy d1", "Delete"])
   expect pins(tab, "Key").has("2 at 8 / span 1")
     and tab.count(css("[data-role=decoy] article")) == 0
-  for target in ["Scores", "Bruno", "Delete Bruno's review", "Delete"] { tab.click(target) }
+  click_each(tab, ["Scores", "Bruno", "Delete Bruno's review", "Delete"])
   expect get_handout(tab) == first
   for given in ["The gradebook", "Each class has a file", "gradebook.py", "import csv"] {
     expect first.contains(given)
@@ -30,7 +31,7 @@ test "a handout is the same whatever the key says and whoever has handed in" {
   expect not first.contains("Amara") and not first.contains("Exactly 90")
 }
 
-fn zeds_turn(handout: Str) -> BrowserTab {
+fn zed_starts_on(handout: Str) -> BrowserTab {
   tab = open_handout(handout)
   start_turn(tab, "Zed")
   tab
@@ -39,7 +40,7 @@ fn zeds_turn(handout: Str) -> BrowserTab {
 test "a handout is marked within its allowance, and opening it again adds and loses nothing" {
   set_time_limit(120s)
   handout = get_handout(open_tab("/"))
-  tab = zeds_turn(handout)
+  tab = zed_starts_on(handout)
   expect tab.is_visible("5 faults to find") and tab.is_visible("You have 17 lines left, of 17.")
   add_zeds_marks(tab)
   expect tab.is_visible("You have 12 lines left, of 17.")
@@ -56,7 +57,7 @@ test "a handout is marked within its allowance, and opening it again adds and lo
 
 test "a handout has no other screen, whatever the address and whoever asks" {
   set_time_limit(120s)
-  tab = zeds_turn(get_handout(open_tab("/")))
+  tab = zed_starts_on(get_handout(open_tab("/")))
   is_instructor = each(false, true)
   for screen in Screen.all {
     if is_instructor {
@@ -71,7 +72,7 @@ test "a handout has no other screen, whatever the address and whoever asks" {
 }
 
 test "a handout's menu only deletes it, after a yes" {
-  tab = zeds_turn(get_handout(open_tab("/")))
+  tab = zed_starts_on(get_handout(open_tab("/")))
   tab.visit("/")
   tab.click("More for The gradebook (handout)")
   expect tab.texts(css("[role=menuitem]")) == ["Delete…"]
@@ -85,7 +86,7 @@ test "a handout's menu only deletes it, after a yes" {
 test "a damaged handout is kept, and its mended text brings back its marks" {
   set_time_limit(120s)
   handout = get_handout(open_tab("/"))
-  tab = zeds_turn(handout)
+  tab = zed_starts_on(handout)
   add_mark(tab, 32, 32, "Wrong logic")
   (sound, damaged) =
     (`"first":32,"last":32},"kind":"logic"`, `"first":32,"last":99},"kind":"logic"`)
@@ -100,7 +101,7 @@ test "a damaged handout is kept, and its mended text brings back its marks" {
 
 test "students who share a device each download just their own marks, and see no score" {
   set_time_limit(120s)
-  tab = zeds_turn(get_handout(open_tab("/")))
+  tab = zed_starts_on(get_handout(open_tab("/")))
   add_zeds_marks(tab)
   always(
     () => not tab.has_text(css("main"), "caught"),
@@ -129,7 +130,7 @@ test "students who share a device each download just their own marks, and see no
 
 test "a review that's opened as a file changes nothing, and the page says where it goes" {
   tab = open_tab("/")
-  zed = zeds_turn(get_handout(tab))
+  zed = zed_starts_on(get_handout(tab))
   zed.click("Download my review")
   saved = tab.stored(:local, "planted-bugs")
   open_file(tab, last_download(zed).text())

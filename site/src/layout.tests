@@ -1,9 +1,7 @@
 // These need a real layout, so they run in Chromium.
 import test_tabs { BrowserTab, css, open_blank_tab, open_tab, wait }
-import ./screens/round_trip { collect, get_review }
-import ./screens/steps {
-  get_handout, gradebook, hand_in, open_as_instructor, open_file, start_turn,
-}
+import ./screens/round_trip { collect, get_handout, get_review }
+import ./screens/steps { gradebook, hand_in, open_as_instructor, open_file, start_turn }
 
 with test_tabs
 

@@ -1,7 +1,7 @@
 import test_tabs { BrowserTab, css, open_blank_tab, open_tab, wait }
 import ../address { Screen }
 import ../screens/readings { marks }
-import ../screens/steps { gradebook, open_as_instructor, start_turn }
+import ../screens/steps { gradebook, judge, open_as_instructor, start_turn }
 
 with test_tabs
 
@@ -108,9 +108,7 @@ fn open_listing(screen: Screen, width: Int) -> BrowserTab {
   tab = open_tab("{gradebook}&screen={screen.name}")
   tab.resize(width, 900)
   if screen == :review { start_turn(tab, "Zed") } else { tab.click("I'm the instructor") }
-  if screen == :queue {
-    tab.click(css("[data-line='15'] button", text: "Accept as a new fault"))
-  }
+  if screen == :queue { judge(tab, 15, "Accept as a new fault") }
 
   tab
 }

@@ -1,6 +1,8 @@
 import test_tabs { BrowserTab, css, open_tab }
 import ./readings { pins, scores }
-import ./steps { add_mark, gradebook, guest_list, hand_in, open_as_instructor, select, start_turn }
+import ./steps {
+  add_mark, click_each, gradebook, guest_list, hand_in, open_as_instructor, select, start_turn,
+}
 
 with test_tabs
 
@@ -23,7 +25,7 @@ test "a decoy needs a title and a type, and can have several places" {
   tab.type("Title", "A loop with no start")
   tab.click("Save decoy")
   expect tab.is_visible("Choose at least one type.")
-  for kind in ["Off by one", "Missing check", "Wrong logic", "Off by one"] { tab.click(kind) }
+  click_each(tab, ["Off by one", "Missing check", "Wrong logic", "Off by one"])
   for line in [2, 31] {
     tab.click("Add a place")
     tab.click("Line {line}")

@@ -1,7 +1,7 @@
 import test_tabs { BrowserTab, css, open_tab }
 import ./readings { figures, handed_in }
 import ./round_trip { collect, get_review, outcomes, own_turn }
-import ./steps { add_mark, gradebook, open_as_instructor, start_turn }
+import ./steps { add_mark, click_each, gradebook, open_as_instructor, start_turn }
 
 with test_tabs
 
@@ -34,7 +34,7 @@ fn replace_it(tab: BrowserTab) {
 }
 
 fn dismiss_chens_mark(tab: BrowserTab) {
-  for target in ["Queue", "Dismiss only Chen's mark", "Dismiss 1 mark"] { tab.click(target) }
+  click_each(tab, ["Queue", "Dismiss only Chen's mark", "Dismiss 1 mark"])
 }
 
 test "both sets of marks are shown, and nothing changes on keeping, a no or putting it off" {
@@ -48,7 +48,7 @@ test "both sets of marks are shown, and nothing changes on keeping, a no or putt
     "Error handling, lines 26–27",
   ]
   expect tab.texts(css(".sides section:last-child strong")) == ["Shared state, line 6"]
-  for target in ["Replace it with the file…", "Go back", "Decide later"] { tab.click(target) }
+  click_each(tab, ["Replace it with the file…", "Go back", "Decide later"])
   compare(tab)
   tab.click(keep)
   expect outcomes(tab) == ["Left out"] and tab.stored(:local, "planted-bugs") == saved
@@ -115,7 +115,7 @@ test "a choice is refused if the review has been deleted, and the file can then 
   set_time_limit(120s)
   tab = open_clash(chens_file())
   other = open_as_instructor(gradebook, "scores")
-  for target in ["Chen", "Delete Chen's review", "Delete"] { other.click(target) }
+  click_each(other, ["Chen", "Delete Chen's review", "Delete"])
   replace_it(tab)
   expect tab.is_visible("The review that had this name has been deleted.") and handed_in(tab) == 6
   tab.click("Try again")
@@ -127,10 +127,10 @@ test "a choice is refused if another tab has left the file over the allowance" {
   other = open_as_instructor(gradebook, "answers")
   other.click("Line 1")
   other.type("Title", "A sixth fault, which allows an eighteenth line")
-  for target in ["Security hole", "Save fault"] { other.click(target) }
+  click_each(other, ["Security hole", "Save fault"])
   mark = `{"span": {"first": 1, "last": 1}, "kind": "logic", "note": "Odd."},`
   tab = open_clash(chens_file().replace(`"marks": [`, `"marks": [` + mark.repeat(17)))
-  for target in ["Delete fault 6", "Delete"] { other.click(target) }
+  click_each(other, ["Delete fault 6", "Delete"])
   if each(true, false) { replace_it(tab) } else { add_as(tab, "Chen Li") }
   expect tab.is_visible("Nothing was changed. It's 1 line over the allowance.")
   expect outcomes(tab) == ["Over"] and handed_in(tab) == 7 and figures(tab, "Chen")[0] == "3"
@@ -145,7 +145,7 @@ test "a choice that can't be saved changes nothing, and can be tried again" {
   tab.click("Chen")
   expect tab.count(css("[data-lane='Marks'] .pin")) == 4
   tab.set_storage_full(false)
-  for target in ["All scores", "Try again"] { tab.click(target) }
+  click_each(tab, ["All scores", "Try again"])
   compare(tab)
   replace_it(tab)
   tab.reload()

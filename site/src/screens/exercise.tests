@@ -1,9 +1,9 @@
 import test_tabs { BrowserTab, css, open_tab }
 import ../address { Screen }
 import ./readings { marks }
+import ./round_trip { get_handout, open_handout }
 import ./steps {
-  add_mark, checkout, get_handout, gradebook, guest_list, hand_in, open_as_instructor, open_handout,
-  start_turn,
+  add_mark, checkout, click_each, gradebook, guest_list, hand_in, open_as_instructor, start_turn,
 }
 
 with test_tabs
@@ -137,7 +137,7 @@ test "whoever comes after a student who left by the page's title is asked for th
   start_turn(tab, "Zed")
   tab.click("That's me")
   expect tab.texts(css("h1")) == ["You caught 1 of 5"]
-  for target in [page_title, "Start a review"] { tab.click(target) }
+  click_each(tab, [page_title, "Start a review"])
   start_turn(tab, "Yan")
   expect tab.is_visible("You haven't marked anything yet.")
 }
@@ -147,7 +147,7 @@ test "the page's title ends a turn on a handout too, and a reload doesn't" {
   tab = open_handout(get_handout(open_tab("/")))
   start_turn(tab, "Zed")
   add_mark(tab, 7, 7, "Resource leak")
-  for target in [page_title, "The gradebook (handout)"] { tab.click(target) }
+  click_each(tab, [page_title, "The gradebook (handout)"])
   expect asks_for_name(tab)
   start_turn(tab, "Zed")
   tab.click("That's me")

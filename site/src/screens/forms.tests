@@ -1,6 +1,6 @@
 // No form loses what's being written in it unless its writer says so.
 import test_tabs { BrowserTab, css, open_tab }
-import ./steps { doubt, read_results, start_turn }
+import ./steps { doubt, judge, read_results, start_turn }
 
 with test_tabs
 
@@ -28,8 +28,8 @@ fn open_form(form: Form) -> BrowserTab {
       tab.click("Line 2")
     }
     :entry => tab.click("Line 2")
-    :finding => tab.click(css("[data-line='9'] button", text: "Accept as a new fault"))
-    :dismissal => tab.click(css("[data-line='9'] button", text: "Dismiss"))
+    :finding => judge(tab, 9, "Accept as a new fault")
+    :dismissal => judge(tab, 9, "Dismiss")
     :ruling => {
       read_results(tab, "Bruno")
       doubt(tab, 4)

@@ -1,6 +1,9 @@
 import test_tabs { BrowserTab, css, open_tab, wait }
 import ./readings { marks, pins }
-import ./steps { add_mark, gradebook, guest_list, hand_in, open_as_instructor, select, start_turn }
+import ./steps {
+  add_mark, gradebook, guest_list, hand_in, open_as_instructor, plant_three_in_eight_lines, select,
+  start_turn,
+}
 
 with test_tabs
 
@@ -124,7 +127,7 @@ const too_few_lines = "You don't have enough lines left for that. Narrow or remo
 
 fn allowance(tab: BrowserTab) -> Text { tab.texts(css(".allowance")).join("|") }
 
-fn zeds_turn() -> BrowserTab {
+fn with_two_lines_left() -> BrowserTab {
   tab = open_tab(gradebook)
   start_turn(tab, "Zed")
   expect allowance(tab) == "You have 17 lines left, of 17."
@@ -134,7 +137,7 @@ fn zeds_turn() -> BrowserTab {
 }
 
 test "a mark that would go over the allowance is refused, and its form keeps the text" {
-  tab = zeds_turn()
+  tab = with_two_lines_left()
   add_mark(tab, 16, 20, "Off by one", note: "Needs >=.")
   expect tab.is_visible(too_few_lines) and tab.value("Explanation") == "Needs >=."
   expect allowance(tab) == "You have 2 lines left, of 17."
@@ -157,7 +160,7 @@ fn move_mark(tab: BrowserTab, label: Str, first: Int, last: Int) {
 }
 
 test "a mark that's too wide spends nothing, and an edit or an undo can't go over either" {
-  tab = zeds_turn()
+  tab = with_two_lines_left()
   add_mark(tab, 18, 19, "Off by one")
   add_mark(tab, 6, 21, "Off by one")
   expect tab.is_visible("This is too wide to earn anything.")
@@ -177,17 +180,7 @@ test "a mark that's too wide spends nothing, and an edit or an undo can't go ove
 
 test "a student whom a shrinking key leaves over can reword a mark, but has to trim to hand in" {
   set_time_limit(120s)
-  instructor = open_tab("/?setup=yes")
-  instructor.type("Title", "Letters")
-  instructor.type("Code", "a\nb\nc\nd\ne\nf\ng\nh")
-  instructor.click("Next: mark the faults")
-  for line in 1..=3 {
-    instructor.click("Line {line}")
-    instructor.type("Title", "Letter {line}")
-    instructor.click("Wrong value")
-    instructor.click("Save fault")
-  }
-
+  instructor = plant_three_in_eight_lines()
   expect instructor.has_text(css("main"), "Each review has an allowance of 9 lines")
   tab = open_tab("/?exercise=4")
   start_turn(tab, "Ada")

@@ -1,14 +1,10 @@
 import test_tabs { BrowserTab, css, open_tab }
 import ./readings { pins, scores }
 import ./steps {
-  add_mark, gradebook, guest_list, hand_in, open_as_instructor, read_results, start_turn,
+  add_mark, gradebook, guest_list, hand_in, judge, open_as_instructor, read_results, start_turn,
 }
 
 with test_tabs
-
-fn judge(tab: BrowserTab, line: Int, button: Str) {
-  tab.click(css("[data-line='{line}'] button", text: button))
-}
 
 fn findings(tab: BrowserTab) -> List<Text> { tab.texts(css(".finding h3")) }
 

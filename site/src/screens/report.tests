@@ -1,16 +1,14 @@
 import test_tabs { BrowserTab, css, open_tab }
 import ./readings { facts, figures, handed_in }
-import ./round_trip { collect, get_review, outcomes, own_turn, zeds_device }
+import ./round_trip {
+  collect, get_handout, get_review, open_handout, outcomes, own_turn, zeds_device,
+}
 import ./steps {
-  add_mark, choose, get_handout, gradebook, hand_in, last_download, open_as_instructor, open_file,
-  open_handout, start_turn,
+  add_mark, choose, click_each, gradebook, hand_in, judge, last_download, open_as_instructor,
+  open_file, plant_three_in_eight_lines, start_turn,
 }
 
 with test_tabs
-
-fn click_each(tab: BrowserTab, targets: [Str]) {
-  for target in targets { tab.click(target) }
-}
 
 test "a collected review is graded, queued and credited, and its result goes back" {
   set_time_limit(120s)
@@ -22,7 +20,7 @@ test "a collected review is graded, queued and credited, and its result goes bac
   expect handed_in(tab) == 8 and figures(tab, "Zed") == ["2", "1", "1"]
   tab.click("Queue")
   expect tab.count(css("[data-line='15'] .quote")) == 4
-  tab.click(css("[data-line='15'] button", text: "Accept as a new fault"))
+  judge(tab, 15, "Accept as a new fault")
   click_each(tab, ["Save fault", "Scores"])
   collect(tab, [get_review(yan)])
   expect figures(tab, "Zed") == ["3", "1", "0"] and figures(tab, "Yan") == ["1", "1", "0"]
@@ -98,20 +96,6 @@ test "two hundred files from new names are all added" {
   expect tab.texts(css(".counts span")) == ["Added: 200"]
   tab.visit("/")
   expect facts(tab)[0] == "5 faults · 207 handed in"
-}
-
-fn plant_three_in_eight_lines() -> BrowserTab {
-  tab = open_tab("/?setup=yes")
-  tab.type("Title", "Letters")
-  tab.type("Code", "a\nb\nc\nd\ne\nf\ng\nh")
-  tab.click("Next: mark the faults")
-  for line in 1..=3 {
-    tab.click("Line {line}")
-    tab.type("Title", "Letter {line}")
-    click_each(tab, ["Wrong value", "Save fault"])
-  }
-
-  tab
 }
 
 test "a file is judged by the key and the code as they are now" {

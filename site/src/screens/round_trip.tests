@@ -1,6 +1,24 @@
-// The steps that the tests of collecting share.
+// The steps that take a handout to a student's own device, and bring their review back.
 import test_tabs { BrowserTab, css, open_tab }
-import ./steps { add_zeds_marks, get_handout, last_download, open_handout, start_turn }
+import ./steps { add_zeds_marks, choose, last_download, open_file, start_turn }
+
+pub fn get_handout(tab: BrowserTab, exercise: Str = "The gradebook") -> Text {
+  tab.click("Find the Planted Bugs")
+  choose(tab, exercise, "Download a handout")
+  last_download(tab).text()
+}
+
+// Opens a handout on a student's own device, and goes to where they give their name.
+pub fn open_handout(
+  handout: Str,
+  title: Str = "The gradebook",
+  device: Str = "phone",
+) -> BrowserTab {
+  tab = open_tab("/", browser: device)
+  open_file(tab, handout)
+  tab.click("{title} (handout)")
+  tab
+}
 
 // Starts a turn on a device of the student's own, with a handout from yet another browser.
 pub fn own_turn(student: Str, title: Str = "The gradebook") -> BrowserTab {

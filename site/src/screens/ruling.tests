@@ -2,8 +2,8 @@ import test_tabs { BrowserTab, css, open_tab }
 import ./readings { figures }
 import ./round_trip { collect, get_review, outcomes, own_turn }
 import ./steps {
-  add_mark, checkout, choose, doubt, gradebook, hand_in, last_download, open_as_instructor,
-  open_file, read_results, start_turn, stop_counting,
+  add_mark, checkout, choose, click_each, doubt, gradebook, hand_in, judge, last_download,
+  open_as_instructor, open_file, read_results, start_turn, stop_counting,
 }
 
 with test_tabs
@@ -31,7 +31,7 @@ fn get_csv(tab: BrowserTab) -> Text {
 }
 
 fn delete_fault(tab: BrowserTab, number: Int) {
-  for target in ["Answer key", "Delete fault {number}", "Delete"] { tab.click(target) }
+  click_each(tab, ["Answer key", "Delete fault {number}", "Delete"])
 }
 
 fn has_buttons(tab: BrowserTab) -> Bool {
@@ -149,7 +149,7 @@ test "a fault whose mark has moved up to an earlier one says so" {
 test "a ruling lasts when faults are edited and deleted" {
   set_time_limit(120s)
   tab = after_ruling()
-  for target in ["Answer key", "Edit fault 4"] { tab.click(target) }
+  click_each(tab, ["Answer key", "Edit fault 4"])
   tab.type("Title", "The cutoffs are left out")
   expect tab.count(css(".effect")) == 0
   tab.click("Save fault")
@@ -185,7 +185,7 @@ test "a ruling stays if the file is already here, and goes if the review is repl
   collect(tab, [get_review(zed)])
   tab.click("Compare and choose for 1.json")
   expect tab.texts(css(".sides small")) == ["Not counted. {reply}"]
-  for target in ["Replace it with the file…", "Replace"] { tab.click(target) }
+  click_each(tab, ["Replace it with the file…", "Replace"])
   expect figures(tab, "Zed") == ["2", "0", "0"]
 }
 
@@ -200,7 +200,7 @@ test "a ruling is refused with the reason, and keeps its reply, if another tab g
   match meanwhile {
     :fault_deleted => delete_fault(other, 4)
     :ruled_on => stop_counting(other, 4, reply: "No.")
-    :review_deleted => for target in ["Delete Bruno's review", "Delete"] { other.click(target) }
+    :review_deleted => click_each(other, ["Delete Bruno's review", "Delete"])
   }
 
   saved = tab.stored(:local, "planted-bugs")
@@ -232,7 +232,7 @@ test "a new fault credits a mark that isn't counted, with a warning, until she r
   delete_fault(tab, 4)
   expect student.texts(css("h1")) == ["You caught 1 of 4"]
   tab.click("Queue")
-  tab.click(css("[data-line='19'] button", text: "Accept as a new fault"))
+  judge(tab, 19, "Accept as a new fault")
   expect tab.texts(css(".effect")) == [
     "This credits Amara, Bruno, Chen, Emeka, Freya and Goran.",
     "A new fault credits everyone who marked it, so Bruno will earn it with a mark that you aren't counting. You can rule on that mark again afterward.",
@@ -258,7 +258,7 @@ fn about_to_accept(marks: [(Int, Int)]) -> BrowserTab {
   tab = results_of("Kim")
   stop_counting(tab, 4)
   tab.click("Queue")
-  tab.click(css("[data-line='15'] button", text: "Accept as a new fault"))
+  judge(tab, 15, "Accept as a new fault")
   tab.click("Off by one")
   tab
 }

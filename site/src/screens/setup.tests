@@ -1,8 +1,8 @@
 import test_tabs { BrowserTab, css, open_tab }
 import ./readings { pins }
+import ./round_trip { get_handout }
 import ./steps {
-  add_mark, choose, get_handout, gradebook, guest_list, hand_in, open_as_instructor, select,
-  start_turn,
+  add_mark, choose, gradebook, guest_list, hand_in, open_as_instructor, select, start_turn,
 }
 
 with test_tabs

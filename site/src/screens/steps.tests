@@ -5,6 +5,10 @@ pub const gradebook = "/?exercise=1"
 pub const checkout = "/?exercise=2"
 pub const guest_list = "/?exercise=3"
 
+pub fn click_each(tab: BrowserTab, targets: [Str]) {
+  for target in targets { tab.click(target) }
+}
+
 pub fn choose(tab: BrowserTab, exercise: Str, item: Str) {
   tab.click("More for {exercise}")
   tab.click(item)
@@ -17,24 +21,6 @@ pub fn open_file(tab: BrowserTab, text: Str) {
 
 pub fn last_download(tab: BrowserTab) -> TestFile {
   tab.downloads().last() else panic("nothing was downloaded")
-}
-
-pub fn get_handout(tab: BrowserTab, exercise: Str = "The gradebook") -> Text {
-  tab.click("Find the Planted Bugs")
-  choose(tab, exercise, "Download a handout")
-  last_download(tab).text()
-}
-
-// Opens a handout on a student's own device, and goes to where they give their name.
-pub fn open_handout(
-  handout: Str,
-  title: Str = "The gradebook",
-  device: Str = "phone",
-) -> BrowserTab {
-  tab = open_tab("/", browser: device)
-  open_file(tab, handout)
-  tab.click("{title} (handout)")
-  tab
 }
 
 pub fn start_turn(tab: BrowserTab, student: Str) {
@@ -76,6 +62,26 @@ pub fn open_as_instructor(exercise: Str, screen: Str) -> BrowserTab {
 pub fn read_results(tab: BrowserTab, student: Str) {
   tab.click("Scores")
   tab.click(student)
+}
+
+// This is exercise 4, and the tab is left on its answer key.
+pub fn plant_three_in_eight_lines() -> BrowserTab {
+  tab = open_tab("/?setup=yes")
+  tab.type("Title", "Letters")
+  tab.type("Code", "a\nb\nc\nd\ne\nf\ng\nh")
+  tab.click("Next: mark the faults")
+  for line in 1..=3 {
+    tab.click("Line {line}")
+    tab.type("Title", "Letter {line}")
+    click_each(tab, ["Wrong value", "Save fault"])
+  }
+
+  tab
+}
+
+// In the queue, presses a button of the finding at a line.
+pub fn judge(tab: BrowserTab, line: Int, button: Str) {
+  tab.click(css("[data-line='{line}'] button", text: button))
 }
 
 // On a student's results, opens the form for the mark that's earning a fault, counting from 1.
