@@ -4,12 +4,21 @@ import test_tabs { BrowserTab, css, open_tab, wait }
 import ./rules/exercise { MarkAt }
 import ./rules/helpers { entry, exercise_with, mark, named }
 import ./screens/readings { facts, figures, marks, titles }
+import ./screens/saves { replace_in_save, save_key, saved_text, set_save }
 import ./screens/steps {
-  add_mark, click_each, gradebook, guest_list, hand_in, last_download, open_file, read_results,
-  start_turn, stop_counting,
+  add_mark, choose, click_each, gradebook, guest_list, hand_in, last_download, open_file,
+  read_results, start_turn, stop_counting,
 }
 
 with test_tabs
+
+test "a student is told if the browser can't save their marks" {
+  tab = open_tab(guest_list)
+  start_turn(tab, "Ada")
+  tab.set_storage_full(true)
+  add_mark(tab, 26, 26, "Security hole")
+  expect tab.is_visible("Your changes couldn't be saved on this device.")
+}
 
 fn shows_answers(tab: BrowserTab) -> Bool {
   tab.has_text(css("body"), "There's no room for the terminator")
@@ -82,9 +91,23 @@ test "a student sees the answers just when her hand-in is saved, whatever the st
   }
 }
 
-fn notices(tab: BrowserTab) -> List<Text> { tab.texts(css(".unread strong")) }
+test "a new exercise replaces none, even if the saved counter is behind" {
+  tab = open_tab("/")
+  choose(tab, "The checkout", "Copy for a new class")
+  replace_in_save(tab, `"next_id":5`, `"next_id":1`)
+  choose(tab, "The guest list", "Copy for a new class")
+  expect facts(tab).size == 5 and facts(tab)[0] == "5 faults · 7 handed in"
+}
 
-fn saved_text(tab: BrowserTab) -> Text { tab.stored(:local, "planted-bugs") else panic("no save") }
+test "saved data that can't be read is reported" {
+  tab = open_tab("/")
+  expect tab.count(css(".alert")) == 0
+  set_save(tab, "not JSON")
+  tab.reload()
+  expect tab.has_text(css(".alert"), "couldn't be read")
+}
+
+fn notices(tab: BrowserTab) -> List<Text> { tab.texts(css(".unread strong")) }
 
 fn after_adas_hand_in() -> BrowserTab {
   tab = open_tab(guest_list)
@@ -101,7 +124,7 @@ const damaged_mark = `"first":21,"last":99`
 test "one damaged exercise hides no other, and is kept until it's deleted after a yes" {
   set_time_limit(120s)
   tab = after_adas_hand_in()
-  tab.store(:local, "planted-bugs", saved_text(tab).replace(chens_mark, damaged_mark))
+  replace_in_save(tab, chens_mark, damaged_mark)
   tab.reload()
   expect titles(tab) == ["The gradebook", "The guest list"]
   expect notices(tab) == ["One exercise, “The checkout”, couldn't be read."]
@@ -121,7 +144,7 @@ test "one damaged exercise hides no other, and is kept until it's deleted after 
   expect notices(tab).is_empty()
   tab.reload()
   expect notices(tab).is_empty() and titles(tab).size == 2
-  expect tab.stored_keys(:local) == ["planted-bugs"] and not saved_text(tab).contains("checkout")
+  expect tab.stored_keys(:local) == [save_key] and not saved_text(tab).contains("checkout")
 }
 
 // Gives the damaged save, the exercises that can still be read, and the text that can't.
@@ -146,7 +169,7 @@ test "whatever is damaged, the rest opens, and no later save loses the text or i
   set_time_limit(120s)
   tab = after_adas_hand_in()
   (damaged, readable, lost) = damage(saved_text(tab))
-  tab.store(:local, "planted-bugs", damaged)
+  set_save(tab, damaged)
   if each(true, false) { tab.reload() }
   expect titles(tab) == readable and notices(tab).size == 1
   for item in ["Copy for a new class", "Delete…"] {
@@ -165,13 +188,13 @@ test "a save that an earlier version set aside comes back, once, and only then i
   set_time_limit(120s)
   tab = after_adas_hand_in()
   set_aside = saved_text(tab).replace(chens_mark, damaged_mark)
-  tab.store(:local, "planted-bugs", none)
-  tab.store(:local, "planted-bugs.unread", set_aside)
+  set_save(tab, none)
+  tab.store(:local, "{save_key}.unread", set_aside)
   is_full = each(false, true)
   tab.set_storage_full(is_full)
   tab.reload()
   if is_full {
-    expect titles(tab).size == 5 and tab.stored(:local, "planted-bugs.unread") == set_aside
+    expect titles(tab).size == 5 and tab.stored(:local, "{save_key}.unread") == set_aside
     tab.set_storage_full(false)
     tab.click("The checkout")
     start_turn(tab, "Bo")
@@ -182,7 +205,7 @@ test "a save that an earlier version set aside comes back, once, and only then i
   expect titles(tab)[3..] == ["The gradebook", "The guest list"]
   expect facts(tab)[4] == "5 faults · 1 handed in"
   expect notices(tab) == ["One exercise, “The checkout”, couldn't be read."]
-  expect tab.stored(:local, "planted-bugs.unread") is none
+  expect tab.stored(:local, "{save_key}.unread") is none
 }
 
 const samples: List<Text> = ["The gradebook", "The checkout", "The guest list"]
@@ -198,7 +221,7 @@ fn cut_save_short(tab: BrowserTab) -> Text {
   click_each(tab, ["Queue", "I'm the instructor"])
   read_results(tab, "Bruno")
   stop_counting(tab, 4, reply: "Say what goes wrong.")
-  tab.store(:local, "planted-bugs", saved_text(tab).strip_suffix("}"))
+  set_save(tab, saved_text(tab).strip_suffix("}"))
   tab.visit("/")
   tab.click("Download its text")
   last_download(tab).text()
@@ -261,7 +284,7 @@ test "whatever text the page offers, mending and opening it brings back all that
     (`"next_id":4`, `"next_i`),
   )
 
-  tab.store(:local, "planted-bugs", json.encode(work).replace(sound, damaged))
+  set_save(tab, json.encode(work).replace(sound, damaged))
   tab.reload()
 
   // She goes on working before she mends it.

@@ -3,6 +3,7 @@ import test_tabs { BrowserTab, css, open_tab }
 import ./address { Screen }
 import ./screens/readings { facts, pins }
 import ./screens/round_trip { get_handout, open_handout }
+import ./screens/saves { current_save, replace_in_save }
 import ./screens/steps {
   add_mark, add_zeds_marks, click_each, gradebook, last_download, open_as_instructor, open_file,
   start_turn,
@@ -90,7 +91,7 @@ test "a damaged handout is kept, and its mended text brings back its marks" {
   add_mark(tab, 32, 32, "Wrong logic")
   (sound, damaged) =
     (`"first":32,"last":32},"kind":"logic"`, `"first":32,"last":99},"kind":"logic"`)
-  tab.store(:local, "planted-bugs", tab.stored(:local, "planted-bugs")?.replace(sound, damaged))
+  replace_in_save(tab, sound, damaged)
   tab.visit("/")
   expect facts(tab).size == 3 and tab.is_visible("One exercise, “The gradebook”, couldn't be read.")
   for text in [handout.first_bytes(400), handout[..]] { open_file(tab, text) }
@@ -132,8 +133,8 @@ test "a review that's opened as a file changes nothing, and the page says where 
   tab = open_tab("/")
   zed = zed_starts_on(get_handout(tab))
   zed.click("Download my review")
-  saved = tab.stored(:local, "planted-bugs")
+  saved = current_save(tab)
   open_file(tab, last_download(zed).text())
   expect tab.has_text(css(".toasts"), "on that exercise's Scores, with “Collect reviews”")
-  expect tab.stored(:local, "planted-bugs") == saved and facts(tab).size == 3
+  expect current_save(tab) == saved and facts(tab).size == 3
 }

@@ -7,6 +7,7 @@ import ../rules/helpers { entry, exercise_with, hand_in, mark, named }
 import ../rules/key { Entry }
 import ../rules/span { Span }
 import ../screens/readings { marks }
+import ../screens/saves { current_save, set_save }
 import ../screens/steps { add_mark, gradebook, open_as_instructor, start_turn }
 
 with test_tabs
@@ -84,7 +85,7 @@ const focused_button = css(".notes button:focus")
 fn tab_through(tab: BrowserTab, screen: Screen, saved: Str, count: Int) {
   sitter = if screen == :review { `{"turn":[1,"Zed"]}` } else { `"instructor"` }
 
-  tab.store(:local, "planted-bugs", saved)
+  set_save(tab, saved)
   tab.store(:session, "seat", sitter)
   tab.visit("/?exercise=1&screen={screen.name}&student=Ana")
   if screen == :answers { tab.click("Edit fault 1") }
@@ -92,9 +93,7 @@ fn tab_through(tab: BrowserTab, screen: Screen, saved: Str, count: Int) {
   for _ in 0..count { tab.press("tab") }
 }
 
-fn outcome(tab: BrowserTab) -> (Text?, List<Text>) {
-  (tab.stored(:local, "planted-bugs"), tab.texts(css(".place")))
-}
+fn outcome(tab: BrowserTab) -> (Text?, List<Text>) { (current_save(tab), tab.texts(css(".place"))) }
 
 test "a double click on any button changes just what one click would" {
   set_time_limit(5m)

@@ -1,6 +1,7 @@
 import test_tabs { BrowserTab, css, open_tab }
 import ./readings { figures, handed_in }
 import ./round_trip { collect, get_review, outcomes, own_turn }
+import ./saves { current_save }
 import ./steps { add_mark, click_each, gradebook, open_as_instructor, start_turn }
 
 with test_tabs
@@ -40,7 +41,7 @@ fn dismiss_chens_mark(tab: BrowserTab) {
 test "both sets of marks are shown, and nothing changes on keeping, a no or putting it off" {
   set_time_limit(120s)
   tab = open_clash(chens_file())
-  saved = tab.stored(:local, "planted-bugs")
+  saved = current_save(tab)
   expect tab.texts(css(".sides section:first-child strong")) == [
     "Resource leak, line 7",
     "Missing check, lines 14–15",
@@ -51,7 +52,7 @@ test "both sets of marks are shown, and nothing changes on keeping, a no or putt
   click_each(tab, ["Replace it with the file…", "Go back", "Decide later"])
   compare(tab)
   tab.click(keep)
-  expect outcomes(tab) == ["Left out"] and tab.stored(:local, "planted-bugs") == saved
+  expect outcomes(tab) == ["Left out"] and current_save(tab) == saved
 }
 
 test "the file can be added under a name that's free" {

@@ -2,6 +2,7 @@ import test_tabs { BrowserTab, css, open_tab }
 import ../address { Screen }
 import ./readings { marks }
 import ./round_trip { get_handout, open_handout }
+import ./saves { current_save }
 import ./steps {
   add_mark, checkout, click_each, gradebook, guest_list, hand_in, open_as_instructor, start_turn,
 }
@@ -187,7 +188,7 @@ test "however the first screen is reached, no screen shows a review until a name
   add_mark(tab, 7, 7, "Resource leak")
   is_handed_in = each(true, false)
   if is_handed_in { hand_in(tab) }
-  saved = tab.stored(:local, "planted-bugs")
+  saved = current_save(tab)
   way = each(WayOut.title, :back, :address, :odd_address, :missing_exercise, :cancelled_setup)
   go_to_first_screen(tab, way)
   if way == :back { tab.forward() } else { tab.click("Start a review") }
@@ -201,7 +202,7 @@ test "however the first screen is reached, no screen shows a review until a name
   expect asks_for_name(tab)
 
   // His review is as he left it, and the turn in the other tab goes on.
-  expect tab.stored(:local, "planted-bugs") == saved and other.is_visible("Hand in my review")
+  expect current_save(tab) == saved and other.is_visible("Hand in my review")
 }
 
 test "the instructor is still the instructor after the first screen" {

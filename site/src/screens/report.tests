@@ -3,6 +3,7 @@ import ./readings { facts, figures, handed_in }
 import ./round_trip {
   collect, get_handout, get_review, open_handout, outcomes, own_turn, zeds_device,
 }
+import ./saves { current_save }
 import ./steps {
   add_mark, choose, click_each, gradebook, hand_in, judge, last_download, open_as_instructor,
   open_file, plant_three_in_eight_lines, start_turn,
@@ -48,7 +49,7 @@ test "the same marks are already here, in any order, and the reply to them stays
   click_each(tab, ["Queue", "Dismiss only Zed's mark"])
   tab.type("Your reply, if you have one", "It never is.")
   click_each(tab, ["Dismiss 1 mark", "Scores"])
-  saved = tab.stored(:local, "planted-bugs")
+  saved = current_save(tab)
 
   zed.click("Remove mark A")
   add_mark(zed, 7, 7, "Resource leak", note: "Left open.")
@@ -59,7 +60,7 @@ test "the same marks are already here, in any order, and the reply to them stays
   collect(tab, [first, reordered, get_review(zed)])
   expect outcomes(tab) == ["Name taken", "Already here", "Already here"] and reordered != first
   expect tab.texts(css(".report td:nth-child(1)")) == ["3.json", "1.json", "2.json"]
-  expect figures(tab, "Zed") == ["2", "2", "0"] and tab.stored(:local, "planted-bugs") == saved
+  expect figures(tab, "Zed") == ["2", "2", "0"] and current_save(tab) == saved
   tab.click("Zed")
   expect tab.is_visible("The instructor says: It never is.")
 }

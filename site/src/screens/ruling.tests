@@ -1,6 +1,7 @@
 import test_tabs { BrowserTab, css, open_tab }
 import ./readings { figures }
 import ./round_trip { collect, get_review, outcomes, own_turn }
+import ./saves { current_save, saved_text }
 import ./steps {
   add_mark, checkout, choose, click_each, doubt, gradebook, hand_in, judge, last_download,
   open_as_instructor, open_file, read_results, start_turn, stop_counting,
@@ -59,12 +60,12 @@ test "a mark that isn't counted is a false alarm on Scores, in the CSV and on Cl
 
 test "cancelling changes nothing" {
   tab = results_of("Bruno")
-  saved = tab.stored(:local, "planted-bugs")
+  saved = current_save(tab)
   doubt(tab, 4)
   expect tab.texts(css("dialog .note")) == ["Should be >=."]
   tab.type(reply_field, reply)
   tab.click("Cancel")
-  expect tab.count(css("dialog")) == 0 and tab.stored(:local, "planted-bugs") == saved
+  expect tab.count(css("dialog")) == 0 and current_save(tab) == saved
   expect figures(tab, "Bruno") == ["2", "1", "0"]
 }
 
@@ -100,7 +101,7 @@ test "the student sees the ruling after a reload and in a backup, until it's tak
   instructor.click("Bruno")
   instructor.click("Count it again")
   expect get_csv(instructor) == before
-  expect not (instructor.stored(:local, "planted-bugs") else reply).contains(reply)
+  expect not saved_text(instructor).contains(reply)
 }
 
 test "a repeat takes over the fault, and can be ruled on too" {
@@ -203,9 +204,9 @@ test "a ruling is refused with the reason, and keeps its reply, if another tab g
     :review_deleted => click_each(other, ["Delete Bruno's review", "Delete"])
   }
 
-  saved = tab.stored(:local, "planted-bugs")
+  saved = current_save(tab)
   tab.click("Don't count it")
-  expect tab.value(reply_field) == reply and tab.stored(:local, "planted-bugs") == saved
+  expect tab.value(reply_field) == reply and current_save(tab) == saved
   if meanwhile == :review_deleted {
     expect tab.is_visible("That mark has just been removed or replaced in another tab.")
   } else {

@@ -1,6 +1,6 @@
 import test_tabs { BrowserTab, css, open_tab }
 import ./readings { facts, titles }
-import ./steps { add_mark, choose, guest_list, hand_in, open_file, start_turn }
+import ./steps { choose, guest_list, hand_in, open_file, start_turn }
 
 with test_tabs
 
@@ -49,32 +49,6 @@ test "deleted exercises stay deleted, and the samples can be brought back" {
   expect facts(tab).is_empty()
   tab.click("Add the samples")
   expect facts(tab).size == 3
-}
-
-test "saved data that can't be read is reported" {
-  tab = open_tab("/")
-  expect tab.count(css(".alert")) == 0
-  tab.store(:local, "planted-bugs", "not JSON")
-  tab.reload()
-  expect tab.has_text(css(".alert"), "couldn't be read")
-}
-
-test "a student is told if the browser can't save their marks" {
-  tab = open_tab(guest_list)
-  start_turn(tab, "Ada")
-  tab.set_storage_full(true)
-  add_mark(tab, 26, 26, "Security hole")
-  expect tab.is_visible("Your changes couldn't be saved on this device.")
-}
-
-test "a new exercise replaces none, even if the saved counter is behind" {
-  tab = open_tab("/")
-  choose(tab, "The checkout", "Copy for a new class")
-  saved = tab.stored(:local, "planted-bugs") else ""
-  expect saved.contains(`"next_id":5`)
-  tab.store(:local, "planted-bugs", saved.replace(`"next_id":5`, `"next_id":1`))
-  choose(tab, "The guest list", "Copy for a new class")
-  expect facts(tab).size == 5 and facts(tab)[0] == "5 faults · 7 handed in"
 }
 
 test "deleting an exercise leaves those before and after it" {

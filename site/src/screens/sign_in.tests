@@ -1,5 +1,6 @@
 import test_tabs { BrowserTab, css, open_tab }
 import ./readings { marks, scores }
+import ./saves { replace_in_save }
 import ./steps { add_mark, gradebook, guest_list, hand_in, start_turn }
 
 with test_tabs
@@ -9,8 +10,7 @@ fn leave_old_review(tab: BrowserTab, student: Str, line: Int) {
   start_turn(tab, "Stand-in")
   add_mark(tab, line, line, "Wrong logic")
   tab.click("Finish later")
-  saved = tab.stored(:local, "planted-bugs") else ""
-  tab.store(:local, "planted-bugs", saved.replace("Stand-in", student))
+  replace_in_save(tab, "Stand-in", student)
 }
 
 test "a review that was saved under a no-break space can be resumed" {
@@ -75,8 +75,7 @@ test "an old save with both spellings has both scores, and each leads to its own
     tab.click("Next student")
   }
 
-  saved = tab.stored(:local, "planted-bugs") else ""
-  tab.store(:local, "planted-bugs", saved.replace("Stand-in", "O’Brien"))
+  replace_in_save(tab, "Stand-in", "O’Brien")
   for (student, score) in [("O'Brien", 1), ("O’Brien", 0)] {
     tab.visit(guest_list)
     start_turn(tab, student)
