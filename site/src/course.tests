@@ -3,11 +3,12 @@ import json
 import test_tabs { BrowserTab, css, open_tab, wait }
 import ./rules/exercise { MarkAt }
 import ./rules/helpers { entry, exercise_with, mark, named }
-import ./screens/readings { facts, figures, marks, titles }
+import ./screens/readings { facts, figures, handed_in, marks, titles }
+import ./screens/round_trip { outcomes, review_marking }
 import ./screens/saves { replace_in_save, save_key, saved_text, set_save }
 import ./screens/steps {
-  add_mark, choose, click_each, gradebook, guest_list, hand_in, last_download, open_file,
-  read_results, start_turn, stop_counting,
+  add_mark, choose, click_each, gradebook, guest_list, hand_in, last_download, open_as_instructor,
+  open_file, read_results, start_turn, stop_counting,
 }
 
 with test_tabs
@@ -91,20 +92,50 @@ test "a student sees the answers just when her hand-in is saved, whatever the st
   }
 }
 
+// With storage full, the instructor stops counting Bruno's mark on line 19.
+fn after_unsaved_ruling() -> BrowserTab {
+  tab = open_as_instructor(gradebook, "scores")
+  tab.set_storage_full(true)
+  tab.click("Bruno")
+  stop_counting(tab, 4)
+  tab
+}
+
+test "a ruling that can't be saved stays on screen, and goes in with the next save" {
+  set_time_limit(120s)
+  tab = after_unsaved_ruling()
+  expect tab.count(css("dialog")) == 0 and tab.texts(css("h1")) == ["Bruno caught 1 of 5"]
+  expect tab.is_visible("Your changes couldn't be saved on this device.")
+  tab.set_storage_full(false)
+  tab.click("Find the Planted Bugs")
+  choose(tab, "The checkout", "Copy for a new class")
+  tab.back()
+  tab.reload()
+  expect figures(tab, "Bruno") == ["1", "2", "0"]
+}
+
+test "taking back a review that can't be saved leaves an earlier unsaved ruling" {
+  set_time_limit(120s)
+  zeds = review_marking("Zed", 7, "Resource leak")
+  tab = after_unsaved_ruling()
+  tab.click("All scores")
+  round_trip.collect(tab, [zeds])
+  expect outcomes(tab) == ["Couldn't be saved"]
+  expect tab.is_visible("Storage may be full. Make room from this tab.")
+  expect handed_in(tab) == 7 and figures(tab, "Bruno") == ["1", "2", "0"]
+  tab.set_storage_full(false)
+  tab.click("Try again")
+  expect outcomes(tab) == ["Added"]
+  tab.reload()
+  expect figures(tab, "Zed") == ["1", "0", "0"] and figures(tab, "Bruno") == ["1", "2", "0"]
+}
+
 test "a new exercise replaces none, even if the saved counter is behind" {
   tab = open_tab("/")
   choose(tab, "The checkout", "Copy for a new class")
   replace_in_save(tab, `"next_id":5`, `"next_id":1`)
   choose(tab, "The guest list", "Copy for a new class")
   expect facts(tab).size == 5 and facts(tab)[0] == "5 faults · 7 handed in"
-}
-
-test "saved data that can't be read is reported" {
-  tab = open_tab("/")
-  expect tab.count(css(".alert")) == 0
-  set_save(tab, "not JSON")
-  tab.reload()
-  expect tab.has_text(css(".alert"), "couldn't be read")
 }
 
 fn notices(tab: BrowserTab) -> List<Text> { tab.texts(css(".unread strong")) }
@@ -253,6 +284,23 @@ test "if one exercise in a mended save is still damaged, the others are added, a
   expect titles(tab) == samples + samples[1..]
   expect tab.is_visible("Added “The checkout” and “The guest list”.")
   expect tab.is_visible("One exercise, “The gradebook”, couldn't be read.")
+}
+
+test "a save that was damaged twice opens once it's mended, and she's told of the older damage" {
+  set_time_limit(120s)
+  tab = open_tab("/")
+  expect tab.count(css(".alert")) == 0
+  set_save(tab, "not JSON")
+  tab.reload()
+  expect tab.has_text(css(".alert"), "Something that this browser had saved couldn't be read.")
+  choose(tab, "The checkout", "Copy for a new class")
+  set_save(tab, saved_text(tab).strip_suffix("}"))
+  tab.reload()
+  tab.click("Download its text")
+  expect last_download(tab).name == "Saved text (unread).json"
+  open_file(tab, last_download(tab).text() + "}")
+  expect titles(tab) == samples + samples + ["The checkout (new class)"]
+  expect tab.is_visible("Part of that file couldn't be read.")
 }
 
 // This has a reply, a ruling and a handout with a mark, and none of the samples.

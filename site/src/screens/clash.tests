@@ -1,18 +1,14 @@
 import test_tabs { BrowserTab, css, open_tab }
 import ./readings { figures, handed_in }
-import ./round_trip { collect, get_review, outcomes, own_turn }
+import ./round_trip { collect, get_review, outcomes, own_turn, review_marking }
 import ./saves { current_save }
-import ./steps { add_mark, click_each, gradebook, open_as_instructor, start_turn }
+import ./steps { click_each, gradebook, open_as_instructor, start_turn }
 
 with test_tabs
 
 const keep = "Keep the review that's here"
 
-fn chens_file() -> Text {
-  phone = own_turn("chen\u{200b}")
-  add_mark(phone, 6, 6, "Shared state")
-  get_review(phone)
-}
+fn chens_file() -> Text { review_marking("chen\u{200b}", 6, "Shared state") }
 
 fn compare(tab: BrowserTab, number: Int = 1) { tab.click("Compare and choose for {number}.json") }
 
@@ -66,6 +62,25 @@ test "the file can be added under a name that's free" {
   add_as(tab, "Chen Li")
   expect outcomes(tab) == ["Added"] and handed_in(tab) == 8
   expect figures(tab, "Chen")[0] == "3" and figures(tab, "Chen Li")[0] == "1"
+}
+
+test "the report says why each file was left out, or what name it was added under" {
+  set_time_limit(120s)
+  files = ["Chen", "Bruno"].map(student => review_marking(student, 6, "Shared state"))
+  tab = open_as_instructor(gradebook, "scores")
+  collect(tab, files + [get_review(own_turn("Kay", title: "The checkout")), "hello"])
+  compare(tab)
+  tab.click(keep)
+  compare(tab, number: 2)
+  add_as(tab, "Bruno B")
+  expect outcomes(tab) == ["Other code", "Unreadable", "Left out", "Added"]
+  expect tab.texts(css(".told small")) == [
+    "It wasn't made on this exercise's code.",
+    "It's damaged, or isn't a review.",
+    "You kept the review that was here.",
+    "It's under the name Bruno B.",
+  ]
+  expect figures(tab, "Bruno B")[0] == "1" and figures(tab, "Bruno")[0] == "2"
 }
 
 test "replacing takes the old marks out of the scores and the queue" {

@@ -64,6 +64,21 @@ test "a finding can be a known decoy, or a new one" {
   expect tab.texts(css(".decoy-tally .outcome")) == [1, 4, 3].map(n => "Fooled {n} of 7")
 }
 
+test "lines can be selected only while a finding's form is open, and Cancel forgets them" {
+  tab = open_as_instructor(gradebook, "queue")
+  expect tab.count(css(".picker")) == 0
+  judge(tab, 15, "Accept as a new fault")
+  tab.click("Add a place")
+  expect tab.is_visible("Select it in the code…") and tab.count(css(".picker")) == 1
+  tab.click("Line 2")
+  expect tab.texts(css(".place")) == ["line 15", "line 2"]
+  tab.click("Cancel")
+  expect tab.count(css("dialog")) == 0 and tab.texts(css("h1")) == ["3 findings to judge"]
+  expect tab.count(css(".picker")) == 0
+  judge(tab, 15, "Accept as a new fault")
+  expect tab.texts(css(".place")) == ["line 15"]
+}
+
 test "a dismissal reaches the student with its reply, and can be reopened" {
   tab = open_as_instructor(gradebook, "queue")
   judge(tab, 9, "Dismiss")

@@ -1,5 +1,5 @@
 import test_tabs { BrowserTab, css, open_tab }
-import ./readings { heat, pins, tinted }
+import ./readings { figures, heat, pins, tinted }
 import ./steps { add_mark, checkout, gradebook, guest_list, hand_in, start_turn }
 
 with test_tabs
@@ -74,6 +74,20 @@ test "pointing at a fault lights up each of its places" {
   tab.click("That's me")
   tab.hover(css("h3", text: "The file is never closed"))
   expect tab.count(css(".lit")) == 2 and tab.count(css("#line-7.lit, #line-10.lit")) == 2
+}
+
+test "of two marks on a fault, the closer earns it, and the other isn't a false alarm" {
+  tab = open_tab(gradebook)
+  start_turn(tab, "Zed")
+  add_mark(tab, 6, 8, "Resource leak")
+  add_mark(tab, 7, 7, "Resource leak")
+  hand_in(tab)
+  expect tab.texts(css("h1")) == ["You caught 1 of 5"]
+  expect tab.texts(css(".pair:has(.matched) .tag")) == ["2", "B"]
+  expect tab.texts(css(".other-mark .tag")) == ["A"]
+  expect tab.texts(css(".other-mark .outcome")) == ["Fault 2 again"]
+  expect tab.is_visible("It's a real fault, but each fault pays only once.")
+  expect figures(tab, "Zed") == ["1", "0", "0"]
 }
 
 test "one mark over two faults earns only one" {

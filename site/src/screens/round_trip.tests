@@ -1,6 +1,6 @@
 // The steps that take a handout to a student's own device, and bring their review back.
 import test_tabs { BrowserTab, css, open_tab }
-import ./steps { add_zeds_marks, choose, last_download, open_file, start_turn }
+import ./steps { add_mark, add_zeds_marks, choose, last_download, open_file, start_turn }
 
 pub fn get_handout(tab: BrowserTab, exercise: Str = "The gradebook") -> Text {
   tab.click("Find the Planted Bugs")
@@ -31,6 +31,13 @@ pub fn own_turn(student: Str, title: Str = "The gradebook") -> BrowserTab {
 pub fn get_review(tab: BrowserTab) -> Text {
   tab.click("Download my review")
   last_download(tab).text()
+}
+
+// Gives the file of a review of the gradebook that has just one mark.
+pub fn review_marking(student: Str, line: Int, kind: Str) -> Text {
+  phone = own_turn(student)
+  add_mark(phone, line, line, kind)
+  get_review(phone)
 }
 
 pub fn zeds_device() -> BrowserTab {

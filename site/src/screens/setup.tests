@@ -179,6 +179,19 @@ test "once it's handed out, each change to the code asks first, and a new title 
   }
 }
 
+test "an edit that needs both warnings gets them in one question" {
+  set_time_limit(120s)
+  tab = open_handed_out()
+  _ = edit_guest_list(tab, "    printf(name);\n", "")
+  expect tab.is_visible(
+    "Save, though you've handed out this code, and the key can't follow this edit?"
+  )
+  expect asked_about(tab) == ["A name is used as a format"]
+  expect tab.has_text(css("dialog"), "the fault “A name")
+  tab.click("Save anyway")
+  expect tab.count(css("dialog")) == 0 and tab.is_visible("34 lines")
+}
+
 test "a copy for a new class hasn't been handed out" {
   set_time_limit(120s)
   tab = open_handed_out()
