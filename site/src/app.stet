@@ -40,7 +40,6 @@ claim before course.change(_, change) {
 // Nor can it go round those by saving in some other way.
 claim never uses Storage.set except [
   course.add,
-  course.add_review_as,
   course.add_samples,
   course.change,
   course.collect,
@@ -48,7 +47,6 @@ claim never uses Storage.set except [
   course.open,
   course.recover_set_aside,
   course.remove,
-  course.replace_review,
   seat.give_to,
   seat.give_to_instructor,
   seat.leave,

@@ -5,12 +5,11 @@ import widgets/toasts
 import ./rules/change as change_rules { Change }
 import ./rules/collecting { Clash, Outcome }
 import ./rules/course { Course, Unread }
-import ./rules/exercise { Exercise }
+import ./rules/exercise { Exercise, Refusal }
 import ./rules/sent_review { SentReview }
 import ./samples/checkout
 import ./samples/gradebook
 import ./samples/guests
-import ./rules/name { Name }
 
 live store = storage.slot("planted-bugs", sample_course(), from_text: read_course)
 
@@ -76,67 +75,58 @@ pub fn add(exercise: Exercise) -> ignorable Int { @store.change(course => course
 // Returns their new ids, with none for a handout that's here already.
 pub fn open(opened: [Exercise]) -> List<Int?> { @store.change(course => course.open_all(opened)) }
 
-// The slot keeps a change that it couldn't save, which suits a mark but not a whole review. `set`
-// won't do here, as it ignores other tabs' saves.
-fn go_back_to(before: Course) { @store.change(course => course = copy before) }
+// Why a change wasn't made. Either way, the exercises are as they were.
+pub type NotMade = refused(Refusal) | unsaved
 
-// Returns false if the change is refused, and tells the person why.
-pub fn change(id: Int, wanted: Change) -> ignorable Bool {
-  before_hand_in = @store.change(course => {
-    before = if wanted is :take_step(_, :hand_in) { some(copy course) } else { none }
-    course.change(id, wanted)
-    before
-  }) catch refusal {
-    toasts.show(refusal.message, kind: :error)
-    return false
+// The slot keeps a change that it couldn't save, and sends it with the next. This takes the change
+// back instead, if `must_be_saved` holds of its result.
+fn save_or_take_back<R: Owned>(
+  make: pure fn(edit Course) -> R fails Refusal,
+  must_be_saved: fn(R) -> Bool,
+) -> R fails NotMade {
+  (before, made) = @store.change(course => (copy course, make(edit course))) catch refusal {
+    fail NotMade.refused(refusal)
   }
 
-  // An unsaved hand-in would show the answers, and a reload would then undo it.
-  if @store.has_failed and before_hand_in is some(before) {
-    go_back_to(before)
-    toasts.show(
-      "Your review couldn't be saved, so it isn't handed in. The browser's storage may be full. Ask your instructor to make room from this tab, and try again.",
-      kind: :error,
-      duration: 15s,
-    )
+  if @store.has_failed and must_be_saved(made) {
+    // `set` won't do here, as it ignores other tabs' saves.
+    @store.change(course => course = copy before)
+    fail NotMade.unsaved
+  }
+
+  made
+}
+
+pub fn change(id: Int, wanted: Change) fails NotMade {
+  if wanted.must_be_saved() {
+    save_or_take_back(course => course.change(id, wanted), _ => true)
+  } else {
+    @store.change(course => course.change(id, wanted)) catch refusal {
+      fail NotMade.refused(refusal)
+    }
+  }
+}
+
+// The files go in one save, so either all that can be added are, or none is.
+pub fn collect(id: Int, files: [SentReview]) -> List<Outcome> fails NotMade {
+  save_or_take_back(course => course.collect(id, files), outcomes => outcomes.has(:added))
+}
+
+// Returns whether the change was made. If it wasn't, the person has been told why. This isn't for
+// collected reviews, which have their report.
+pub fn change_or_say_why(id: Int, wanted: Change) -> ignorable Bool {
+  change(id, wanted) catch why {
+    match why {
+      :refused(refusal) => toasts.show(refusal.message, kind: :error)
+      :unsaved => toasts.show(
+        "Your review couldn't be saved, so it isn't handed in. The browser's storage may be full. Ask your instructor to make room from this tab, and try again.",
+        kind: :error,
+        duration: 15s,
+      )
+    }
 
     return false
   }
 
   true
-}
-
-// A review that can't be saved isn't added, and has no outcome.
-pub fn collect(id: Int, files: [SentReview]) -> List<Outcome?> {
-  // One save is much quicker than one for each. But if they don't all fit, some of them still may.
-  match collect_in_one_save(id, files) {
-    some(outcomes) => outcomes.map(outcome => some(outcome))
-    none => files.map(sent => collect_in_one_save(id, [sent]).map(outcomes => outcomes[0]))
-  }
-}
-
-fn collect_in_one_save(id: Int, files: [SentReview]) -> List<Outcome>? {
-  (before, outcomes) = @store.change(course => (copy course, course.collect(id, files)))
-  if not @store.has_failed or not outcomes.has(:added) { return outcomes }
-  go_back_to(before)
-  none
-}
-
-// Each of these returns false, and changes nothing, if the review can't be saved.
-pub fn replace_review(id: Int, clash: Clash) -> Bool { change_if_saved(id, :replace_review(clash)) }
-
-pub fn add_review_as(id: Int, clash: Clash, student: Name) -> Bool {
-  change_if_saved(id, :add_review_as(clash, student))
-}
-
-fn change_if_saved(id: Int, wanted: Change) -> Bool {
-  before = @store.change(course => {
-    was = copy course
-    course.change(id, wanted)
-    was
-  })
-
-  if not @store.has_failed { return true }
-  go_back_to(before)
-  false
 }

@@ -21,7 +21,7 @@ pub fn download_exercise(exercise: Exercise) {
 }
 
 pub fn download_handout(id: Int, exercise: Exercise) {
-  if not exercise.is_handed_out { course.change(id, :hand_out) }
+  if not exercise.is_handed_out { course.change_or_say_why(id, :hand_out) }
   Files.download(File([write_handout(exercise)], "{exercise.program.title} (handout).json"))
 }
 

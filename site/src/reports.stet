@@ -1,8 +1,9 @@
 // Each exercise's latest report. It outlasts its screen, so that the instructor can go and make
 // room, or look at the queue, and then carry on.
 import widgets/toasts
-import ./course
+import ./course { NotMade }
 import ./rules/collecting { Clash, outcome_of }
+import ./rules/exercise { Refusal }
 import ./rules/name { Name }
 import ./rules/report { Row }
 import ./rules/sent_review { SentReview, student_in }
@@ -32,13 +33,26 @@ pub action collect(id: Int, files: List<File>) {
 }
 
 fn collect_rows(id: Int, take report: Report, positions: [Size]) {
-  reviews = positions.map(position => report.review_at(position))
-  outcomes = course.collect(id, reviews) catch refusal {
+  report.collect_into(id, positions) catch refusal {
     return toasts.show(refusal.message, kind: :error)
   }
 
-  for at, position in positions { report.rows[position].record(outcomes[at]) }
   @latest[id] = report
+}
+
+// One save is much quicker than one for each. But if they don't all fit, some of them still may.
+fn Report.collect_into(edit self, id: Int, positions: [Size]) fails Refusal {
+  outcomes = course.collect(id, positions.map(position => @review_at(position))) catch why {
+    match why {
+      :refused(refusal) => fail refusal
+      :unsaved if positions is [only] => @rows[only].record_unsaved()
+      :unsaved => for position in positions { @collect_into(id, [position]) }
+    }
+
+    return
+  }
+
+  for at, position in positions { @rows[position].record(outcomes[at]) }
 }
 
 // The files go in the order that they were picked, as they did the first time.
@@ -70,22 +84,27 @@ pub fn keep(id: Int, position: Size, clash: Clash) {
   change_row(id, position, row => row.set(:left_out, "You kept the review that was here."))
 }
 
-pub fn replace_review(id: Int, position: Size, clash: Clash) {
-  is_saved = course.replace_review(id, clash) catch _ { return refuse(id, position, clash.sent) }
-  change_row(id, position, row => if is_saved { row.set(:replaced, "") } else { row.record(none) })
+fn record_not_made(id: Int, position: Size, clash: Clash, why: NotMade) {
+  match why {
+    :refused(_) => refuse(id, position, clash.sent)
+    :unsaved => change_row(id, position, row => row.record_unsaved())
+  }
 }
 
-// Returns false if that name is taken too.
-pub fn add_as(id: Int, position: Size, clash: Clash, student: Name) -> Bool {
-  is_saved = course.add_review_as(id, clash, student) catch refusal {
-    if refusal == :name_taken { return false }
-    refuse(id, position, clash.sent)
-    return true
+pub fn replace_review(id: Int, position: Size, clash: Clash) {
+  course.change(id, :replace_review(clash)) catch why {
+    return record_not_made(id, position, clash, why)
   }
 
-  change_row(id, position, row => {
-    if is_saved { row.set(:added, "It's under the name {student.text}.") } else { row.record(none) }
-  })
+  change_row(id, position, row => row.set(:replaced, ""))
+}
 
-  true
+// Fails if that name is taken too, so that she can give another. All else goes in the report.
+pub fn add_as(id: Int, position: Size, clash: Clash, student: Name) fails Refusal {
+  course.change(id, :add_review_as(clash, student)) catch why {
+    if why == :refused(:name_taken) { fail Refusal.name_taken }
+    return record_not_made(id, position, clash, why)
+  }
+
+  change_row(id, position, row => row.set(:added, "It's under the name {student.text}."))
 }

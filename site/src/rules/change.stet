@@ -22,6 +22,12 @@ pub type Change =
   | replace_review(Clash)
   | add_review_as(Clash, Name)
 
+// A whole review comes in only if it's saved. Otherwise a student would see the answers, or the
+// instructor would be told that a file was in, and a reload would then undo it.
+pub fn Change.must_be_saved(self) -> Bool {
+  self is :take_step(_, :hand_in) | :replace_review(_) | :add_review_as(_, _)
+}
+
 // The review is still there, with the same marks unless its own student has taken a step.
 spec fn Change.leaves(self, was: Review, reviews: [Review]) -> Bool {
   any now in reviews {

@@ -35,16 +35,18 @@ pub fn Row.set(edit self, status: Status, detail: Str) {
   @detail = detail
 }
 
-// There's no outcome for a review that couldn't be saved.
-pub fn Row.record(edit self, outcome: Outcome?) {
+pub fn Row.record(edit self, outcome: Outcome) {
   match outcome {
-    some(:other_code) => @set(:other_code, "It wasn't made on this exercise's code.")
-    some(:already_here) => @set(:already_here, "That name has handed in the same marks.")
-    some(:over(lines)) => @set(:over, "It's {lines.with_noun("line", "lines")} over the allowance.")
-    some(:name_taken(_)) => @set(:name_taken, "")
-    some(:added) => @set(:added, "")
-    none => @set(:not_saved, "Storage may be full. Make room from this tab.")
+    :other_code => @set(:other_code, "It wasn't made on this exercise's code.")
+    :already_here => @set(:already_here, "That name has handed in the same marks.")
+    :over(lines) => @set(:over, "It's {lines.with_noun("line", "lines")} over the allowance.")
+    :name_taken(_) => @set(:name_taken, "")
+    :added => @set(:added, "")
   }
+}
+
+pub fn Row.record_unsaved(edit self) {
+  @set(:not_saved, "Storage may be full. Make room from this tab.")
 }
 
 // The name was taken, but things have changed since, and `now` is what collecting it would do.

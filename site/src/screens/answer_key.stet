@@ -22,7 +22,7 @@ fn delete_entry(id: Int, role: Role, entry: Entry) {
     is_destructive: true,
   )
 
-  if is_sure { course.change(id, :remove_entry(role, entry)) }
+  if is_sure { course.change_or_say_why(id, :remove_entry(role, entry)) }
 }
 
 pub view AnswerKey(id: Int, exercise: Exercise) {

@@ -3,7 +3,6 @@ import widgets/dialog
 import ../parts/marks { describe }
 import ../reports
 import ../rules/collecting { Clash }
-import ../rules/exercise { Refusal }
 import ../rules/key { Mark }
 import ../rules/name { Name }
 
@@ -36,8 +35,12 @@ pub view ClashDialog(id: Int, position: Size, clash: Clash, on.close) {
       return
     }
 
-    if reports.add_as(id, position, clash, student) { return on.close() }
-    @problem = Refusal.name_taken.message
+    reports.add_as(id, position, clash, student) catch refusal {
+      @problem = refusal.message
+      return
+    }
+
+    on.close()
   }
 
   <dialog.Dialog class="clash" aria-label="Name taken" on.close={on.close()}>

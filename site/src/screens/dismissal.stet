@@ -6,7 +6,7 @@ import ../rules/tally { Remark }
 import ./reply_dialog { ReplyDialog }
 
 fn set_dismissals(id: Int, remarks: [Remark], reply: Text?) -> ignorable Bool {
-  course.change(id, :set_dismissals(remarks, reply))
+  course.change_or_say_why(id, :set_dismissals(remarks, reply))
 }
 
 pub view DismissDialog(id: Int, remarks: [Remark], on.close) {

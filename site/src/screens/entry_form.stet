@@ -14,7 +14,7 @@ import ../rules/key { Kind }
 fn save(id: Int, exercise: Exercise, draft: EntryDraft) -> Bool {
   entry = draft.entry() else return false
   credited = draft.effect_on(exercise)?.gainers else []
-  if not course.change(id, :save_entry(draft, entry)) { return false }
+  if not course.change_or_say_why(id, :save_entry(draft, entry)) { return false }
   if not credited.is_empty() {
     toasts.show("Credited {list_names(credited)}.", kind: :success)
   }

@@ -17,7 +17,7 @@ import ../seat
 import ./mark_form { Draft, MarkForm }
 
 fn take_step(id: Int, student: Name, step: Step) -> ignorable Bool {
-  course.change(id, :take_step(student, step))
+  course.change_or_say_why(id, :take_step(student, step))
 }
 
 fn confirm_hand_in(id: Int, review: Review) {

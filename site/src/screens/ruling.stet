@@ -20,7 +20,9 @@ pub view RulingButtons(id: Int, paper: Paper, position: Size, on.doubt: Doubt) {
   if remark.mark.is_ruled_on() {
     <button
       class="small"
-      on.click={if not is_second_press(event) { course.change(id, :count_again(target)) }}
+      on.click={
+        if not is_second_press(event) { course.change_or_say_why(id, :count_again(target)) }
+      }
     >
       "Count it again"
     </button>
@@ -33,7 +35,7 @@ pub view RulingDialog(id: Int, doubt: Doubt, on.close) {
     title="Don't count this mark?"
     remarks={[doubt.remark]}
     accept="Don't count it"
-    on.send={if course.change(id, :stop_counting(doubt.target, value)) { on.close() }}
+    on.send={if course.change_or_say_why(id, :stop_counting(doubt.target, value)) { on.close() }}
     on.close={on.close()}
   />
 }

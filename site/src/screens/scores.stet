@@ -116,7 +116,7 @@ fn delete_review(id: Int, student: Name) {
     is_destructive: true,
   )
 
-  if is_sure { course.change(id, :remove_review(student)) }
+  if is_sure { course.change_or_say_why(id, :remove_review(student)) }
 }
 
 pub view DeleteReview(id: Int, student: Name) {

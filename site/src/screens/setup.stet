@@ -66,7 +66,7 @@ fn update(id: Int, exercise: Exercise, from: Program, program: Program) {
   outdates = is_open and exercise.is_handed_out and program.source != from.source
   needs_yes = outdates or not stranded.is_empty()
   if needs_yes and not await confirm_edit(exercise, stranded, outdates) { return }
-  if course.change(id, :set_program(from, program, stranded, outdates)) {
+  if course.change_or_say_why(id, :set_program(from, program, stranded, outdates)) {
     router.push(address.of(id, :answers))
   }
 }

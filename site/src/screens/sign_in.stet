@@ -22,7 +22,7 @@ pub view SignIn(id: Int, exercise: Exercise) {
     if exercise.review_to_resume(@typed) is some(review) {
       await return_as(id, review.student, review.is_handed_in)
     } else if Name.from_typed(@typed) is some(student) {
-      if course.change(id, :enroll(student)) { seat.give_to(id, student) }
+      if course.change_or_say_why(id, :enroll(student)) { seat.give_to(id, student) }
     } else {
       @problem = "Give your name first."
       Window.focus("student-name")
