@@ -4,8 +4,9 @@ import ./exercise { Exercise, Refusal, Role, changes_only, is_inside, is_rewritt
 import ./grading { fits_any, grade }
 import ./key { Entry, Key, Kind, Kinds, Mark, Words }
 import ./name { Name }
+import ./overruling { overrule_as_needed }
 import ./span { Span }
-import ./tally { gainers, overruling, papers_of }
+import ./tally { gainers, papers_of }
 
 pub data EntryDraft {
   role: Role = :fault,
@@ -92,7 +93,7 @@ pub fn EntryDraft.as_saved(self, exercise: Exercise, entry: Entry) -> Entry {
 
   if @original is some(from) { return Entry { ..entry, overrules: from.overrules } }
   if @role == :decoy { return entry }
-  overruling(entry, papers_of(exercise), exercise.key())
+  overrule_as_needed(entry, papers_of(exercise), exercise.key())
 }
 
 // This is what the instructor's Save calls.

@@ -59,6 +59,12 @@ pub fn widest_mark(line_count: Int) -> Int {
 
 pub fn Entry.places(self) -> List<Span> { [@span] + @also_at }
 
+pub fn Entry.if_every_ruling_stood(self) -> Entry {
+  claim result.overrules.is_empty() and result == Entry { ..self, overrules: result.overrules }
+
+  Entry { ..self, overrules: [] }
+}
+
 pub fn Entry.touches(self, span: Span) -> Bool {
   @span.overlaps(span) or @also_at.any(place => place.overlaps(span))
 }

@@ -1,4 +1,4 @@
-// Not counting a mark, and counting it again.
+// Not counting a mark, counting it again, and overruling that with a new fault.
 import json
 import ./entry_draft { EntryDraft }
 import ./exercise { Exercise, MarkAt, Refusal }

@@ -1,10 +1,7 @@
 // What the whole class did. Only reviews that have been handed in are counted.
 import ./exercise { Exercise, Review }
-import ./grading {
-  Grade, Verdict, accepting_credits_everyone, can_earn_any, grade, has_room_for, is_grade_of,
-  is_unanswered,
-}
-import ./key { Entry, Key, Mark }
+import ./grading { Grade, Verdict, can_earn_any, grade, is_grade_of, is_unanswered }
+import ./key { Key, Mark }
 import ./name { Name }
 
 // A paper is a review that has been graded.
@@ -61,76 +58,6 @@ pub fn Paper.has_found(self, fault: Size) -> Bool {
 pub fn Paper.finder_without_rulings(self, key: Key, fault: Size) -> Size? {
   if not @marks.any(mark => mark.is_ruled_on()) { return @grade.finders[fault] }
   grade(key, @marks.map(mark => Mark { ..mark, rulings: [] })).finders[fault]
-}
-
-spec fn Paper.has_spare(self, at: Int, fault: Entry, widest: Int) -> Bool {
-  @marks[at].fits(fault, widest) and @grade.verdicts.get(at) is not some(:found(_))
-}
-
-// If the student has spare marks on the fault, they can earn it, with one of those or another.
-pub spec fn Paper.gives_way_to(self, fault: Entry, key: Key) -> Bool {
-  (every at in 0..@marks.size { not @has_spare(at, fault, key.widest) })
-    or has_room_for(key, @marks, @grade.score(), fault)
-}
-
-// The student can earn the fault, but couldn't if every ruling stood. This one is on a mark that
-// fits it.
-pub spec fn Paper.is_held_up_by(self, number: Int, fault: Entry, key: Key) -> Bool {
-  has_room_for(key, @marks, @grade.score(), fault)
-    and not has_room_for(key, @marks, @grade.score(), Entry { ..fault, overrules: [] })
-    and any mark in @marks {
-      mark.fits(fault, key.widest) and any ruling in mark.rulings { ruling.number == number }
-    }
-}
-
-// Whether the student's counted marks, shared out afresh, would earn a new fault.
-fn Paper.would_earn(self, fault: Entry, key: Key) -> Bool {
-  proved require is_grade_of(key, @marks, @grade)
-  claim result == has_room_for(key, @marks, @grade.score(), Entry { ..fault, overrules: [] })
-
-  longer = Key { ..key, faults: key.faults + [Entry { ..fault, overrules: [] }] }
-  afresh = grade(longer, @marks)
-  proof accepting_credits_everyone(
-    key,
-    longer,
-    longer.faults[key.faults.size],
-    @marks,
-    @grade,
-    afresh,
-  )
-  afresh.finders[key.faults.size] is not none
-}
-
-// The rulings that have to give way if a new fault is to credit this student. There are none if
-// their counted marks would earn it, and otherwise they're those of their first spare mark on it.
-fn Paper.rulings_in_the_way(self, fault: Entry, key: Key) -> List<Int> {
-  proved require is_grade_of(key, @marks, @grade)
-  claim if has_room_for(key, @marks, @grade.score(), Entry { ..fault, overrules: [] })
-      or every at in 0..@marks.size { not @has_spare(at, fault, key.widest) } {
-    result.is_empty()
-  } else {
-    any at in 0..@marks.size {
-      @has_spare(at, fault, key.widest)
-        and result == @marks[at].rulings.map(ruling => ruling.number)
-    }
-  }
-
-  spare = @remarks().filter(it => it.verdict is not :found(_) and it.mark.fits(fault, key.widest))
-  first = spare.first() else return []
-  if not first.mark.is_ruled_on() or @would_earn(fault, key) { return [] }
-  first.mark.rulings.map(ruling => ruling.number)
-}
-
-// The new fault, with the rulings that give way to it.
-pub fn overruling(fault: Entry, papers: [Paper], key: Key) -> Entry {
-  proved require every paper in papers { is_grade_of(key, paper.marks, paper.grade) }
-  claim result == Entry { ..fault, overrules: result.overrules }
-  claim every paper in papers { paper.gives_way_to(result, key) }
-  claim every number in result.overrules {
-    any paper in papers { paper.is_held_up_by(number, result, key) }
-  }
-
-  Entry { ..fault, overrules: papers.flat_map(paper => paper.rulings_in_the_way(fault, key)) }
 }
 
 // A mark that's waiting for the instructor, or that repeats a real fault, isn't a false alarm.

@@ -1,8 +1,10 @@
-// What not counting a mark does to the class's papers. As in saving.stet, nothing runs these
+// What a ruling does to the class's papers, and when a new fault overrules it. Nothing runs these
 // functions, which are here so that a claim can be about the papers from before and after.
+import ./entry_draft { EntryDraft }
 import ./exercise { Exercise, MarkAt }
-import ./grading { Grade, barring_raises_no_score, grade }
-import ./tally { Paper, grade_all }
+import ./grading { Grade, accepting_credits_everyone, barring_raises_no_score, grade, has_room_for }
+import ./key { Entry }
+import ./tally { Paper, grade_all, papers_of }
 
 // The mark isn't counted and pays for nothing, and its student's score hasn't risen.
 spec fn is_marked_down(position: Size, before: Grade, after: Grade) -> Bool {
@@ -60,4 +62,60 @@ pub fn counting_again_undoes_it(
   mark = review.marks.get(target.position) else return proof_only(false)
   ruled.count_again(MarkAt { ..target, mark })
   proof_only(ruled == exercise)
+}
+
+// The ruling is on one of the student's marks on the new fault, which is at `position`. They have
+// that fault, and wouldn't if every ruling stood.
+spec fn is_owed(
+  number: Int,
+  fault: Entry,
+  position: Size,
+  widest: Int,
+  if_all_stood: Paper,
+  after: Paper,
+) -> Bool {
+  after.has_found(position) and not if_all_stood.has_found(position) and any mark in after.marks {
+    mark.fits(fault, widest) and any ruling in mark.rulings { ruling.number == number }
+  }
+}
+
+pub fn new_fault_overrules_only_for_credit(
+  exercise: Exercise,
+  draft: EntryDraft,
+  entry: Entry,
+) -> ProofOnly<Bool> {
+  proved require draft.role == :fault and draft.original is none
+  claim if succeeds { result }
+
+  var saved = exercise, unforced = exercise
+  draft.save_in(edit saved, entry)
+  unforced.add_entry(:fault, entry.if_every_ruling_stood())
+  (if_all_stood, after) = (papers_of(unforced), papers_of(saved))
+  (position, widest) = (exercise.faults.size, exercise.key().widest)
+  (before, key) = (papers_of(exercise), exercise.key())
+  (fault, plain) = (draft.as_saved(exercise, entry), entry.if_every_ruling_stood())
+  (saved_key, unforced_key) = (saved.key(), unforced.key())
+  prove every at, paper in before {
+    after[at].has_found(position) == has_room_for(key, paper.marks, paper.grade.score(), fault)
+      and if_all_stood[at].has_found(position)
+        == has_room_for(key, paper.marks, paper.grade.score(), plain)
+  } by {
+    accepting_credits_everyone(key, saved_key, fault, paper.marks, paper.grade, after[at].grade)
+    accepting_credits_everyone(
+      key,
+      unforced_key,
+      plain,
+      paper.marks,
+      paper.grade,
+      if_all_stood[at].grade,
+    )
+  }
+
+  proof_only(
+    every number in saved.faults[position].overrules {
+      any at, paper in after {
+        is_owed(number, entry, position, widest, if_all_stood[at], paper)
+      }
+    }
+  )
 }

@@ -4,10 +4,10 @@ import ./entry_draft { EntryDraft }
 import ./exercise { Exercise, Role, is_inside }
 import ./findings { Finding, is_waiting_in, queue_of }
 import ./grading {
-  accepting_credits_everyone, fits_any, has_room_for, is_widened, only_fit_is_paid,
-  widening_lowers_no_score,
+  accepting_credits_everyone, fits_any, is_widened, only_fit_is_paid, widening_lowers_no_score,
 }
 import ./key { Entry, Key, Words }
+import ./overruling { is_not_passed_over }
 import ./tally { Paper, are_papers_for, papers_of }
 
 spec fn is_same_review(before: Paper, after: Paper) -> Bool {
@@ -41,7 +41,7 @@ pub fn new_fault_credits_everyone(
   (before, after) = (papers_of(exercise), papers_of(saved))
   (old_key, new_key) = (exercise.key(), saved.key())
   fault = draft.as_saved(exercise, entry)
-  prove every paper in before { paper.gives_way_to(fault, old_key) }
+  prove every paper in before { is_not_passed_over(paper, fault, old_key) }
   prove every at, paper in before { is_credited(entry, old_key.widest, paper, after[at]) } by {
     accepting_credits_everyone(old_key, new_key, fault, paper.marks, paper.grade, after[at].grade)
   }
@@ -49,62 +49,6 @@ pub fn new_fault_credits_everyone(
   proof_only(
     after.size == before.size
       and every at, paper in before { is_credited(entry, old_key.widest, paper, after[at]) },
-  )
-}
-
-// The ruling is on one of the student's marks on the new fault, which is at `position`. They have
-// that fault, and wouldn't if every ruling stood.
-spec fn is_owed(
-  number: Int,
-  fault: Entry,
-  position: Size,
-  widest: Int,
-  if_all_stood: Paper,
-  after: Paper,
-) -> Bool {
-  after.has_found(position) and not if_all_stood.has_found(position) and any mark in after.marks {
-    mark.fits(fault, widest) and any ruling in mark.rulings { ruling.number == number }
-  }
-}
-
-pub fn new_fault_overrules_only_for_credit(
-  exercise: Exercise,
-  draft: EntryDraft,
-  entry: Entry,
-) -> ProofOnly<Bool> {
-  proved require draft.role == :fault and draft.original is none
-  claim if succeeds { result }
-
-  var saved = exercise, unforced = exercise
-  draft.save_in(edit saved, entry)
-  unforced.add_entry(:fault, Entry { ..entry, overrules: [] })
-  (if_all_stood, after) = (papers_of(unforced), papers_of(saved))
-  (position, widest) = (exercise.faults.size, exercise.key().widest)
-  (before, key) = (papers_of(exercise), exercise.key())
-  (fault, plain) = (draft.as_saved(exercise, entry), Entry { ..entry, overrules: [] })
-  (saved_key, unforced_key) = (saved.key(), unforced.key())
-  prove every at, paper in before {
-    after[at].has_found(position) == has_room_for(key, paper.marks, paper.grade.score(), fault)
-      and if_all_stood[at].has_found(position)
-        == has_room_for(key, paper.marks, paper.grade.score(), plain)
-  } by {
-    accepting_credits_everyone(key, saved_key, fault, paper.marks, paper.grade, after[at].grade)
-    accepting_credits_everyone(
-      key,
-      unforced_key,
-      plain,
-      paper.marks,
-      paper.grade,
-      if_all_stood[at].grade,
-    )
-  }
-
-  proof_only(
-    every number in saved.faults[position].overrules {
-      any at, paper in after {
-        is_owed(number, entry, position, widest, if_all_stood[at], paper)
-      }
-    }
   )
 }
 
