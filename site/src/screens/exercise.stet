@@ -10,7 +10,7 @@ import ./class { ClassScreen }
 import ./marking { Marking }
 import ./queue { Queue }
 import ./results { Results }
-import ./ruling { Doubt, RulingButtons, RulingDialog }
+import ./ruling { PendingRuling, RulingButtons, RulingDialog }
 import ./scores { DeleteReview, ScoresScreen }
 import ./setup { EditProgram }
 import ./sign_in { SignIn }
@@ -64,13 +64,13 @@ view Turn(id: Int, exercise: Exercise, papers: [Paper]) {
 
 view ScoresOrPaper(id: Int, exercise: Exercise, papers: [Paper]) {
   // It's kept here so that the reply outlasts a review that another tab deletes.
-  var doubt: Doubt? = none
+  var pending: PendingRuling? = none
 
   if paper_by(papers, address.student) is some(paper) {
     <Results exercise={exercise} papers={papers} paper={paper} is_own={false}>
       view beside_mark(at) {
         if seat.has_instructor {
-          <RulingButtons id={id} paper={paper} position={at} on.doubt={@doubt = value}/>
+          <RulingButtons id={id} paper={paper} position={at} on.begin={@pending = value}/>
         }
       }
       <a class="button" href={address.of(id, :scores)}>
@@ -81,8 +81,8 @@ view ScoresOrPaper(id: Int, exercise: Exercise, papers: [Paper]) {
   } else {
     <ScoresScreen id={id} exercise={exercise} papers={papers}/>
   }
-  if @doubt is some(doubt) {
-    <RulingDialog id={id} doubt={doubt} on.close={@doubt = none}/>
+  if @pending is some(pending) {
+    <RulingDialog id={id} pending={pending} on.close={@pending = none}/>
   }
 }
 

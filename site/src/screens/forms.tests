@@ -1,6 +1,6 @@
 // No form loses what's being written in it unless its writer says so.
 import test_tabs { BrowserTab, css, open_tab }
-import ./steps { doubt, judge, read_results, start_turn }
+import ./steps { begin_ruling, judge, read_results, start_turn }
 
 with test_tabs
 
@@ -32,7 +32,7 @@ fn open_form(form: Form) -> BrowserTab {
     :dismissal => judge(tab, 9, "Dismiss")
     :ruling => {
       read_results(tab, "Bruno")
-      doubt(tab, 4)
+      begin_ruling(tab, 4)
     }
     :program => tab.click("Edit the program")
     :new_program => {}

@@ -86,7 +86,7 @@ test "a dismissal reaches the student with its reply, and can be reopened" {
   tab.click("Dismiss 1 mark")
   expect findings(tab) == ["At line 15", "At line 19"]
   read_results(tab, "Freya")
-  expect tab.texts(css(".ruling"))[0] == "The instructor says: Half marks are allowed."
+  expect tab.texts(css(".verdict-reason"))[0] == "The instructor says: Half marks are allowed."
   tab.click("Queue")
   tab.click("Reopen Freya's mark on line 9")
   expect findings(tab).size == 3 and not tab.is_visible("Dismissed")

@@ -11,7 +11,7 @@
 .matched small { display: block; color: var(--muted-foreground) }
 .matched .mark-buttons { margin-top: 0.4rem }
 .mark-buttons:empty { display: none }
-.near-miss, .ruling { padding: 0.4rem 0.6rem; border-radius: 8px; background: var(--secondary); font-size: 0.92rem }
+.near-miss, .verdict-reason { padding: 0.4rem 0.6rem; border-radius: 8px; background: var(--secondary); font-size: 0.92rem }
 
 details { margin: 0; padding: 0; border: 0 }
 summary, .alone { padding: 0; color: var(--muted-foreground); font-size: 0.87rem; font-weight: 400 }

@@ -117,12 +117,12 @@ pub view OtherMark(
       <Outcome text={verdict_label(remark.verdict)} tone={tone}/>
     </div>
     <p class="note">{remark.mark.note}</p>
-    <p class="ruling note">{ruling(remark, answers)}</p>
+    <p class="verdict-reason note">{verdict_reason(remark, answers)}</p>
     <div class="row mark-buttons">children()</div>
   </LinkedCard>
 }
 
-fn ruling(remark: Remark, answers: Key) -> Text {
+fn verdict_reason(remark: Remark, answers: Key) -> Text {
   reply = remark.mark.rulings.last()?.reply else remark.mark.dismissal else ""
   match remark.verdict {
     :found(_) | :repeat(_) => "It's a real fault, but each fault pays only once."

@@ -40,7 +40,7 @@ test "the marks that earned nothing each say why" {
   expect tab.texts(css(".other-mark .tag")) == ["C", "D", "E", "F"]
   expect tab.texts(css(".other-mark .outcome"))
     == ["Fault 4 again", "Too wide", "A decoy", "Waiting"]
-  expect tab.texts(css(".ruling"))[2]
+  expect tab.texts(css(".verdict-reason"))[2]
     == "It only looks wrong. The number is a place to print and not an index, so 1 is right."
 }
 

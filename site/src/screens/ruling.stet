@@ -6,14 +6,14 @@ import ../rules/tally { Paper, Remark }
 import ./reply_dialog { ReplyDialog }
 
 // A mark that's being ruled on, as it was when the instructor began.
-pub data Doubt { target: MarkAt, remark: Remark }
+pub data PendingRuling { target: MarkAt, remark: Remark }
 
-pub view RulingButtons(id: Int, paper: Paper, position: Size, on.doubt: Doubt) {
+pub view RulingButtons(id: Int, paper: Paper, position: Size, on.begin: PendingRuling) {
   remark = paper.remarks().get(position) else return
   target = MarkAt { student: paper.student, position, mark: remark.mark }
 
   if remark.verdict is :found(_) {
-    <button class="small" on.click={on.doubt(Doubt { target, remark })}>
+    <button class="small" on.click={on.begin(PendingRuling { target, remark })}>
       "Don't count this mark"
     </button>
   }
@@ -29,13 +29,13 @@ pub view RulingButtons(id: Int, paper: Paper, position: Size, on.doubt: Doubt) {
   }
 }
 
-pub view RulingDialog(id: Int, doubt: Doubt, on.close) {
+pub view RulingDialog(id: Int, pending: PendingRuling, on.close) {
   <ReplyDialog
     label="Don't count a mark"
     title="Don't count this mark?"
-    remarks={[doubt.remark]}
+    remarks={[pending.remark]}
     accept="Don't count it"
-    on.send={if course.change_or_say_why(id, :stop_counting(doubt.target, value)) { on.close() }}
+    on.send={if course.change_or_say_why(id, :stop_counting(pending.target, value)) { on.close() }}
     on.close={on.close()}
   />
 }

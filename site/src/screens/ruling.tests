@@ -3,7 +3,7 @@ import ./readings { figures }
 import ./round_trip { collect, get_review, outcomes, own_turn }
 import ./saves { current_save, saved_text }
 import ./steps {
-  add_mark, checkout, choose, click_each, doubt, gradebook, hand_in, judge, last_download,
+  add_mark, begin_ruling, checkout, choose, click_each, gradebook, hand_in, judge, last_download,
   open_as_instructor, open_file, read_results, start_turn, stop_counting,
 }
 
@@ -61,7 +61,7 @@ test "a mark that isn't counted is a false alarm on Scores, in the CSV and on Cl
 test "cancelling changes nothing" {
   tab = results_of("Bruno")
   saved = current_save(tab)
-  doubt(tab, 4)
+  begin_ruling(tab, 4)
   expect tab.texts(css("dialog .note")) == ["Should be >=."]
   tab.type(reply_field, reply)
   tab.click("Cancel")
@@ -74,7 +74,7 @@ fn expect_brunos_view(tab: BrowserTab) {
   tab.click("That's me")
   expect tab.texts(css("h1")) == ["You caught 1 of 5"] and not has_buttons(tab)
   expect tab.texts(css(".other-mark .outcome")) == ["Not counted", "A decoy"]
-  expect tab.texts(css(".ruling"))[0] == "The instructor says: {reply}"
+  expect tab.texts(css(".verdict-reason"))[0] == "The instructor says: {reply}"
   expect tab.texts(css(".near-miss")) == ["Mark B is here, but the instructor doesn't count it."]
   for student in ["Amara", "Bruno"] {
     read_results(tab, student)
@@ -108,7 +108,8 @@ test "a repeat takes over the fault, and can be ruled on too" {
   tab = results_of("Emeka")
   stop_counting(tab, 4)
   expect tab.texts(css(".matched small")).last() == "Off by one, line 19"
-  expect tab.texts(css(".ruling"))[0] == "The instructor looked, and doesn't count this mark."
+  expect tab.texts(css(".verdict-reason"))[0]
+    == "The instructor looked, and doesn't count this mark."
   expect figures(tab, "Emeka") == ["3", "1", "1"]
   tab.click("Emeka")
   stop_counting(tab, 4)
@@ -195,7 +196,7 @@ type Meanwhile = fault_deleted | ruled_on | review_deleted
 test "a ruling is refused with the reason, and keeps its reply, if another tab got there first" {
   set_time_limit(120s)
   (tab, other) = (results_of("Bruno"), results_of("Bruno"))
-  doubt(tab, 4)
+  begin_ruling(tab, 4)
   tab.type(reply_field, reply)
   meanwhile = each(Meanwhile.fault_deleted, :ruled_on, :review_deleted)
   match meanwhile {
@@ -219,7 +220,7 @@ test "a ruling is refused with the reason, and keeps its reply, if another tab g
 
 test "the form doesn't follow the instructor to another screen" {
   tab = results_of("Bruno")
-  doubt(tab, 4)
+  begin_ruling(tab, 4)
   tab.back()
   expect tab.texts(css("h1")) == ["Scores"] and tab.count(css("dialog")) == 0
 }

@@ -85,12 +85,12 @@ pub fn judge(tab: BrowserTab, line: Int, button: Str) {
 }
 
 // On a student's results, opens the form for the mark that's earning a fault, counting from 1.
-pub fn doubt(tab: BrowserTab, fault: Int) {
+pub fn begin_ruling(tab: BrowserTab, fault: Int) {
   tab.click(css(".pair:nth-of-type({fault}) button", text: "Don't count this mark"))
 }
 
 pub fn stop_counting(tab: BrowserTab, fault: Int, reply: Str = "") {
-  doubt(tab, fault)
+  begin_ruling(tab, fault)
   tab.type("Your reply, if you have one", reply)
   tab.click("Don't count it")
 }
