@@ -11,7 +11,7 @@ import ./samples/checkout
 import ./samples/gradebook
 import ./samples/guests
 
-live store = storage.slot("planted-bugs", sample_course(), from_text: read_course)
+live store = storage.slot("planted-bugs", sample_course(), from_text: read_save_or_samples)
 
 pub live exercises = @store.value.exercises
 pub live unread = @store.value.unread
@@ -29,10 +29,10 @@ fn sample_course() -> Course {
 }
 
 // What can't be read becomes part of the course, so that every later save has it too.
-fn read_course(text: Str) -> Course? {
-  Course.read(text) else {
+fn read_save_or_samples(text: Str) -> Course? {
+  Course.from_save(text) else {
     var course = sample_course()
-    course.keep(:save(text))
+    course.recover_or_keep(:save(text))
     course
   }
 }
@@ -44,7 +44,7 @@ var is_recovered = false
 
 fn recover_set_aside() {
   text = Storage.get(:local, set_aside_key) else return
-  if not @is_recovered { @store.change(course => course.take_in(text)) }
+  if not @is_recovered { @store.change(course => course.add_other_save(text)) }
   @is_recovered = true
   if not @store.has_failed { _ = Storage.set(:local, set_aside_key, none) }
 }

@@ -37,8 +37,8 @@ pub fn download_unread(unread: Unread) {
   Files.download(File([unread.text()], "{unread.title() else "Saved text"} (unread).json"))
 }
 
-// Whatever the file has becomes a new exercise or handout, and never replaces one.
-pub action open_exercise(file: File) {
+// Opens an exercise, a handout or a whole save. Whatever it has is added, and replaces nothing.
+pub action open(file: File) {
   queue if running
 
   text = await Files.read_text(file) else ""
@@ -49,7 +49,7 @@ pub action open_exercise(file: File) {
     )
   }
 
-  found = Course.in_file(text) else return toasts.show(
+  found = Course.from_file(text) else return toasts.show(
     "That file isn't an exercise from this page, or it's damaged.",
     kind: :error,
   )

@@ -17,7 +17,7 @@ fn old_save(rows: [Text], next_id: Str) -> Text {
 
 fn row(id: Str, student: Str) -> Text { "[{id},{json.encode(class_of(student))}]" }
 
-fn opened(text: Str) -> Course { Course.read(text) else panic("it can't be taken apart") }
+fn opened(text: Str) -> Course { Course.from_save(text) else panic("it can't be taken apart") }
 
 test "an old save opens with its ids, its order and its counter" {
   var course = opened(old_save([row("7", "Ana"), row("2", "Ben")], "9"))
@@ -35,6 +35,12 @@ test "damage to the list of unread text hides no exercise, and is kept too" {
   expect students(course) == ["1 Ana"] and course.unread == [:save(`["odd"]`)]
 }
 
+test "an exercise that was kept as unread comes back once it can be read" {
+  unread: List<Unread> = [:exercise(json.encode(class_of("Ben")))]
+  course = opened(old_save([row("1", "Ana")], `2,"unread":` + json.encode(unread)))
+  expect students(course) == ["1 Ana", "2 Ben"] and course.unread.is_empty()
+}
+
 type Junk = List<u8> where it.size <= 3
 
 test "whatever befalls one exercise's text, the others open, and a save keeps it as it is" (
@@ -50,7 +56,7 @@ test "whatever befalls one exercise's text, the others open, and a save keeps it
 
   // Text that isn't JSON can't be told from its neighbors, so the caller keeps the whole save.
   saved = old_save([row("1", "Ana"), "[2,{damaged}]", row("3", "Cy")], "4")
-  course = Course.read(saved) else {
+  course = Course.from_save(saved) else {
     expect RawJson.read_json(damaged) is none
     return
   }
@@ -58,27 +64,30 @@ test "whatever befalls one exercise's text, the others open, and a save keeps it
   expect course.exercises.get(1) == class_of("Ana") and course.exercises.get(3) == class_of("Cy")
   expect course.exercises.get(2) == json.try_decode<Exercise>(damaged)
   expect course.unread == if course.exercises.has(2) { [] } else { [:exercise(damaged)] }
-  expect Course.read(json.encode(course)) == course
+  expect Course.from_save(json.encode(course)) == course
 }
 
 test "another save is taken in beside what's there, whether or not it can be read" {
   var course = opened(old_save([row("1", "Ana")], "2"))
-  for text in [old_save([row("1", "Ben"), "[2,7]"], "3"), "not JSON"] { course.take_in(text) }
+  for text in [old_save([row("1", "Ben"), "[2,7]"], "3"), "not JSON"] {
+    course.add_other_save(text)
+  }
+
   expect students(course) == ["1 Ana", "2 Ben"]
   expect course.unread == [:exercise("7"), :save("not JSON")]
 }
 
 test "a file with nothing that can be read has nothing to add" {
   text = each("", "[]", `{}`, old_save([], "1"), old_save(["[1,7]"], "2"))
-  expect Course.in_file(text) is none
+  expect Course.from_file(text) is none
 }
 
 test "a save inside a save is opened too, if it has been mended" {
   inner = old_save([row("1", "Ben")], "2")
   is_mended = each(true, false)
   var outer = opened(old_save([row("1", "Ana")], "2"))
-  outer.keep(:save(if is_mended { inner } else { inner.first_bytes(50) }))
-  found = Course.in_file(json.encode(outer)) else panic("nothing was read")
+  outer.recover_or_keep(:save(if is_mended { inner } else { inner.first_bytes(50) }))
+  found = Course.from_file(json.encode(outer)) else panic("nothing was read")
   expect students(found) == if is_mended { ["1 Ana", "2 Ben"] } else { ["1 Ana"] }
   expect found.unread.is_empty() == is_mended
 }
@@ -96,7 +105,7 @@ fn text_of(part: Part) -> Text {
 }
 
 fn open_file(edit course: Course, text: Str) {
-  if Course.in_file(text) is some(found) { _ = course.open_all(found.exercises.values()) }
+  if Course.from_file(text) is some(found) { _ = course.open_all(found.exercises.values()) }
 }
 
 type Parts = List<Part> where it.size <= 5
@@ -109,7 +118,7 @@ test "opening a save is the same as opening each of its parts alone" (here: Part
   save = old_save(List.filled_by(parts.size, at => "[{at + 1},{text_of(parts[at])}]"), "9")
   open_file(edit whole, save)
   expect whole == one_by_one
-  if Course.in_file(save) is some(found) {
+  if Course.from_file(save) is some(found) {
     expect found.unread.size == parts.count(part => part == :damaged)
   }
 }

@@ -28,7 +28,7 @@ pub view Shelf() {
       <uploads.FileButton
         class="ghost"
         accept=".json"
-        on.files={for file in value { files.open_exercise(file) }}
+        on.files={for file in value { files.open(file) }}
       >
         <Icon name={icons.folder_open}/>
         "Open a file"
