@@ -48,7 +48,7 @@ pub fn outcome_of(exercise: Exercise, sent: SentReview) -> Outcome {
   }
 
   if sent.program.source != exercise.program.source { return :other_code }
-  namesake = exercise.review_like(sent.student)
+  namesake = exercise.review_by_any_spelling(sent.student)
   if namesake is some(review) and is_handed_in_as(review, sent) { return :already_here }
   left = exercise.lines_left(sent.review())
   if left < 0 { return :over(-left) }
@@ -141,6 +141,6 @@ pub fn Clash.add_in(self, edit exercise: Exercise, student: Name) fails Refusal 
   }
 
   if not @stands_in(exercise) { fail Refusal.out_of_date }
-  if exercise.review_like(student) is not none { fail Refusal.name_taken }
+  if exercise.review_by_any_spelling(student) is not none { fail Refusal.name_taken }
   exercise.add_review(Review { ..@sent.review(), student })
 }

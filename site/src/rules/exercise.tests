@@ -277,7 +277,7 @@ test "every spelling of a name finds the one review, and can't start another" (
   }
 
   expect exercise.reviews.size == 3
-  expect exercise.review_to_resume(second.text()) == exercise.reviews[2]
+  expect exercise.review_by_any_typed_spelling(second.text()) == exercise.reviews[2]
 }
 
 test "an old file that has two spellings opens, and each resumes its own review" (
@@ -291,6 +291,6 @@ test "an old file that has two spellings opens, and each resumes its own review"
     exercise = json.decode<Exercise>(old_file(exercise, Review { student }))
   }
 
-  expect [first, second].map(it => exercise.review_to_resume(it.text())?.student)
+  expect [first, second].map(it => exercise.review_by_any_typed_spelling(it.text())?.student)
     == names.map(name => some(name))
 }

@@ -58,7 +58,7 @@ pub fn counting_again_undoes_it(
 
   var ruled = exercise
   ruled.stop_counting(target, reply) catch _ { return proof_only(true) }
-  review = ruled.review_by(target.student) else return proof_only(false)
+  review = ruled.review_by_identity(target.student) else return proof_only(false)
   mark = review.marks.get(target.position) else return proof_only(false)
   ruled.count_again(MarkAt { ..target, mark })
   proof_only(ruled == exercise)

@@ -29,7 +29,7 @@ pub SentReview is Json {
 
 // Returns none if the student has no review.
 pub fn SentReview.of(exercise: Exercise, student: Name) -> SentReview? {
-  claim match exercise.review_by(student) {
+  claim match exercise.review_by_identity(student) {
     some(review) => result is some(sent)
       and sent.student == review.student
       and sent.marks == review.marks.map(mark => SentMark.of(mark))
@@ -37,7 +37,7 @@ pub fn SentReview.of(exercise: Exercise, student: Name) -> SentReview? {
     none => result is none
   }
 
-  review = try exercise.review_by(student)
+  review = try exercise.review_by_identity(student)
   marks = review.marks.map(mark => SentMark.of(mark))
   SentReview { student: review.student, marks, program: exercise.program }
 }

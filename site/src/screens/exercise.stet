@@ -55,7 +55,8 @@ view Turn(id: Int, exercise: Exercise, papers: [Paper]) {
       <button class="primary" on.click={seat.leave()}>"Next student"</button>
       <a class="button" href={address.of(id, :class)}>"See how the class did"</a>
     </Results>
-  } else if seat.student_at(id) is some(student) and exercise.review_by(student) is some(review) {
+  } else if seat.student_at(id) is some(student)
+      and exercise.review_by_identity(student) is some(review) {
     <Marking key={student.identity} id={id} exercise={exercise} review={review}/>
   } else {
     <SignIn id={id} exercise={exercise}/>

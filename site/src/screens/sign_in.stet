@@ -19,7 +19,7 @@ pub view SignIn(id: Int, exercise: Exercise) {
   }
 
   fn start() {
-    if exercise.review_to_resume(@typed) is some(review) {
+    if exercise.review_by_any_typed_spelling(@typed) is some(review) {
       await return_as(id, review.student, review.is_handed_in)
     } else if Name.from_typed(@typed) is some(student) {
       if course.change_or_say_why(id, :enroll(student)) { seat.give_to(id, student) }

@@ -1,31 +1,34 @@
-// Who has a review: finding one by its student's name, starting one and removing one.
+// Who has a review: finding one by its student's name, starting one and removing one. An identity
+// forgives just capitals and spacing, and name.stet says what else "any spelling" forgives.
 part of exercise
 
-fn Exercise.position_of(self, student: Name) -> Size? {
+fn Exercise.position_by_identity(self, student: Name) -> Size? {
   @reviews.find_where(review => review.is_by(student))
 }
 
-pub fn Exercise.review_by(self, student: Name) -> Review? {
+pub fn Exercise.review_by_identity(self, student: Name) -> Review? {
   claim every review in @reviews {
     (result == review) == (review.student.identity == student.identity)
   }
 
   claim if result is some(review) { @reviews.has(review) }
 
-  @reviews[try @position_of(student)]
+  @reviews[try @position_by_identity(student)]
 }
 
-pub fn Exercise.review_to_resume(self, typed: Str) -> Review? { @review_like(try Name.of(typed)) }
+pub fn Exercise.review_by_any_typed_spelling(self, typed: Str) -> Review? {
+  @review_by_any_spelling(try Name.of(typed))
+}
 
 // An old save may have several spellings of a name. The very same one comes first, and then one
 // that differs only in its kinds of space.
-pub fn Exercise.review_like(self, exact: Name) -> Review? {
+pub fn Exercise.review_by_any_spelling(self, exact: Name) -> Review? {
   claim match result {
     some(review) => @reviews.has(review) and review.student.is_like(exact)
     none => every review in @reviews { not review.student.is_like(exact) }
   }
 
-  if @review_by(exact) is some(review) { return review }
+  if @review_by_identity(exact) is some(review) { return review }
   alike = @reviews.filter(review => review.student.is_like(exact))
   spaced = Name.from_typed(exact.text)?.identity
   alike.first_where(review => Name.from_typed(review.student.text)?.identity == spaced)
@@ -51,5 +54,5 @@ pub fn Exercise.remove_review(edit self, student: Name) {
   claim succeeds == any review in old @reviews { review.is_by(student) }
   claim @reviews == (old @reviews).filter(review => not review.is_by(student))
 
-  _ = @reviews.remove(@position_of(student) else fail Refusal.out_of_date)
+  _ = @reviews.remove(@position_by_identity(student) else fail Refusal.out_of_date)
 }

@@ -20,7 +20,7 @@ pub fn Exercise.set_dismissal(edit self, student: Name, mark: Mark, reply: Text?
     }
   }
 
-  edit review = @reviews[@position_of(student) else fail Refusal.out_of_date]
+  edit review = @reviews[@position_by_identity(student) else fail Refusal.out_of_date]
   review.marks[position_in(review.marks, mark)].dismissal = reply
 }
 
@@ -36,7 +36,7 @@ fn Exercise.holder_of(self, target: MarkAt) -> Size? {
   claim every at, review in @reviews { (result == some(at)) == holds(review, target) }
   claim if result is some(at) { at < @reviews.size }
 
-  at = try @position_of(target.student)
+  at = try @position_by_identity(target.student)
   mark = try @reviews[at].marks.get(target.position)
   if @reviews[at].is_handed_in and mark.says_the_same_as(target.mark) { at } else { none }
 }

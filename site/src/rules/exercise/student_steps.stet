@@ -59,7 +59,7 @@ pub fn Exercise.take_step(edit self, student: Name, step: Step) {
   }
 
   if step == :hand_in and @is_handout() { fail Refusal.handout }
-  position = @position_of(student) else fail Refusal.out_of_date
+  position = @position_by_identity(student) else fail Refusal.out_of_date
   (left, extra) = (@lines_left(@reviews[position]), step.extra_cost(@key().widest))
   edit review = @reviews[position]
   if review.is_handed_in { fail Refusal.handed_in }
