@@ -3,13 +3,13 @@ import browser
 import json
 import widgets/toasts
 import ./course
-import ./parts/marks { in_words }
 import ./rules/course as course_rules { Course, Unread }
 import ./rules/exercise { Exercise }
 import ./rules/handout { write_handout }
 import ./rules/name { Name }
 import ./rules/scores { spreadsheet }
 import ./rules/sent_review { SentReview }
+import ./wording { in_words }
 
 pub fn download_scores(exercise: Exercise) {
   Files.download(File([spreadsheet(exercise)], "{exercise.program.title} scores.csv"))

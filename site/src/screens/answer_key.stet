@@ -3,10 +3,9 @@ import icons { Icon }
 import widgets/dialog
 import ../address
 import ../course
+import ../parts/cards { LinkedCard, Tag }
+import ../parts/entries { EntryFacts, decoy_label, fault_label, fault_tints, key_lane }
 import ../parts/listing { Listing }
-import ../parts/marks {
-  EntryFacts, LinkedCard, Tag, decoy_label, fault_label, fault_tints, key_lane,
-}
 import ../parts/workspace { Workspace }
 import ../rules/entry_draft { EntryDraft }
 import ../rules/exercise { Exercise, Role }

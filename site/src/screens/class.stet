@@ -1,10 +1,9 @@
 // What the class caught, and what it walked past.
+import ../parts/cards { Excerpt, LinkedCard, Tag, TonedText }
+import ../parts/entries { EntryFacts, decoy_label, fault_label, fault_tints, key_lane }
 import ../parts/line_panel { LinePanel }
 import ../parts/listing { Heat, Listing, Tone }
-import ../parts/marks {
-  EntryFacts, Excerpt, LinkedCard, Outcome, Quote, Tag, decoy_label, fault_label, fault_tints,
-  key_lane, list_names, tone_of, verdict_label,
-}
+import ../parts/marks { Quote, tone_of, verdict_label }
 import ../parts/workspace { Workspace }
 import ../rules/exercise { Exercise }
 import ../rules/key { Entry }
@@ -13,6 +12,7 @@ import ../rules/span { Span }
 import ../rules/tally {
   FaultTally, Paper, all_remarks, attention, average_score, fooled_by, most_missed, tally_fault,
 }
+import ../wording { list_names }
 
 // A fault is red if more people walked past it than caught it.
 fn tally_tone(tally: FaultTally) -> Tone {
@@ -80,7 +80,10 @@ view FaultCard(program: Program, fault: Entry, tally: FaultTally, edit lit: List
     <div class="headline">
       <Tag label={fault_label(tally.position)} tone={tally_tone(tally)}/>
       <h3>{fault.title}</h3>
-      <Outcome text="{tally.missed_by.size} of {class_size} walked past" tone={tally_tone(tally)}/>
+      <TonedText
+        text="{tally.missed_by.size} of {class_size} walked past"
+        tone={tally_tone(tally)}
+      />
     </div>
     <div class="bar" aria-hidden="true">
       for student in tally.missed_by key student.identity { <span class="tone-missed"></span> }
@@ -100,7 +103,7 @@ view DecoyCard(position: Size, decoy: Entry, papers: [Paper], edit lit: List<Spa
     <div class="headline">
       <Tag label={decoy_label(position)} tone={:decoy}/>
       <h3>{decoy.title}</h3>
-      <Outcome text="Fooled {fooled} of {papers.size}" tone={:decoy}/>
+      <TonedText text="Fooled {fooled} of {papers.size}" tone={:decoy}/>
     </div>
     if not decoy.why.is_blank() { <p class="note">{decoy.why}</p> }
     <EntryFacts entry={decoy}/>
@@ -119,7 +122,7 @@ view Remarks(span: Span, papers: [Paper], on.close) {
     <ul class="quotes">
       for at, remark in @remarks key at {
         <Quote remark={remark}>
-          <Outcome text={verdict_label(remark.verdict)} tone={tone_of(remark.verdict)}/>
+          <TonedText text={verdict_label(remark.verdict)} tone={tone_of(remark.verdict)}/>
         </Quote>
       }
     </ul>

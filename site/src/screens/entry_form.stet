@@ -5,10 +5,10 @@ import ../course
 import ../parts/clicks { is_second_press }
 import ../parts/leave_guard { LeaveGuard }
 import ../parts/line_panel { LinePanel }
-import ../parts/marks { list_names }
 import ../rules/entry_draft { Effect, EntryDraft }
 import ../rules/exercise { Exercise, Role }
 import ../rules/key { Kind }
+import ../wording { list_names }
 
 // Returns false if the draft isn't complete, or is refused.
 fn save(id: Int, exercise: Exercise, draft: EntryDraft) -> Bool {

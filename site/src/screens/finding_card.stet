@@ -1,7 +1,9 @@
 // One finding in the queue, with the three things that the instructor can make of it.
 import icons { Icon }
 import widgets/menus
-import ../parts/marks { LineLink, Excerpt, LinkedCard, Outcome, Quote, decoy_label, fault_label }
+import ../parts/cards { Excerpt, LineLink, LinkedCard, TonedText }
+import ../parts/entries { decoy_label, fault_label }
+import ../parts/marks { Quote }
 import ../rules/entry_draft { EntryDraft }
 import ../rules/findings { Finding }
 import ../rules/key { Key }
@@ -21,7 +23,7 @@ pub view FindingCard(
   <LinkedCard class="finding" data-line={finding.span.first} spans={[finding.span]} lit={edit @lit}>
     <div class="headline">
       <h3>"At " <LineLink span={finding.span}/></h3>
-      <Outcome text={finding.remarks.size.with_noun("mark", "marks")} tone={:waiting}/>
+      <TonedText text={finding.remarks.size.with_noun("mark", "marks")} tone={:waiting}/>
     </div>
     <Excerpt program={program} span={finding.span}/>
     <ul class="quotes">

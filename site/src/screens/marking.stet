@@ -5,10 +5,11 @@ import widgets/toasts
 import ../course
 import ../files
 import ../parts/briefing { Briefing }
+import ../parts/cards { Tag }
 import ../parts/clicks { is_second_press }
 import ../parts/leave_guard { LeaveGuard }
 import ../parts/listing { Lane, Listing, Pin, Tint }
-import ../parts/marks { Tag, describe, letter }
+import ../parts/marks { describe, letter }
 import ../parts/workspace { Workspace }
 import ../rules/exercise { Exercise, Review, Step }
 import ../rules/key { Mark }

@@ -1,7 +1,7 @@
 // Where the instructor judges the marks that her key didn't expect.
 import icons { Icon }
+import ../parts/entries { key_lane }
 import ../parts/listing { Lane, Listing, Pin, Tint }
-import ../parts/marks { key_lane }
 import ../parts/workspace { Workspace }
 import ../rules/entry_draft { EntryDraft }
 import ../rules/exercise { Exercise }

@@ -1,9 +1,8 @@
 // The cards on a student's results: one for each fault, and one for each mark that earned nothing.
+import ../parts/cards { Excerpt, LineLink, LinkedCard, Tag, TonedText }
+import ../parts/entries { EntryFacts, fault_label }
 import ../parts/listing { Tone }
-import ../parts/marks {
-  EntryFacts, Excerpt, LineLink, LinkedCard, Outcome, Quote, Tag, describe, fault_label, letter,
-  tone_of, verdict_label,
-}
+import ../parts/marks { Quote, describe, letter, tone_of, verdict_label }
 import ../rules/key { Entry, Key }
 import ../rules/program { Program }
 import ../rules/span { Span }
@@ -31,7 +30,10 @@ pub view FaultPair(
     <div class="headline">
       <Tag label={fault_label(position)} tone={tone}/>
       <h3>{fault.title}</h3>
-      <Outcome text={if paper.has_found(position) { "Caught" } else { "Walked past" }} tone={tone}/>
+      <TonedText
+        text={if paper.has_found(position) { "Caught" } else { "Walked past" }}
+        tone={tone}
+      />
     </div>
     <EntryFacts entry={fault}/>
     <Excerpt program={program} span={fault.span}/>
@@ -114,7 +116,7 @@ pub view OtherMark(
     <div class="headline">
       <Tag label={label} tone={tone}/>
       <h3>"{remark.mark.kind.label}, " <LineLink span={remark.mark.span}/></h3>
-      <Outcome text={verdict_label(remark.verdict)} tone={tone}/>
+      <TonedText text={verdict_label(remark.verdict)} tone={tone}/>
     </div>
     <p class="note">{remark.mark.note}</p>
     <p class="verdict-reason note">{verdict_reason(remark, answers)}</p>

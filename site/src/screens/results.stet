@@ -1,7 +1,8 @@
 // One student's marks, beside the instructor's and their classmates'.
 import ../parts/beetle { Beetle }
+import ../parts/entries { fault_tints, key_lane }
 import ../parts/listing { Heat, Lane, Listing, Pin }
-import ../parts/marks { fault_tints, key_lane, letter, tone_of }
+import ../parts/marks { letter, tone_of }
 import ../parts/workspace { Workspace }
 import ../rules/exercise { Exercise }
 import ../rules/span { Span }

@@ -7,7 +7,7 @@ import ../address
 import ../course
 import ../files
 import ../parts/beetle { Beetle }
-import ../parts/marks { fault_label }
+import ../parts/entries { fault_label }
 import ../reports
 import ../rules/exercise { Exercise }
 import ../rules/name { Name }

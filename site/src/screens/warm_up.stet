@@ -18,15 +18,15 @@ const puzzle = Program { title: "Warm-up", file_name: "median.py", source }
 const faulty_line = 6
 const decoy_line = 4
 
-type Outcome = untried | caught | fooled | wrong
+type GuessResult = untried | caught | fooled | wrong
 
-fn outcome_of(guess: Span?) -> Outcome {
+fn result_of(guess: Span?) -> GuessResult {
   span = guess else return :untried
   if span.has(faulty_line) { return :caught }
   if span.has(decoy_line) { :fooled } else { :wrong }
 }
 
-table reply(outcome: Outcome) -> Str {
+table reply(outcome: GuessResult) -> Str {
   :untried => "Warm up: one of these lines is wrong. Click it."
   :caught  => "Caught! The pair starts one too late, so the median of 1, 2, 3, 4 comes out as 3.5."
   :fooled  => "That's a decoy. A remainder of 1 counts as true, so the test is for an odd length."
@@ -36,7 +36,7 @@ table reply(outcome: Outcome) -> Str {
 // The listing isn't given a selection to extend, so each click or tap is a guess at one line.
 pub view WarmUp() {
   var guess: Span? = none
-  live outcome = outcome_of(@guess)
+  live outcome = result_of(@guess)
 
   <div class="warm-up" data-outcome={@outcome.name}>
     <Listing
