@@ -1,6 +1,6 @@
 // Dismissing marks, and taking that back.
 import ../course
-import ../parts/clicks { is_second_press }
+import ../parts/clicks { RowButton }
 import ../parts/marks { Quote }
 import ../rules/tally { Remark }
 import ./reply_dialog { ReplyDialog }
@@ -28,13 +28,13 @@ pub view Dismissed(id: Int, remarks: [Remark]) {
     <ul class="sheet quotes">
       for at, remark in remarks key at {
         <Quote remark={remark}>
-          <button
+          <RowButton
             class="ghost small"
             aria-label="Reopen {remark.student.text}'s mark on {remark.mark.span.label()}"
-            on.click={if not is_second_press(event) { set_dismissals(id, [remark], none) }}
+            on.press={set_dismissals(id, [remark], none)}
           >
             "Reopen"
-          </button>
+          </RowButton>
         </Quote>
       }
     </ul>

@@ -2,7 +2,7 @@
 import icons { Icon }
 import widgets/toasts
 import ../course
-import ../parts/clicks { is_second_press }
+import ../parts/clicks { RowButton }
 import ../parts/leave_guard { LeaveGuard }
 import ../parts/line_panel { LinePanel }
 import ../rules/entry_draft { Effect, EntryDraft }
@@ -109,14 +109,13 @@ view Places(edit draft: EntryDraft) {
           {place.label()}
         </button>
         if @draft.places.size > 1 {
-          <button
-            type="button"
+          <RowButton
             class="plain"
             aria-label="Remove {place.label()}"
-            on.click={if not is_second_press(event) { @draft.remove_place(at) }}
+            on.press={@draft.remove_place(at)}
           >
             <Icon name={icons.x}/>
-          </button>
+          </RowButton>
         }
       </span>
     }

@@ -6,7 +6,7 @@ import ../course
 import ../files
 import ../parts/briefing { Briefing }
 import ../parts/cards { Tag }
-import ../parts/clicks { is_second_press }
+import ../parts/clicks { RowButton }
 import ../parts/leave_guard { LeaveGuard }
 import ../parts/listing { Lane, Listing, Pin, Tint }
 import ../parts/marks { describe, letter }
@@ -170,14 +170,14 @@ view MarkCard(label: Str, mark: Mark, widest: Int, is_locked: Bool, on.edit, on.
       >
         <Icon name={icons.pencil}/>
       </button>
-      <button
+      <RowButton
         class="ghost icon small"
         aria-label="Remove mark {label}"
         disabled={is_locked}
-        on.click={if not is_second_press(event) { on.remove() }}
+        on.press={on.remove()}
       >
         <Icon name={icons.x}/>
-      </button>
+      </RowButton>
     </div>
     <p class="note">{mark.note}</p>
     if mark.is_wider_than(widest) { <p class="warning">"This is too wide to earn anything."</p> }

@@ -1,6 +1,6 @@
 // Not counting a mark, and taking that back.
 import ../course
-import ../parts/clicks { is_second_press }
+import ../parts/clicks { RowButton }
 import ../rules/exercise { MarkAt }
 import ../rules/tally { Paper, Remark }
 import ./reply_dialog { ReplyDialog }
@@ -18,14 +18,9 @@ pub view RulingButtons(id: Int, paper: Paper, position: Size, on.begin: PendingR
     </button>
   }
   if remark.mark.is_ruled_on() {
-    <button
-      class="small"
-      on.click={
-        if not is_second_press(event) { course.change_or_say_why(id, :count_again(target)) }
-      }
-    >
+    <RowButton class="small" on.press={course.change_or_say_why(id, :count_again(target))}>
       "Count it again"
-    </button>
+    </RowButton>
   }
 }
 
