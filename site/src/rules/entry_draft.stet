@@ -45,6 +45,8 @@ pub fn EntryDraft.is_begun(self) -> Bool {
   not @title.is_blank() or not @why.is_blank() or not @kinds.is_empty() or @places.size > 1
 }
 
+pub fn EntryDraft.active_place(self) -> Span? { @places.get(@active) }
+
 pub fn EntryDraft.select(edit self, span: Span) {
   if @active < @places.size { @places[@active] = span } else { @places.push(span) }
 }

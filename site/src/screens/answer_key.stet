@@ -5,13 +5,11 @@ import ../address
 import ../course
 import ../parts/cards { LinkedCard, Tag }
 import ../parts/entries { EntryFacts, decoy_label, fault_label, fault_tints, key_lane }
-import ../parts/listing { Listing }
-import ../parts/workspace { Workspace }
 import ../rules/entry_draft { EntryDraft }
 import ../rules/exercise { Exercise, Role }
 import ../rules/key { Entry }
 import ../rules/span { Span }
-import ./entry_form { EntryForm }
+import ./key_workspace { KeyWorkspace }
 
 fn delete_entry(id: Int, role: Role, entry: Entry) {
   is_sure = await dialog.confirm(
@@ -25,23 +23,19 @@ fn delete_entry(id: Int, role: Role, entry: Entry) {
 }
 
 pub view AnswerKey(id: Int, exercise: Exercise) {
-  // The form is open while the draft has a place.
-  var draft = EntryDraft { places: [] }
+  var draft: EntryDraft? = none
   var lit: List<Span> = []
 
-  <Workspace>
-    view code() {
-      <Listing
-        program={exercise.program}
-        lanes={[key_lane(exercise.key(), _ => :missed)]}
-        tints={fault_tints(exercise.key(), _ => :missed)}
-        lit={if @draft.places.is_empty() { @lit } else { @draft.places }}
-        is_selectable={true}
-        selection={@draft.places.get(@draft.active)}
-        on.select={@draft.select(value)}
-      />
-    }
-    view heading() {
+  <KeyWorkspace
+    id={id}
+    exercise={exercise}
+    lanes={[key_lane(exercise.key(), _ => :missed)]}
+    tints={fault_tints(exercise.key(), _ => :missed)}
+    lit={@lit}
+    draft={edit @draft}
+    selecting_begins_draft={true}
+  >
+    view title() {
       <p class="eyebrow">{exercise.program.title}</p>
       <div class="row">
         <h1>"Answer key"</h1>
@@ -56,17 +50,6 @@ pub view AnswerKey(id: Int, exercise: Exercise) {
         "Each review has an allowance of {exercise.allowance().with_noun("line", "lines")}: half the program, rounded up, or three for each fault if that's more. A mark spends every line that it covers, unless it's too wide."
       </p>
     }
-    <p class="prompt until-selected">
-      <Icon name={icons.mouse_pointer_click}/>"Select lines to mark a fault or a decoy."
-    </p>
-    if not @draft.places.is_empty() {
-      <EntryForm
-        id={id}
-        exercise={exercise}
-        draft={edit @draft}
-        on.close={@draft = EntryDraft { places: [] }}
-      />
-    }
     for role in Role.all {
       entries = if role == :fault { exercise.faults } else { exercise.decoys }
       <section class="stack" data-role={role.name}>
@@ -79,7 +62,7 @@ pub view AnswerKey(id: Int, exercise: Exercise) {
             role={role}
             position={position}
             entry={entry}
-            is_locked={@draft.is_begun()}
+            is_locked={@draft?.is_begun() == true}
             lit={edit @lit}
             on.edit={
               @draft = EntryDraft.of(role, entry, original: copy entry)
@@ -90,7 +73,7 @@ pub view AnswerKey(id: Int, exercise: Exercise) {
         }
       </section>
     }
-  </Workspace>
+  </KeyWorkspace>
 }
 
 view EntryCard(

@@ -30,7 +30,7 @@ pub view EntryForm(id: Int, exercise: Exercise, edit draft: EntryDraft, on.close
     if save(id, exercise, @draft) { on.close() }
   }
 
-  <LinePanel span={@draft.places.get(@draft.active)}>
+  <LinePanel span={@draft.active_place()}>
     <form aria-label="Fault or decoy" on.submit={submit()}>
       <div class="headline">
         <h2>

@@ -1,43 +1,36 @@
 // Where the instructor judges the marks that her key didn't expect.
 import icons { Icon }
 import ../parts/entries { key_lane }
-import ../parts/listing { Lane, Listing, Pin, Tint }
-import ../parts/workspace { Workspace }
+import ../parts/listing { Lane, Pin, Tint }
 import ../rules/entry_draft { EntryDraft }
 import ../rules/exercise { Exercise }
 import ../rules/findings { queue_of }
 import ../rules/span { Span }
 import ../rules/tally { Paper, Remark, all_remarks }
 import ./dismissal { DismissDialog, Dismissed }
-import ./entry_form { EntryForm }
 import ./finding_card { FindingCard }
+import ./key_workspace { KeyWorkspace }
 
 pub view Queue(id: Int, exercise: Exercise, papers: [Paper]) {
-  // The form is open while the draft has a place.
-  var draft = EntryDraft { places: [] }
+  var draft: EntryDraft? = none
   var to_dismiss: List<Remark> = []
   var lit: List<Span> = []
   live findings = queue_of(papers)
-  live is_writing = not @draft.places.is_empty()
   live pins = @findings.map(finding => Pin {
     span: finding.span,
     label: "×{finding.remarks.size}",
     tone: :waiting,
   })
 
-  <Workspace>
-    view code() {
-      <Listing
-        program={exercise.program}
-        lanes={[key_lane(exercise.key(), _ => :quiet), Lane { title: "New", pins: @pins }]}
-        tints={@findings.map(finding => Tint { span: finding.span, tone: :waiting })}
-        lit={if @is_writing { @draft.places } else { @lit }}
-        is_selectable={@is_writing}
-        selection={@draft.places.get(@draft.active)}
-        on.select={@draft.select(value)}
-      />
-    }
-    view heading() {
+  <KeyWorkspace
+    id={id}
+    exercise={exercise}
+    lanes={[key_lane(exercise.key(), _ => :quiet), Lane { title: "New", pins: @pins }]}
+    tints={@findings.map(finding => Tint { span: finding.span, tone: :waiting })}
+    lit={@lit}
+    draft={edit @draft}
+  >
+    view title() {
       <p class="eyebrow">{exercise.program.title}</p>
       <h1>
         if @findings.is_empty() {
@@ -50,14 +43,6 @@ pub view Queue(id: Int, exercise: Exercise, papers: [Paper]) {
         "These marks aren't in your key. Accept one, and everyone who marked it is credited."
       </p>
     }
-    if @is_writing {
-      <EntryForm
-        id={id}
-        exercise={exercise}
-        draft={edit @draft}
-        on.close={@draft = EntryDraft { places: [] }}
-      />
-    }
     if @findings.is_empty() {
       <p class="prompt">
         <Icon name={icons.check_check}/>"Unexpected marks will appear here as students hand in."
@@ -69,7 +54,7 @@ pub view Queue(id: Int, exercise: Exercise, papers: [Paper]) {
           program={exercise.program}
           finding={finding}
           answers={exercise.key()}
-          is_locked={@is_writing}
+          is_locked={@draft is not none}
           lit={edit @lit}
           on.draft={
             @draft = value
@@ -86,5 +71,5 @@ pub view Queue(id: Int, exercise: Exercise, papers: [Paper]) {
     if not @to_dismiss.is_empty() {
       <DismissDialog id={id} remarks={@to_dismiss} on.close={@to_dismiss = []}/>
     }
-  </Workspace>
+  </KeyWorkspace>
 }
