@@ -1,7 +1,7 @@
 import test_tabs { css, open_blank_tab, open_tab }
 import ./address { Screen }
 import ./screens/readings { facts, titles }
-import ./screens/steps { start_turn }
+import ./screens/steps { add_mark, hand_in, start_turn }
 
 with test_tabs
 
@@ -12,6 +12,16 @@ test "the first screen lists the samples, and each opens its program" {
     == ["5 faults · 7 handed in", "6 faults · 3 handed in", "5 faults · 0 handed in"]
   tab.click("The guest list")
   expect tab.has_text(css(".listing"), "printf(name);")
+}
+
+test "the example in README.md runs as shown" {
+  tab = open_tab("/")
+  tab.click("The gradebook")
+  start_turn(tab, "Zed")
+  expect tab.attribute("Line 7", "aria-description") == `    file = open(path, newline="")`
+  add_mark(tab, 7, 7, "Resource leak", note: "It's never closed.")
+  hand_in(tab)
+  expect tab.texts(css("h1")) == ["You caught 1 of 5"]
 }
 
 test "the main button leads to the first exercise" {
