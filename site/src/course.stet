@@ -3,7 +3,7 @@
 import storage
 import widgets/toasts
 import ./rules/change as change_rules { Change }
-import ./rules/collecting { Clash, Outcome }
+import ./rules/collecting { Outcome }
 import ./rules/course { Course, Unread }
 import ./rules/exercise { Exercise, Refusal }
 import ./rules/sent_review { SentReview }

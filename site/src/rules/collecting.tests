@@ -1,6 +1,6 @@
 import json
 import ./helpers { entry, exercise_with, hand_in, mark, named, old_file }
-import ./key { Kind, Mark }
+import ./key { Mark }
 import ./program { Program }
 import ./tally { papers_of }
 

@@ -1,7 +1,6 @@
 // What the instructor is told about the files that she has picked.
 import fields
 import ./collecting { Outcome }
-import ./sent_review { SentReview }
 
 // Those that wait for the instructor come first, and then those that have to be sent again.
 pub table Status | label: Str          | order: Int | tone: Literal {

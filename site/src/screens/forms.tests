@@ -1,5 +1,5 @@
 // No form loses what's being written in it unless its writer says so.
-import test_tabs { BrowserTab, css, open_tab }
+import test_tabs { BrowserTab, open_tab }
 import ./steps { begin_ruling, judge, read_results, start_turn }
 
 with test_tabs

@@ -1,4 +1,4 @@
-import test_tabs { BrowserTab, css, open_tab }
+import test_tabs { css, open_tab }
 import ./readings { facts, figures, handed_in }
 import ./round_trip {
   collect, get_handout, get_review, open_handout, outcomes, own_turn, zeds_device,

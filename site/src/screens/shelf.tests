@@ -1,4 +1,4 @@
-import test_tabs { BrowserTab, css, open_tab }
+import test_tabs { css, open_tab }
 import ./readings { facts, titles }
 import ./steps { choose, guest_list, hand_in, open_file, start_turn }
 
